@@ -1,0 +1,137 @@
+// The limits on driving, and the clocks and logbook that keep a driver inside them.
+
+import ./units { Period }
+
+// The limits on driving. The defaults follow the rules for trucks in the United States.
+pub data RestRules {
+  // The most hours of driving between two rests.
+  max_driving: Period = 11,
+  // There's no driving once this many hours have passed since work began after a rest.
+  max_shift: Period = 14,
+  // This many hours off duty in a row are a rest.
+  rest_hours: Period = 10,
+  // The most hours of driving between two breaks.
+  max_without_break: Period = 8,
+  // This many hours in a row without driving are a break, even at a dock.
+  break_hours: Period = 1,
+  // There's no driving after this many hours on duty since the last restart.
+  max_cycle: Period = 70,
+  // This many hours off duty in a row are a restart.
+  restart_hours: Period = 34,
+}
+
+// How a driver spends an hour. Time at a dock is work, so it uses up the shift and the cycle.
+pub type Duty = off | at_dock | driving
+
+// How much of each limit a driver has used. The defaults are those of one who's fully rested.
+pub data Clocks {
+  driven: Int = 0,
+  shift: Int = 0,
+  since_break: Int = 0,
+  cycle: Int = 0,
+  off_in_a_row: Int = 0,
+  parked_in_a_row: Int = 0,
+}
+
+// Returns how many hours in a row the driver could drive, starting now.
+pub fn Clocks.driving_left(self, rules: RestRules) -> Int {
+  today = min(rules.max_driving - @driven, rules.max_shift - @shift)
+  max(0, min(today, min(rules.max_without_break - @since_break, rules.max_cycle - @cycle)))
+}
+
+// What a driver with miles to go does next: drive if that's allowed, and otherwise rest.
+pub fn Clocks.duty_on_road(self, rules: RestRules) -> Duty {
+  if @driving_left(rules) > 0 { :driving } else { :off }
+}
+
+pub fn Clocks.spend(edit self, rules: RestRules, duty: Duty, hours: Int) {
+  require hours >= 1
+
+  // A shift begins with work, and then runs on through any time off that's too short for a rest.
+  if duty != :off or @shift > 0 { @shift += hours }
+
+  if duty == :driving {
+    @driven += hours
+    @since_break += hours
+    @parked_in_a_row = 0
+  } else {
+    @parked_in_a_row += hours
+    if @parked_in_a_row >= rules.break_hours { @since_break = 0 }
+  }
+
+  if duty == :off {
+    @off_in_a_row += hours
+    if @off_in_a_row >= rules.rest_hours { (@driven, @shift) = (0, 0) }
+    if @off_in_a_row >= rules.restart_hours { @cycle = 0 }
+  } else {
+    @cycle += hours
+    @off_in_a_row = 0
+  }
+}
+
+// A driver's record. The hours themselves are only kept for the proofs.
+pub type Logbook {
+  pub readonly rules: RestRules,
+  pub readonly clocks: Clocks = Clocks {},
+  pub readonly hours: ProofOnly<List<Duty>> = proof_only([]),
+}
+  claim is_legal(@hours, @rules)
+  claim agrees(@clocks, @hours, @rules)
+
+pub fn Logbook.new(rules: RestRules) -> Logbook { Logbook { rules } }
+
+pub fn Logbook.record(edit self, duty: Duty) {
+  proved require duty != :driving or @clocks.driving_left(@rules) > 0
+  claim @hours == old @hours + [duty] and @rules == old @rules
+
+  @clocks.spend(@rules, duty, 1)
+  @hours = proof_only(@hours + [duty])
+}
+
+// Whether every hour of driving in a log ended inside all four limits. This and the functions below
+// read the log as an inspector would, without the clocks.
+spec fn is_legal(log: [Duty], rules: RestRules) -> Bool {
+  last = log.last() else return true
+  shift = since_time_off(log, rules.rest_hours)
+  is_inside_limits = shift.count(duty => duty == :driving) <= rules.max_driving
+    and shift.size <= rules.max_shift
+    and driving_since_break(log, rules.break_hours) <= rules.max_without_break
+    and since_time_off(log, rules.restart_hours).count(duty => duty != :off) <= rules.max_cycle
+
+  is_legal(log[..log.size - 1], rules) and (last != :driving or is_inside_limits)
+}
+
+// The end of the log, from the first work after the last run of `needed` hours off.
+spec fn since_time_off(log: [Duty], needed: Int) -> [Duty] {
+  last = log.last() else return []
+  before = since_time_off(log[..log.size - 1], needed)
+  if last == :off and (before.size == 0 or off_at_end(log) >= needed) {
+    []
+  } else {
+    before + [last]
+  }
+}
+
+spec fn driving_since_break(log: [Duty], needed: Int) -> Int {
+  last = log.last() else return 0
+  before = driving_since_break(log[..log.size - 1], needed)
+  if last == :driving { before + 1 } else if parked_at_end(log) >= needed { 0 } else { before }
+}
+
+spec fn off_at_end(log: [Duty]) -> Int {
+  if log.last() is some(:off) { off_at_end(log[..log.size - 1]) + 1 } else { 0 }
+}
+
+spec fn parked_at_end(log: [Duty]) -> Int {
+  if log.last() is some(:off | :at_dock) { parked_at_end(log[..log.size - 1]) + 1 } else { 0 }
+}
+
+spec fn agrees(clocks: Clocks, log: [Duty], rules: RestRules) -> Bool {
+  shift = since_time_off(log, rules.rest_hours)
+  clocks.driven == shift.count(duty => duty == :driving)
+    and clocks.shift == shift.size
+    and clocks.since_break == driving_since_break(log, rules.break_hours)
+    and clocks.cycle == since_time_off(log, rules.restart_hours).count(duty => duty != :off)
+    and clocks.off_in_a_row == off_at_end(log)
+    and clocks.parked_in_a_row == parked_at_end(log)
+}

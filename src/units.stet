@@ -1,0 +1,11 @@
+// The numbers that the game passes in. Their ranges are far beyond any real freight, and are there
+// so that prices and times can't overflow.
+
+// A time, in whole hours since the simulation began.
+pub type Hour = Int where 0 <= it <= 1_000_000
+
+// A length of time.
+pub type Hours = Int where 0 <= it <= 10_000
+
+// A length of time that can't be zero.
+pub type Period = Int where 1 <= it <= 10_000
