@@ -9,3 +9,11 @@ pub type Hours = Int where 0 <= it <= 10_000
 
 // A length of time that can't be zero.
 pub type Period = Int where 1 <= it <= 10_000
+
+// Once around the Earth.
+pub const max_miles = 25_000
+
+pub type Miles = Int where 1 <= it <= max_miles
+
+// A city's position in the scenario's list.
+pub type CityId = distinct Int
