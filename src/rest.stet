@@ -33,18 +33,7 @@ pub data Clocks {
   parked_in_a_row: Int = 0,
 }
 
-// Returns how many hours in a row the driver could drive, starting now.
-pub fn Clocks.driving_left(self, rules: RestRules) -> Int {
-  today = min(rules.max_driving - @driven, rules.max_shift - @shift)
-  max(0, min(today, min(rules.max_without_break - @since_break, rules.max_cycle - @cycle)))
-}
-
-// What a driver with miles to go does next: drive if that's allowed, and otherwise rest.
-pub fn Clocks.duty_on_road(self, rules: RestRules) -> Duty {
-  if @driving_left(rules) > 0 { :driving } else { :off }
-}
-
-pub fn Clocks.spend(edit self, rules: RestRules, duty: Duty, hours: Int) {
+fn Clocks.spend(edit self, rules: RestRules, duty: Duty, hours: Int) {
   require hours >= 1
 
   // A shift begins with work, and then runs on through any time off that's too short for a rest.
@@ -80,25 +69,47 @@ pub type Logbook {
 
 pub fn Logbook.new(rules: RestRules) -> Logbook { Logbook { rules } }
 
-pub fn Logbook.record(edit self, duty: Duty) {
-  proved require duty != :driving or @clocks.driving_left(@rules) > 0
-  claim @hours == old @hours + [duty] and @rules == old @rules
+// Returns how many hours in a row the driver could drive, starting now.
+pub fn Logbook.driving_left(self) -> Int {
+  today = min(@rules.max_driving - @clocks.driven, @rules.max_shift - @clocks.shift)
+  until_break = @rules.max_without_break - @clocks.since_break
+  max(0, min(today, min(until_break, @rules.max_cycle - @clocks.cycle)))
+}
 
-  @clocks.spend(@rules, duty, 1)
-  @hours = proof_only(@hours + [duty])
+// What a driver with miles to go does next: drive if that's allowed, and otherwise rest.
+pub fn Logbook.duty_on_road(self) -> Duty {
+  if @driving_left() > 0 { :driving } else { :off }
+}
+
+pub fn Logbook.record(edit self, duty: Duty, hours: Int = 1) {
+  require hours >= 1
+  proved require duty != :driving or hours <= @driving_left()
+  claim @hours == old @hours + repeated(duty, hours) and @rules == old @rules
+
+  proof run_of_hours(@hours, @rules, duty, hours)
+  @clocks.spend(@rules, duty, hours)
+  @hours = proof_only(@hours + repeated(duty, hours))
+}
+
+pub spec fn repeated(duty: Duty, hours: Int) -> [Duty] {
+  claim result.size == max(hours, 0) and every each in result { each == duty }
+
+  if hours <= 0 { [] } else { repeated(duty, hours - 1) + [duty] }
 }
 
 // Whether every hour of driving in a log ended inside all four limits. This and the functions below
 // read the log as an inspector would, without the clocks.
-spec fn is_legal(log: [Duty], rules: RestRules) -> Bool {
+pub spec fn is_legal(log: [Duty], rules: RestRules) -> Bool {
   last = log.last() else return true
+  is_legal(log[..log.size - 1], rules) and (last != :driving or is_inside_limits(log, rules))
+}
+
+spec fn is_inside_limits(log: [Duty], rules: RestRules) -> Bool {
   shift = since_time_off(log, rules.rest_hours)
-  is_inside_limits = shift.count(duty => duty == :driving) <= rules.max_driving
+  shift.count(duty => duty == :driving) <= rules.max_driving
     and shift.size <= rules.max_shift
     and driving_since_break(log, rules.break_hours) <= rules.max_without_break
     and since_time_off(log, rules.restart_hours).count(duty => duty != :off) <= rules.max_cycle
-
-  is_legal(log[..log.size - 1], rules) and (last != :driving or is_inside_limits)
 }
 
 // The end of the log, from the first work after the last run of `needed` hours off.
@@ -134,4 +145,44 @@ spec fn agrees(clocks: Clocks, log: [Duty], rules: RestRules) -> Bool {
     and clocks.cycle == since_time_off(log, rules.restart_hours).count(duty => duty != :off)
     and clocks.off_in_a_row == off_at_end(log)
     and clocks.parked_in_a_row == parked_at_end(log)
+}
+
+// Says how a run of hours with one duty changes each of the inspector's counts.
+proof fn run_of_hours(log: [Duty], rules: RestRules, duty: Duty, hours: Int) {
+  require hours >= 1
+
+  spec longer = log + repeated(duty, hours)
+  spec shift = since_time_off(log, rules.rest_hours)
+  spec cycle = since_time_off(log, rules.restart_hours)
+  claim off_at_end(longer) == if duty == :off { off_at_end(log) + hours } else { 0 }
+  claim parked_at_end(longer) == if duty == :driving { 0 } else { parked_at_end(log) + hours }
+  claim since_time_off(longer, rules.rest_hours)
+    == if duty == :off and (shift.size == 0 or off_at_end(longer) >= rules.rest_hours) {
+      []
+    } else {
+      shift + repeated(duty, hours)
+    }
+
+  claim since_time_off(longer, rules.restart_hours)
+    == if duty == :off and (cycle.size == 0 or off_at_end(longer) >= rules.restart_hours) {
+      []
+    } else {
+      cycle + repeated(duty, hours)
+    }
+
+  claim driving_since_break(longer, rules.break_hours)
+    == if duty == :driving {
+      driving_since_break(log, rules.break_hours) + hours
+    } else if parked_at_end(longer) >= rules.break_hours {
+      0
+    } else {
+      driving_since_break(log, rules.break_hours)
+    }
+
+  claim if is_legal(log, rules) and (duty != :driving or is_inside_limits(longer, rules)) {
+    is_legal(longer, rules)
+  }
+
+  if hours > 1 { run_of_hours(log, rules, duty, hours - 1) }
+  prove longer[..longer.size - 1] == log + repeated(duty, hours - 1)
 }

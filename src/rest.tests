@@ -4,7 +4,7 @@ fn follow(plan: Str, rules: RestRules = RestRules {}) -> Text {
   var logbook = Logbook.new(rules), done = ""
   for letter in plan.bytes {
     duty: Duty = match letter {
-      'D' => logbook.clocks.duty_on_road(logbook.rules)
+      'D' => logbook.duty_on_road()
       'w' => :at_dock
       else => :off
     }

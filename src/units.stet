@@ -17,3 +17,7 @@ pub type Miles = Int where 1 <= it <= max_miles
 
 // A city's position in the scenario's list.
 pub type CityId = distinct Int
+
+pub type MilesPerHour = Int where 1 <= it <= 1_000
+
+pub type Pounds = Int where 1 <= it <= 10_000_000

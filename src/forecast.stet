@@ -1,0 +1,158 @@
+// Works out whether a truck can keep a load's appointments, if no dock holds it up.
+
+import ./freight { Appointment, Freight }
+import ./rest { Duty, Logbook, is_legal, repeated }
+import ./roads { Atlas, Place }
+import ./units { MilesPerHour }
+
+// The roads, and how fast trucks cover them.
+pub data Highways { atlas: Atlas, speed: MilesPerHour }
+
+// A part of an hour counts as a whole one.
+pub fn Highways.driving_hours(self, miles: Int) -> Int { miles.ceil_div(@speed) }
+
+// How a trip is expected to go. Its times are hours of the simulation.
+pub data Schedule {
+  empty_miles: Int,
+  loaded_miles: Int,
+  reaches_pickup: Int,
+  reaches_delivery: Int,
+  // When the trailer is empty again.
+  ends: Int,
+  // The hours for which the rest rules stop the truck on the road.
+  rest_hours: Int,
+  // The hours spent waiting for appointments to open.
+  waiting_hours: Int,
+  // How each hour on the road is to be spent, which is only kept for the proofs.
+  empty_run: ProofOnly<List<Duty>>,
+  loaded_run: ProofOnly<List<Duty>>,
+}
+
+// `needs_rest` means that only the rest rules make the truck too late.
+pub type Forecast = on_time(Schedule) | misses_pickup | misses_delivery | needs_rest
+
+pub fn forecast(
+  highways: Highways,
+  now: Int,
+  place: Place,
+  logbook: Logbook,
+  freight: Freight,
+) -> Forecast {
+  claim if result is :on_time(schedule) {
+    is_workable(schedule, highways, now, place, logbook, freight)
+  }
+
+  Freight { pickup, delivery, .. } = freight
+  empty_miles = highways.atlas.miles_from(place, pickup.city)
+  loaded_miles = highways.atlas.miles(pickup.city, delivery.city)
+  empty_hours = highways.driving_hours(empty_miles)
+  loaded_hours = highways.driving_hours(loaded_miles)
+
+  if now + empty_hours > pickup.closes { return :misses_pickup }
+  if max(now + empty_hours, pickup.opens) + pickup.dock_hours + loaded_hours > delivery.closes {
+    return :misses_delivery
+  }
+
+  var run = DryRun { now, logbook }
+  if not run.drive(empty_hours, pickup.closes) { return :needs_rest }
+  reaches_pickup = run.now
+  spec empty_run = run.logbook.hours[logbook.hours.size..]
+  run.visit(pickup)
+  spec loaded_at = run.logbook.hours.size
+
+  if not run.drive(loaded_hours, delivery.closes) { return :needs_rest }
+  reaches_delivery = run.now
+  spec loaded_run = run.logbook.hours[loaded_at..]
+  run.visit(delivery)
+
+  :on_time(Schedule {
+    empty_miles,
+    loaded_miles,
+    reaches_pickup,
+    reaches_delivery,
+    ends: run.now,
+    rest_hours: run.rest_hours,
+    waiting_hours: run.waiting_hours,
+    empty_run: proof_only(empty_run),
+    loaded_run: proof_only(loaded_run),
+  })
+}
+
+// Whether a schedule covers the miles and keeps both appointments, without breaking a rest rule.
+pub spec fn is_workable(
+  schedule: Schedule,
+  highways: Highways,
+  now: Int,
+  place: Place,
+  logbook: Logbook,
+  freight: Freight,
+) -> Bool {
+  Freight { pickup, delivery, .. } = freight
+  at_pickup = now + schedule.empty_run.size
+  waiting = repeated(:off, pickup.opens - at_pickup)
+  loading = repeated(:at_dock, pickup.dock_hours)
+  at_delivery = at_pickup + waiting.size + loading.size + schedule.loaded_run.size
+
+  at_pickup <= pickup.closes
+    and at_delivery <= delivery.closes
+    and driving_in(schedule.empty_run) * highways.speed
+      >= highways.atlas.miles_from(place, pickup.city)
+    and driving_in(schedule.loaded_run) * highways.speed
+      >= highways.atlas.miles(pickup.city, delivery.city)
+    and is_legal(
+      logbook.hours + schedule.empty_run + waiting + loading + schedule.loaded_run,
+      logbook.rules,
+    )
+}
+
+spec fn driving_in(log: [Duty]) -> Int { log.count(duty => duty == :driving) }
+
+// A trip that's made on paper, in a copy of the driver's logbook.
+type DryRun { now: Int, logbook: Logbook, rest_hours: Int = 0, waiting_hours: Int = 0 }
+
+fn DryRun.spend(edit self, duty: Duty, hours: Int) {
+  proved require duty != :driving or hours <= @logbook.driving_left()
+
+  @logbook.record(duty, hours)
+  @now += hours
+}
+
+// Drives for some hours, resting where the rules say to. Returns false if that passes the deadline.
+fn DryRun.drive(edit self, hours: Int, deadline: Int) -> Bool {
+  spec before = old @logbook.hours
+  claim @logbook.rules == old @logbook.rules and @now >= old @now
+  claim @logbook.hours.size == before.size + @now - old @now
+    and @logbook.hours[..before.size] == before
+  claim if result {
+    @now <= deadline and driving_in(@logbook.hours[before.size..]) == hours
+  }
+
+  var left = hours
+  while left > 0 and @now < deadline {
+    invariant @logbook.rules == old @logbook.rules and @now >= old @now
+    invariant @logbook.hours.size == before.size + @now - old @now
+      and @logbook.hours[..before.size] == before
+    invariant driving_in(@logbook.hours[before.size..]) == hours - left
+
+    stint = min(left, @logbook.driving_left())
+    if stint > 0 {
+      @spend(:driving, stint)
+      left -= stint
+    } else {
+      @spend(:off, 1)
+      @rest_hours += 1
+    }
+  }
+
+  left == 0 and @now <= deadline
+}
+
+fn DryRun.visit(edit self, appointment: Appointment) {
+  early_by = appointment.opens - @now
+  if early_by > 0 {
+    @spend(:off, early_by)
+    @waiting_hours += early_by
+  }
+
+  @spend(:at_dock, appointment.dock_hours)
+}

@@ -1,0 +1,33 @@
+// What a carrier is told about a load.
+
+import ./units { CityId, Hour, Period, Pounds }
+
+// A reefer is a refrigerated van.
+pub type Trailer = dry_van | reefer | flatbed
+
+// A truck's trailer, and the most that it can carry.
+pub data Rig { trailer: Trailer, max_pounds: Pounds = 45_000 }
+
+// A truck is on time if it arrives by the hour `closes`. One that's early waits until `opens`.
+pub data Appointment {
+  city: CityId,
+  opens: Hour,
+  closes: Hour,
+  // How long loading or unloading is meant to take.
+  dock_hours: Period = 2,
+} where opens <= closes
+
+pub data Freight { needs: Trailer, pounds: Pounds, pickup: Appointment, delivery: Appointment }
+
+pub table can_haul(trailer: Trailer, needs: Trailer) -> Bool {
+  :dry_van or :reefer | :dry_van => true
+  :reefer             | :reefer  => true
+  :flatbed            | :flatbed => true
+  _                   | _        => false
+}
+
+// The rule for a fit, as the claims use it.
+pub spec fn fits(freight: Freight, rig: Rig) -> Bool {
+  freight.pounds <= rig.max_pounds
+    and (rig.trailer == freight.needs or (rig.trailer == :reefer and freight.needs == :dry_van))
+}
