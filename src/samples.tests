@@ -2,10 +2,12 @@
 //
 //   Akron --100-- Berea --400-- Cairo --500-- Dover
 
+import ./carrier { Carrier }
 import ./forecast { Highways }
-import ./freight { Appointment, Freight }
+import ./freight { Appointment, Freight, Rig, Trailer }
+import ./market { City, Lane }
 import ./roads { Atlas, Road }
-import ./units { CityId, Hour }
+import ./units { CityId, Hour, Price }
 
 pub const akron = CityId(0)
 pub const berea = CityId(1)
@@ -28,4 +30,19 @@ pub fn stop(city: CityId, opens: Hour = 0, closes: Hour = 1_000) -> Appointment 
 
 pub fn dry_freight(pickup: Appointment, delivery: Appointment) -> Freight {
   Freight { needs: :dry_van, pounds: 40_000, pickup, delivery }
+}
+
+// It costs $1 a mile to run, and wants $10 an hour.
+pub fn carrier_in(city: CityId, trailer: Trailer = :dry_van) -> Carrier {
+  Carrier { rig: Rig { trailer }, starts_in: city, cost_per_mile: 1, min_hourly: 10 }
+}
+
+// The four cities, with a lane for dry vans for each (from, to, pay). It's offered every 6 hours.
+pub fn cities_with(lanes: [(CityId, CityId, Price)]) -> List<City> {
+  var cities = List.filled(4, City { lanes: [] })
+  for (from, to, pay) in lanes {
+    cities[Int(from)].lanes.push(Lane { to, needs: :dry_van, pay, loads_per_week: 28 })
+  }
+
+  cities
 }

@@ -21,3 +21,9 @@ pub type CityId = distinct Int
 pub type MilesPerHour = Int where 1 <= it <= 1_000
 
 pub type Pounds = Int where 1 <= it <= 10_000_000
+
+pub type Usd = Decimal(2)
+
+pub type Price = Usd where 0 <= it <= 1_000_000
+
+pub type PerMile = Usd where 0 <= it <= 100

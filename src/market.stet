@@ -1,0 +1,100 @@
+// The freight that carriers can get from other brokers, and what they expect of it.
+
+import ./carrier { Carrier }
+import ./forecast { Highways }
+import ./freight { Trailer, can_haul }
+import ./rest { RestRules }
+import ./units { CityId, Price, Usd }
+
+const hours_per_week = 168
+
+// How long other brokers' loads take at each dock.
+const usual_dock_hours = 2
+
+pub type LoadsPerWeek = Int where 1 <= it <= hours_per_week
+
+// A run that other brokers offer regularly.
+pub data Lane {
+  to: CityId,
+  needs: Trailer,
+  // What a carrier gets for it, on average.
+  pay: Price,
+  // How often a truck that's in the city is offered it, on average.
+  loads_per_week: LoadsPerWeek,
+}
+
+// A city with no lanes has no freight but the trainee's.
+pub data City { lanes: List<Lane> }
+
+// The load that a carrier expects to get next, if it's empty in some city.
+pub data LikelyLoad {
+  // Where it would find the load, which may take an empty run.
+  found_in: CityId,
+  // The pay, less the cost of all the miles.
+  profit: Usd,
+  // From now until it's delivered, including the wait to be offered it.
+  hours: Int,
+}
+
+pub fn LikelyLoad.hourly(self) -> Usd { @profit.div(@hours, :down) }
+
+// The rest that some hours of driving call for, on average.
+pub fn usual_rest(rules: RestRules, driving_hours: Int) -> Int {
+  driving_hours * rules.rest_hours / rules.max_driving
+}
+
+// Returns the carrier's next likely load from each city. It's none if no lane anywhere suits it.
+pub fn likely_loads(
+  carrier: Carrier,
+  cities: [City],
+  highways: Highways,
+  rules: RestRules,
+) -> List<LikelyLoad?> {
+  var local_loads = List<LikelyLoad>()
+  for index, city in cities {
+    if average_load(carrier, CityId(index), city.lanes, highways, rules) is some(load) {
+      local_loads.push(load)
+    }
+  }
+
+  List.filled_by(cities.size, index => {
+    reachable = local_loads.map(load => {
+      empty_miles = highways.atlas.miles(CityId(index), load.found_in)
+      LikelyLoad {
+        found_in: load.found_in,
+        profit: load.profit - carrier.cost_per_mile * empty_miles,
+        hours: load.hours + road_hours(empty_miles, highways, rules),
+      }
+    })
+
+    // Losses aren't compared by the hour, since that would favor the longest.
+    reachable.max_by(load => (max(load.hourly(), 0), load.profit))
+  })
+}
+
+// The average of the loads that a carrier is offered in one city.
+fn average_load(
+  carrier: Carrier,
+  from: CityId,
+  lanes: [Lane],
+  highways: Highways,
+  rules: RestRules,
+) -> LikelyLoad? {
+  var loads = 0, profit: Usd = 0, hours = 0
+  for lane in lanes {
+    if not can_haul(carrier.rig.trailer, lane.needs) { continue }
+    miles = highways.atlas.miles(from, lane.to)
+    loads += lane.loads_per_week
+    profit += (lane.pay - carrier.cost_per_mile * miles) * lane.loads_per_week
+    hours += (road_hours(miles, highways, rules) + 2 * usual_dock_hours) * lane.loads_per_week
+  }
+
+  if loads == 0 { return none }
+  wait = hours_per_week / loads
+  LikelyLoad { found_in: from, profit: profit.div(loads, :down), hours: wait + hours / loads }
+}
+
+fn road_hours(miles: Int, highways: Highways, rules: RestRules) -> Int {
+  driving = highways.driving_hours(miles)
+  driving + usual_rest(rules, driving)
+}
