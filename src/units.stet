@@ -27,3 +27,9 @@ pub type Usd = Decimal(2)
 pub type Price = Usd where 0 <= it <= 1_000_000
 
 pub type PerMile = Usd where 0 <= it <= 100
+
+// A carrier's position in the scenario's list.
+pub type CarrierId = distinct Int
+
+// Loads are numbered from 0, in the order that they're posted.
+pub type LoadId = distinct Int

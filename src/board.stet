@@ -1,0 +1,151 @@
+// The broker's loads, who has each one, and the money.
+
+import ./freight { Freight }
+import ./units { CarrierId, Hours, LoadId, Price, Usd }
+
+// A customer's load. Carriers are only told about `freight`.
+pub data Load {
+  freight: Freight,
+  customer_pays: Price,
+  // The customer takes this off for each hour that the truck is late, until nothing is left.
+  late_fee_per_hour: Price = 0,
+  // How much longer than planned the dock will hold a truck.
+  pickup_delay: Hours = 0,
+  delivery_delay: Hours = 0,
+}
+
+// An offer to one carrier, or to all of them if `to` is none.
+pub data Offer { load: LoadId, pay: Price, to: CarrierId? }
+
+// A carrier's agreement to haul a load.
+pub data Booking { load: LoadId, carrier: CarrierId, pay: Price }
+
+// A load that has been unloaded and paid for.
+pub data Delivery {
+  load: LoadId,
+  carrier: CarrierId,
+  // How long after the appointment closed the truck arrived. It's 0 if it was on time.
+  hours_late: Int,
+  // What the customer paid, after any late fee.
+  revenue: Usd,
+  carrier_pay: Usd,
+  margin: Usd,
+}
+
+pub type Status =
+  // It has no carrier and no offer.
+  | open
+  | offered(Offer)
+  | booked(Booking)
+  | delivered(Delivery)
+  // Its pickup closed while it had no carrier.
+  | missed
+
+pub fn Status.needs_carrier(self) -> Bool { self is :open | :offered(_) }
+
+// The broker's totals, over the loads that have been delivered.
+pub data Books { revenue: Usd, carrier_pay: Usd, margin: Usd }
+
+pub type Board {
+  pub readonly loads: List<Load> = [],
+  pub readonly statuses: List<Status> = [],
+  pub readonly books: Books = Books { revenue: 0, carrier_pay: 0, margin: 0 },
+  // The loads that may not be finished, so that an hour's work doesn't grow with the game's length.
+  live: List<LoadId> = [],
+}
+  claim @statuses.size == @loads.size
+  // **Paid once.** The books count each delivered load once, and no other.
+  claim @books.revenue
+    == @statuses.sum(status => if status is :delivered(d) { d.revenue } else { 0 })
+  claim @books.carrier_pay
+    == @statuses.sum(status => if status is :delivered(d) { d.carrier_pay } else { 0 })
+  claim @books.margin == @books.revenue - @books.carrier_pay
+
+pub fn Board.new() -> Board { Board {} }
+
+pub fn Board.has(self, id: LoadId) -> Bool { 0 <= Int(id) < @statuses.size }
+
+pub fn Board.load(self, id: LoadId) -> read Load { @loads[Int(id)] }
+
+pub fn Board.status(self, id: LoadId) -> Status { @statuses[Int(id)] }
+
+pub fn Board.post(edit self, load: Load) -> LoadId {
+  id = LoadId(@loads.size)
+  @loads.push(load)
+  @statuses.push(:open)
+  @live.push(id)
+  id
+}
+
+// The standing offers, with the oldest load first.
+pub fn Board.offers(self) -> List<Offer> {
+  @live.filter_map(id => if @status(id) is :offered(offer) { offer } else { none })
+}
+
+// Replaces any earlier offer for the load.
+pub fn Board.offer(edit self, offer: Offer) {
+  proved require @has(offer.load) and @status(offer.load).needs_carrier()
+
+  @statuses[Int(offer.load)] = :offered(offer)
+}
+
+// Ends a load's offer or booking.
+pub fn Board.reopen(edit self, id: LoadId) {
+  proved require @has(id) and @status(id) is :open | :offered(_) | :booked(_)
+
+  @statuses[Int(id)] = :open
+}
+
+pub fn Board.book(edit self, booking: Booking) {
+  proved require @has(booking.load)
+    and @status(booking.load) is :offered(offer)
+    and booking.pay == offer.pay
+    and (offer.to is none or offer.to == booking.carrier)
+
+  @statuses[Int(booking.load)] = :booked(booking)
+}
+
+// Pays the carrier, and collects from the customer.
+pub fn Board.settle(edit self, booking: Booking, hours_late: Int) -> Delivery {
+  require hours_late >= 0
+  proved require @has(booking.load) and @status(booking.load) == :booked(booking)
+  spec price = (old self).load(booking.load).customer_pays
+  spec fee = (old self).load(booking.load).late_fee_per_hour * hours_late
+  claim result.carrier_pay == booking.pay and result.carrier == booking.carrier
+  claim result.revenue == max(price - fee, 0)
+  claim result.margin == result.revenue - result.carrier_pay
+
+  load = @load(booking.load)
+  revenue: Usd = load.customer_pays - min(load.customer_pays, load.late_fee_per_hour * hours_late)
+  delivery = Delivery {
+    load: booking.load,
+    carrier: booking.carrier,
+    hours_late,
+    revenue,
+    carrier_pay: booking.pay,
+    margin: revenue - booking.pay,
+  }
+
+  @statuses[Int(booking.load)] = :delivered(delivery)
+  @books.revenue += delivery.revenue
+  @books.carrier_pay += delivery.carrier_pay
+  @books.margin += delivery.margin
+  delivery
+}
+
+// Gives up on the loads that no truck can now pick up, and returns them.
+pub fn Board.expire(edit self, now: Int) -> List<LoadId> {
+  var missed = List<LoadId>(), live = List<LoadId>()
+  for id in @live {
+    status = @statuses[Int(id)]
+    if status.needs_carrier() and @loads[Int(id)].freight.pickup.closes < now {
+      @statuses[Int(id)] = :missed
+      missed.push(id)
+    } else if status is not :delivered(_) {
+      live.push(id)
+    }
+  }
+
+  @live = live
+  missed
+}
