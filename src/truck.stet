@@ -1,0 +1,158 @@
+// One carrier's truck: what it would ask for a load, and how it spends each hour.
+
+import ./board { Booking }
+import ./carrier { Carrier }
+import ./forecast { Highways, Schedule, forecast, is_workable }
+import ./freight { Appointment, Freight, can_haul, fits }
+import ./market { City, LikelyLoad, likely_loads }
+import ./pricing { Outlook, Quote, Reason, quote }
+import ./rest { Duty, Logbook, RestRules }
+import ./roads { Place }
+import ./units { CityId, Hours, Price }
+
+// The first two stages include any wait for the appointment to open.
+pub type Stage = to_pickup | to_delivery | loading | unloading
+
+// A load that a carrier has agreed to haul.
+pub data Trip {
+  // It's none if the load is another broker's.
+  booking: Booking?,
+  pay: Price,
+  freight: Freight,
+  pickup_delay: Hours = 0,
+  delivery_delay: Hours = 0,
+  stage: Stage = :to_pickup,
+  hours_at_dock: Int = 0,
+  hours_late: Int = 0,
+}
+
+// What a truck finished in an hour.
+pub type Progress = nothing | loaded | unloaded(Int)
+
+pub type Verdict = asks(Quote) | refuses(Reason)
+
+pub type Truck {
+  pub readonly carrier: Carrier,
+  pub readonly place: Place,
+  pub readonly logbook: Logbook,
+  pub readonly last_duty: Duty = :off,
+  pub readonly trip: Trip? = none,
+  // The carrier's next likely load from each city.
+  likely: List<LikelyLoad?>,
+}
+  // **Rest.** A truck only moves in an hour that's logged as driving.
+  claim every pub method except [pass_hour] {
+    @place == old @place and identical(@logbook, old @logbook)
+  }
+
+pub fn Truck.new(carrier: Carrier, cities: [City], highways: Highways, rules: RestRules) -> Truck {
+  Truck {
+    carrier,
+    place: Place.in_city(carrier.starts_in),
+    logbook: Logbook.new(rules),
+    likely: likely_loads(carrier, cities, highways, rules),
+  }
+}
+
+// The trainee's load that this truck has, if any.
+pub fn Truck.booking(self) -> Booking? { (try @trip).booking }
+
+// Whether the freight fits, and there's a legal way to keep its appointments.
+pub spec fn Truck.can_take(self, highways: Highways, now: Int, freight: Freight) -> Bool {
+  fits(freight, @carrier.rig) and any schedule: Schedule {
+    is_workable(schedule, highways, now, @place, @logbook, freight)
+  }
+}
+
+// Returns what the carrier would ask for some freight now, or why it can't take it at any price.
+pub fn Truck.weigh(self, highways: Highways, now: Int, freight: Freight) -> Verdict {
+  claim if result is :asks(_) { @can_take(highways, now, freight) }
+
+  if not can_haul(@carrier.rig.trailer, freight.needs) { return :refuses(:wrong_trailer) }
+  if freight.pounds > @carrier.rig.max_pounds { return :refuses(:too_heavy) }
+  if @trip is not none { return :refuses(:busy) }
+
+  match forecast(highways, now, @place, @logbook, freight) {
+    :misses_pickup => :refuses(:misses_pickup)
+    :misses_delivery => :refuses(:misses_delivery)
+    :needs_rest => :refuses(:needs_rest)
+    :on_time(schedule) => {
+      outlook = Outlook {
+        here: @likely[Int(@place.to)],
+        after: @likely[Int(freight.delivery.city)],
+      }
+
+      :asks(quote(@carrier, outlook, now, schedule, highways, @logbook.rules))
+    }
+  }
+}
+
+pub fn Truck.start(edit self, highways: Highways, now: Int, trip: Trip) {
+  // **Fit** and **Reach.** This is the only way for a truck to get a load.
+  proved require @can_take(highways, now, trip.freight)
+
+  @trip = trip
+}
+
+// Spends the hour that begins at `now`.
+pub fn Truck.pass_hour(edit self, highways: Highways, now: Int) -> Progress {
+  // **Rest.**
+  claim @logbook.hours == old @logbook.hours + [@last_duty] and @logbook.rules == old @logbook.rules
+  claim @last_duty == :driving or @place == old @place
+
+  claim @booking() == if result is :unloaded(_) { none } else { (old self).booking() }
+
+  var trip = @trip else {
+    @look_for_freight(highways)
+    return :nothing
+  }
+
+  is_loaded = trip.stage is :to_delivery | :unloading
+  appointment = if is_loaded { trip.freight.delivery } else { trip.freight.pickup }
+  if not @place.is_in(appointment.city) or now < appointment.opens {
+    @head_for(highways, appointment.city)
+    return :nothing
+  }
+
+  @log(:at_dock)
+  progress = if is_loaded { trip.unload(now) } else { trip.load() }
+  @trip = if progress is :unloaded(_) { none } else { trip }
+  progress
+}
+
+fn Trip.load(edit self) -> Progress {
+  @stage = :loading
+  @hours_at_dock += 1
+  if @hours_at_dock < @freight.pickup.dock_hours + @pickup_delay { return :nothing }
+
+  (@stage, @hours_at_dock) = (:to_delivery, 0)
+  :loaded
+}
+
+fn Trip.unload(edit self, now: Int) -> Progress {
+  if @stage == :to_delivery { @hours_late = max(0, now - @freight.delivery.closes) }
+  @stage = :unloading
+  @hours_at_dock += 1
+  if @hours_at_dock < @freight.delivery.dock_hours + @delivery_delay { return :nothing }
+
+  :unloaded(@hours_late)
+}
+
+// An empty truck goes to where its next likely load is.
+fn Truck.look_for_freight(edit self, highways: Highways) {
+  @head_for(highways, @likely[Int(@place.to)]?.found_in else @place.to)
+}
+
+// Drives for an hour toward a city, or rests if it's there or the rules say to.
+fn Truck.head_for(edit self, highways: Highways, city: CityId) {
+  duty: Duty = if @place.is_in(city) { :off } else { @logbook.duty_on_road() }
+  @log(duty)
+  if duty == :driving { @place = highways.atlas.drive(@place, city, highways.speed) }
+}
+
+fn Truck.log(edit self, duty: Duty) {
+  proved require duty != :driving or @logbook.driving_left() > 0
+
+  @logbook.record(duty)
+  @last_duty = duty
+}
