@@ -1,1 +1,165 @@
 // Simulates independent carriers that weigh a freight broker's offers, an hour at a time.
+
+import random
+import ./src/board { Board, Booking, Books, Delivery, Load, Offer, Status }
+import ./src/forecast { Highways }
+import ./src/pricing { Reason }
+import ./src/problem { Problem }
+import ./src/roads { Atlas }
+import ./src/scenario { Scenario }
+import ./src/truck { Trip, Truck }
+import ./src/units { CarrierId, LoadId, Price, Usd }
+
+pub data Refusal { load: LoadId, carrier: CarrierId, reason: Reason }
+
+// What happened to the trainee's loads in one hour.
+pub data Report {
+  acceptances: List<Booking> = [],
+  // A carrier's refusal of an offer is only repeated if its reason has changed.
+  refusals: List<Refusal> = [],
+  // The loads that are now on board.
+  pickups: List<Booking> = [],
+  // The loads that were unloaded and paid for, whether late or on time.
+  deliveries: List<Delivery> = [],
+  // The loads whose pickups closed while they had no carrier.
+  missed: List<LoadId> = [],
+  // The broker's margin since the game began.
+  margin: Usd = 0,
+}
+
+// A game in progress.
+pub type Simulation {
+  highways: Highways,
+  trucks: List<Truck>,
+  board: Board,
+  rng: random.Rng,
+  hour: Int = 0,
+  // The last reason that each carrier gave for refusing each standing offer.
+  reasons: Map<LoadId, Map<CarrierId, Reason>> = Map(),
+}
+
+// Starts a game at hour 0, with every truck empty and every driver rested.
+export fn Simulation.new(scenario: Scenario) -> Simulation fails Problem {
+  if scenario.unknown_city() is some(city) { fail :unknown_city(city) }
+  atlas = Atlas.new(scenario.cities.size, scenario.roads)
+  highways = Highways { atlas, speed: scenario.speed }
+  trucks = scenario.carriers.map(each => Truck.new(each, scenario.cities, highways, scenario.rules))
+  Simulation { highways, trucks, board: Board.new(), rng: random.new(scenario.seed) }
+}
+
+// Takes on a customer's load. Carriers don't see it until it's offered.
+export fn Simulation.post(edit self, load: Load) -> LoadId fails Problem {
+  for city in [load.freight.pickup.city, load.freight.delivery.city] {
+    if not @highways.atlas.has(city) { fail :unknown_city(city) }
+  }
+
+  if load.freight.pickup.closes < @hour { fail :pickup_closed }
+  @board.post(load)
+}
+
+// Offers a load to one carrier, or to all of them if `to` is none. They weigh it every hour, until
+// one accepts, the pickup closes, or it's withdrawn or replaced by another offer.
+export fn Simulation.offer(edit self, load: LoadId, pay: Price, to: CarrierId?) fails Problem {
+  if not @status(load).needs_carrier() { fail :not_open(load) }
+  if to is some(carrier) { @check_carrier(carrier) }
+  @board.offer(Offer { load, pay, to })
+  _ = @reasons.swap_remove(load)
+}
+
+// Takes back a load's offer, if it has one. That's too late once a carrier has accepted it.
+export fn Simulation.withdraw(edit self, load: LoadId) fails Problem {
+  if not @status(load).needs_carrier() { fail :not_open(load) }
+  @board.reopen(load)
+  _ = @reasons.swap_remove(load)
+}
+
+// Runs one hour. The carriers first answer the standing offers, and then drive, work or rest.
+export fn Simulation.advance(edit self) -> Report {
+  var report = Report {}
+
+  // The first carrier to accept a load gets it, so their order is drawn anew each hour.
+  var order = List.filled_by(@trucks.size, index => CarrierId(index))
+  @rng.shuffle(edit order)
+  offers = @board.offers()
+  for carrier in order { @answer(carrier, offers, edit report) }
+
+  for index in 0..@trucks.size { @move(CarrierId(index), edit report) }
+
+  @hour += 1
+  report.missed = @board.expire(@hour)
+  for load in report.missed { _ = @reasons.swap_remove(load) }
+  report.margin = @board.books.margin
+  report
+}
+
+// The number of hours that have been run.
+export fn Simulation.now(self) -> Int { @hour }
+
+export fn Simulation.books(self) -> Books { @board.books }
+
+export fn Simulation.status(self, load: LoadId) -> Status fails Problem {
+  if not @board.has(load) { fail :unknown_load(load) }
+  @board.status(load)
+}
+
+fn Simulation.check_carrier(self, carrier: CarrierId) fails Problem {
+  if not 0 <= Int(carrier) < @trucks.size { fail :unknown_carrier(carrier) }
+}
+
+// An offer that a carrier would take, and how much more it pays than the carrier asks.
+data Candidate { offer: Offer, gain: Usd }
+
+// Has a carrier accept the best offer that's good enough, and refuse the others.
+fn Simulation.answer(edit self, carrier: CarrierId, offers: [Offer], edit report: Report) {
+  var candidates = List<Candidate>()
+  for offer in offers {
+    is_for_carrier = offer.to is none or offer.to == carrier
+    if not is_for_carrier or @board.status(offer.load) != :offered(offer) { continue }
+
+    match @trucks[Int(carrier)].weigh(@highways, @hour, @board.load(offer.load).freight) {
+      :refuses(reason) => @refuse(Refusal { load: offer.load, carrier, reason }, edit report)
+      :asks(quote) => match quote.objection(offer.pay) {
+        some(reason) => @refuse(Refusal { load: offer.load, carrier, reason }, edit report)
+        none => candidates.push(Candidate { offer, gain: offer.pay - quote.asking })
+      }
+    }
+  }
+
+  best = candidates.max_by(candidate => candidate.gain) else return
+  for other in candidates {
+    if other == best { continue }
+    @refuse(Refusal { load: other.offer.load, carrier, reason: :better_load }, edit report)
+  }
+
+  @accept(carrier, best.offer, edit report)
+}
+
+fn Simulation.refuse(edit self, refusal: Refusal, edit report: Report) {
+  edit reasons = @reasons.get_or_insert(refusal.load, Map())
+  if reasons.get(refusal.carrier) == refusal.reason { return }
+  reasons[refusal.carrier] = refusal.reason
+  report.refusals.push(refusal)
+}
+
+fn Simulation.accept(edit self, carrier: CarrierId, offer: Offer, edit report: Report) {
+  booking = Booking { load: offer.load, carrier, pay: offer.pay }
+  Load { freight, pickup_delay, delivery_delay, .. } = @board.load(offer.load)
+  trip = Trip { booking, pay: offer.pay, freight, pickup_delay, delivery_delay }
+
+  @trucks[Int(carrier)].start(@highways, @hour, trip)
+  @board.book(booking)
+  _ = @reasons.swap_remove(offer.load)
+  report.acceptances.push(booking)
+}
+
+fn Simulation.move(edit self, carrier: CarrierId, edit report: Report) {
+  held = @trucks[Int(carrier)].booking()
+  progress = @trucks[Int(carrier)].pass_hour(@highways, @hour)
+  booking = held else return
+
+  match progress {
+    :nothing => {}
+    :loaded => report.pickups.push(booking)
+    :unloaded(hours_late) => report.deliveries.push(@board.settle(booking, hours_late))
+  }
+}

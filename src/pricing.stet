@@ -28,6 +28,8 @@ pub type Reason =
   | long_wait
   // The pay would do, but for the poor freight where the load ends.
   | poor_reload
+  // The pay would do, but it prefers another load.
+  | better_load
 
 // The least that a carrier would take for a load, and the parts that it's made of.
 pub data Quote {

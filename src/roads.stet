@@ -1,5 +1,6 @@
 // The shortest routes between cities, and a truck's progress along them.
 
+import ./problem { Problem }
 import ./units { CityId, Miles, max_miles }
 
 // A two-way road.
@@ -12,24 +13,12 @@ pub fn Place.in_city(city: CityId) -> Place { Place { from: city, to: city, mile
 
 pub fn Place.is_in(self, city: CityId) -> Bool { @to == city and @miles_left == 0 }
 
-pub type BadRoads = unknown_city(CityId) | no_route(CityId, CityId)
-
-BadRoads is Shown {
-  fn text(self) -> Text {
-    match self {
-      :unknown_city(city) => "a road leads to city {Int(city)}, which doesn't exist"
-      :no_route(from, to) =>
-        "no route of at most {max_miles} miles joins cities {Int(from)} and {Int(to)}"
-    }
-  }
-}
-
 type Route { miles: Int, next: CityId }
 
 // Has a route from every city to every other.
 pub type Atlas { routes: List<List<Route>> }
 
-pub fn Atlas.new(cities: Size, roads: [Road]) -> Atlas fails BadRoads {
+pub fn Atlas.new(cities: Size, roads: [Road]) -> Atlas fails Problem {
   var routes = List.filled_by(cities, from => List.filled_by(cities, to => Route {
     miles: if from == to { 0 } else { max_miles + 1 },
     next: CityId(to),

@@ -1,0 +1,150 @@
+import ./src/carrier { Carrier }
+import ./src/freight { Appointment }
+import ./src/samples {
+  akron, berea, cairo, carrier_in, cities_with, dover, dry_freight, sample_roads, stop,
+}
+import ./src/units { CityId }
+
+const ann = CarrierId(0)
+const bob = CarrierId(1)
+
+// There's no other freight, so a carrier asks $1 a mile and $10 an hour. For Akron to Cairo, that's
+// $650 from a rested driver in Akron.
+fn scenario_with(carriers: [Carrier]) -> Scenario {
+  Scenario { cities: cities_with([]), roads: sample_roads(), carriers }
+}
+
+fn game_with(carriers: [Carrier]) -> Simulation { Simulation.new(scenario_with(carriers)) }
+
+fn load_for(pickup: Appointment = stop(akron), delivery: Appointment = stop(cairo)) -> Load {
+  Load { freight: dry_freight(pickup, delivery), customer_pays: 1_000, late_fee_per_hour: 10 }
+}
+
+fn Simulation.broadcast(edit self, load: Load, pay: Price) -> LoadId {
+  id = @post(load)
+  @offer(id, pay, none)
+  id
+}
+
+// Runs some hours, and joins their reports.
+fn Simulation.run(edit self, hours: Int) -> Report {
+  var all = Report {}
+  for _ in 0..hours {
+    report = @advance()
+    all.acceptances += report.acceptances
+    all.refusals += report.refusals
+    all.pickups += report.pickups
+    all.deliveries += report.deliveries
+    all.missed += report.missed
+    all.margin = report.margin
+  }
+
+  all
+}
+
+test "a fair offer is accepted, hauled and paid for once" {
+  var game = game_with([carrier_in(akron)])
+  load = game.broadcast(load_for(), 650)
+  booking = Booking { load, carrier: ann, pay: 650 }
+  expect game.advance() == Report { acceptances: [booking] }
+  expect game.run(13) == Report { pickups: [booking] }
+
+  delivery = Delivery {
+    load,
+    carrier: ann,
+    hours_late: 0,
+    revenue: 1_000,
+    carrier_pay: 650,
+    margin: 350,
+  }
+
+  expect game.advance() == Report { deliveries: [delivery], margin: 350 }
+  expect game.run(50) == Report { margin: 350 }
+  expect game.status(load) == :delivered(delivery)
+}
+
+test "a refusal is reported once for each offer and reason, until the load is missed" {
+  var game = game_with([carrier_in(berea)])
+  load = game.broadcast(load_for(stop(akron, 0, 5)), 100)
+  expect game.run(2).refusals.map(each => each.reason) == [:low_pay]
+
+  game.offer(load, 200, none)
+  report = game.run(4)
+  expect report.refusals.map(each => each.reason) == [:low_pay, :misses_pickup]
+  expect report.missed == [load] and game.status(load) == :missed
+}
+
+test "a standing offer is accepted once the wait is short enough" {
+  var game = game_with([carrier_in(akron)])
+  load = game.broadcast(load_for(stop(akron, 20)), 700)
+  expect game.run(15) == Report { refusals: [Refusal { load, carrier: ann, reason: :long_wait }] }
+  expect game.advance().acceptances.size == 1
+}
+
+test "when several carriers want a load, one gets it, and not always the same one" {
+  var winners = Set<CarrierId>()
+  for seed in 0..20 {
+    var game = Simulation.new(Scenario { ..scenario_with(List.filled(3, carrier_in(akron))), seed })
+    _ = game.broadcast(load_for(), 900)
+    report = game.run(40)
+    expect report.acceptances.size == 1 and report.deliveries.size == 1
+    winners.add(report.acceptances[0].carrier)
+  }
+
+  expect winners.size == 3
+}
+
+test "an offer to one carrier isn't seen by the others" {
+  var game = game_with([carrier_in(akron), carrier_in(akron, :flatbed)])
+  load = game.post(load_for())
+  game.offer(load, 900, bob)
+  expect game.run(5)
+    == Report { refusals: [Refusal { load, carrier: bob, reason: :wrong_trailer }] }
+}
+
+test "a carrier takes the load that gains it most, and not the one that pays most" {
+  var game = game_with([carrier_in(akron)])
+  long = game.broadcast(load_for(), 700)
+  short = game.broadcast(load_for(delivery: stop(berea)), 300)
+  report = game.run(2)
+  expect report.acceptances.map(each => each.load) == [short]
+  expect report.refusals.map(each => (each.load, each.reason))
+    == [(long, :better_load), (long, :busy)]
+}
+
+test "carriers can't see a dock delay coming, and the broker pays for the lateness" {
+  var game = game_with([carrier_in(berea)])
+  _ = game.broadcast(Load { ..load_for(stop(berea), stop(dover, 0, 31)), pickup_delay: 4 }, 1_500)
+  [delivery] = game.run(60).deliveries else panic("it's delivered once")
+  expect (delivery.hours_late, delivery.revenue, delivery.margin) == (4, 960, -540)
+}
+
+test "an offer can be withdrawn until it's accepted" {
+  var game = game_with([carrier_in(akron)])
+  load = game.broadcast(load_for(), 900)
+  game.withdraw(load)
+  expect game.advance() == Report {}
+
+  game.offer(load, 900, none)
+  _ = game.advance()
+  expect game.withdraw(load) fails :not_open(_)
+  expect game.offer(load, 950, none) fails :not_open(_)
+}
+
+test "mistaken calls are turned down" {
+  nowhere = CityId(each(-1, 4))
+  expect game_with([carrier_in(nowhere)]) fails :unknown_city(_)
+  expect Simulation.new(Scenario {
+    ..scenario_with([]),
+    cities: cities_with([(akron, nowhere, 1)]),
+  }) fails :unknown_city(_)
+
+  var game = game_with([carrier_in(akron)])
+  expect game.post(load_for(stop(nowhere))) fails :unknown_city(_)
+  expect game.post(load_for(delivery: stop(nowhere))) fails :unknown_city(_)
+  expect game.offer(LoadId(0), 1, none) fails :unknown_load(_)
+  expect game.offer(game.post(load_for()), 1, bob) fails :unknown_carrier(_)
+
+  _ = game.advance()
+  expect game.post(load_for(stop(akron, 0, 0))) fails :pickup_closed
+}
