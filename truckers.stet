@@ -5,10 +5,11 @@ import ./src/board { Board, Booking, Books, Delivery, Load, Offer, Status }
 import ./src/forecast { Highways }
 import ./src/pricing { Reason }
 import ./src/problem { Problem }
-import ./src/roads { Atlas }
+import ./src/rest { Duty }
+import ./src/roads { Atlas, Place }
 import ./src/scenario { Scenario }
-import ./src/truck { Trip, Truck }
-import ./src/units { CarrierId, LoadId, Price, Usd }
+import ./src/truck { Stage, Trip, Truck, Verdict }
+import ./src/units { CarrierId, CityId, LoadId, Price, Usd }
 
 pub data Refusal { load: LoadId, carrier: CarrierId, reason: Reason }
 
@@ -25,6 +26,19 @@ pub data Report {
   missed: List<LoadId> = [],
   // The broker's margin since the game began.
   margin: Usd = 0,
+}
+
+// What a screen needs to show a truck.
+pub data TruckView {
+  place: Place,
+  // How the driver spent the last hour.
+  duty: Duty,
+  // How many hours in a row the driver could drive now.
+  driving_left: Int,
+  // How far along its trip it is. It's none if it has no load.
+  stage: Stage?,
+  // The trainee's load that it has, if any.
+  load: LoadId?,
 }
 
 // A game in progress.
@@ -49,10 +63,8 @@ export fn Simulation.new(scenario: Scenario) -> Simulation fails Problem {
 
 // Takes on a customer's load. Carriers don't see it until it's offered.
 export fn Simulation.post(edit self, load: Load) -> LoadId fails Problem {
-  for city in [load.freight.pickup.city, load.freight.delivery.city] {
-    if not @highways.atlas.has(city) { fail :unknown_city(city) }
-  }
-
+  @check_city(load.freight.pickup.city)
+  @check_city(load.freight.delivery.city)
   if load.freight.pickup.closes < @hour { fail :pickup_closed }
   @board.post(load)
 }
@@ -100,6 +112,37 @@ export fn Simulation.books(self) -> Books { @board.books }
 export fn Simulation.status(self, load: LoadId) -> Status fails Problem {
   if not @board.has(load) { fail :unknown_load(load) }
   @board.status(load)
+}
+
+export fn Simulation.truck(self, carrier: CarrierId) -> TruckView fails Problem {
+  @check_carrier(carrier)
+  truck = @trucks[Int(carrier)]
+  TruckView {
+    place: truck.place,
+    duty: truck.last_duty,
+    driving_left: truck.logbook.driving_left(),
+    stage: truck.trip?.stage,
+    load: truck.booking()?.load,
+  }
+}
+
+// Returns what a carrier would ask for a load this hour, or why it wouldn't take it at any price.
+// A real broker can't see this, so it's for hints and debriefs.
+export fn Simulation.quote(self, load: LoadId, carrier: CarrierId) -> Verdict fails Problem {
+  if not @status(load).needs_carrier() { fail :not_open(load) }
+  @check_carrier(carrier)
+  @trucks[Int(carrier)].weigh(@highways, @hour, @board.load(load).freight)
+}
+
+// The length of the shortest route between two cities.
+export fn Simulation.miles(self, from: CityId, to: CityId) -> Int fails Problem {
+  @check_city(from)
+  @check_city(to)
+  @highways.atlas.miles(from, to)
+}
+
+fn Simulation.check_city(self, city: CityId) fails Problem {
+  if not @highways.atlas.has(city) { fail :unknown_city(city) }
 }
 
 fn Simulation.check_carrier(self, carrier: CarrierId) fails Problem {

@@ -3,7 +3,6 @@ import ./src/freight { Appointment }
 import ./src/samples {
   akron, berea, cairo, carrier_in, cities_with, dover, dry_freight, sample_roads, stop,
 }
-import ./src/units { CityId }
 
 const ann = CarrierId(0)
 const bob = CarrierId(1)
@@ -131,6 +130,29 @@ test "an offer can be withdrawn until it's accepted" {
   expect game.offer(load, 950, none) fails :not_open(_)
 }
 
+test "a quote is the least that the carrier accepts" {
+  var game = game_with([carrier_in(berea)])
+  load = game.post(load_for())
+  :asks(quote) = game.quote(load, ann) else panic("it can take the load")
+  is_enough = each(true, false)
+  game.offer(load, Price(if is_enough { quote.asking } else { quote.asking - 0.01 }), ann)
+  expect game.advance().acceptances.is_empty() == not is_enough
+}
+
+test "the game can show where a truck is and what it's doing" {
+  var game = game_with([carrier_in(akron)])
+  load = game.broadcast(load_for(), 900)
+  _ = game.run(5)
+  expect game.miles(akron, cairo) == 500
+  expect game.truck(ann) == TruckView {
+    place: Place { from: berea, to: cairo, miles_left: 350 },
+    duty: :driving,
+    driving_left: 5,
+    stage: :to_delivery,
+    load,
+  }
+}
+
 test "mistaken calls are turned down" {
   nowhere = CityId(each(-1, 4))
   expect game_with([carrier_in(nowhere)]) fails :unknown_city(_)
@@ -142,6 +164,8 @@ test "mistaken calls are turned down" {
   var game = game_with([carrier_in(akron)])
   expect game.post(load_for(stop(nowhere))) fails :unknown_city(_)
   expect game.post(load_for(delivery: stop(nowhere))) fails :unknown_city(_)
+  expect game.miles(akron, nowhere) fails :unknown_city(_)
+  expect game.truck(bob) fails :unknown_carrier(_)
   expect game.offer(LoadId(0), 1, none) fails :unknown_load(_)
   expect game.offer(game.post(load_for()), 1, bob) fails :unknown_carrier(_)
 
