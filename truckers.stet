@@ -39,6 +39,9 @@ pub data TruckView {
   stage: Stage?,
   // The trainee's load that it has, if any.
   load: LoadId?,
+  // The hours that it has spent away since its last time off at home.
+  hours_away: Int,
+  is_on_home_time: Bool,
 }
 
 // A game in progress.
@@ -123,6 +126,8 @@ export fn Simulation.truck(self, carrier: CarrierId) -> TruckView fails Problem 
     driving_left: truck.logbook.driving_left(),
     stage: truck.trip?.stage,
     load: truck.booking()?.load,
+    hours_away: truck.hours_away,
+    is_on_home_time: truck.is_on_home_time(),
   }
 }
 

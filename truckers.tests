@@ -1,5 +1,7 @@
 import ./src/carrier { Carrier }
 import ./src/freight { Appointment }
+import ./src/pricing { Quote }
+import ./src/units { Hours }
 import ./src/samples {
   akron, berea, cairo, carrier_in, cities_with, dover, dry_freight, sample_roads, stop,
 }
@@ -150,12 +152,64 @@ test "the game can show where a truck is and what it's doing" {
     driving_left: 5,
     stage: :to_delivery,
     load,
+    hours_away: 5,
+    is_on_home_time: false,
   }
+}
+
+// It lives in Akron, and is out for 100 hours at a time.
+fn homebody(city: CityId, starting_hours_away: Hours) -> Carrier {
+  Carrier {
+    ..carrier_in(city),
+    tour_hours: 100,
+    home_hours: 24,
+    home_pull: 0.50,
+    starting_hours_away,
+  }
+}
+
+fn asked_by(carrier: Carrier, load: Load) -> Quote {
+  var game = game_with([carrier])
+  :asks(quote) = game.quote(game.post(load), ann) else panic("it can take the load")
+  quote
+}
+
+test "the longer a driver is away, the more it asks to go further, and the less to go home" {
+  // Either trip is 500 miles, and takes 15 hours.
+  (outward, homeward) = (load_for(stop(cairo), stop(dover)), load_for(stop(cairo), stop(akron)))
+  expect asked_by(homebody(cairo, 5), outward).asking == 650 + 50
+  expect asked_by(homebody(cairo, 5), homeward).asking == 650 - 50
+  expect asked_by(homebody(cairo, 25), outward).asking == 650 + 100
+  expect asked_by(homebody(cairo, 25), homeward).asking == 650 - 100
+
+  // Once it's due home, the 1,000 miles there and back count too.
+  expect asked_by(homebody(cairo, 105), outward).home == 900
+  expect asked_by(homebody(cairo, 105), homeward).home == -300
+}
+
+test "a driver who's due home refuses a fair load, drives home, and stays for its time off" {
+  var game = game_with([homebody(berea, 100)])
+  _ = game.broadcast(load_for(stop(berea)), 600)
+  expect game.run(2).refusals.map(each => each.reason) == [:wants_home]
+  expect game.truck(ann).place == Place.in_city(akron) and game.truck(ann).is_on_home_time
+
+  _ = game.broadcast(load_for(), 5_000)
+  report = game.run(24)
+  expect report.acceptances.is_empty() and report.refusals.all(each => each.reason == :home_time)
+  expect game.truck(ann).hours_away == 0
+  expect game.advance().acceptances.size == 1
+}
+
+test "waiting at home isn't time away" {
+  var game = game_with([homebody(akron, 10), homebody(berea, 10)])
+  _ = game.run(5)
+  expect game.truck(ann).hours_away == 10 and game.truck(bob).hours_away == 15
 }
 
 test "mistaken calls are turned down" {
   nowhere = CityId(each(-1, 4))
   expect game_with([carrier_in(nowhere)]) fails :unknown_city(_)
+  expect game_with([Carrier { ..carrier_in(akron), home: nowhere }]) fails :unknown_city(_)
   expect Simulation.new(Scenario {
     ..scenario_with([]),
     cities: cities_with([(akron, nowhere, 1)]),

@@ -12,29 +12,35 @@ pub type Reason =
   | too_heavy
   // It already has freight on board, or is at a dock.
   | busy
+  // It's taking its time off at home.
+  | home_time
   // It couldn't make the pickup, even if it never rested.
   | misses_pickup
   // It couldn't make the delivery, even if it never rested.
   | misses_delivery
   // It could only be on time by breaking the rest rules.
   | needs_rest
-  // The pay is too low, and no single extra accounts for that.
+  // The pay wouldn't do even without the extras below, or doesn't cover the cost of the miles.
   | low_pay
-  // The pay would do, but for the empty run to the pickup.
+  // The pay doesn't cover the extras, and the largest is the empty run to the pickup.
   | empty_miles
-  // The pay would do, but for the extra rest that this driver needs.
+  // The largest extra is the rest that this driver needs, beyond what's usual.
   | tired
-  // The pay would do, but for the wait for the appointments.
+  // The largest extra is the wait for the appointments.
   | long_wait
-  // The pay would do, but for the poor freight where the load ends.
+  // The largest extra is for the poor freight where the load ends.
   | poor_reload
+  // The largest extra is for the wish to get home.
+  | wants_home
   // The pay would do, but it prefers another load.
   | better_load
 
 // The least that a carrier would take for a load, and the parts that it's made of.
 pub data Quote {
-  // The sum of the parts, or the cost of running the miles if that's more.
+  // The sum of the parts from `haul` on, or `running_cost` if that's more.
   asking: Usd,
+  // What it costs the carrier to run the miles, empty and loaded.
+  running_cost: Usd,
   // The loaded miles, and the time for them, the docks and the usual rest.
   haul: Usd,
   // The miles and time to reach the pickup.
@@ -45,10 +51,18 @@ pub data Quote {
   waiting: Usd,
   // How much worse the next likely load is at the far end than here. It's negative if it's better.
   reload: Usd,
+  // The price of ending further from home. It's negative for a load that goes toward home.
+  home: Usd,
 }
 
 // What a carrier expects if it turns a load down, and if it delivers it.
-pub data Outlook { here: LikelyLoad?, after: LikelyLoad? }
+pub data Outlook {
+  here: LikelyLoad?,
+  after: LikelyLoad?,
+  miles_home_here: Int = 0,
+  miles_home_after: Int = 0,
+  hours_away: Int = 0,
+}
 
 pub fn quote(
   carrier: Carrier,
@@ -73,10 +87,11 @@ pub fn quote(
   extra_rest = hourly * extra_rest_hours
   waiting = hourly * schedule.waiting_hours
   reload = shortfall(outlook.after, hourly) - shortfall(outlook.here, hourly)
+  home = homesickness(carrier, outlook, now, schedule)
 
   running_cost = carrier.cost_per_mile * (schedule.empty_miles + schedule.loaded_miles)
-  asking = max(running_cost, haul + empty_run + extra_rest + waiting + reload)
-  Quote { asking, haul, empty_run, extra_rest, waiting, reload }
+  asking = max(running_cost, haul + empty_run + extra_rest + waiting + reload + home)
+  Quote { asking, running_cost, haul, empty_run, extra_rest, waiting, reload, home }
 }
 
 // How far a load falls short of paying for its hours.
@@ -85,7 +100,18 @@ fn shortfall(likely: LikelyLoad?, hourly: Usd) -> Usd {
   hourly * load.hours - load.profit
 }
 
-// Returns why the pay isn't enough. That's the largest extra, if it covers the whole gap.
+fn homesickness(carrier: Carrier, outlook: Outlook, now: Int, schedule: Schedule) -> Usd {
+  further = outlook.miles_home_after - outlook.miles_home_here
+
+  // A driver who's due home also minds a detour, or it could circle its home forever.
+  detour = schedule.empty_miles + schedule.loaded_miles + further
+  miles = if carrier.is_due_home(outlook.hours_away) { further + detour } else { further }
+
+  away_by_then = outlook.hours_away + schedule.ends - now
+  (carrier.home_pull * miles * away_by_then).div(carrier.tour_hours, :down)
+}
+
+// Returns why the pay isn't enough. That's the largest extra, if the extras account for the gap.
 pub fn Quote.objection(self, pay: Usd) -> Reason? {
   claim (result is none) == (pay >= @asking)
 
@@ -95,8 +121,12 @@ pub fn Quote.objection(self, pay: Usd) -> Reason? {
     (:tired, @extra_rest),
     (:long_wait, @waiting),
     (:poor_reload, @reload),
+    (:wants_home, @home),
   ]
 
-  (reason, largest) = extras.max_by(((_, cost)) => cost) else panic("the list isn't empty")
-  if largest >= @asking - pay { reason } else { :low_pay }
+  without_extras = @haul + extras.sum(((_, cost)) => min(cost, 0))
+  if pay < without_extras or pay < @running_cost { return :low_pay }
+
+  (reason, _) = extras.max_by(((_, cost)) => cost) else panic("the list isn't empty")
+  reason
 }

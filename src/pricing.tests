@@ -62,3 +62,9 @@ test "poor freight at the far end costs extra, and good freight earns a discount
 test "no discount takes the price below the cost of the miles" {
   expect quote_for(stop(akron), Outlook { here: none, after: paying(9_000, 20) }).asking == 500
 }
+
+test "when it takes two extras to explain a refusal, the larger is named" {
+  both = quote_for(stop(berea, opens: 22))
+  expect (both.haul, both.empty_run, both.waiting) == (520, 120, 200)
+  expect both.objection(520) == :long_wait
+}

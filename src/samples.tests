@@ -32,9 +32,17 @@ pub fn dry_freight(pickup: Appointment, delivery: Appointment) -> Freight {
   Freight { needs: :dry_van, pounds: 40_000, pickup, delivery }
 }
 
-// It costs $1 a mile to run, and wants $10 an hour.
+// It costs $1 a mile to run, wants $10 an hour, and doesn't miss its home in Akron.
 pub fn carrier_in(city: CityId, trailer: Trailer = :dry_van) -> Carrier {
-  Carrier { rig: Rig { trailer }, starts_in: city, cost_per_mile: 1, min_hourly: 10 }
+  Carrier {
+    rig: Rig { trailer },
+    home: akron,
+    starts_in: city,
+    cost_per_mile: 1,
+    min_hourly: 10,
+    tour_hours: 10_000,
+    home_pull: 0,
+  }
 }
 
 // The four cities, with a lane for dry vans for each (from, to, pay). It's offered every 6 hours.

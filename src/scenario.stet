@@ -19,7 +19,7 @@ pub data Scenario {
 // Returns a city that a lane or a carrier names but that isn't in the list, if there is one.
 pub fn Scenario.unknown_city(self) -> CityId? {
   mentioned = @cities.flat_map(city => city.lanes.map(lane => lane.to))
-    + @carriers.map(carrier => carrier.starts_in)
+    + @carriers.flat_map(carrier => [carrier.home, carrier.starts_in])
 
   mentioned.first_where(city => not 0 <= Int(city) < @cities.size)
 }

@@ -37,8 +37,11 @@ pub type Truck {
   pub readonly logbook: Logbook,
   pub readonly last_duty: Duty = :off,
   pub readonly trip: Trip? = none,
+  pub readonly hours_away: Int,
   // The carrier's next likely load from each city.
   likely: List<LikelyLoad?>,
+  // How much of its time off at home it has had so far.
+  hours_at_home: Int = 0,
 }
   // **Rest.** A truck only moves in an hour that's logged as driving.
   claim every pub method except [pass_hour] {
@@ -51,11 +54,18 @@ pub fn Truck.new(carrier: Carrier, cities: [City], highways: Highways, rules: Re
     place: Place.in_city(carrier.starts_in),
     logbook: Logbook.new(rules),
     likely: likely_loads(carrier, cities, highways, rules),
+    hours_away: carrier.starting_hours_away,
   }
 }
 
 // The trainee's load that this truck has, if any.
 pub fn Truck.booking(self) -> Booking? { (try @trip).booking }
+
+fn Truck.is_parked_at_home(self) -> Bool { @trip is none and @place.is_in(@carrier.home) }
+
+pub fn Truck.is_on_home_time(self) -> Bool {
+  @is_parked_at_home() and @carrier.is_due_home(@hours_away)
+}
 
 // Whether the freight fits, and there's a legal way to keep its appointments.
 pub spec fn Truck.can_take(self, highways: Highways, now: Int, freight: Freight) -> Bool {
@@ -71,6 +81,7 @@ pub fn Truck.weigh(self, highways: Highways, now: Int, freight: Freight) -> Verd
   if not can_haul(@carrier.rig.trailer, freight.needs) { return :refuses(:wrong_trailer) }
   if freight.pounds > @carrier.rig.max_pounds { return :refuses(:too_heavy) }
   if @trip is not none { return :refuses(:busy) }
+  if @is_on_home_time() { return :refuses(:home_time) }
 
   match forecast(highways, now, @place, @logbook, freight) {
     :misses_pickup => :refuses(:misses_pickup)
@@ -80,6 +91,9 @@ pub fn Truck.weigh(self, highways: Highways, now: Int, freight: Freight) -> Verd
       outlook = Outlook {
         here: @likely[Int(@place.to)],
         after: @likely[Int(freight.delivery.city)],
+        miles_home_here: highways.atlas.miles_from(@place, @carrier.home),
+        miles_home_after: highways.atlas.miles(freight.delivery.city, @carrier.home),
+        hours_away: @hours_away,
       }
 
       :asks(quote(@carrier, outlook, now, schedule, highways, @logbook.rules))
@@ -102,8 +116,14 @@ pub fn Truck.pass_hour(edit self, highways: Highways, now: Int) -> Progress {
 
   claim @booking() == if result is :unloaded(_) { none } else { (old self).booking() }
 
+  if @is_on_home_time() {
+    @stay_home()
+    return :nothing
+  }
+
+  if not @is_parked_at_home() { @hours_away += 1 }
   var trip = @trip else {
-    @look_for_freight(highways)
+    @head_for(highways, @goal_when_empty())
     return :nothing
   }
 
@@ -138,9 +158,16 @@ fn Trip.unload(edit self, now: Int) -> Progress {
   :unloaded(@hours_late)
 }
 
-// An empty truck goes to where its next likely load is.
-fn Truck.look_for_freight(edit self, highways: Highways) {
-  @head_for(highways, @likely[Int(@place.to)]?.found_in else @place.to)
+// An empty truck goes home if it's due there, and otherwise to where its next likely load is.
+fn Truck.goal_when_empty(self) -> CityId {
+  if @carrier.is_due_home(@hours_away) { return @carrier.home }
+  @likely[Int(@place.to)]?.found_in else @place.to
+}
+
+fn Truck.stay_home(edit self) {
+  @log(:off)
+  @hours_at_home += 1
+  if @hours_at_home >= @carrier.home_hours { (@hours_away, @hours_at_home) = (0, 0) }
 }
 
 // Drives for an hour toward a city, or rests if it's there or the rules say to.

@@ -54,7 +54,8 @@ pub fn scenario(seed: i64) -> Scenario {
     let roads = ROADS.map(|(from, to, miles)| Road { from: CityId(from), to: CityId(to), miles });
     let carriers = (0..CARRIERS.len() as i64).map(|number| {
         let rig = Rig::with_defaults(trailer(number as usize));
-        Carrier::with_defaults(rig, CityId(number % 6))
+        let (home, starts_in) = (CityId(number / 2), CityId(number % 6));
+        Carrier { starting_hours_away: number * 12, ..Carrier::with_defaults(rig, home, starts_in) }
     });
 
     Scenario { seed, ..Scenario::with_defaults(cities, roads.to_vec(), carriers.collect()) }
