@@ -3,6 +3,7 @@
 import random
 import ./src/board { Board, Booking, Books, Delivery, Load, Offer, Status }
 import ./src/forecast { Highways }
+import ./src/market { City }
 import ./src/pricing { Reason }
 import ./src/problem { Problem }
 import ./src/rest { Duty }
@@ -46,6 +47,7 @@ pub data TruckView {
 
 // A game in progress.
 pub type Simulation {
+  cities: List<City>,
   highways: Highways,
   trucks: List<Truck>,
   board: Board,
@@ -61,7 +63,13 @@ export fn Simulation.new(scenario: Scenario) -> Simulation fails Problem {
   atlas = Atlas.new(scenario.cities.size, scenario.roads)
   highways = Highways { atlas, speed: scenario.speed }
   trucks = scenario.carriers.map(each => Truck.new(each, scenario.cities, highways, scenario.rules))
-  Simulation { highways, trucks, board: Board.new(), rng: random.new(scenario.seed) }
+  Simulation {
+    cities: scenario.cities,
+    highways,
+    trucks,
+    board: Board.new(),
+    rng: random.new(scenario.seed),
+  }
 }
 
 // Takes on a customer's load. Carriers don't see it until it's offered.
@@ -154,32 +162,60 @@ fn Simulation.check_carrier(self, carrier: CarrierId) fails Problem {
   if not 0 <= Int(carrier) < @trucks.size { fail :unknown_carrier(carrier) }
 }
 
-// An offer that a carrier would take, and how much more it pays than the carrier asks.
-data Candidate { offer: Offer, gain: Usd }
+// A load that a carrier would take, and how much more it pays than the carrier asks.
+data Candidate { trip: Trip, gain: Usd }
 
-// Has a carrier accept the best offer that's good enough, and refuse the others.
+// Has a carrier take the best load that pays enough, and refuse the trainee's other offers.
 fn Simulation.answer(edit self, carrier: CarrierId, offers: [Offer], edit report: Report) {
   var candidates = List<Candidate>()
   for offer in offers {
     is_for_carrier = offer.to is none or offer.to == carrier
     if not is_for_carrier or @board.status(offer.load) != :offered(offer) { continue }
 
-    match @trucks[Int(carrier)].weigh(@highways, @hour, @board.load(offer.load).freight) {
+    match @consider(carrier, @trip_for(offer, carrier)) {
+      :wants(candidate) => candidates.push(candidate)
       :refuses(reason) => @refuse(Refusal { load: offer.load, carrier, reason }, edit report)
-      :asks(quote) => match quote.objection(offer.pay) {
-        some(reason) => @refuse(Refusal { load: offer.load, carrier, reason }, edit report)
-        none => candidates.push(Candidate { offer, gain: offer.pay - quote.asking })
-      }
     }
+  }
+
+  if @draw_rival_trip(carrier) is some(trip) and @consider(carrier, trip) is :wants(candidate) {
+    candidates.push(candidate)
   }
 
   best = candidates.max_by(candidate => candidate.gain) else return
   for other in candidates {
-    if other == best { continue }
-    @refuse(Refusal { load: other.offer.load, carrier, reason: :better_load }, edit report)
+    if other.trip.booking is some(booking) and other != best {
+      @refuse(Refusal { load: booking.load, carrier, reason: :better_load }, edit report)
+    }
   }
 
-  @accept(carrier, best.offer, edit report)
+  @accept(carrier, best.trip, edit report)
+}
+
+fn Simulation.trip_for(self, offer: Offer, carrier: CarrierId) -> Trip {
+  booking = Booking { load: offer.load, carrier, pay: offer.pay }
+  Load { freight, pickup_delay, delivery_delay, .. } = @board.load(offer.load)
+  Trip { booking, pay: offer.pay, freight, pickup_delay, delivery_delay }
+}
+
+// Other brokers call a carrier about loads from the city that it's in or is about to reach.
+fn Simulation.draw_rival_trip(edit self, carrier: CarrierId) -> Trip? {
+  truck = @trucks[Int(carrier)]
+  city = truck.place.to
+  offer = try @cities[Int(city)].draw_offer(city, truck.carrier.rig, edit @rng)
+  Trip { booking: none, pay: offer.pay, freight: offer.freight }
+}
+
+type Opinion = wants(Candidate) | refuses(Reason)
+
+fn Simulation.consider(self, carrier: CarrierId, trip: Trip) -> Opinion {
+  match @trucks[Int(carrier)].weigh(@highways, @hour, trip.freight) {
+    :refuses(reason) => :refuses(reason)
+    :asks(quote) => match quote.objection(trip.pay) {
+      some(reason) => :refuses(reason)
+      none => :wants(Candidate { trip, gain: trip.pay - quote.asking })
+    }
+  }
 }
 
 fn Simulation.refuse(edit self, refusal: Refusal, edit report: Report) {
@@ -189,14 +225,11 @@ fn Simulation.refuse(edit self, refusal: Refusal, edit report: Report) {
   report.refusals.push(refusal)
 }
 
-fn Simulation.accept(edit self, carrier: CarrierId, offer: Offer, edit report: Report) {
-  booking = Booking { load: offer.load, carrier, pay: offer.pay }
-  Load { freight, pickup_delay, delivery_delay, .. } = @board.load(offer.load)
-  trip = Trip { booking, pay: offer.pay, freight, pickup_delay, delivery_delay }
-
+fn Simulation.accept(edit self, carrier: CarrierId, trip: Trip, edit report: Report) {
   @trucks[Int(carrier)].start(@highways, @hour, trip)
+  booking = trip.booking else return
   @board.book(booking)
-  _ = @reasons.swap_remove(offer.load)
+  _ = @reasons.swap_remove(booking.load)
   report.acceptances.push(booking)
 }
 

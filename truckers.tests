@@ -206,6 +206,39 @@ test "waiting at home isn't time away" {
   expect game.truck(ann).hours_away == 10 and game.truck(bob).hours_away == 15
 }
 
+// Other brokers offer a run each way between Akron and Cairo, every hour.
+fn busy_scenario(carriers: [Carrier], pay: Price) -> Scenario {
+  var cities = cities_with([(akron, cairo, pay), (cairo, akron, pay)])
+  for edit city in cities {
+    for edit lane in city.lanes { lane.loads_per_week = 168 }
+  }
+
+  Scenario { ..scenario_with(carriers), cities }
+}
+
+test "a carrier leaves with another broker's better load, which isn't on the trainee's books" {
+  var game = Simulation.new(busy_scenario([carrier_in(akron)], 3_000))
+  load = game.broadcast(load_for(stop(akron, 0, 5)), 700)
+  report = game.run(6)
+  expect report.refusals.map(each => each.reason) == [:low_pay, :busy] and report.missed == [load]
+  expect game.truck(ann).stage == :to_delivery and game.truck(ann).load is none
+  expect game.run(100) == Report {}
+}
+
+test "a carrier passes up other brokers' loads that don't pay enough" {
+  var game = Simulation.new(busy_scenario([carrier_in(akron)], 500))
+  _ = game.run(100)
+  expect game.truck(ann).stage is none and game.truck(ann).place == Place.in_city(akron)
+}
+
+test "a carrier with steady work elsewhere still gets home" {
+  var game = Simulation.new(busy_scenario([Carrier { ..homebody(akron, 0), home: berea }], 1_500))
+  while not game.truck(ann).is_on_home_time {
+    expect game.now() < 300
+    _ = game.advance()
+  }
+}
+
 test "mistaken calls are turned down" {
   nowhere = CityId(each(-1, 4))
   expect game_with([carrier_in(nowhere)]) fails :unknown_city(_)

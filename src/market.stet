@@ -1,15 +1,19 @@
 // The freight that carriers can get from other brokers, and what they expect of it.
 
+import random
 import ./carrier { Carrier }
 import ./forecast { Highways }
-import ./freight { Trailer, can_haul }
+import ./freight { Appointment, Freight, Rig, Trailer, can_haul }
 import ./rest { RestRules }
-import ./units { CityId, Price, Usd }
+import ./units { CityId, Price, Usd, last_hour }
 
 const hours_per_week = 168
 
 // How long other brokers' loads take at each dock.
 const usual_dock_hours = 2
+
+// How far a load's pay can be from its lane's average.
+const pay_spread_percent = 20
 
 pub type LoadsPerWeek = Int where 1 <= it <= hours_per_week
 
@@ -25,6 +29,34 @@ pub data Lane {
 
 // A city with no lanes has no freight but the trainee's.
 pub data City { lanes: List<Lane> }
+
+// A load from another broker. The carrier has to take it or leave it within the hour.
+pub data RivalOffer { freight: Freight, pay: Usd }
+
+// Draws this hour's offer to a truck in the city `from`, if there is one.
+pub fn City.draw_offer(self, from: CityId, rig: Rig, edit rng: random.Rng) -> RivalOffer? {
+  var ticket = rng.below(max(hours_per_week, @weekly_loads(rig)))
+  for lane in @lanes {
+    if not can_haul(rig.trailer, lane.needs) { continue }
+    ticket -= lane.loads_per_week
+    if ticket >= 0 { continue }
+
+    percent = 100 - pay_spread_percent + rng.below(2 * pay_spread_percent + 1)
+    (pickup, delivery) = (any_time(from), any_time(lane.to))
+    freight = Freight { needs: lane.needs, pounds: rig.max_pounds, pickup, delivery }
+    return RivalOffer { freight, pay: (lane.pay * percent).div(100, :down) }
+  }
+
+  none
+}
+
+fn City.weekly_loads(self, rig: Rig) -> Int {
+  @lanes.sum(lane => if can_haul(rig.trailer, lane.needs) { lane.loads_per_week } else { 0 })
+}
+
+fn any_time(city: CityId) -> Appointment {
+  Appointment { city, opens: 0, closes: last_hour, dock_hours: usual_dock_hours }
+}
 
 // The load that a carrier expects to get next, if it's empty in some city.
 pub data LikelyLoad {

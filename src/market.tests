@@ -32,3 +32,18 @@ test "only lanes that suit the trailer count" {
   expect likely(cities, akron, :reefer) is not none
   expect likely(cities, akron, :flatbed) is none
 }
+
+test "offers come about as often as their lanes say, and pay within a fifth of the average" {
+  var city = copy cities_with([(akron, cairo, 1_000), (akron, berea, 500)])[0], rng = random.new(1)
+  city.lanes[1].loads_per_week = 7
+  city.lanes.push(Lane { to: dover, needs: :flatbed, pay: 3_000, loads_per_week: 100 })
+
+  var pays = Map<CityId, List<Usd>>()
+  for _ in 0..100 * hours_per_week {
+    offer = city.draw_offer(akron, Rig { trailer: :dry_van }, edit rng) else continue
+    pays.get_or_insert(offer.freight.delivery.city, []).push(offer.pay)
+  }
+
+  expect 2_650 < pays[cairo].size < 2_950 and 620 < pays[berea].size < 780 and not pays.has(dover)
+  expect pays[cairo].min() == 800 and pays[cairo].max() == 1_200
+}

@@ -8,7 +8,7 @@ import ./market { City, LikelyLoad, likely_loads }
 import ./pricing { Outlook, Quote, Reason, quote }
 import ./rest { Duty, Logbook, RestRules }
 import ./roads { Place }
-import ./units { CityId, Hours, Price }
+import ./units { CityId, Hours, Usd }
 
 // The first two stages include any wait for the appointment to open.
 pub type Stage = to_pickup | to_delivery | loading | unloading
@@ -17,7 +17,7 @@ pub type Stage = to_pickup | to_delivery | loading | unloading
 pub data Trip {
   // It's none if the load is another broker's.
   booking: Booking?,
-  pay: Price,
+  pay: Usd,
   freight: Freight,
   pickup_delay: Hours = 0,
   delivery_delay: Hours = 0,

@@ -1,8 +1,10 @@
 // The numbers that the game passes in. Their ranges are far beyond any real freight, and are there
 // so that prices and times can't overflow.
 
+pub const last_hour = 1_000_000
+
 // A time, in whole hours since the simulation began.
-pub type Hour = Int where 0 <= it <= 1_000_000
+pub type Hour = Int where 0 <= it <= last_hour
 
 // A length of time.
 pub type Hours = Int where 0 <= it <= 10_000
