@@ -3,6 +3,7 @@
 import random
 import ./src/board { Board, Booking, Books, Delivery, Load, Offer, Status }
 import ./src/forecast { Highways }
+import ./src/freight { Freight }
 import ./src/market { City }
 import ./src/pricing { Reason }
 import ./src/problem { Problem }
@@ -14,11 +15,16 @@ import ./src/units { CarrierId, CityId, LoadId, Price, Usd }
 
 pub data Refusal { load: LoadId, carrier: CarrierId, reason: Reason }
 
+// A load that a carrier accepted and then gave up. It's open again, and needs a new offer.
+pub data Abandonment { load: LoadId, carrier: CarrierId, reason: Reason }
+
 // What happened to the trainee's loads in one hour.
 pub data Report {
   acceptances: List<Booking> = [],
   // A carrier's refusal of an offer is only repeated if its reason has changed.
   refusals: List<Refusal> = [],
+  // A load that's in both this and `acceptances` was accepted first.
+  abandonments: List<Abandonment> = [],
   // The loads that are now on board.
   pickups: List<Booking> = [],
   // The loads that were unloaded and paid for, whether late or on time.
@@ -55,6 +61,7 @@ pub type Simulation {
   hour: Int = 0,
   // The last reason that each carrier gave for refusing each standing offer.
   reasons: Map<LoadId, Map<CarrierId, Reason>> = Map(),
+  abandoned: Set<(LoadId, CarrierId)> = Set(),
 }
 
 // Starts a game at hour 0, with every truck empty and every driver rested.
@@ -96,7 +103,8 @@ export fn Simulation.withdraw(edit self, load: LoadId) fails Problem {
   _ = @reasons.swap_remove(load)
 }
 
-// Runs one hour. The carriers first answer the standing offers, and then drive, work or rest.
+// Runs one hour. The carriers answer the standing offers, then drive, work or rest, and then
+// think again about any load that isn't yet on board.
 export fn Simulation.advance(edit self) -> Report {
   var report = Report {}
 
@@ -107,8 +115,9 @@ export fn Simulation.advance(edit self) -> Report {
   for carrier in order { @answer(carrier, offers, edit report) }
 
   for index in 0..@trucks.size { @move(CarrierId(index), edit report) }
-
   @hour += 1
+  for index in 0..@trucks.size { @reconsider(CarrierId(index), edit report) }
+
   report.missed = @board.expire(@hour)
   for load in report.missed { _ = @reasons.swap_remove(load) }
   report.margin = @board.books.margin
@@ -144,7 +153,7 @@ export fn Simulation.truck(self, carrier: CarrierId) -> TruckView fails Problem 
 export fn Simulation.quote(self, load: LoadId, carrier: CarrierId) -> Verdict fails Problem {
   if not @status(load).needs_carrier() { fail :not_open(load) }
   @check_carrier(carrier)
-  @trucks[Int(carrier)].weigh(@highways, @hour, @board.load(load).freight)
+  @weigh(carrier, load, @board.load(load).freight)
 }
 
 // The length of the shortest route between two cities.
@@ -189,6 +198,7 @@ fn Simulation.answer(edit self, carrier: CarrierId, offers: [Offer], edit report
     }
   }
 
+  @abandon(carrier, :better_load, edit report)
   @accept(carrier, best.trip, edit report)
 }
 
@@ -206,10 +216,16 @@ fn Simulation.draw_rival_trip(edit self, carrier: CarrierId) -> Trip? {
   Trip { booking: none, pay: offer.pay, freight: offer.freight }
 }
 
+// `load` is none if the freight is another broker's.
+fn Simulation.weigh(self, carrier: CarrierId, load: LoadId?, freight: Freight) -> Verdict {
+  if load is some(id) and @abandoned.has((id, carrier)) { return :refuses(:abandoned_before) }
+  @trucks[Int(carrier)].weigh(@highways, @hour, freight)
+}
+
 type Opinion = wants(Candidate) | refuses(Reason)
 
 fn Simulation.consider(self, carrier: CarrierId, trip: Trip) -> Opinion {
-  match @trucks[Int(carrier)].weigh(@highways, @hour, trip.freight) {
+  match @weigh(carrier, trip.booking?.load, trip.freight) {
     :refuses(reason) => :refuses(reason)
     :asks(quote) => match quote.objection(trip.pay) {
       some(reason) => :refuses(reason)
@@ -231,6 +247,21 @@ fn Simulation.accept(edit self, carrier: CarrierId, trip: Trip, edit report: Rep
   @board.book(booking)
   _ = @reasons.swap_remove(booking.load)
   report.acceptances.push(booking)
+}
+
+// Has a carrier give up its load, if it has one.
+fn Simulation.abandon(edit self, carrier: CarrierId, reason: Reason, edit report: Report) {
+  held = @trucks[Int(carrier)].booking()
+  @trucks[Int(carrier)].abandon()
+  booking = held else return
+  @board.reopen(booking.load)
+  @abandoned.add((booking.load, carrier))
+  report.abandonments.push(Abandonment { load: booking.load, carrier, reason })
+}
+
+fn Simulation.reconsider(edit self, carrier: CarrierId, edit report: Report) {
+  reason = @trucks[Int(carrier)].second_thoughts(@highways, @hour) else return
+  @abandon(carrier, reason, edit report)
 }
 
 fn Simulation.move(edit self, carrier: CarrierId, edit report: Report) {

@@ -34,6 +34,7 @@ fn Simulation.run(edit self, hours: Int) -> Report {
     report = @advance()
     all.acceptances += report.acceptances
     all.refusals += report.refusals
+    all.abandonments += report.abandonments
     all.pickups += report.pickups
     all.deliveries += report.deliveries
     all.missed += report.missed
@@ -237,6 +238,79 @@ test "a carrier with steady work elsewhere still gets home" {
     expect game.now() < 300
     _ = game.advance()
   }
+}
+
+test "a carrier abandons a load for one that's better by its loyalty, and doesn't come back" {
+  var game = game_with([carrier_in(berea)])
+  first = game.broadcast(load_for(stop(akron, 4)), 1_000)
+  _ = game.advance()
+
+  // The two loads are alike, and the carrier's loyalty is $150.
+  second = game.broadcast(load_for(stop(akron, 4)), 1_149.99)
+  expect game.quote(second, ann) is :asks(quote) and quote.asking == 1_150
+  expect game.advance().refusals == [Refusal { load: second, carrier: ann, reason: :better_load }]
+
+  game.offer(second, 1_150, none)
+  switch = game.advance()
+  expect switch.abandonments == [Abandonment { load: first, carrier: ann, reason: :better_load }]
+  expect switch.acceptances.map(each => each.load) == [second] and game.status(first) == :open
+
+  game.offer(first, 9_000, none)
+  expect game.run(60).refusals == [Refusal { load: first, carrier: ann, reason: :abandoned_before }]
+  expect game.books() == Books { revenue: 1_000, carrier_pay: 1_150, margin: -150 }
+}
+
+// Returns how many of 30 games lose a booked truck to another broker before its pickup.
+fn fall_offs(pay: Price) -> Int {
+  var count = 0
+  for seed in 0..30 {
+    scenario = busy_scenario([Carrier { ..carrier_in(cairo), loyalty: 20 }], 640)
+    var game = Simulation.new(Scenario { ..scenario, seed })
+    _ = game.broadcast(load_for(stop(cairo, 4), stop(akron)), pay)
+    count += game.run(4).abandonments.count(each => each.reason == :better_load)
+  }
+
+  count
+}
+
+test "a thin price can lose the truck to another broker, and a generous one keeps it" {
+  expect fall_offs(700) >= 5 and fall_offs(800) == 0
+}
+
+test "no pay tempts a carrier once loading has begun" {
+  var game = game_with([carrier_in(akron)])
+  _ = game.broadcast(load_for(), 650)
+  _ = game.run(each(1, 2, 5, 14))
+  load = game.broadcast(load_for(), 1_000_000)
+  expect game.advance().refusals == [Refusal { load, carrier: ann, reason: :busy }]
+}
+
+test "a carrier leaves a dock that outlasts its patience, and only the next carrier is paid" {
+  var game = game_with([carrier_in(akron), Carrier { ..carrier_in(akron), patience: 5 }])
+  load = game.post(Load { ..load_for(), pickup_delay: 5 })
+  game.offer(load, 700, ann)
+  expect game.run(5).abandonments.is_empty()
+  expect game.advance().abandonments == [Abandonment { load, carrier: ann, reason: :held_at_dock }]
+
+  game.offer(load, 900, none)
+  expect game.run(60).deliveries.map(each => each.carrier) == [bob]
+  expect game.books().carrier_pay == 900
+}
+
+test "a load that's abandoned after its pickup has closed is missed" {
+  var game = game_with([carrier_in(akron)])
+  load = game.broadcast(Load { ..load_for(stop(akron, 0, 1)), pickup_delay: 5 }, 700)
+  _ = game.run(5)
+  report = game.advance()
+  expect report.abandonments.size == 1 and report.missed == [load] and report.margin == 0
+}
+
+test "a driver who falls due home on the way to a pickup abandons a thin load" {
+  var game = game_with([homebody(cairo, 98)])
+  load = game.broadcast(load_for(stop(cairo, 5), stop(dover)), 1_050)
+  report = game.run(5)
+  expect report.acceptances.size == 1
+  expect report.abandonments == [Abandonment { load, carrier: ann, reason: :wants_home }]
 }
 
 test "mistaken calls are turned down" {

@@ -11,6 +11,10 @@ pub data Carrier {
   cost_per_mile: PerMile = 1.10,
   // The least that it wants to clear for each hour of a trip, asleep or awake.
   min_hourly: Price = 15,
+  // How much better off it has to be to abandon a load that it has accepted.
+  loyalty: Price = 150,
+  // The longest delay that it will sit through at a pickup. It leaves empty if it's held longer.
+  patience: Hours = 4,
   // After this many hours away it's due home, and heads there whenever it has no load.
   tour_hours: Period = 168,
   // How long it then stays.

@@ -6,7 +6,7 @@ import ./market { LikelyLoad, usual_rest }
 import ./rest { RestRules }
 import ./units { Usd }
 
-// Why a carrier won't take a load.
+// Why a carrier won't take a load, or has abandoned one.
 pub type Reason =
   | wrong_trailer
   | too_heavy
@@ -34,10 +34,14 @@ pub type Reason =
   | wants_home
   // The pay would do, but it prefers another load.
   | better_load
+  // It left because the pickup's dock held it for longer than its patience.
+  | held_at_dock
+  // It once abandoned this load, and won't come back to it.
+  | abandoned_before
 
 // The least that a carrier would take for a load, and the parts that it's made of.
 pub data Quote {
-  // The sum of the parts from `haul` on, or `running_cost` if that's more.
+  // The sum of the parts from `haul` to `home`, or `running_cost` if that's more, plus `switching`.
   asking: Usd,
   // What it costs the carrier to run the miles, empty and loaded.
   running_cost: Usd,
@@ -53,6 +57,8 @@ pub data Quote {
   reload: Usd,
   // The price of ending further from home. It's negative for a load that goes toward home.
   home: Usd,
+  // What it would take to tempt the carrier away from a load that it's on its way to pick up.
+  switching: Usd,
 }
 
 // What a carrier expects if it turns a load down, and if it delivers it.
@@ -62,6 +68,8 @@ pub data Outlook {
   miles_home_here: Int = 0,
   miles_home_after: Int = 0,
   hours_away: Int = 0,
+  // What it would give up by abandoning its present load, with its loyalty.
+  switching: Usd = 0,
 }
 
 pub fn quote(
@@ -88,10 +96,11 @@ pub fn quote(
   waiting = hourly * schedule.waiting_hours
   reload = shortfall(outlook.after, hourly) - shortfall(outlook.here, hourly)
   home = homesickness(carrier, outlook, now, schedule)
+  switching: Usd = max(outlook.switching, 0)
 
   running_cost = carrier.cost_per_mile * (schedule.empty_miles + schedule.loaded_miles)
-  asking = max(running_cost, haul + empty_run + extra_rest + waiting + reload + home)
-  Quote { asking, running_cost, haul, empty_run, extra_rest, waiting, reload, home }
+  asking = max(running_cost, haul + empty_run + extra_rest + waiting + reload + home) + switching
+  Quote { asking, running_cost, haul, empty_run, extra_rest, waiting, reload, home, switching }
 }
 
 // How far a load falls short of paying for its hours.
@@ -116,6 +125,8 @@ pub fn Quote.objection(self, pay: Usd) -> Reason? {
   claim (result is none) == (pay >= @asking)
 
   if pay >= @asking { return none }
+  if pay >= @asking - @switching { return :better_load }
+
   extras: List<(Reason, Usd)> = [
     (:empty_miles, @empty_run),
     (:tired, @extra_rest),

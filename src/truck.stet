@@ -61,6 +61,8 @@ pub fn Truck.new(carrier: Carrier, cities: [City], highways: Highways, rules: Re
 // The trainee's load that this truck has, if any.
 pub fn Truck.booking(self) -> Booking? { (try @trip).booking }
 
+pub fn Truck.is_loaded(self) -> Bool { @trip?.stage is some(:to_delivery | :unloading) }
+
 fn Truck.is_parked_at_home(self) -> Bool { @trip is none and @place.is_in(@carrier.home) }
 
 pub fn Truck.is_on_home_time(self) -> Bool {
@@ -80,7 +82,7 @@ pub fn Truck.weigh(self, highways: Highways, now: Int, freight: Freight) -> Verd
 
   if not can_haul(@carrier.rig.trailer, freight.needs) { return :refuses(:wrong_trailer) }
   if freight.pounds > @carrier.rig.max_pounds { return :refuses(:too_heavy) }
-  if @trip is not none { return :refuses(:busy) }
+  if @trip is some(trip) and trip.stage != :to_pickup { return :refuses(:busy) }
   if @is_on_home_time() { return :refuses(:home_time) }
 
   match forecast(highways, now, @place, @logbook, freight) {
@@ -88,22 +90,56 @@ pub fn Truck.weigh(self, highways: Highways, now: Int, freight: Freight) -> Verd
     :misses_delivery => :refuses(:misses_delivery)
     :needs_rest => :refuses(:needs_rest)
     :on_time(schedule) => {
-      outlook = Outlook {
-        here: @likely[Int(@place.to)],
-        after: @likely[Int(freight.delivery.city)],
-        miles_home_here: highways.atlas.miles_from(@place, @carrier.home),
-        miles_home_after: highways.atlas.miles(freight.delivery.city, @carrier.home),
-        hours_away: @hours_away,
-      }
-
+      switching = @cost_of_switching(highways, now)
+      outlook = Outlook { ..@outlook(highways, freight), switching }
       :asks(quote(@carrier, outlook, now, schedule, highways, @logbook.rules))
     }
   }
 }
 
+fn Truck.outlook(self, highways: Highways, freight: Freight) -> Outlook {
+  Outlook {
+    here: @likely[Int(@place.to)],
+    after: @likely[Int(freight.delivery.city)],
+    miles_home_here: highways.atlas.miles_from(@place, @carrier.home),
+    miles_home_after: highways.atlas.miles(freight.delivery.city, @carrier.home),
+    hours_away: @hours_away,
+  }
+}
+
+fn Truck.cost_of_switching(self, highways: Highways, now: Int) -> Usd {
+  trip = @trip else return 0
+  trip.pay - @requote(highways, now, trip).asking + @carrier.loyalty
+}
+
+// What the carrier would ask now for the load that it's on its way to pick up.
+fn Truck.requote(self, highways: Highways, now: Int, trip: Trip) -> Quote {
+  :on_time(schedule) = forecast(highways, now, @place, @logbook, trip.freight)
+    else panic("nothing can delay a truck before its pickup")
+  quote(@carrier, @outlook(highways, trip.freight), now, schedule, highways, @logbook.rules)
+}
+
+// Returns why the carrier would now rather have no load than the one that it has, if it would.
+pub fn Truck.second_thoughts(self, highways: Highways, now: Int) -> Reason? {
+  trip = try @trip
+  match trip.stage {
+    :to_pickup => @requote(highways, now, trip).objection(trip.pay + @carrier.loyalty)
+    :loading if trip.hours_at_dock >= trip.freight.pickup.dock_hours + @carrier.patience =>
+      :held_at_dock
+    :loading | :to_delivery | :unloading => none
+  }
+}
+
+pub fn Truck.abandon(edit self) {
+  proved require not @is_loaded()
+
+  @trip = none
+}
+
 pub fn Truck.start(edit self, highways: Highways, now: Int, trip: Trip) {
   // **Fit** and **Reach.** This is the only way for a truck to get a load.
   proved require @can_take(highways, now, trip.freight)
+  proved require @trip is none
 
   @trip = trip
 }
@@ -127,7 +163,7 @@ pub fn Truck.pass_hour(edit self, highways: Highways, now: Int) -> Progress {
     return :nothing
   }
 
-  is_loaded = trip.stage is :to_delivery | :unloading
+  is_loaded = @is_loaded()
   appointment = if is_loaded { trip.freight.delivery } else { trip.freight.pickup }
   if not @place.is_in(appointment.city) or now < appointment.opens {
     @head_for(highways, appointment.city)

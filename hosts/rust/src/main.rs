@@ -4,7 +4,7 @@
 use broker_desk::region::{CARRIERS, CITIES};
 use broker_desk::{Desk, Result};
 use std::collections::BTreeMap;
-use stet_truckers::{CarrierId, LoadId, Report};
+use stet_truckers::{Abandonment, CarrierId, LoadId, Report};
 
 fn main() -> Result<()> {
     let percent = std::env::args().nth(1).map_or(Some(80), |text| text.parse().ok());
@@ -54,6 +54,9 @@ fn news(report: &Report) -> Vec<(LoadId, String)> {
     let mut news = Vec::new();
     for booking in &report.acceptances {
         news.push((booking.load, format!("{} accepts ${}", name(booking.carrier), booking.pay)));
+    }
+    for Abandonment { load, carrier, reason } in &report.abandonments {
+        news.push((*load, format!("{} abandons it ({})", name(*carrier), reason.as_ref())));
     }
     for delivery in &report.deliveries {
         let timing = match delivery.hours_late {
