@@ -1,0 +1,265 @@
+// Plays generated games, and checks the rules from outside, with only what the game can see.
+
+import /src/board { Booking, Books, Load }
+import /src/carrier { Carrier }
+import /src/freight { Appointment, Freight, Rig, Trailer }
+import /src/market { City, Lane, LoadsPerWeek }
+import /src/rest { Duty, RestRules }
+import /src/roads { Road }
+import /src/samples { cities_with, sample_roads }
+import /src/scenario { Scenario }
+import /src/units { CarrierId, CityId, LoadId, Miles, MilesPerHour, Price, Usd }
+import /truckers { Report, Simulation }
+
+// Follows a game through its reports.
+type Auditor {
+  scenario: Scenario,
+  game: Simulation,
+  logs: List<List<Duty>>,
+  loads: List<Load> = [],
+  bookings: Map<LoadId, Booking> = Map(),
+  finished: Set<LoadId> = Set(),
+  books: Books = Books { revenue: 0, carrier_pay: 0, margin: 0 },
+}
+
+fn Auditor.new(scenario: Scenario) -> Auditor {
+  Auditor {
+    scenario,
+    game: Simulation.new(scenario),
+    logs: scenario.carriers.map(_ => List<Duty>()),
+  }
+}
+
+fn Auditor.post(edit self, load: Load) -> LoadId {
+  @loads.push(load)
+  @game.post(load)
+}
+
+fn Auditor.advance(edit self) {
+  carriers = List.filled_by(@logs.size, index => CarrierId(index))
+  before = carriers.map(carrier => @game.truck(carrier).place)
+  report = @game.advance()
+  @follow(report)
+
+  for index, carrier in carriers {
+    truck = @game.truck(carrier)
+    @logs[index].push(truck.duty)
+    if truck.duty == :driving { inspect(@logs[index], @scenario.rules) }
+
+    moved = before[index].miles_left
+      + @game.miles(before[index].to, truck.place.to)
+      - truck.place.miles_left
+    if truck.duty == :driving {
+      expect 0 < moved <= @scenario.speed
+    } else {
+      expect truck.place == before[index]
+    }
+
+    held = @bookings.values().filter(booking => booking.carrier == carrier).map(each => each.load)
+    expect held.size <= 1 and truck.load == held.first()
+  }
+
+  for index, load in @loads {
+    is_settled = @bookings.has(LoadId(index)) or @finished.has(LoadId(index))
+    expect is_settled == not @game.status(LoadId(index)).needs_carrier()
+    expect is_settled or @game.now() <= load.freight.pickup.closes
+  }
+}
+
+fn Auditor.follow(edit self, report: Report) {
+  for booking in report.acceptances {
+    (freight, rig) =
+      (@loads[Int(booking.load)].freight, @scenario.carriers[Int(booking.carrier)].rig)
+    expect rig.trailer == freight.needs or (rig.trailer, freight.needs) == (:reefer, :dry_van)
+    expect freight.pounds <= rig.max_pounds
+
+    miles = @game.miles(freight.pickup.city, freight.delivery.city)
+    expect booking.pay >= @scenario.carriers[Int(booking.carrier)].cost_per_mile * miles
+    expect not @bookings.has(booking.load) and not @finished.has(booking.load)
+    @bookings[booking.load] = booking
+  }
+
+  for gone in report.abandonments {
+    expect @bookings.swap_remove(gone.load)?.carrier == gone.carrier
+  }
+
+  for booking in report.pickups {
+    load = @loads[Int(booking.load)]
+    arrived = @game.now() - load.freight.pickup.dock_hours - load.pickup_delay
+    expect load.freight.pickup.opens <= arrived <= load.freight.pickup.closes
+    expect @game.truck(booking.carrier).place.is_in(load.freight.pickup.city)
+  }
+
+  for delivery in report.deliveries {
+    (load, pay) = (@loads[Int(delivery.load)], delivery.carrier_pay)
+    expect @bookings.swap_remove(delivery.load) is some(booking)
+      and booking.carrier == delivery.carrier
+      and booking.pay == pay
+    expect @game.truck(delivery.carrier).place.is_in(load.freight.delivery.city)
+
+    arrived = @game.now() - load.freight.delivery.dock_hours - load.delivery_delay
+    expect arrived >= load.freight.delivery.opens
+    expect delivery.hours_late == max(0, arrived - load.freight.delivery.closes)
+    expect delivery.hours_late == 0 or load.pickup_delay > 0
+
+    revenue: Usd = max(0, load.customer_pays - load.late_fee_per_hour * delivery.hours_late)
+    @books.revenue += revenue
+    @books.carrier_pay += pay
+    @books.margin += revenue - pay
+    @finished.add(delivery.load)
+  }
+
+  for load in report.missed {
+    expect not @bookings.has(load) and not @finished.has(load)
+    expect @game.now() > @loads[Int(load)].freight.pickup.closes
+    @finished.add(load)
+  }
+
+  expect @game.books() == @books and report.margin == @books.margin
+}
+
+// Checks a log that ends in an hour of driving.
+fn inspect(log: [Duty], rules: RestRules) {
+  shift = after_last_run(log, rules.rest_hours, duty => duty == :off)
+  expect shift.count(duty => duty == :driving) <= rules.max_driving
+  expect shift.size - (shift.find_where(duty => duty != :off) else 0) <= rules.max_shift
+
+  stint = after_last_run(log, rules.break_hours, duty => duty != :driving)
+  expect stint.count(duty => duty == :driving) <= rules.max_without_break
+
+  cycle = after_last_run(log, rules.restart_hours, duty => duty == :off)
+  expect cycle.count(duty => duty != :off) <= rules.max_cycle
+}
+
+fn after_last_run(log: [Duty], hours: Int, counts: fn(Duty) -> Bool) -> [Duty] {
+  for end in reverse hours..log.size {
+    if log[end - hours..end].all(duty => counts(duty)) { return log[end..] }
+  }
+
+  log
+}
+
+// The ranges are small, so that carriers and loads often meet.
+type Digit = Int where 0 <= it <= 9
+type Limit = Int where 1 <= it <= 12
+type Town = Int where 0 <= it < 4
+
+data Haul { from: Town, to: Town, needs: Trailer, opens: Digit, slack: Digit, delay: Digit }
+type Step = post(Haul, Digit) | offer(Digit, Digit, Digit?) | withdraw(Digit) | wait(Limit)
+
+fn small_scenario(limits: [Limit; 7]?, seed: Int) -> Scenario {
+  rules = match limits {
+    none => RestRules {}
+    some(n) => RestRules {
+      max_driving: n[0],
+      max_shift: n[1],
+      rest_hours: n[2],
+      max_without_break: n[3],
+      break_hours: n[4],
+      max_cycle: n[5] * 3,
+      restart_hours: n[6],
+    }
+  }
+
+  carriers = List.filled_by(5, index => Carrier {
+    rig: Rig { trailer: Trailer.all[index % 3], max_pounds: 42_000 + index * 1_000 },
+    home: CityId(index % 4),
+    starts_in: CityId(index / 2),
+    loyalty: Price(Usd(index * 50)),
+    patience: index * 2,
+    tour_hours: 30 + index * 20,
+    home_hours: 5,
+  })
+
+  cities = cities_with([(CityId(0), CityId(2), 1_000), (CityId(2), CityId(1), 700)])
+  Scenario { cities, roads: sample_roads(), carriers, rules, speed: 90, seed }
+}
+
+fn Auditor.take_step(edit self, step: Step) {
+  match step {
+    :post(haul, pay) => {
+      opens = @game.now() + haul.opens
+      due = opens + 10 + haul.slack * 6
+      freight = Freight {
+        needs: haul.needs,
+        pounds: 40_000 + haul.delay * 600,
+        pickup: Appointment { city: CityId(haul.from), opens, closes: opens + haul.slack * 2 },
+        delivery: Appointment { city: CityId(haul.to), opens: due - 10, closes: due },
+      }
+
+      load = Load {
+        freight,
+        customer_pays: 2_000,
+        late_fee_per_hour: 150,
+        pickup_delay: haul.delay,
+      }
+
+      @game.offer(
+        @post(Load { ..load, delivery_delay: haul.opens }),
+        Price(Usd(500 + pay * 400)),
+        none,
+      )
+    }
+    :offer(load, pay, to) => @game.offer(
+      LoadId(load),
+      Price(Usd(pay * 500)),
+      to.map(n => CarrierId(n)),
+    ) catch _ {}
+    :withdraw(load) => @game.withdraw(LoadId(load)) catch _ {}
+    :wait(hours) => for _ in 0..hours { @advance() }
+  }
+}
+
+test "the rules hold when five carriers compete for generated loads" (
+  limits: [Limit; 7]?,
+  seed: u8,
+  steps: List<Step>,
+) {
+  var auditor = Auditor.new(small_scenario(limits, seed))
+  for step in steps.first_items(40) { auditor.take_step(step) }
+
+  // Every load that's accepted is in the end delivered or abandoned.
+  while auditor.finished.size < auditor.loads.size {
+    expect auditor.game.now() < 2_000
+    auditor.advance()
+  }
+}
+
+test "the rules hold, and nothing overflows, for any numbers that the game can pass" (
+  rules: RestRules,
+  speed: MilesPerHour,
+  miles: Miles,
+  carriers: [Carrier; 2],
+  lanes: [(Price, LoadsPerWeek); 2],
+  loads: [(Load, Price); 3],
+) {
+  var cities = List<City>()
+  for index, (pay, loads_per_week) in lanes {
+    cities.push(City {
+      lanes: [Lane { to: CityId(1 - index), needs: :dry_van, pay, loads_per_week }],
+    })
+  }
+
+  var auditor = Auditor.new(Scenario {
+    cities,
+    roads: [Road { from: CityId(0), to: CityId(1), miles }],
+    carriers: carriers.map(each => Carrier {
+      ..each,
+      home: either(each.home),
+      starts_in: either(each.starts_in),
+    }),
+    rules,
+    speed,
+  })
+
+  for (generated, pay) in loads {
+    var load = generated
+    load.freight.pickup.city = either(load.freight.pickup.city)
+    load.freight.delivery.city = either(load.freight.delivery.city)
+    auditor.game.offer(auditor.post(load), pay, none)
+  }
+
+  for _ in 0..12 { auditor.advance() }
+}
+
+fn either(city: CityId) -> CityId { CityId(Int(city).floor_mod(2)) }
