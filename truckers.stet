@@ -63,9 +63,34 @@ pub type Simulation {
   reasons: Map<LoadId, Map<CarrierId, Reason>> = Map(),
   abandoned: Set<(LoadId, CarrierId)> = Set(),
 }
+  // **One carrier.** A truck only has a load that the board has booked to it.
+  claim every index, truck in @trucks {
+    if truck.trip is some(trip) and trip.booking is some(booking) {
+      booking.carrier == CarrierId(index)
+        and @board.has(booking.load)
+        and @board.status(booking.load) == :booked(booking)
+        and trip.freight == @board.load(booking.load).freight
+    }
+  }
+  // A booked load is never forgotten by its truck.
+  claim every index, status in @board.statuses {
+    if status is :booked(booking) {
+      booking.load == LoadId(index)
+        and @trucks.get(Int(booking.carrier)) is some(truck)
+        and truck.booking() == booking
+    }
+  }
+  // **Paid once** and **Rest.** Only `advance` pays anyone or moves a truck.
+  claim every pub method except [advance] {
+    @board.books == old @board.books and identical(@trucks, old @trucks)
+  }
 
 // Starts a game at hour 0, with every truck empty and every driver rested.
 export fn Simulation.new(scenario: Scenario) -> Simulation fails Problem {
+  claim if succeeds {
+    every truck in result.trucks { truck.logbook.rules == scenario.rules }
+  }
+
   if scenario.unknown_city() is some(city) { fail :unknown_city(city) }
   atlas = Atlas.new(scenario.cities.size, scenario.roads)
   highways = Highways { atlas, speed: scenario.speed }
@@ -106,22 +131,41 @@ export fn Simulation.withdraw(edit self, load: LoadId) fails Problem {
 // Runs one hour. The carriers answer the standing offers, then drive, work or rest, and then
 // think again about any load that isn't yet on board.
 export fn Simulation.advance(edit self) -> Report {
+  // **One carrier.**
+  claim every one, truck in @trucks {
+    every other, rival in @trucks {
+      if truck.booking() is some(a) and rival.booking() is some(b) and a.load == b.load {
+        one == other
+      }
+    }
+  }
+
+  // **Paid once.** The report has each payment once, and nothing else.
+  claim has_paid_just(@board, old @board, result.deliveries)
+  claim result.margin == @board.books.margin
+
+  // **Rest.** Each truck logs one hour, and stays where it is unless that's an hour of driving.
+  claim @hour == old @hour + 1 and @trucks.size == old @trucks.size
+  claim every index, truck in @trucks { truck.is_an_hour_after(old @trucks[index]) }
+
   var report = Report {}
-
-  // The first carrier to accept a load gets it, so their order is drawn anew each hour.
-  var order = List.filled_by(@trucks.size, index => CarrierId(index))
-  @rng.shuffle(edit order)
-  offers = @board.offers()
-  for carrier in order { @answer(carrier, offers, edit report) }
-
-  for index in 0..@trucks.size { @move(CarrierId(index), edit report) }
+  @answer_offers(edit report)
+  @move_trucks(edit report)
   @hour += 1
-  for index in 0..@trucks.size { @reconsider(CarrierId(index), edit report) }
+  @reconsider(edit report)
 
   report.missed = @board.expire(@hour)
   for load in report.missed { _ = @reasons.swap_remove(load) }
   report.margin = @board.books.margin
   report
+}
+
+spec fn has_paid_just(board: Board, before: Board, deliveries: [Delivery]) -> Bool {
+  deliveries.all(each => board.statuses.get(Int(each.load)) == some(:delivered(each)))
+    and every load: LoadId {
+      board.times_paid(load)
+        == before.times_paid(load) + deliveries.count(each => each.load == load)
+    }
 }
 
 // The number of hours that have been run.
@@ -174,10 +218,40 @@ fn Simulation.check_carrier(self, carrier: CarrierId) fails Problem {
 // A load that a carrier would take, and how much more it pays than the carrier asks.
 data Candidate { trip: Trip, gain: Usd }
 
+// Whether no truck has moved or logged an hour, and no load has been paid for.
+spec fn Simulation.stands_as(self, before: Simulation) -> Bool {
+  @hour == before.hour
+    and @trucks.size == before.trucks.size
+    and (every index, truck in @trucks {
+      truck.place == before.trucks[index].place
+        and identical(truck.logbook, before.trucks[index].logbook)
+    })
+    and @board.keeps_payments_of(before.board)
+    and every load: LoadId { @board.times_paid(load) == before.board.times_paid(load) }
+}
+
+fn Simulation.answer_offers(edit self, edit report: Report) {
+  claim @stands_as(old self) and report.deliveries == old report.deliveries
+
+  // The first carrier to accept a load gets it, so their order is drawn anew each hour.
+  var order = List.filled_by(@trucks.size, index => CarrierId(index))
+  @rng.shuffle(edit order)
+  offers = @board.offers()
+  for carrier in order {
+    invariant @stands_as(old self)
+
+    @answer(carrier, offers, edit report)
+  }
+}
+
 // Has a carrier take the best load that pays enough, and refuse the trainee's other offers.
 fn Simulation.answer(edit self, carrier: CarrierId, offers: [Offer], edit report: Report) {
+  claim @stands_as(old self)
+
   var candidates = List<Candidate>()
   for offer in offers {
+    invariant every candidate in candidates { @may_accept(carrier, candidate.trip) }
+
     is_for_carrier = offer.to is none or offer.to == carrier
     if not is_for_carrier or @board.status(offer.load) != :offered(offer) { continue }
 
@@ -193,13 +267,30 @@ fn Simulation.answer(edit self, carrier: CarrierId, offers: [Offer], edit report
 
   best = candidates.max_by(candidate => candidate.gain) else return
   for other in candidates {
+    invariant @may_accept(carrier, best.trip)
+
     if other.trip.booking is some(booking) and other != best {
       @refuse(Refusal { load: booking.load, carrier, reason: :better_load }, edit report)
     }
   }
 
-  @abandon(carrier, :better_load, edit report)
   @accept(carrier, best.trip, edit report)
+}
+
+// Whether a carrier may take a trip, and the trip is just what any offer behind it says.
+spec fn Simulation.may_accept(self, carrier: CarrierId, trip: Trip) -> Bool {
+  truck = @trucks.get(Int(carrier)) else return false
+  truck.may_accept(@highways, @hour, trip.freight, trip.pay)
+    and not truck.is_loaded()
+    and if trip.booking is some(booking) {
+      booking.carrier == carrier
+        and booking.pay == trip.pay
+        and @board.has(booking.load)
+        and @board.status(booking.load) is :offered(offer)
+        and offer.pay == booking.pay
+        and (offer.to is none or offer.to == carrier)
+        and trip.freight == @board.load(booking.load).freight
+    }
 }
 
 fn Simulation.trip_for(self, offer: Offer, carrier: CarrierId) -> Trip {
@@ -242,6 +333,10 @@ fn Simulation.refuse(edit self, refusal: Refusal, edit report: Report) {
 }
 
 fn Simulation.accept(edit self, carrier: CarrierId, trip: Trip, edit report: Report) {
+  proved require @may_accept(carrier, trip)
+  claim @stands_as(old self)
+
+  @abandon(carrier, :better_load, edit report)
   @trucks[Int(carrier)].start(@highways, @hour, trip)
   booking = trip.booking else return
   @board.book(booking)
@@ -251,6 +346,8 @@ fn Simulation.accept(edit self, carrier: CarrierId, trip: Trip, edit report: Rep
 
 // Has a carrier give up its load, if it has one.
 fn Simulation.abandon(edit self, carrier: CarrierId, reason: Reason, edit report: Report) {
+  proved require @trucks.get(Int(carrier)) is some(truck) and not truck.is_loaded()
+
   held = @trucks[Int(carrier)].booking()
   @trucks[Int(carrier)].abandon()
   booking = held else return
@@ -259,19 +356,33 @@ fn Simulation.abandon(edit self, carrier: CarrierId, reason: Reason, edit report
   report.abandonments.push(Abandonment { load: booking.load, carrier, reason })
 }
 
-fn Simulation.reconsider(edit self, carrier: CarrierId, edit report: Report) {
-  reason = @trucks[Int(carrier)].second_thoughts(@highways, @hour) else return
-  @abandon(carrier, reason, edit report)
+fn Simulation.reconsider(edit self, edit report: Report) {
+  claim @stands_as(old self) and report.deliveries == old report.deliveries
+
+  for index in 0..@trucks.size {
+    invariant @stands_as(old self)
+
+    reason = @trucks[index].second_thoughts(@highways, @hour) else continue
+    @abandon(CarrierId(index), reason, edit report)
+  }
 }
 
-fn Simulation.move(edit self, carrier: CarrierId, edit report: Report) {
-  held = @trucks[Int(carrier)].booking()
-  progress = @trucks[Int(carrier)].pass_hour(@highways, @hour)
-  booking = held else return
+fn Simulation.move_trucks(edit self, edit report: Report) {
+  proved require report.deliveries.is_empty()
+  claim has_paid_just(@board, old @board, report.deliveries)
+  claim @trucks.size == old @trucks.size
+  claim every index, truck in @trucks { truck.is_an_hour_after(old @trucks[index]) }
 
-  match progress {
-    :nothing => {}
-    :loaded => report.pickups.push(booking)
-    :unloaded(hours_late) => report.deliveries.push(@board.settle(booking, hours_late))
+  for index in 0..@trucks.size {
+    invariant has_paid_just(@board, old @board, report.deliveries)
+
+    held = @trucks[index].booking()
+    progress = @trucks[index].pass_hour(@highways, @hour)
+    booking = held else continue
+    match progress {
+      :nothing => {}
+      :loaded => report.pickups.push(booking)
+      :unloaded(hours_late) => report.deliveries.push(@board.settle(booking, hours_late))
+    }
   }
 }

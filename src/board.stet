@@ -60,6 +60,9 @@ pub type Board {
   claim @books.carrier_pay
     == @statuses.sum(status => if status is :delivered(d) { d.carrier_pay } else { 0 })
   claim @books.margin == @books.revenue - @books.carrier_pay
+  // **Paid once.** A payment is final, so a load that's delivered can't be booked or paid for
+  // again.
+  claim every method { @keeps_payments_of(old self) }
 
 pub fn Board.new() -> Board { Board {} }
 
@@ -68,6 +71,16 @@ pub fn Board.has(self, id: LoadId) -> Bool { 0 <= Int(id) < @statuses.size }
 pub fn Board.load(self, id: LoadId) -> read Load { @loads[Int(id)] }
 
 pub fn Board.status(self, id: LoadId) -> Status { @statuses[Int(id)] }
+
+pub spec fn Board.keeps_payments_of(self, before: Board) -> Bool {
+  every index, status in before.statuses {
+    index < @statuses.size and if status is :delivered(_) { @statuses[index] == status }
+  }
+}
+
+pub spec fn Board.times_paid(self, id: LoadId) -> Int {
+  if @statuses.get(Int(id)) is some(:delivered(_)) { 1 } else { 0 }
+}
 
 pub fn Board.post(edit self, load: Load) -> LoadId {
   id = LoadId(@loads.size)
@@ -135,6 +148,11 @@ pub fn Board.settle(edit self, booking: Booking, hours_late: Int) -> Delivery {
 
 // Gives up on the loads that no truck can now pick up, and returns them.
 pub fn Board.expire(edit self, now: Int) -> List<LoadId> {
+  claim @loads == old @loads and @books == old @books
+  claim every index, before in old @statuses {
+    @statuses[index] == before or (before.needs_carrier() and @statuses[index] == :missed)
+  }
+
   var missed = List<LoadId>(), live = List<LoadId>()
   for id in @live {
     status = @statuses[Int(id)]

@@ -40,6 +40,8 @@ pub fn forecast(
 ) -> Forecast {
   claim if result is :on_time(schedule) {
     is_workable(schedule, highways, now, place, logbook, freight)
+      and schedule.empty_miles == highways.atlas.miles_from(place, freight.pickup.city)
+      and schedule.loaded_miles == highways.atlas.miles(freight.pickup.city, freight.delivery.city)
   }
 
   Freight { pickup, delivery, .. } = freight

@@ -70,15 +70,33 @@ pub fn Truck.is_on_home_time(self) -> Bool {
 }
 
 // Whether the freight fits, and there's a legal way to keep its appointments.
-pub spec fn Truck.can_take(self, highways: Highways, now: Int, freight: Freight) -> Bool {
+spec fn Truck.can_take(self, highways: Highways, now: Int, freight: Freight) -> Bool {
   fits(freight, @carrier.rig) and any schedule: Schedule {
     is_workable(schedule, highways, now, @place, @logbook, freight)
   }
 }
 
+spec fn Truck.covers_costs(self, highways: Highways, freight: Freight, pay: Usd) -> Bool {
+  empty_miles = highways.atlas.miles_from(@place, freight.pickup.city)
+  loaded_miles = highways.atlas.miles(freight.pickup.city, freight.delivery.city)
+  pay >= @carrier.cost_per_mile * (empty_miles + loaded_miles)
+}
+
+pub spec fn Truck.may_accept(
+  self,
+  highways: Highways,
+  now: Int,
+  freight: Freight,
+  pay: Usd,
+) -> Bool {
+  @can_take(highways, now, freight) and @covers_costs(highways, freight, pay)
+}
+
 // Returns what the carrier would ask for some freight now, or why it can't take it at any price.
 pub fn Truck.weigh(self, highways: Highways, now: Int, freight: Freight) -> Verdict {
-  claim if result is :asks(_) { @can_take(highways, now, freight) }
+  claim if result is :asks(quote) {
+    @may_accept(highways, now, freight, quote.asking) and not @is_loaded()
+  }
 
   if not can_haul(@carrier.rig.trailer, freight.needs) { return :refuses(:wrong_trailer) }
   if freight.pounds > @carrier.rig.max_pounds { return :refuses(:too_heavy) }
@@ -137,19 +155,24 @@ pub fn Truck.abandon(edit self) {
 }
 
 pub fn Truck.start(edit self, highways: Highways, now: Int, trip: Trip) {
-  // **Fit** and **Reach.** This is the only way for a truck to get a load.
-  proved require @can_take(highways, now, trip.freight)
+  // **Fit, Reach** and **Cost.** This is the only way for a truck to get a load.
+  proved require @may_accept(highways, now, trip.freight, trip.pay)
   proved require @trip is none
 
   @trip = trip
 }
 
+// Whether the truck has logged just one more hour, and only moved if that was an hour of driving.
+pub spec fn Truck.is_an_hour_after(self, before: Truck) -> Bool {
+  @logbook.hours == before.logbook.hours + [@last_duty]
+    and @logbook.rules == before.logbook.rules
+    and (@last_duty == :driving or @place == before.place)
+}
+
 // Spends the hour that begins at `now`.
 pub fn Truck.pass_hour(edit self, highways: Highways, now: Int) -> Progress {
-  // **Rest.**
-  claim @logbook.hours == old @logbook.hours + [@last_duty] and @logbook.rules == old @logbook.rules
-  claim @last_duty == :driving or @place == old @place
-
+  claim @is_an_hour_after(old self)
+  claim if @trip is some(trip) { old @trip is some(before) and trip.freight == before.freight }
   claim @booking() == if result is :unloaded(_) { none } else { (old self).booking() }
 
   if @is_on_home_time() {
