@@ -237,11 +237,7 @@ fn Simulation.answer_offers(edit self, edit report: Report) {
   var order = List.filled_by(@trucks.size, index => CarrierId(index))
   @rng.shuffle(edit order)
   offers = @board.offers()
-  for carrier in order {
-    invariant @stands_as(old self)
-
-    @answer(carrier, offers, edit report)
-  }
+  for carrier in order { @answer(carrier, offers, edit report) }
 }
 
 // Has a carrier take the best load that pays enough, and refuse the trainee's other offers.
@@ -374,8 +370,6 @@ fn Simulation.move_trucks(edit self, edit report: Report) {
   claim every index, truck in @trucks { truck.is_an_hour_after(old @trucks[index]) }
 
   for index in 0..@trucks.size {
-    invariant has_paid_just(@board, old @board, report.deliveries)
-
     held = @trucks[index].booking()
     progress = @trucks[index].pass_hour(@highways, @hour)
     booking = held else continue

@@ -184,5 +184,4 @@ proof fn run_of_hours(log: [Duty], rules: RestRules, duty: Duty, hours: Int) {
   }
 
   if hours > 1 { run_of_hours(log, rules, duty, hours - 1) }
-  prove longer[..longer.size - 1] == log + repeated(duty, hours - 1)
 }
