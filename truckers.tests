@@ -333,3 +333,14 @@ test "mistaken calls are turned down" {
   _ = game.advance()
   expect game.post(load_for(stop(akron, 0, 0))) fails :pickup_closed
 }
+
+test "a carrier doesn't regret a fair price as soon as it sets out toward good freight" {
+  cities = cities_with([(cairo, dover, 2_500), (dover, cairo, 2_500)])
+  var game = Simulation.new(Scenario { ..scenario_with([carrier_in(berea)]), cities })
+  load = game.post(load_for(stop(cairo), stop(dover)))
+  :asks(quote) = game.quote(load, ann) else panic("it can take the load")
+  game.offer(load, Price(quote.asking), ann)
+
+  report = game.advance()
+  expect report.acceptances.size == 1 and report.abandonments.is_empty()
+}

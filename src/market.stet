@@ -70,6 +70,21 @@ pub data LikelyLoad {
 
 pub fn LikelyLoad.hourly(self) -> Usd { @profit.div(@hours, :down) }
 
+// Returns the same load as it looks from some miles away.
+pub fn LikelyLoad.after_empty_run(
+  self,
+  miles: Int,
+  carrier: Carrier,
+  highways: Highways,
+  rules: RestRules,
+) -> LikelyLoad {
+  LikelyLoad {
+    found_in: @found_in,
+    profit: @profit - carrier.cost_per_mile * miles,
+    hours: @hours + road_hours(miles, highways, rules),
+  }
+}
+
 // The rest that some hours of driving call for, on average.
 pub fn usual_rest(rules: RestRules, driving_hours: Int) -> Int {
   driving_hours * rules.rest_hours / rules.max_driving
@@ -92,11 +107,7 @@ pub fn likely_loads(
   List.filled_by(cities.size, index => {
     reachable = local_loads.map(load => {
       empty_miles = highways.atlas.miles(CityId(index), load.found_in)
-      LikelyLoad {
-        found_in: load.found_in,
-        profit: load.profit - carrier.cost_per_mile * empty_miles,
-        hours: load.hours + road_hours(empty_miles, highways, rules),
-      }
+      load.after_empty_run(empty_miles, carrier, highways, rules)
     })
 
     // Losses aren't compared by the hour, since that would favor the longest.

@@ -116,8 +116,12 @@ pub fn Truck.weigh(self, highways: Highways, now: Int, freight: Freight) -> Verd
 }
 
 fn Truck.outlook(self, highways: Highways, freight: Freight) -> Outlook {
+  // The truck has to finish the road that it's on, whichever load it takes.
+  here =
+    @likely[Int(@place.to)]?.after_empty_run(@place.miles_left, @carrier, highways, @logbook.rules)
+
   Outlook {
-    here: @likely[Int(@place.to)],
+    here,
     after: @likely[Int(freight.delivery.city)],
     miles_home_here: highways.atlas.miles_from(@place, @carrier.home),
     miles_home_after: highways.atlas.miles(freight.delivery.city, @carrier.home),
