@@ -1,10 +1,13 @@
 //! Plays a week at the desk, and prints what happens. The argument is the trainee's opening offer,
 //! as a percentage of the customer's price.
 
-use broker_desk::region::{CARRIERS, CITIES};
+use broker_desk::region::{dollars, CITIES};
 use broker_desk::{Desk, Result};
 use std::collections::BTreeMap;
-use stet_truckers::{Abandonment, CarrierId, LoadId, Report};
+use stet_truckers::{Abandonment, CarrierId, LoadId, Report, Usd};
+
+/// Scoring is the game's job. This stands for the goodwill that a missed load costs.
+const MISSED_LOAD_PENALTY: i64 = 300;
 
 fn main() -> Result<()> {
     let percent = std::env::args().nth(1).map_or(Some(80), |text| text.parse().ok());
@@ -46,11 +49,16 @@ fn main() -> Result<()> {
         "Revenue ${}, carrier pay ${}, margin ${}.",
         books.revenue, books.carrier_pay, books.margin
     );
+    let score = books.margin.units() - dollars(MISSED_LOAD_PENALTY).units() * missed as i64;
+    println!(
+        "Score ${}, after ${MISSED_LOAD_PENALTY} for each missed load.",
+        Usd::from_units(score)
+    );
     Ok(())
 }
 
 fn news(report: &Report) -> Vec<(LoadId, String)> {
-    let name = |carrier: CarrierId| CARRIERS[carrier.0 as usize];
+    let name = |carrier: CarrierId| format!("carrier {}", carrier.0);
     let mut news = Vec::new();
     for booking in &report.acceptances {
         news.push((booking.load, format!("{} accepts ${}", name(booking.carrier), booking.pay)));

@@ -1,4 +1,4 @@
-//! Six cities, twelve carriers, and the customers' loads.
+//! Six cities, their carriers, and the customers' loads.
 
 use crate::Result;
 use stet_truckers::*;
@@ -6,8 +6,7 @@ use stet_truckers::*;
 pub const CITIES: [&str; 6] =
     ["Chicago", "Indianapolis", "St. Louis", "Memphis", "Nashville", "Atlanta"];
 
-pub const CARRIERS: [&str; 12] =
-    ["Ada", "Bo", "Cruz", "Dee", "Eli", "Fay", "Gus", "Hana", "Ivo", "Jo", "Kip", "Lena"];
+const CARRIERS: i64 = 36;
 
 const ROADS: [(i64, i64, i64); 9] = [
     (0, 1, 185),
@@ -52,10 +51,14 @@ pub fn scenario(seed: i64) -> Scenario {
     }
 
     let roads = ROADS.map(|(from, to, miles)| Road { from: CityId(from), to: CityId(to), miles });
-    let carriers = (0..CARRIERS.len() as i64).map(|number| {
+    let carriers = (0..CARRIERS).map(|number| {
         let rig = Rig::with_defaults(trailer(number as usize));
-        let (home, starts_in) = (CityId(number / 2), CityId(number % 6));
-        Carrier { starting_hours_away: number * 12, ..Carrier::with_defaults(rig, home, starts_in) }
+        let (home, starts_in) = (CityId(number / 6), CityId(number % 6));
+        Carrier {
+            starting_hours_away: number * 4,
+            patience: 2 + number % 8,
+            ..Carrier::with_defaults(rig, home, starts_in)
+        }
     });
 
     Scenario { seed, ..Scenario::with_defaults(cities, roads.to_vec(), carriers.collect()) }

@@ -1,0 +1,42 @@
+//! The simulation has to teach the right lessons about price.
+
+use broker_desk::{Desk, Result};
+use std::collections::HashSet;
+use stet_truckers::Reason;
+
+#[derive(Debug, Default)]
+struct Tally {
+    accepted: usize,
+    poached: usize,
+    /// This leaves out loads whose truck left a slow dock, since no price prevents that.
+    missed: usize,
+}
+
+/// Plays four weeks with each of ten seeds.
+fn play(opening_percent: i64) -> Result<Tally> {
+    let mut tally = Tally::default();
+    for seed in 0..10 {
+        let mut desk = Desk::new(opening_percent, seed)?;
+        let mut walked_out = HashSet::new();
+        for _ in 0..28 * 24 {
+            let report = desk.play_hour()?;
+            for gone in &report.abandonments {
+                tally.poached += usize::from(gone.reason == Reason::BetterLoad);
+                if gone.reason == Reason::HeldAtDock {
+                    walked_out.insert(gone.load);
+                }
+            }
+            tally.accepted += report.acceptances.len();
+            tally.missed += report.missed.iter().filter(|load| !walked_out.contains(load)).count();
+        }
+    }
+    Ok(tally)
+}
+
+#[test]
+fn paying_more_misses_fewer_loads_and_loses_fewer_trucks() -> Result<()> {
+    let (thin, generous) = (play(70)?, play(110)?);
+    assert!(thin.missed > 2 * generous.missed, "{thin:?} {generous:?}");
+    assert!(thin.poached * generous.accepted > generous.poached * thin.accepted);
+    Ok(())
+}
