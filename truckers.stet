@@ -59,8 +59,8 @@ pub type Simulation {
   board: Board,
   rng: random.Rng,
   hour: Int = 0,
-  // The last reason that each carrier gave for refusing each standing offer.
-  reasons: Map<LoadId, Map<CarrierId, Reason>> = Map(),
+  // For each standing offer, the last reason that each carrier gave for refusing it.
+  reasons: Map<LoadId, List<Reason?>> = Map(),
   abandoned: Set<(LoadId, CarrierId)> = Set(),
 }
   // **One carrier.** A truck only has a load that the board has booked to it.
@@ -322,9 +322,10 @@ fn Simulation.consider(self, carrier: CarrierId, trip: Trip) -> Opinion {
 }
 
 fn Simulation.refuse(edit self, refusal: Refusal, edit report: Report) {
-  edit reasons = @reasons.get_or_insert(refusal.load, Map())
-  if reasons.get(refusal.carrier) == refusal.reason { return }
-  reasons[refusal.carrier] = refusal.reason
+  edit reasons = @reasons.get_or_insert(refusal.load, [])
+  reasons.grow_to(@trucks.size, none)
+  if reasons[Int(refusal.carrier)] == refusal.reason { return }
+  reasons[Int(refusal.carrier)] = refusal.reason
   report.refusals.push(refusal)
 }
 

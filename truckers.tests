@@ -344,3 +344,8 @@ test "a carrier doesn't regret a fair price as soon as it sets out toward good f
   report = game.advance()
   expect report.acceptances.size == 1 and report.abandonments.is_empty()
 }
+
+test "a game with no cities and no carriers still runs" {
+  var game = Simulation.new(Scenario { cities: [], roads: [], carriers: [] })
+  expect game.run(3) == Report {} and game.now() == 3
+}
