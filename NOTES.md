@@ -17,3 +17,21 @@
 5. A delivered load is paid for exactly once, at the agreed pay, and no other load is paid for.
 6. The broker's margin is exactly what customers paid, less what carriers were paid.
 7. No carrier accepts less than it costs to run the miles.
+
+## Other rules that a player would notice
+- Time is in whole hours, and a part of an hour of driving counts as a whole one.
+- Arriving at an appointment's closing hour is on time. A delay at the delivery dock isn't lateness.
+- A reefer can haul dry freight. No other trailer stands in for another.
+- A carrier has one load at a time, and doesn't book its next one ahead.
+- When several carriers want a load, chance decides which gets it.
+- Time at a dock is work. Waiting for an appointment or for a load is time off, and can count as rest.
+- A driver drives whenever the rules allow it, and never rests early.
+- A truck can't turn around between cities.
+- An empty truck drives to where its next likely load is, or home if it's due there, and still weighs
+  offers on the way. It refuses every offer during its time off at home.
+- Other brokers' loads pay within 20% of their lane's average, have no appointments and no delays, and
+  don't run out when many trucks want them.
+- An abandoned load loses its offer, and is open until its pickup closes. The carrier that abandoned it
+  never takes it again. A load's pickup delay holds every truck that comes for it.
+- Freight that's fully loaded is never abandoned, and the trainee can't cancel or reprice a booking.
+- The cities must all be joined by roads, within 25,000 miles. Appointments end by hour 1,000,000.
