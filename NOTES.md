@@ -1,12 +1,7 @@
 # Notes
 
 ## Open questions about the spec
-- Who pays for lateness? The spec doesn't say. Here the customer takes a fee off the broker's
-  revenue, and the carrier gets the agreed pay, since only a dock can make it late.
-- Is a load that's never hauled paid for? "Paid for exactly once" is taken to mean on delivery. A load
-  that nobody picks up earns and costs nothing, and a carrier that abandons one gets nothing.
-- Which rest rules can the game supply? Here: limits on driving, the shift, driving without a break
-  and the work cycle, all in whole hours. There are no split rests, and no rolling eight days.
+None.
 
 ## Rules that must always hold
 1. A carrier never accepts a load that doesn't fit its trailer.
@@ -20,7 +15,12 @@
 
 ## Other rules that a player would notice
 - Time is in whole hours, and a part of an hour of driving counts as a whole one.
+- The rest rules limit driving, the shift, driving without a break and the work cycle, all in whole
+  hours. There are no split rests, and no rolling eight days.
 - Arriving at an appointment's closing hour is on time. A delay at the delivery dock isn't lateness.
+- Late fees come out of the broker's revenue, and the carrier gets the agreed pay.
+- A load is paid for on delivery alone. One that nobody picks up earns and costs nothing, and a
+  carrier that abandons one gets nothing.
 - A reefer can haul dry freight. No other trailer stands in for another.
 - A carrier has one load at a time, and doesn't book its next one ahead.
 - When several carriers want a load, chance decides which gets it.
