@@ -1,8 +1,9 @@
 //! The simulation has to teach the right lessons about price.
 
+use broker_desk::region::{dollars, scenario};
 use broker_desk::{Desk, Result};
 use std::collections::HashSet;
-use stet_truckers::Reason;
+use stet_truckers::*;
 
 #[derive(Debug, Default)]
 struct Tally {
@@ -38,5 +39,34 @@ fn paying_more_misses_fewer_loads_and_loses_fewer_trucks() -> Result<()> {
     let (thin, generous) = (play(70)?, play(110)?);
     assert!(thin.missed > 2 * generous.missed, "{thin:?} {generous:?}");
     assert!(thin.poached * generous.accepted > generous.poached * thin.accepted);
+    Ok(())
+}
+
+#[test]
+fn booking_early_and_paying_well_keeps_the_truck() -> Result<()> {
+    // Other brokers pay $1,900 for this lane.
+    let (chicago, atlanta) = (CityId(0), CityId(5));
+    let freight = Freight {
+        needs: Trailer::DryVan,
+        pounds: 40_000,
+        pickup: Appointment::with_defaults(chicago, 48, 52),
+        delivery: Appointment::with_defaults(atlanta, 68, 88),
+    };
+
+    let (mut delivered, mut reasons) = (0, Vec::new());
+    for seed in 0..40 {
+        let mut simulation = Simulation::new(&scenario(seed))?;
+        let load = simulation.post(&Load::with_defaults(freight, dollars(6_000)))?;
+        simulation.offer(load, dollars(2_800), None)?;
+        for _ in 0..100 {
+            let report = simulation.advance()?;
+            delivered += report.deliveries.len();
+            reasons.extend(report.abandonments.iter().map(|gone| gone.reason));
+        }
+    }
+
+    let has_cause = |reason: &Reason| matches!(reason, Reason::BetterLoad | Reason::WantsHome);
+    assert!(reasons.iter().all(has_cause), "{reasons:?}");
+    assert!(delivered >= 30, "only {delivered} were delivered: {reasons:?}");
     Ok(())
 }

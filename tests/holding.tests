@@ -1,0 +1,134 @@
+// When a carrier keeps a load that it has accepted, and when it leaves it.
+
+import /src/board { Load }
+import /src/carrier { Carrier }
+import /src/freight { Rig }
+import /src/market { City, Lane }
+import /src/pricing { Quote }
+import /src/roads { Road }
+import /src/samples { dry_freight, stop }
+import /src/scenario { Scenario }
+import /src/units { CarrierId, CityId, Hour, LoadId, Price }
+import /truckers { Simulation }
+
+// A --300-- B --700-- C
+const a = CityId(0)
+const b = CityId(1)
+const c = CityId(2)
+const van = CarrierId(0)
+
+fn game_with(lanes_from_b: List<Lane>, carrier: Carrier) -> Simulation {
+  Simulation.new(Scenario {
+    cities: [City { lanes: [] }, City { lanes: lanes_from_b }, City { lanes: [] }],
+    roads: [Road { from: a, to: b, miles: 300 }, Road { from: b, to: c, miles: 700 }],
+    carriers: [carrier],
+    seed: each(0..3),
+  })
+}
+
+fn van_from_a() -> Carrier {
+  Carrier { rig: Rig { trailer: :dry_van }, home: a, starts_in: a }
+}
+
+fn game_with_lane() -> Simulation {
+  game_with([Lane { to: c, needs: :dry_van, pay: 1_900, loads_per_week: 20 }], van_from_a())
+}
+
+// The carrier lives in B, and is due there once it has been away for 168 hours.
+fn game_near_tours_end() -> Simulation {
+  game_with([], Carrier { ..van_from_a(), home: b, starting_hours_away: 160 })
+}
+
+fn b_to_c(opens: Hour) -> Load {
+  freight = dry_freight(stop(b, opens, opens + 4), stop(c, opens + 20, opens + 40))
+  Load { freight, customer_pays: 6_000 }
+}
+
+fn b_to_a() -> Load {
+  Load { freight: dry_freight(stop(b, 10, 40), stop(a, 10, 90)), customer_pays: 6_000 }
+}
+
+fn quote_for(game: Simulation, load: LoadId) -> Quote {
+  :asks(quote) = game.quote(load, van) else panic("it can take the load")
+  quote
+}
+
+// Posts a load and offers it. Returns what the carrier was asking.
+fn offer(edit game: Simulation, load: Load, pay: Price) -> Quote {
+  id = game.post(load)
+  game.offer(id, pay, none)
+  quote_for(game, id)
+}
+
+// Runs the game, and returns a line for each event, with the time after its report.
+fn run_until(edit game: Simulation, hour: Int) -> List<Text> {
+  var news = List<Text>()
+  while game.now() < hour {
+    report = game.advance()
+    lines = report.acceptances.map(each => "accepts {Int(each.load)}")
+      + report.refusals.map(each => "refuses {Int(each.load)} for {each.reason.name}")
+      + report.abandonments.map(each => "abandons {Int(each.load)} for {each.reason.name}")
+      + report.pickups.map(each => "loads {Int(each.load)}")
+      + report.deliveries.map(each => "delivers {Int(each.load)}, {each.hours_late} late")
+      + report.missed.map(load => "misses {Int(load)}")
+    news += lines.map(line => "{game.now()}: {line}")
+  }
+
+  news
+}
+
+test "a carrier hauls a load that it accepted at just its asking price" {
+  var game = game_with_lane()
+  expect offer(edit game, b_to_c(48), 3_270.60).asking == 3_270.60
+  expect run_until(edit game, 200) == ["1: accepts 0", "50: loads 0", "77: delivers 0, 0 late"]
+  expect game.books().margin == 2_729.40
+}
+
+test "a carrier sits out the long wait that it agreed to" {
+  var game = game_with_lane()
+  expect offer(edit game, b_to_c(120), 5_600).asking == 4_659.93
+  expect run_until(edit game, 200) == ["1: accepts 0", "122: loads 0", "149: delivers 0, 0 late"]
+  expect game.books().margin == 400
+}
+
+test "a second load has to beat the first one's gain when accepted by the whole loyalty" {
+  var game = game_with_lane()
+  _ = offer(edit game, b_to_c(48), 3_600)
+  expect run_until(edit game, 10) == ["1: accepts 0"]
+
+  quote = offer(edit game, b_to_a(), 2_034.24)
+  expect quote.switching == 479.40 and quote.asking == 2_034.25
+  expect run_until(edit game, 11) == ["11: refuses 1 for better_load"]
+
+  game.withdraw(LoadId(1))
+  expect run_until(edit game, 200) == ["41: misses 1", "50: loads 0", "77: delivers 0, 0 late"]
+}
+
+test "a second load that beats it by just the loyalty wins the truck" {
+  var game = game_with_lane()
+  _ = offer(edit game, b_to_c(48), 3_600)
+  expect run_until(edit game, 10) == ["1: accepts 0"]
+
+  _ = offer(edit game, b_to_a(), 2_034.25)
+  expect run_until(edit game, 11) == ["11: accepts 1", "11: abandons 0 for better_load"]
+}
+
+test "a carrier that has waited for its pickup still leaves one that outlasts its patience" {
+  var game = game_with_lane()
+  _ = offer(edit game, Load { ..b_to_c(48), pickup_delay: 5 }, 3_270.60)
+  expect run_until(edit game, 200)
+    == ["1: accepts 0", "54: abandons 0 for held_at_dock", "54: misses 0"]
+}
+
+test "a carrier that falls due home abandons a load at its asking price" {
+  var game = game_near_tours_end()
+  expect offer(edit game, b_to_c(24), 2_148.57).asking == 2_148.57
+  expect run_until(edit game, 200)
+    == ["1: accepts 0", "8: abandons 0 for wants_home", "29: misses 0"]
+}
+
+test "a carrier that falls due home hauls a load that pays well" {
+  var game = game_near_tours_end()
+  _ = offer(edit game, b_to_c(24), 5_000)
+  expect run_until(edit game, 200) == ["1: accepts 0", "26: loads 0", "53: delivers 0, 0 late"]
+}
