@@ -4,12 +4,13 @@ import /src/board { Booking, Books, Load }
 import /src/carrier { Carrier }
 import /src/freight { Appointment, Freight, Rig, Trailer }
 import /src/market { City, Lane, LoadsPerWeek }
+import /src/pricing { Quote }
 import /src/rest { Duty, RestRules }
 import /src/roads { Road }
-import /src/samples { cities_with, sample_roads }
+import /src/samples { cities_with, dry_freight, sample_roads, stop }
 import /src/scenario { Scenario }
 import /src/units { CarrierId, CityId, LoadId, Miles, MilesPerHour, Price, Usd }
-import /truckers { Report, Simulation }
+import /truckers { Abandonment, Report, Simulation }
 
 // Follows a game through its reports.
 type Auditor {
@@ -18,9 +19,13 @@ type Auditor {
   logs: List<List<Duty>>,
   loads: List<Load> = [],
   bookings: Map<LoadId, Booking> = Map(),
+  deals: Map<LoadId, Deal> = Map(),
   finished: Set<LoadId> = Set(),
   books: Books = Books { revenue: 0, carrier_pay: 0, margin: 0 },
 }
+
+// How things stood for a carrier when it accepted a load.
+data Deal { gain: Usd, hours_away: Int }
 
 fn Auditor.new(scenario: Scenario) -> Auditor {
   Auditor {
@@ -37,9 +42,11 @@ fn Auditor.post(edit self, load: Load) -> LoadId {
 
 fn Auditor.advance(edit self) {
   carriers = List.filled_by(@logs.size, index => CarrierId(index))
+  earlier = copy @game
   before = carriers.map(carrier => @game.truck(carrier).place)
   report = @game.advance()
   @follow(report)
+  @follow_deals(report, earlier)
 
   for index, carrier in carriers {
     truck = @game.truck(carrier)
@@ -63,6 +70,14 @@ fn Auditor.advance(edit self) {
     is_settled = @bookings.has(LoadId(index)) or @finished.has(LoadId(index))
     expect is_settled == not @game.status(LoadId(index)).needs_carrier()
     expect is_settled or @game.now() <= load.freight.pickup.closes
+  }
+}
+
+// Every load that's accepted is in the end delivered or abandoned.
+fn Auditor.finish(edit self) {
+  while @finished.size < @loads.size {
+    expect @game.now() < 2_000
+    @advance()
   }
 }
 
@@ -117,6 +132,68 @@ fn Auditor.follow(edit self, report: Report) {
 
   expect @game.books() == @books and report.margin == @books.margin
 }
+
+// `earlier` is the game as it was before the report's hour.
+fn Auditor.follow_deals(edit self, report: Report, earlier: Simulation) {
+  for booking in report.acceptances {
+    gain = gain_from(booking.pay, quote_in(earlier, booking.load, booking.carrier))
+    truck = earlier.truck(booking.carrier)
+    if truck.load is some(held) and not @has_fallen_due(earlier, held, booking.carrier) {
+      expect gain >= @deals[held].gain + @scenario.carriers[Int(booking.carrier)].loyalty
+    }
+
+    @deals[booking.load] = Deal { gain, hours_away: truck.hours_away }
+  }
+
+  for gone in report.abandonments { expect @has_cause(gone, report) }
+  for _, booking in @bookings { @check_switching(booking) }
+}
+
+fn Auditor.has_cause(self, gone: Abandonment, report: Report) -> Bool {
+  truck = @game.truck(gone.carrier)
+  (load, carrier) = (@loads[Int(gone.load)], @scenario.carriers[Int(gone.carrier)])
+  match gone.reason {
+    // Another broker's load isn't reported, and may be dropped in the same hour on falling due.
+    :better_load => truck.stage is not none
+      or report.acceptances.any(each => each.carrier == gone.carrier and each.load != gone.load)
+      or truck.hours_away == carrier.tour_hours
+    :held_at_dock => load.pickup_delay > carrier.patience
+      and truck.duty == :at_dock
+      and truck.place.is_in(load.freight.pickup.city)
+    :wants_home => @has_fallen_due(@game, gone.load, gone.carrier)
+    else => false
+  }
+}
+
+// Checks what it would take for any load, the trainee's or another broker's, to win a truck.
+fn Auditor.check_switching(self, booking: Booking) {
+  if @game.truck(booking.carrier).stage != :to_pickup { return }
+
+  // A twin of the load, in a copy of the game, shows what the carrier makes of it now.
+  var trial = copy @game
+  twin = trial.post(@loads[Int(booking.load)])
+  quote = quote_in(trial, twin, booking.carrier)
+  gain_now = gain_from(booking.pay, quote)
+  better_gain = max(gain_now, @deals[booking.load].gain)
+  counts_for = quote.switching - @scenario.carriers[Int(booking.carrier)].loyalty
+  if @has_fallen_due(@game, booking.load, booking.carrier) {
+    expect gain_now <= counts_for <= better_gain
+  } else {
+    expect counts_for == better_gain
+  }
+}
+
+fn Auditor.has_fallen_due(self, game: Simulation, load: LoadId, carrier: CarrierId) -> Bool {
+  tour_hours = @scenario.carriers[Int(carrier)].tour_hours
+  @deals[load].hours_away < tour_hours <= game.truck(carrier).hours_away
+}
+
+fn quote_in(game: Simulation, load: LoadId, carrier: CarrierId) -> Quote {
+  :asks(quote) = game.quote(load, carrier) else panic("it has accepted such a load")
+  quote
+}
+
+fn gain_from(pay: Usd, quote: Quote) -> Usd { pay - (quote.asking - quote.switching) }
 
 // Checks a log that ends in an hour of driving.
 fn inspect(log: [Duty], rules: RestRules) {
@@ -217,12 +294,39 @@ test "the rules hold when five carriers compete for generated loads" (
 ) {
   var auditor = Auditor.new(small_scenario(limits, seed))
   for step in steps.first_items(40) { auditor.take_step(step) }
+  auditor.finish()
+}
 
-  // Every load that's accepted is in the end delivered or abandoned.
-  while auditor.finished.size < auditor.loads.size {
-    expect auditor.game.now() < 2_000
-    auditor.advance()
+// A load that's offered well ahead to the first carrier that can take it, at its price or a bit
+// more.
+data EarlyOffer {
+  from: Town,
+  to: Town,
+  notice: Limit,
+  premium: Digit,
+  delay: Digit,
+  then_wait: Digit,
+}
+
+test "the rules hold when loads are booked early, near the carriers' own prices" (
+  seed: u8,
+  offers: [EarlyOffer; 8],
+) {
+  var auditor = Auditor.new(small_scenario(none, seed))
+  for offer in offers {
+    opens = auditor.game.now() + offer.notice * 6
+    freight = dry_freight(stop(CityId(offer.from), opens, opens + 4), stop(CityId(offer.to)))
+    load = auditor.post(Load { freight, customer_pays: 2_000, pickup_delay: offer.delay })
+    for index in 0..auditor.logs.size {
+      :asks(quote) = auditor.game.quote(load, CarrierId(index)) else continue
+      auditor.game.offer(load, Price(quote.asking + Usd(offer.premium * 40)), CarrierId(index))
+      break
+    }
+
+    for _ in 0..=offer.then_wait { auditor.advance() }
   }
+
+  auditor.finish()
 }
 
 test "the rules hold, and nothing overflows, for any numbers that the game can pass" (
