@@ -215,9 +215,6 @@ fn Simulation.check_carrier(self, carrier: CarrierId) fails Problem {
   if not 0 <= Int(carrier) < @trucks.size { fail :unknown_carrier(carrier) }
 }
 
-// A load that a carrier would take, and how much more it pays than the carrier asks.
-data Candidate { trip: Trip, gain: Usd }
-
 // Whether no truck has moved or logged an hour, and no load has been paid for.
 spec fn Simulation.stands_as(self, before: Simulation) -> Bool {
   @hour == before.hour
@@ -244,9 +241,9 @@ fn Simulation.answer_offers(edit self, edit report: Report) {
 fn Simulation.answer(edit self, carrier: CarrierId, offers: [Offer], edit report: Report) {
   claim @stands_as(old self)
 
-  var candidates = List<Candidate>()
+  var candidates = List<Trip>()
   for offer in offers {
-    invariant every candidate in candidates { @may_accept(carrier, candidate.trip) }
+    invariant every candidate in candidates { @may_accept(carrier, candidate) }
 
     is_for_carrier = offer.to is none or offer.to == carrier
     if not is_for_carrier or @board.status(offer.load) != :offered(offer) { continue }
@@ -261,16 +258,16 @@ fn Simulation.answer(edit self, carrier: CarrierId, offers: [Offer], edit report
     candidates.push(candidate)
   }
 
-  best = candidates.max_by(candidate => candidate.gain) else return
+  best = candidates.max_by(candidate => candidate.gain_when_accepted) else return
   for other in candidates {
-    invariant @may_accept(carrier, best.trip)
+    invariant @may_accept(carrier, best)
 
-    if other.trip.booking is some(booking) and other != best {
+    if other.booking is some(booking) and other != best {
       @refuse(Refusal { load: booking.load, carrier, reason: :better_load }, edit report)
     }
   }
 
-  @accept(carrier, best.trip, edit report)
+  @accept(carrier, best, edit report)
 }
 
 // Whether a carrier may take a trip, and the trip is just what any offer behind it says.
@@ -278,6 +275,7 @@ spec fn Simulation.may_accept(self, carrier: CarrierId, trip: Trip) -> Bool {
   truck = @trucks.get(Int(carrier)) else return false
   truck.may_accept(@highways, @hour, trip.freight, trip.pay)
     and not truck.is_loaded()
+    and truck.may_switch_for(trip.gain_when_accepted)
     and if trip.booking is some(booking) {
       booking.carrier == carrier
         and booking.pay == trip.pay
@@ -309,14 +307,14 @@ fn Simulation.weigh(self, carrier: CarrierId, load: LoadId?, freight: Freight) -
   @trucks[Int(carrier)].weigh(@highways, @hour, freight)
 }
 
-type Opinion = wants(Candidate) | refuses(Reason)
+type Opinion = wants(Trip) | refuses(Reason)
 
 fn Simulation.consider(self, carrier: CarrierId, trip: Trip) -> Opinion {
   match @weigh(carrier, trip.booking?.load, trip.freight) {
     :refuses(reason) => :refuses(reason)
     :asks(quote) => match quote.objection(trip.pay) {
       some(reason) => :refuses(reason)
-      none => :wants(Candidate { trip, gain: trip.pay - quote.asking })
+      none => :wants(Trip { ..trip, gain_when_accepted: quote.gain(trip.pay) })
     }
   }
 }
@@ -333,7 +331,7 @@ fn Simulation.accept(edit self, carrier: CarrierId, trip: Trip, edit report: Rep
   proved require @may_accept(carrier, trip)
   claim @stands_as(old self)
 
-  @abandon(carrier, :better_load, edit report)
+  @abandon(carrier, :better_load, proof_only(trip), edit report)
   @trucks[Int(carrier)].start(@highways, @hour, trip)
   booking = trip.booking else return
   @board.book(booking)
@@ -341,12 +339,21 @@ fn Simulation.accept(edit self, carrier: CarrierId, trip: Trip, edit report: Rep
   report.acceptances.push(booking)
 }
 
-// Has a carrier give up its load, if it has one.
-fn Simulation.abandon(edit self, carrier: CarrierId, reason: Reason, edit report: Report) {
-  proved require @trucks.get(Int(carrier)) is some(truck) and not truck.is_loaded()
+// Has a carrier give up its load, if it has one. `next` is the trip that it takes instead.
+fn Simulation.abandon(
+  edit self,
+  carrier: CarrierId,
+  reason: Reason,
+  next: ProofOnly<Trip?>,
+  edit report: Report,
+) {
+  // **Cause.** The reason that's reported is the true one.
+  proved require @trucks.get(Int(carrier)) is some(truck)
+    and not truck.is_loaded()
+    and truck.may_abandon(reason, next)
 
   held = @trucks[Int(carrier)].booking()
-  @trucks[Int(carrier)].abandon()
+  @trucks[Int(carrier)].abandon(proof_only(reason), next)
   booking = held else return
   @board.reopen(booking.load)
   @abandoned.add((booking.load, carrier))
@@ -360,7 +367,7 @@ fn Simulation.reconsider(edit self, edit report: Report) {
     invariant @stands_as(old self)
 
     reason = @trucks[index].second_thoughts(@highways, @hour) else continue
-    @abandon(CarrierId(index), reason, edit report)
+    @abandon(CarrierId(index), reason, proof_only(none), edit report)
   }
 }
 

@@ -120,6 +120,9 @@ fn homesickness(carrier: Carrier, outlook: Outlook, now: Int, schedule: Schedule
   (carrier.home_pull * miles * away_by_then).div(carrier.tour_hours, :down)
 }
 
+// How much better off some pay leaves the carrier than having no load would.
+pub fn Quote.gain(self, pay: Usd) -> Usd { pay - (@asking - @switching) }
+
 // Returns why the pay isn't enough. That's the largest extra, if the extras account for the gap.
 pub fn Quote.objection(self, pay: Usd) -> Reason? {
   claim (result is none) == (pay >= @asking)

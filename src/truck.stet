@@ -21,6 +21,8 @@ pub data Trip {
   freight: Freight,
   pickup_delay: Hours = 0,
   delivery_delay: Hours = 0,
+  gain_when_accepted: Usd = 0,
+  hours_away_when_accepted: Int = 0,
   stage: Stage = :to_pickup,
   hours_at_dock: Int = 0,
   hours_late: Int = 0,
@@ -92,11 +94,37 @@ pub spec fn Truck.may_accept(
   @can_take(highways, now, freight) and @covers_costs(highways, freight, pay)
 }
 
+spec fn Truck.fell_due_during(self, trip: Trip) -> Bool {
+  trip.hours_away_when_accepted < @carrier.tour_hours <= @hours_away
+}
+
+// Whether the carrier may leave any load that it has for another with this gain.
+pub spec fn Truck.may_switch_for(self, gain: Usd) -> Bool {
+  trip = @trip else return true
+  trip.stage == :to_pickup
+    and (@fell_due_during(trip) or gain >= trip.gain_when_accepted + @carrier.loyalty)
+}
+
+// Whether what a reason names has really happened. `next` is the trip that it takes instead.
+pub spec fn Truck.may_abandon(self, reason: Reason, next: Trip?) -> Bool {
+  trip = @trip else return true
+  match reason {
+    :better_load => next is some(other) and @may_switch_for(other.gain_when_accepted)
+    :held_at_dock => trip.stage == :loading
+      and trip.hours_at_dock - trip.freight.pickup.dock_hours >= @carrier.patience
+    :wants_home => trip.stage == :to_pickup and @fell_due_during(trip)
+    else => false
+  }
+}
+
 // Returns what the carrier would ask for some freight now, or why it can't take it at any price.
 pub fn Truck.weigh(self, highways: Highways, now: Int, freight: Freight) -> Verdict {
   claim if result is :asks(quote) {
     @may_accept(highways, now, freight, quote.asking) and not @is_loaded()
   }
+
+  // A load that pays the asking price gains the carrier at least `switching`.
+  claim if result is :asks(quote) { @may_switch_for(quote.switching) }
 
   if not can_haul(@carrier.rig.trailer, freight.needs) { return :refuses(:wrong_trailer) }
   if freight.pounds > @carrier.rig.max_pounds { return :refuses(:too_heavy) }
@@ -143,6 +171,8 @@ fn Truck.requote(self, highways: Highways, now: Int, trip: Trip) -> Quote {
 
 // Returns why the carrier would now rather have no load than the one that it has, if it would.
 pub fn Truck.second_thoughts(self, highways: Highways, now: Int) -> Reason? {
+  claim if result is some(reason) { @may_abandon(reason, none) }
+
   trip = try @trip
   match trip.stage {
     :to_pickup => @requote(highways, now, trip).objection(trip.pay + @carrier.loyalty)
@@ -152,8 +182,9 @@ pub fn Truck.second_thoughts(self, highways: Highways, now: Int) -> Reason? {
   }
 }
 
-pub fn Truck.abandon(edit self) {
-  proved require not @is_loaded()
+pub fn Truck.abandon(edit self, reason: ProofOnly<Reason>, next: ProofOnly<Trip?>) {
+  // **Cause.** This is the only way for a truck to lose a load without delivering it.
+  proved require not @is_loaded() and @may_abandon(reason, next)
 
   @trip = none
 }
@@ -163,7 +194,7 @@ pub fn Truck.start(edit self, highways: Highways, now: Int, trip: Trip) {
   proved require @may_accept(highways, now, trip.freight, trip.pay)
   proved require @trip is none
 
-  @trip = trip
+  @trip = Trip { ..trip, hours_away_when_accepted: @hours_away }
 }
 
 // Whether the truck has logged just one more hour, and only moved if that was an hour of driving.
@@ -176,7 +207,13 @@ pub spec fn Truck.is_an_hour_after(self, before: Truck) -> Bool {
 // Spends the hour that begins at `now`.
 pub fn Truck.pass_hour(edit self, highways: Highways, now: Int) -> Progress {
   claim @is_an_hour_after(old self)
-  claim if @trip is some(trip) { old @trip is some(before) and trip.freight == before.freight }
+  claim if @trip is some(trip) {
+    old @trip is some(before)
+      and trip.freight == before.freight
+      and trip.gain_when_accepted == before.gain_when_accepted
+      and trip.hours_away_when_accepted == before.hours_away_when_accepted
+  }
+
   claim @booking() == if result is :unloaded(_) { none } else { (old self).booking() }
 
   if @is_on_home_time() {
