@@ -1,7 +1,10 @@
 # Notes
 
 ## Open questions about the spec
-None.
+- Is being due home charged twice against a load's gain now? The ticket takes that charge off the
+  better of the two gains, but the gain now already has it taken off. Here it comes off the gain when
+  accepted, and the load counts for that or its gain now, whichever is more. Otherwise a carrier that
+  had fallen due would leave a $5,000 load for the same one at $4,900, and call that a better load.
 
 ## Rules that must always hold
 1. A carrier never accepts a load that doesn't fit its trailer.
@@ -12,6 +15,10 @@ None.
 5. A delivered load is paid for exactly once, at the agreed pay, and no other load is paid for.
 6. The broker's margin is exactly what customers paid, less what carriers were paid.
 7. No carrier accepts less than it costs to run the miles.
+8. A carrier abandons a load only because it takes a better one, a pickup holds it too long, or it has
+   fallen due home since accepting. The reason given says which.
+9. Unless it has fallen due home since, a carrier never leaves the trainee's load for one that gains it
+   less than that load did when accepted, plus its loyalty.
 
 ## Other rules that a player would notice
 - Time is in whole hours, and a part of an hour of driving counts as a whole one.

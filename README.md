@@ -59,9 +59,17 @@ also tell a carrier what its next load is likely to clear per hour. It asks the 
 - how much worse the freight is where the load ends, or a discount if it's better
 - a charge for ending further from home, or a discount for ending nearer, which grows with time away.
 
-It takes the load that beats its asking price by the most. Until loading begins, it abandons a load
-if another, or having none, is better by its `loyalty`. It also leaves a pickup that holds it for
-longer than its `patience`. NOTES.md has the smaller rules.
+A load's *gain* is its pay less that price, and the carrier takes the load that gains it most. A load
+that it holds, the trainee's or another broker's, counts for its gain now or its gain when accepted,
+whichever is more. It abandons one for just three reasons:
+- `better_load`: before loading begins, another load beats that figure by its `loyalty`. A quote's
+  `switching` is the figure plus the loyalty, and is added to what it asks for any other load.
+- `wants_home`: it has fallen due home since accepting. What being due adds to the charge for home
+  then comes off the gain when accepted, and is already in the gain now. It leaves, before loading
+  begins, if the load then counts for worse than none by more than its `loyalty`.
+- `held_at_dock`: the pickup holds it for longer than its `patience`.
+
+NOTES.md has the smaller rules.
 
 ## What's proved
 These hold for every scenario and every sequence of calls, as long as the calls return.
@@ -69,6 +77,10 @@ These hold for every scenario and every sequence of calls, as long as the calls 
 - It only accepts a load if there's a way to drive the route and keep both appointments without
   breaking a rest rule, supposing that no dock holds it up.
 - It never accepts less than it costs to run the route's miles, empty and loaded.
+- It only abandons a load to take another, because loading is unfinished after the planned time plus
+  its patience, or because it has fallen due home since accepting. The reason given says which.
+- Unless it has fallen due home since, it only leaves a load for one whose gain is at least the first
+  one's gain when accepted, plus its loyalty. Working out those gains is only tested.
 - Each truck logs one duty each hour, and only moves in an hour that's logged as driving. No hour of
   driving breaks any of the game's four limits, whatever delays came before.
 - No two trucks ever have the same load, and a booked load is always with the truck that booked it.
@@ -80,8 +92,9 @@ These hold for every scenario and every sequence of calls, as long as the calls 
 - That routes are the shortest, and that an hour of driving covers no more than the game's speed.
 - That a truck keeps to its forecast, so that only a dock makes it late, and the count of hours late.
 - That every accepted load is in the end delivered, and so paid for, or else abandoned.
-- That carriers accept the loads that they should, and all the rest of their prices, reasons, likely
-  loads and trips home. So are the reports' lists, apart from deliveries.
+- That carriers accept and abandon the loads that they should, what a load counts for once its carrier
+  has fallen due home, and all the rest of their prices, reasons for refusing, likely loads and trips
+  home. So are the reports' lists, apart from deliveries.
 - That no call panics. Overflow and indexes are checked at run time, and so are the ranges of the
   numbers that the game passes.
 

@@ -30,7 +30,8 @@ pub type Reason =
   | long_wait
   // The largest extra is for the poor freight where the load ends.
   | poor_reload
-  // The largest extra is for the wish to get home.
+  // The largest extra is for the wish to get home. If it abandons a load for this, it has fallen
+  // due home since accepting.
   | wants_home
   // The pay would do, but it prefers another load.
   | better_load
@@ -57,7 +58,8 @@ pub data Quote {
   reload: Usd,
   // The price of ending further from home. It's negative for a load that goes toward home.
   home: Usd,
-  // What it would take to tempt the carrier away from a load that it's on its way to pick up.
+  // What it would take to tempt the carrier away from a load that it's on its way to pick up: what
+  // that load counts for, plus its loyalty.
   switching: Usd,
 }
 
@@ -95,7 +97,7 @@ pub fn quote(
   extra_rest = hourly * extra_rest_hours
   waiting = hourly * schedule.waiting_hours
   reload = shortfall(outlook.after, hourly) - shortfall(outlook.here, hourly)
-  home = homesickness(carrier, outlook, now, schedule)
+  home = homesickness(carrier, outlook, now, schedule, carrier.is_due_home(outlook.hours_away))
   switching: Usd = max(outlook.switching, 0)
 
   running_cost = carrier.cost_per_mile * (schedule.empty_miles + schedule.loaded_miles)
@@ -109,12 +111,29 @@ fn shortfall(likely: LikelyLoad?, hourly: Usd) -> Usd {
   hourly * load.hours - load.profit
 }
 
-fn homesickness(carrier: Carrier, outlook: Outlook, now: Int, schedule: Schedule) -> Usd {
+// What being due home adds to a quote's `home`.
+pub fn charge_for_being_due(
+  carrier: Carrier,
+  outlook: Outlook,
+  now: Int,
+  schedule: Schedule,
+) -> Usd {
+  homesickness(carrier, outlook, now, schedule, is_due: true)
+    - homesickness(carrier, outlook, now, schedule, is_due: false)
+}
+
+fn homesickness(
+  carrier: Carrier,
+  outlook: Outlook,
+  now: Int,
+  schedule: Schedule,
+  is_due: Bool,
+) -> Usd {
   further = outlook.miles_home_after - outlook.miles_home_here
 
   // A driver who's due home also minds a detour, or it could circle its home forever.
   detour = schedule.empty_miles + schedule.loaded_miles + further
-  miles = if carrier.is_due_home(outlook.hours_away) { further + detour } else { further }
+  miles = if is_due { further + detour } else { further }
 
   away_by_then = outlook.hours_away + schedule.ends - now
   (carrier.home_pull * miles * away_by_then).div(carrier.tour_hours, :down)

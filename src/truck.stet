@@ -5,7 +5,7 @@ import ./carrier { Carrier }
 import ./forecast { Highways, Schedule, forecast, is_workable }
 import ./freight { Appointment, Freight, can_haul, fits }
 import ./market { City, LikelyLoad, likely_loads }
-import ./pricing { Outlook, Quote, Reason, quote }
+import ./pricing { Outlook, Quote, Reason, charge_for_being_due, quote }
 import ./rest { Duty, Logbook, RestRules }
 import ./roads { Place }
 import ./units { CityId, Hours, Usd }
@@ -159,14 +159,24 @@ fn Truck.outlook(self, highways: Highways, freight: Freight) -> Outlook {
 
 fn Truck.cost_of_switching(self, highways: Highways, now: Int) -> Usd {
   trip = @trip else return 0
-  trip.pay - @requote(highways, now, trip).asking + @carrier.loyalty
+  @held_gain(highways, now, trip) + @carrier.loyalty
 }
 
-// What the carrier would ask now for the load that it's on its way to pick up.
-fn Truck.requote(self, highways: Highways, now: Int, trip: Trip) -> Quote {
+// What the load that the carrier is on its way to pick up counts for. Its price shifts as the truck
+// moves, even when all goes as agreed, so that alone never makes it count for less than it did.
+fn Truck.held_gain(self, highways: Highways, now: Int, trip: Trip) -> Usd {
   :on_time(schedule) = forecast(highways, now, @place, @logbook, trip.freight)
     else panic("nothing can delay a truck before its pickup")
-  quote(@carrier, @outlook(highways, trip.freight), now, schedule, highways, @logbook.rules)
+  outlook = @outlook(highways, trip.freight)
+  gain_now = quote(@carrier, outlook, now, schedule, highways, @logbook.rules).gain(trip.pay)
+  if not @has_fallen_due(trip) { return max(gain_now, trip.gain_when_accepted) }
+
+  // The gain now already has this charge taken off.
+  max(gain_now, trip.gain_when_accepted - charge_for_being_due(@carrier, outlook, now, schedule))
+}
+
+fn Truck.has_fallen_due(self, trip: Trip) -> Bool {
+  @carrier.is_due_home(@hours_away) and not @carrier.is_due_home(trip.hours_away_when_accepted)
 }
 
 // Returns why the carrier would now rather have no load than the one that it has, if it would.
@@ -175,10 +185,11 @@ pub fn Truck.second_thoughts(self, highways: Highways, now: Int) -> Reason? {
 
   trip = try @trip
   match trip.stage {
-    :to_pickup => @requote(highways, now, trip).objection(trip.pay + @carrier.loyalty)
+    :to_pickup if @has_fallen_due(trip) and @held_gain(highways, now, trip) < -@carrier.loyalty =>
+      :wants_home
     :loading if trip.hours_at_dock >= trip.freight.pickup.dock_hours + @carrier.patience =>
       :held_at_dock
-    :loading | :to_delivery | :unloading => none
+    :to_pickup | :loading | :to_delivery | :unloading => none
   }
 }
 

@@ -8,7 +8,7 @@ import /src/pricing { Quote }
 import /src/roads { Road }
 import /src/samples { dry_freight, stop }
 import /src/scenario { Scenario }
-import /src/units { CarrierId, CityId, Hour, LoadId, Price }
+import /src/units { CarrierId, CityId, Hour, Hours, LoadId, Price, Usd }
 import /truckers { Simulation }
 
 // A --300-- B --700-- C
@@ -30,14 +30,16 @@ fn van_from_a() -> Carrier {
   Carrier { rig: Rig { trailer: :dry_van }, home: a, starts_in: a }
 }
 
-fn game_with_lane() -> Simulation {
-  game_with([Lane { to: c, needs: :dry_van, pay: 1_900, loads_per_week: 20 }], van_from_a())
+// It lives in B, and is due there once it has been away for 168 hours.
+fn van_away_for(hours: Hours) -> Carrier {
+  Carrier { ..van_from_a(), home: b, starting_hours_away: hours }
 }
 
-// The carrier lives in B, and is due there once it has been away for 168 hours.
-fn game_near_tours_end() -> Simulation {
-  game_with([], Carrier { ..van_from_a(), home: b, starting_hours_away: 160 })
+fn game_with_lane(carrier: Carrier = van_from_a()) -> Simulation {
+  game_with([Lane { to: c, needs: :dry_van, pay: 1_900, loads_per_week: 20 }], carrier)
 }
+
+fn game_near_tours_end() -> Simulation { game_with([], van_away_for(160)) }
 
 fn b_to_c(opens: Hour) -> Load {
   freight = dry_freight(stop(b, opens, opens + 4), stop(c, opens + 20, opens + 40))
@@ -58,6 +60,18 @@ fn offer(edit game: Simulation, load: Load, pay: Price) -> Quote {
   id = game.post(load)
   game.offer(id, pay, none)
   quote_for(game, id)
+}
+
+fn offer_with_gain(edit game: Simulation, load: Load, gain: Usd) {
+  id = game.post(load)
+  quote = quote_for(game, id)
+  game.offer(id, Price(quote.asking - quote.switching + gain), none)
+}
+
+fn switching(game: Simulation) -> Usd {
+  var trial = copy game
+  load = trial.post(b_to_a())
+  quote_for(trial, load).switching
 }
 
 // Runs the game, and returns a line for each event, with the time after its report.
@@ -131,4 +145,62 @@ test "a carrier that falls due home hauls a load that pays well" {
   var game = game_near_tours_end()
   _ = offer(edit game, b_to_c(24), 5_000)
   expect run_until(edit game, 200) == ["1: accepts 0", "26: loads 0", "53: delivers 0, 0 late"]
+}
+
+test "a load that won the truck from another counts for its whole gain" {
+  var game = game_with_lane()
+  offer_with_gain(edit game, b_to_c(48), 100)
+  _ = run_until(edit game, 1)
+  offer_with_gain(edit game, b_to_c(48), 250)
+  expect run_until(edit game, 8) == ["2: accepts 1", "2: abandons 0 for better_load"]
+  expect switching(game) == 250 + 150
+}
+
+test "a load counts for its gain now, once that's more" {
+  // With no other freight, the price falls by $70 for each hour of driving and $15 for each other.
+  var game = game_with([], Carrier { ..van_from_a(), home_pull: 0 })
+  offer_with_gain(edit game, b_to_c(48), 0)
+  _ = run_until(edit game, 8)
+  expect switching(game) == 6 * 70 + 2 * 15 + 150
+}
+
+// The trip would end 309 hours into the tour, and being due adds 1,400 miles to the charge for
+// home: $0.50 * 1,400 * 309 / 168 = $1,287.50. The wait is a larger part of the price than home is.
+test "falling due home takes just what it adds off the gain when accepted" {
+  gain: Usd = each(1_137.49, 1_137.50, 2_000)
+  var game = game_with_lane(van_away_for(160))
+  offer_with_gain(edit game, b_to_c(120), gain)
+  expect run_until(edit game, 7) == ["1: accepts 0"] and switching(game) == gain + 150
+
+  news = run_until(edit game, 8)
+  if gain == 1_137.49 {
+    expect news == ["8: abandons 0 for wants_home"]
+  } else {
+    expect news == [] and switching(game) == gain - 1_287.50 + 150
+  }
+}
+
+// At hour 8 the carrier would ask $2,776.25 for this load, with $887.50 of that for being due.
+test "being due home isn't taken off the gain now a second time" {
+  pay: Price = each(2_626.24, 2_626.25)
+  var game = game_near_tours_end()
+  _ = offer(edit game, b_to_c(24), pay)
+  expect run_until(edit game, 26) == [
+    "1: accepts 0",
+    if pay == 2_626.25 { "26: loads 0" } else { "8: abandons 0 for wants_home" },
+  ]
+}
+
+test "a carrier that has fallen due home doesn't swap its load for the same one at less pay" {
+  var game = game_near_tours_end()
+  _ = offer(edit game, b_to_c(24), 5_000)
+  _ = run_until(edit game, 8)
+  expect offer(edit game, b_to_c(24), 4_900).asking == 5_150
+  expect run_until(edit game, 9) == ["9: refuses 1 for better_load"]
+}
+
+test "a carrier that was already due home when it accepted keeps the load" {
+  var game = game_with_lane(van_away_for(each(168, 300)))
+  offer_with_gain(edit game, b_to_c(120), 0)
+  expect run_until(edit game, 150) == ["1: accepts 0", "122: loads 0", "149: delivers 0, 0 late"]
 }
