@@ -80,7 +80,8 @@ These hold for every scenario and every sequence of calls, as long as the calls 
 - It only abandons a load to take another, because loading is unfinished after the planned time plus
   its patience, or because it has fallen due home since accepting. The reason given says which.
 - Unless it has fallen due home since, it only leaves a load for one whose gain is at least the first
-  one's gain when accepted, plus its loyalty. Working out those gains is only tested.
+  one's gain when accepted, plus its loyalty. Working out those gains is only tested, and so is
+  counting the hours at a dock and away from home.
 - Each truck logs one duty each hour, and only moves in an hour that's logged as driving. No hour of
   driving breaks any of the game's four limits, whatever delays came before.
 - No two trucks ever have the same load, and a booked load is always with the truck that booked it.

@@ -331,6 +331,10 @@ fn Simulation.accept(edit self, carrier: CarrierId, trip: Trip, edit report: Rep
   proved require @may_accept(carrier, trip)
   claim @stands_as(old self)
 
+  // **Cause.** It really takes the load that it left any other for, and remembers how things stood.
+  claim @trucks.get(Int(carrier)) is some(truck)
+    and truck.trip == Trip { ..trip, hours_away_when_accepted: truck.hours_away }
+
   @abandon(carrier, :better_load, proof_only(trip), edit report)
   @trucks[Int(carrier)].start(@highways, @hour, trip)
   booking = trip.booking else return

@@ -21,6 +21,7 @@ pub data Trip {
   freight: Freight,
   pickup_delay: Hours = 0,
   delivery_delay: Hours = 0,
+  // These two are filled in as the carrier weighs the offer and starts the trip, and then stay.
   gain_when_accepted: Usd = 0,
   hours_away_when_accepted: Int = 0,
   stage: Stage = :to_pickup,
