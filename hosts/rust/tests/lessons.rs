@@ -65,8 +65,6 @@ fn booking_early_and_paying_well_keeps_the_truck() -> Result<()> {
         }
     }
 
-    let has_cause = |reason: &Reason| matches!(reason, Reason::BetterLoad | Reason::WantsHome);
-    assert!(reasons.iter().all(has_cause), "{reasons:?}");
-    assert!(delivered >= 30, "only {delivered} were delivered: {reasons:?}");
+    assert_eq!((delivered, reasons), (40, vec![]));
     Ok(())
 }
