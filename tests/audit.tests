@@ -6,7 +6,7 @@ import /src/freight { Appointment, Freight, Rig, Trailer }
 import /src/market { City, Lane, LoadsPerWeek }
 import /src/pricing { Quote }
 import /src/rest { Duty, RestRules }
-import /src/roads { Road }
+import /src/roads { Place, Road }
 import /src/samples { cities_with, dry_freight, sample_roads, stop }
 import /src/scenario { Scenario }
 import /src/units { CarrierId, CityId, LoadId, Miles, MilesPerHour, Price, Usd }
@@ -17,6 +17,8 @@ type Auditor {
   scenario: Scenario,
   game: Simulation,
   logs: List<List<Duty>>,
+  // The auditor's own table of the miles between cities.
+  miles: List<List<Int>>,
   loads: List<Load> = [],
   bookings: Map<LoadId, Booking> = Map(),
   deals: Map<LoadId, Deal> = Map(),
@@ -28,11 +30,46 @@ type Auditor {
 data Deal { gain: Usd, hours_away: Int }
 
 fn Auditor.new(scenario: Scenario) -> Auditor {
-  Auditor {
-    scenario,
-    game: Simulation.new(scenario),
-    logs: scenario.carriers.map(_ => List<Duty>()),
+  game = Simulation.new(scenario)
+  miles = List.filled_by(scenario.cities.size, from => shortest_from(CityId(from), scenario))
+  for from, row in miles {
+    for to, expected in row { expect game.miles(CityId(from), CityId(to)) == expected }
   }
+
+  Auditor { scenario, game, logs: scenario.carriers.map(_ => List<Duty>()), miles }
+}
+
+// This is the Bellman-Ford algorithm, which the library doesn't use.
+fn shortest_from(start: CityId, scenario: Scenario) -> List<Int> {
+  var miles = List.filled(scenario.cities.size, 1_000_000)
+  miles[Int(start)] = 0
+  for _ in scenario.cities {
+    for road in scenario.roads {
+      (a, b) = (Int(road.from), Int(road.to))
+      miles[a] = min(miles[a], miles[b] + road.miles)
+      miles[b] = min(miles[b], miles[a] + road.miles)
+    }
+  }
+
+  miles
+}
+
+fn Auditor.miles_from(self, place: Place, to: CityId) -> Int {
+  place.miles_left + @miles[Int(place.to)][Int(to)]
+}
+
+fn Auditor.is_on_the_map(self, place: Place) -> Bool {
+  place.miles_left == 0 or @scenario.roads.any(road => {
+    [(road.from, road.to), (road.to, road.from)].has((place.from, place.to))
+      and 0 < place.miles_left < road.miles
+  })
+}
+
+// What it costs a carrier to run empty from where it was to the pickup, and loaded from there.
+fn Auditor.running_cost(self, booking: Booking, place: Place) -> Usd {
+  Freight { pickup, delivery, .. } = @loads[Int(booking.load)].freight
+  miles = @miles_from(place, pickup.city) + @miles[Int(pickup.city)][Int(delivery.city)]
+  @scenario.carriers[Int(booking.carrier)].cost_per_mile * miles
 }
 
 fn Auditor.post(edit self, load: Load) -> LoadId {
@@ -53,9 +90,8 @@ fn Auditor.advance(edit self) {
     @logs[index].push(truck.duty)
     if truck.duty == :driving { inspect(@logs[index], @scenario.rules) }
 
-    moved = before[index].miles_left
-      + @game.miles(before[index].to, truck.place.to)
-      - truck.place.miles_left
+    expect @is_on_the_map(truck.place)
+    moved = @miles_from(before[index], truck.place.to) - truck.place.miles_left
     if truck.duty == :driving {
       expect 0 < moved <= @scenario.speed
     } else {
@@ -87,9 +123,6 @@ fn Auditor.follow(edit self, report: Report) {
       (@loads[Int(booking.load)].freight, @scenario.carriers[Int(booking.carrier)].rig)
     expect rig.trailer == freight.needs or (rig.trailer, freight.needs) == (:reefer, :dry_van)
     expect freight.pounds <= rig.max_pounds
-
-    miles = @game.miles(freight.pickup.city, freight.delivery.city)
-    expect booking.pay >= @scenario.carriers[Int(booking.carrier)].cost_per_mile * miles
     expect not @bookings.has(booking.load) and not @finished.has(booking.load)
     @bookings[booking.load] = booking
   }
@@ -136,8 +169,12 @@ fn Auditor.follow(edit self, report: Report) {
 // `earlier` is the game as it was before the report's hour.
 fn Auditor.follow_deals(edit self, report: Report, earlier: Simulation) {
   for booking in report.acceptances {
-    gain = gain_from(booking.pay, quote_in(earlier, booking.load, booking.carrier))
+    quote = quote_in(earlier, booking.load, booking.carrier)
     truck = earlier.truck(booking.carrier)
+    expect quote.running_cost == @running_cost(booking, truck.place)
+    expect booking.pay >= quote.asking >= quote.running_cost
+
+    gain = gain_from(booking.pay, quote)
     if truck.load is some(held) and not @has_fallen_due(earlier, held, booking.carrier) {
       expect gain >= @deals[held].gain + @scenario.carriers[Int(booking.carrier)].loyalty
     }
@@ -224,7 +261,25 @@ type Town = Int where 0 <= it < 4
 data Haul { from: Town, to: Town, needs: Trailer, opens: Digit, slack: Digit, delay: Digit }
 type Step = post(Haul, Digit) | offer(Digit, Digit, Digit?) | withdraw(Digit) | wait(Limit)
 
-fn small_scenario(limits: [Limit; 7]?, seed: Int) -> Scenario {
+// A road's length, in tenths of an hour of driving, so that loads can be made at any speed.
+type Tenths = Int where 0 <= it <= 80
+
+// Three roads join the four towns in a row, and the others go anywhere.
+data Country { speed: MilesPerHour, row: [Tenths; 3], others: [(Town, Town, Tenths); 3] }
+
+fn Country.roads(self) -> List<Road> {
+  var roads = List<Road>()
+  for town, tenths in @row { roads.push(@road(town, town + 1, tenths)) }
+  for (from, to, tenths) in @others { roads.push(@road(from, to, tenths)) }
+  roads
+}
+
+fn Country.road(self, from: Int, to: Int, tenths: Tenths) -> Road {
+  Road { from: CityId(from), to: CityId(to), miles: max(1, tenths * @speed / 10) }
+}
+
+// With no country, it's the samples' at 90 mph.
+fn small_scenario(limits: [Limit; 7]?, country: Country?, seed: Int) -> Scenario {
   rules = match limits {
     none => RestRules {}
     some(n) => RestRules {
@@ -249,7 +304,8 @@ fn small_scenario(limits: [Limit; 7]?, seed: Int) -> Scenario {
   })
 
   cities = cities_with([(CityId(0), CityId(2), 1_000), (CityId(2), CityId(1), 700)])
-  Scenario { cities, roads: sample_roads(), carriers, rules, speed: 90, seed }
+  roads = country?.roads() else sample_roads()
+  Scenario { cities, roads, carriers, rules, speed: country?.speed else 90, seed }
 }
 
 fn Auditor.take_step(edit self, step: Step) {
@@ -292,7 +348,20 @@ test "the rules hold when five carriers compete for generated loads" (
   seed: u8,
   steps: List<Step>,
 ) {
-  var auditor = Auditor.new(small_scenario(limits, seed))
+  play(small_scenario(limits, none, seed), steps)
+}
+
+test "the rules hold for generated loads on any map, at any speed" (
+  limits: [Limit; 7]?,
+  country: Country,
+  seed: u8,
+  steps: List<Step>,
+) {
+  play(small_scenario(limits, country, seed), steps)
+}
+
+fn play(scenario: Scenario, steps: [Step]) {
+  var auditor = Auditor.new(scenario)
   for step in steps.first_items(40) { auditor.take_step(step) }
   auditor.finish()
 }
@@ -312,14 +381,28 @@ test "the rules hold when loads are booked early, near the carriers' own prices"
   seed: u8,
   offers: [EarlyOffer; 8],
 ) {
-  var auditor = Auditor.new(small_scenario(none, seed))
+  book_early(small_scenario(none, none, seed), offers)
+}
+
+test "the rules hold for early bookings on any map, at any speed" (
+  limits: [Limit; 7]?,
+  country: Country,
+  seed: u8,
+  offers: [EarlyOffer; 8],
+) {
+  book_early(small_scenario(limits, country, seed), offers)
+}
+
+fn book_early(scenario: Scenario, offers: [EarlyOffer]) {
+  var auditor = Auditor.new(scenario)
   for offer in offers {
     opens = auditor.game.now() + offer.notice * 6
     freight = dry_freight(stop(CityId(offer.from), opens, opens + 4), stop(CityId(offer.to)))
     load = auditor.post(Load { freight, customer_pays: 2_000, pickup_delay: offer.delay })
     for index in 0..auditor.logs.size {
       :asks(quote) = auditor.game.quote(load, CarrierId(index)) else continue
-      auditor.game.offer(load, Price(quote.asking + Usd(offer.premium * 40)), CarrierId(index))
+      pay = Price.of(quote.asking + Usd(offer.premium * 40)) else continue
+      auditor.game.offer(load, pay, CarrierId(index))
       break
     }
 
