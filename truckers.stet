@@ -80,6 +80,8 @@ pub type Simulation {
         and truck.booking() == booking
     }
   }
+  // The map, the speed and the carriers are the scenario's for the whole game.
+  claim every method { @keeps_scenario_of(old self) }
   // **Paid once** and **Rest.** Only `advance` pays anyone or moves a truck.
   claim every pub method except [advance] {
     @board.books == old @board.books and identical(@trucks, old @trucks)
@@ -88,7 +90,12 @@ pub type Simulation {
 // Starts a game at hour 0, with every truck empty and every driver rested.
 export fn Simulation.new(scenario: Scenario) -> Simulation fails Problem {
   claim if succeeds {
-    every truck in result.trucks { truck.logbook.rules == scenario.rules }
+    result.highways.atlas.is_map_of(scenario.roads)
+      and result.highways.speed == scenario.speed
+      and result.trucks.size == scenario.carriers.size
+      and every index, truck in result.trucks {
+        truck.carrier == scenario.carriers[index] and truck.logbook.rules == scenario.rules
+      }
   }
 
   if scenario.unknown_city() is some(city) { fail :unknown_city(city) }
@@ -213,6 +220,15 @@ fn Simulation.check_city(self, city: CityId) fails Problem {
 
 fn Simulation.check_carrier(self, carrier: CarrierId) fails Problem {
   if not 0 <= Int(carrier) < @trucks.size { fail :unknown_carrier(carrier) }
+}
+
+spec fn Simulation.keeps_scenario_of(self, before: Simulation) -> Bool {
+  identical(@highways, before.highways)
+    and @trucks.size == before.trucks.size
+    and every index, truck in @trucks {
+      truck.carrier == before.trucks[index].carrier
+        and truck.logbook.rules == before.trucks[index].logbook.rules
+    }
 }
 
 // Whether no truck has moved or logged an hour, and no load has been paid for.
