@@ -80,6 +80,7 @@ pub type Simulation {
         and truck.booking() == booking
     }
   }
+  claim every truck in @trucks { @highways.atlas.has_place(truck.place) }
   // The map, the speed and the carriers are the scenario's for the whole game.
   claim every method { @keeps_scenario_of(old self) }
   // **Paid once** and **Rest.** Only `advance` pays anyone or moves a truck.
@@ -151,9 +152,10 @@ export fn Simulation.advance(edit self) -> Report {
   claim has_paid_just(@board, old @board, result.deliveries)
   claim result.margin == @board.books.margin
 
-  // **Rest.** Each truck logs one hour, and stays where it is unless that's an hour of driving.
+  // **Rest.** Each truck logs one hour, and stays where it is unless that's an hour of driving. It
+  // covers no more miles than the speed.
   claim @hour == old @hour + 1 and @trucks.size == old @trucks.size
-  claim every index, truck in @trucks { truck.is_an_hour_after(old @trucks[index]) }
+  claim every index, truck in @trucks { truck.is_an_hour_after(old @trucks[index], @highways) }
 
   var report = Report {}
   @answer_offers(edit report)
@@ -395,7 +397,7 @@ fn Simulation.move_trucks(edit self, edit report: Report) {
   proved require report.deliveries.is_empty()
   claim has_paid_just(@board, old @board, report.deliveries)
   claim @trucks.size == old @trucks.size
-  claim every index, truck in @trucks { truck.is_an_hour_after(old @trucks[index]) }
+  claim every index, truck in @trucks { truck.is_an_hour_after(old @trucks[index], @highways) }
 
   for index in 0..@trucks.size {
     held = @trucks[index].booking()

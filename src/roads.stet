@@ -109,10 +109,39 @@ pub fn Atlas.miles_from(self, place: Place, to: CityId) -> Int {
   place.miles_left + @miles(place.to, to)
 }
 
+pub spec fn Atlas.has_place(self, place: Place) -> Bool {
+  @has(place.to) and 0 <= place.miles_left <= max_miles
+}
+
+// Whether a move brings a truck no more than some miles nearer to any city at all.
+pub spec fn Atlas.is_within(self, miles: Int, start: Place, end: Place) -> Bool {
+  require @has_place(start) and @has_place(end)
+
+  every city in 0..@routes.size {
+    start.miles_left + @routes[Int(start.to)][city].miles
+      <= miles + end.miles_left + @routes[Int(end.to)][city].miles
+  }
+}
+
 // Returns where a truck is after driving some miles toward a city. It stops when it gets there.
 pub fn Atlas.drive(self, start: Place, goal: CityId, miles: Int) -> Place {
+  proved require @has_place(start) and miles >= 0
+  claim @has_place(result)
+  claim if @has(goal) {
+    @miles_from(result, goal) == max(0, @miles_from(start, goal) - miles)
+  }
+
+  claim @is_within(miles, start, result)
+
   var place = start, left = miles
   while left > place.miles_left and place.to != goal {
+    invariant @has_place(place) and 0 <= left <= miles
+    invariant if @has(goal) {
+      @miles_from(place, goal) - left == @miles_from(start, goal) - miles
+    }
+
+    invariant @is_within(miles - left, start, place)
+
     left -= place.miles_left
     next = @routes[Int(place.to)][Int(goal)].next
     place = Place { from: place.to, to: next, miles_left: @miles(place.to, next) }

@@ -209,16 +209,21 @@ pub fn Truck.start(edit self, highways: Highways, now: Int, trip: Trip) {
   @trip = Trip { ..trip, hours_away_when_accepted: @hours_away }
 }
 
-// Whether the truck has logged just one more hour, and only moved if that was an hour of driving.
-pub spec fn Truck.is_an_hour_after(self, before: Truck) -> Bool {
+// Whether the truck has logged just one more hour, only moved if that was an hour of driving, and
+// went no further than the speed allows.
+pub spec fn Truck.is_an_hour_after(self, before: Truck, highways: Highways) -> Bool {
   @logbook.hours == before.logbook.hours + [@last_duty]
     and @logbook.rules == before.logbook.rules
     and (@last_duty == :driving or @place == before.place)
+    and highways.atlas.has_place(before.place)
+    and highways.atlas.has_place(@place)
+    and highways.atlas.is_within(highways.speed, before.place, @place)
 }
 
 // Spends the hour that begins at `now`.
 pub fn Truck.pass_hour(edit self, highways: Highways, now: Int) -> Progress {
-  claim @is_an_hour_after(old self)
+  proved require highways.atlas.has_place(@place)
+  claim @is_an_hour_after(old self, highways)
   claim if @trip is some(trip) {
     old @trip is some(before)
       and trip.freight == before.freight
@@ -284,6 +289,8 @@ fn Truck.stay_home(edit self) {
 
 // Drives for an hour toward a city, or rests if it's there or the rules say to.
 fn Truck.head_for(edit self, highways: Highways, city: CityId) {
+  proved require highways.atlas.has_place(@place)
+
   duty: Duty = if @place.is_in(city) { :off } else { @logbook.duty_on_road() }
   @log(duty)
   if duty == :driving { @place = highways.atlas.drive(@place, city, highways.speed) }
