@@ -3,6 +3,7 @@
 import ./freight { Appointment, Freight }
 import ./rest { Duty, Logbook, is_legal, repeated }
 import ./roads { Atlas, Place }
+import ./timetable { after_driving, is_on_time, stint_at_once }
 import ./units { MilesPerHour }
 
 // The roads, and how fast trucks cover them.
@@ -44,6 +45,10 @@ pub fn forecast(
       and schedule.loaded_miles == highways.atlas.miles(freight.pickup.city, freight.delivery.city)
   }
 
+  claim if now == logbook.hours.size and place.miles_left >= 0 {
+    (result is :on_time(_)) == would_be_on_time(highways, place, logbook, freight)
+  }
+
   Freight { pickup, delivery, .. } = freight
   empty_miles = highways.atlas.miles_from(place, pickup.city)
   loaded_miles = highways.atlas.miles(pickup.city, delivery.city)
@@ -78,6 +83,24 @@ pub fn forecast(
     empty_run: proof_only(empty_run),
     loaded_run: proof_only(loaded_run),
   })
+}
+
+// Whether a truck that sets out now keeps both appointments, if no dock holds it up.
+pub spec fn would_be_on_time(
+  highways: Highways,
+  place: Place,
+  logbook: Logbook,
+  freight: Freight,
+) -> Bool {
+  empty_miles = highways.atlas.miles_from(place, freight.pickup.city)
+  loaded_miles = highways.atlas.miles(freight.pickup.city, freight.delivery.city)
+  is_on_time(
+    logbook.hours,
+    logbook.rules,
+    empty_miles.ceil_div(highways.speed),
+    loaded_miles.ceil_div(highways.speed),
+    freight,
+  )
 }
 
 // Whether a schedule covers the miles and keeps both appointments, without breaking a rest rule.
@@ -129,15 +152,24 @@ fn DryRun.drive(edit self, hours: Int, deadline: Int) -> Bool {
     @now <= deadline and driving_in(@logbook.hours[before.size..]) == hours
   }
 
+  spec planned = after_driving(before, old @logbook.rules, hours)
+  claim if hours >= 0 {
+    result == (old @now + planned.size - before.size <= deadline)
+  }
+
+  claim if result { @logbook.hours == planned }
+
   var left = hours
   while left > 0 and @now < deadline {
     invariant @logbook.rules == old @logbook.rules and @now >= old @now
     invariant @logbook.hours.size == before.size + @now - old @now
       and @logbook.hours[..before.size] == before
     invariant driving_in(@logbook.hours[before.size..]) == hours - left
+    invariant after_driving(@logbook.hours, @logbook.rules, left) == planned
 
     stint = min(left, @logbook.driving_left())
     if stint > 0 {
+      proof stint_at_once(@logbook, stint, left)
       @spend(:driving, stint)
       left -= stint
     } else {

@@ -71,6 +71,9 @@ pub fn Logbook.new(rules: RestRules) -> Logbook { Logbook { rules } }
 
 // Returns how many hours in a row the driver could drive, starting now.
 pub fn Logbook.driving_left(self) -> Int {
+  // The clocks never stop a driver whom the rules would let drive.
+  claim (result > 0) == may_drive(@hours, @rules)
+
   today = min(@rules.max_driving - @clocks.driven, @rules.max_shift - @clocks.shift)
   until_break = @rules.max_without_break - @clocks.since_break
   max(0, min(today, min(until_break, @rules.max_cycle - @clocks.cycle)))
@@ -104,6 +107,21 @@ pub spec fn is_legal(log: [Duty], rules: RestRules) -> Bool {
   is_legal(log[..log.size - 1], rules) and (last != :driving or is_inside_limits(log, rules))
 }
 
+// Whether one more hour of driving would be legal.
+pub spec fn may_drive(log: [Duty], rules: RestRules) -> Bool {
+  opaque
+
+  // Enough time off always lets a driver go on, whatever the rules are.
+  claim result or 0 <= hours_until_rested(log + [:off], rules) < hours_until_rested(log, rules)
+
+  is_inside_limits(log + [:driving], rules)
+}
+
+// How much more time off would complete a break, a rest and a restart.
+pub spec fn hours_until_rested(log: [Duty], rules: RestRules) -> Int {
+  max(0, max(rules.break_hours, max(rules.rest_hours, rules.restart_hours)) - off_at_end(log))
+}
+
 spec fn is_inside_limits(log: [Duty], rules: RestRules) -> Bool {
   shift = since_time_off(log, rules.rest_hours)
   shift.count(duty => duty == :driving) <= rules.max_driving
@@ -134,6 +152,8 @@ spec fn off_at_end(log: [Duty]) -> Int {
 }
 
 spec fn parked_at_end(log: [Duty]) -> Int {
+  claim result >= off_at_end(log) >= 0
+
   if log.last() is some(:off | :at_dock) { parked_at_end(log[..log.size - 1]) + 1 } else { 0 }
 }
 
@@ -145,6 +165,13 @@ spec fn agrees(clocks: Clocks, log: [Duty], rules: RestRules) -> Bool {
     and clocks.cycle == since_time_off(log, rules.restart_hours).count(duty => duty != :off)
     and clocks.off_in_a_row == off_at_end(log)
     and clocks.parked_in_a_row == parked_at_end(log)
+}
+
+pub proof fn may_drive_on(logbook: Logbook, hours: Int) {
+  require 0 <= hours < logbook.driving_left()
+  claim may_drive(logbook.hours + repeated(:driving, hours), logbook.rules)
+
+  run_of_hours(logbook.hours, logbook.rules, :driving, hours + 1)
 }
 
 // Says how a run of hours with one duty changes each of the inspector's counts.
