@@ -69,7 +69,7 @@ pub type Simulation {
       booking.carrier == CarrierId(index)
         and @board.has(booking.load)
         and @board.status(booking.load) == :booked(booking)
-        and trip.freight == @board.load(booking.load).freight
+        and trip.is_for(@board.load(booking.load))
     }
   }
   // A booked load is never forgotten by its truck.
@@ -80,7 +80,14 @@ pub type Simulation {
         and truck.booking() == booking
     }
   }
-  claim every truck in @trucks { @highways.atlas.has_place(truck.place) }
+  // **On time.** A truck is on course for both appointments, unless its pickup has a delay.
+  claim every truck in @trucks { truck.is_at(@highways, @hour) }
+  // **On time.** A load is only ever late because its pickup held the truck.
+  claim every index, status in @board.statuses {
+    if status is :delivered(delivery) {
+      delivery.hours_late == 0 or @board.loads[index].pickup_delay > 0
+    }
+  }
   // The map, the speed and the carriers are the scenario's for the whole game.
   claim every method { @keeps_scenario_of(old self) }
   // **Paid once** and **Rest.** Only `advance` pays anyone or moves a truck.
@@ -160,7 +167,6 @@ export fn Simulation.advance(edit self) -> Report {
   var report = Report {}
   @answer_offers(edit report)
   @move_trucks(edit report)
-  @hour += 1
   @reconsider(edit report)
 
   report.missed = @board.expire(@hour)
@@ -292,6 +298,8 @@ fn Simulation.answer(edit self, carrier: CarrierId, offers: [Offer], edit report
 spec fn Simulation.may_accept(self, carrier: CarrierId, trip: Trip) -> Bool {
   truck = @trucks.get(Int(carrier)) else return false
   truck.may_accept(@highways, @hour, trip.freight, trip.pay)
+    and trip.stage == :to_pickup
+    and trip.hours_at_dock == 0
     and not truck.is_loaded()
     and truck.may_switch_for(trip.gain_when_accepted)
     and if trip.booking is some(booking) {
@@ -301,7 +309,7 @@ spec fn Simulation.may_accept(self, carrier: CarrierId, trip: Trip) -> Bool {
         and @board.status(booking.load) is :offered(offer)
         and offer.pay == booking.pay
         and (offer.to is none or offer.to == carrier)
-        and trip.freight == @board.load(booking.load).freight
+        and trip.is_for(@board.load(booking.load))
     }
 }
 
@@ -396,7 +404,7 @@ fn Simulation.reconsider(edit self, edit report: Report) {
 fn Simulation.move_trucks(edit self, edit report: Report) {
   proved require report.deliveries.is_empty()
   claim has_paid_just(@board, old @board, report.deliveries)
-  claim @trucks.size == old @trucks.size
+  claim @hour == old @hour + 1 and @trucks.size == old @trucks.size
   claim every index, truck in @trucks { truck.is_an_hour_after(old @trucks[index], @highways) }
 
   for index in 0..@trucks.size {
@@ -409,4 +417,6 @@ fn Simulation.move_trucks(edit self, edit report: Report) {
       :unloaded(hours_late) => report.deliveries.push(@board.settle(booking, hours_late))
     }
   }
+
+  @hour += 1
 }

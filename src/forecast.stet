@@ -4,13 +4,26 @@ import ./freight { Appointment, Freight }
 import ./rest { Duty, Logbook, is_legal, repeated }
 import ./roads { Atlas, Place }
 import ./timetable { after_driving, is_on_time, stint_at_once }
-import ./units { MilesPerHour }
+import ./units { CityId, MilesPerHour }
 
 // The roads, and how fast trucks cover them.
 pub data Highways { atlas: Atlas, speed: MilesPerHour }
 
 // A part of an hour counts as a whole one.
 pub fn Highways.driving_hours(self, miles: Int) -> Int { miles.ceil_div(@speed) }
+
+// The hours of driving from a place to a city, as the claims count them.
+pub spec fn Highways.hours_from(self, place: Place, city: CityId) -> Int {
+  require @atlas.has_place(place) and @atlas.has(city)
+  claim result >= 0 and (result == 0) == place.is_in(city)
+
+  @atlas.miles_from(place, city).ceil_div(@speed)
+}
+
+// Whether a truck's place and both of a load's cities are on the map.
+pub spec fn Highways.has_run(self, place: Place, freight: Freight) -> Bool {
+  @atlas.has_place(place) and @atlas.has(freight.pickup.city) and @atlas.has(freight.delivery.city)
+}
 
 // How a trip is expected to go. Its times are hours of the simulation.
 pub data Schedule {
@@ -45,7 +58,7 @@ pub fn forecast(
       and schedule.loaded_miles == highways.atlas.miles(freight.pickup.city, freight.delivery.city)
   }
 
-  claim if now == logbook.hours.size and place.miles_left >= 0 {
+  claim if now == logbook.hours.size and highways.atlas.has_place(place) {
     (result is :on_time(_)) == would_be_on_time(highways, place, logbook, freight)
   }
 
@@ -92,15 +105,10 @@ pub spec fn would_be_on_time(
   logbook: Logbook,
   freight: Freight,
 ) -> Bool {
-  empty_miles = highways.atlas.miles_from(place, freight.pickup.city)
-  loaded_miles = highways.atlas.miles(freight.pickup.city, freight.delivery.city)
-  is_on_time(
-    logbook.hours,
-    logbook.rules,
-    empty_miles.ceil_div(highways.speed),
-    loaded_miles.ceil_div(highways.speed),
-    freight,
-  )
+  if not highways.has_run(place, freight) { return false }
+  empty_hours = highways.hours_from(place, freight.pickup.city)
+  loaded_hours = highways.hours_from(Place.in_city(freight.pickup.city), freight.delivery.city)
+  is_on_time(logbook.hours, logbook.rules, empty_hours, loaded_hours, freight)
 }
 
 // Whether a schedule covers the miles and keeps both appointments, without breaking a rest rule.

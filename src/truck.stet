@@ -1,13 +1,16 @@
 // One carrier's truck: what it would ask for a load, and how it spends each hour.
 
-import ./board { Booking }
+part course
+
+import ./board { Booking, Load }
 import ./carrier { Carrier }
-import ./forecast { Highways, Schedule, forecast, is_workable }
+import ./forecast { Highways, Schedule, forecast, is_workable, would_be_on_time }
 import ./freight { Appointment, Freight, can_haul, fits }
 import ./market { City, LikelyLoad, likely_loads }
 import ./pricing { Outlook, Quote, Reason, charge_for_being_due, quote }
-import ./rest { Duty, Logbook, RestRules }
+import ./rest { Duty, Logbook, RestRules, repeated }
 import ./roads { Place }
+import ./timetable { until_docked }
 import ./units { CityId, Hours, Usd }
 
 // The first two stages include any wait for the appointment to open.
@@ -27,6 +30,12 @@ pub data Trip {
   stage: Stage = :to_pickup,
   hours_at_dock: Int = 0,
   hours_late: Int = 0,
+}
+
+pub spec fn Trip.is_for(self, load: Load) -> Bool {
+  @freight == load.freight
+    and @pickup_delay == load.pickup_delay
+    and @delivery_delay == load.delivery_delay
 }
 
 // What a truck finished in an hour.
@@ -74,9 +83,11 @@ pub fn Truck.is_on_home_time(self) -> Bool {
 
 // Whether the freight fits, and there's a legal way to keep its appointments.
 spec fn Truck.can_take(self, highways: Highways, now: Int, freight: Freight) -> Bool {
-  fits(freight, @carrier.rig) and any schedule: Schedule {
-    is_workable(schedule, highways, now, @place, @logbook, freight)
-  }
+  fits(freight, @carrier.rig)
+    and would_be_on_time(highways, @place, @logbook, freight)
+    and any schedule: Schedule {
+      is_workable(schedule, highways, now, @place, @logbook, freight)
+    }
 }
 
 spec fn Truck.covers_costs(self, highways: Highways, freight: Freight, pay: Usd) -> Bool {
@@ -120,6 +131,7 @@ pub spec fn Truck.may_abandon(self, reason: Reason, next: Trip?) -> Bool {
 
 // Returns what the carrier would ask for some freight now, or why it can't take it at any price.
 pub fn Truck.weigh(self, highways: Highways, now: Int, freight: Freight) -> Verdict {
+  proved require @is_at(highways, now)
   claim if result is :asks(quote) {
     @may_accept(highways, now, freight, quote.asking) and not @is_loaded()
   }
@@ -159,6 +171,8 @@ fn Truck.outlook(self, highways: Highways, freight: Freight) -> Outlook {
 }
 
 fn Truck.cost_of_switching(self, highways: Highways, now: Int) -> Usd {
+  proved require @is_at(highways, now) and @trip?.stage is none | some(:to_pickup)
+
   trip = @trip else return 0
   @held_gain(highways, now, trip) + @carrier.loyalty
 }
@@ -166,8 +180,9 @@ fn Truck.cost_of_switching(self, highways: Highways, now: Int) -> Usd {
 // What the load that the carrier is on its way to pick up counts for. Its price shifts as the truck
 // moves, even when all goes as agreed, so that alone never makes it count for less than it did.
 fn Truck.held_gain(self, highways: Highways, now: Int, trip: Trip) -> Usd {
-  :on_time(schedule) = forecast(highways, now, @place, @logbook, trip.freight)
-    else panic("nothing can delay a truck before its pickup")
+  proved require @is_at(highways, now) and @trip == trip and trip.stage == :to_pickup
+
+  :on_time(schedule) = forecast(highways, now, @place, @logbook, trip.freight) else fell_behind()
   outlook = @outlook(highways, trip.freight)
   gain_now = quote(@carrier, outlook, now, schedule, highways, @logbook.rules).gain(trip.pay)
   if not @has_fallen_due(trip) { return max(gain_now, trip.gain_when_accepted) }
@@ -176,12 +191,20 @@ fn Truck.held_gain(self, highways: Highways, now: Int, trip: Trip) -> Usd {
   max(gain_now, trip.gain_when_accepted - charge_for_being_due(@carrier, outlook, now, schedule))
 }
 
+fn fell_behind() -> never {
+  // **On time.** No call ever gets here.
+  proved require false
+
+  panic("nothing can delay a truck before its pickup")
+}
+
 fn Truck.has_fallen_due(self, trip: Trip) -> Bool {
   @carrier.is_due_home(@hours_away) and not @carrier.is_due_home(trip.hours_away_when_accepted)
 }
 
 // Returns why the carrier would now rather have no load than the one that it has, if it would.
 pub fn Truck.second_thoughts(self, highways: Highways, now: Int) -> Reason? {
+  proved require @is_at(highways, now)
   claim if result is some(reason) { @may_abandon(reason, none) }
 
   trip = try @trip
@@ -205,6 +228,8 @@ pub fn Truck.start(edit self, highways: Highways, now: Int, trip: Trip) {
   // **Fit, Reach** and **Cost.** This is the only way for a truck to get a load.
   proved require @may_accept(highways, now, trip.freight, trip.pay)
   proved require @trip is none
+  proved require trip.stage == :to_pickup and trip.hours_at_dock == 0
+  claim @is_on_course(highways)
 
   @trip = Trip { ..trip, hours_away_when_accepted: @hours_away }
 }
@@ -222,13 +247,29 @@ pub spec fn Truck.is_an_hour_after(self, before: Truck, highways: Highways) -> B
 
 // Spends the hour that begins at `now`.
 pub fn Truck.pass_hour(edit self, highways: Highways, now: Int) -> Progress {
-  proved require highways.atlas.has_place(@place)
-  claim @is_an_hour_after(old self, highways)
+  proved require @is_at(highways, now)
+  claim @is_an_hour_after(old self, highways) and @is_on_course(highways)
   claim if @trip is some(trip) {
     old @trip is some(before)
       and trip.freight == before.freight
+      and trip.pickup_delay == before.pickup_delay
+      and trip.delivery_delay == before.delivery_delay
       and trip.gain_when_accepted == before.gain_when_accepted
       and trip.hours_away_when_accepted == before.hours_away_when_accepted
+  }
+
+  // **On time.** Nothing that happens in the hour changes when the truck will deliver.
+  claim if old @trip is some(before) {
+    docks = (old self).docks_for_delivery(highways, before)
+    match result {
+      :unloaded(hours_late) => @has_just_unloaded(before.freight, before.delivery_delay, hours_late)
+        and (hours_late == 0 or before.pickup_delay > 0)
+      :loaded | :nothing => @trip is some(trip) and @docks_for_delivery(highways, trip) == docks
+    }
+  }
+
+  claim if result is :loaded {
+    old @trip is some(before) and @has_just_loaded(before.freight, before.pickup_delay)
   }
 
   claim @booking() == if result is :unloaded(_) { none } else { (old self).booking() }
@@ -290,6 +331,10 @@ fn Truck.stay_home(edit self) {
 // Drives for an hour toward a city, or rests if it's there or the rules say to.
 fn Truck.head_for(edit self, highways: Highways, city: CityId) {
   proved require highways.atlas.has_place(@place)
+  claim if highways.atlas.has(city) and not (old @place).is_in(city) {
+    highways.hours_from(@place, city)
+      == highways.hours_from(old @place, city) - if @last_duty == :driving { 1 } else { 0 }
+  }
 
   duty: Duty = if @place.is_in(city) { :off } else { @logbook.duty_on_road() }
   @log(duty)
