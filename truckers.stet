@@ -10,7 +10,7 @@ import ./src/problem { Problem }
 import ./src/rest { Duty }
 import ./src/roads { Atlas, Place }
 import ./src/scenario { Scenario }
-import ./src/truck { Stage, Trip, Truck, Verdict }
+import ./src/truck { Stage, Trip, Truck, Verdict, latest_delivery }
 import ./src/units { CarrierId, CityId, LoadId, Price, Usd }
 
 pub data Refusal { load: LoadId, carrier: CarrierId, reason: Reason }
@@ -158,6 +158,20 @@ export fn Simulation.advance(edit self) -> Report {
   // **Paid once.** The report has each payment once, and nothing else.
   claim has_paid_just(@board, old @board, result.deliveries)
   claim result.margin == @board.books.margin
+
+  // **Paid once.** Every load comes to an end. It can't wait for a carrier once its pickup has
+  // closed, and it can't stay booked past an hour that was fixed when it was posted.
+  claim every index, status in @board.statuses {
+    load = @board.loads[index]
+    match status {
+      :open | :offered(_) => @hour <= load.freight.pickup.closes
+      :booked(booking) => @trucks.get(Int(booking.carrier)) is some(truck)
+        and truck.trip is some(trip)
+        and trip.is_for(load)
+        and @hour < latest_delivery(trip, @highways, truck.logbook.rules)
+      :delivered(_) | :missed => true
+    }
+  }
 
   // **Rest.** Each truck logs one hour, and stays where it is unless that's an hour of driving. It
   // covers no more miles than the speed.

@@ -54,6 +54,11 @@ pub type Board {
   live: List<LoadId> = [],
 }
   claim @statuses.size == @loads.size
+  // No load is overlooked before it's finished.
+  claim every id in @live { 0 <= Int(id) < @statuses.size }
+  claim every index, status in @statuses {
+    status is :delivered(_) | :missed or @live.has(LoadId(index))
+  }
   // **Paid once.** The books count each delivered load once, and no other.
   claim @books.revenue
     == @statuses.sum(status => if status is :delivered(d) { d.revenue } else { 0 })
@@ -150,11 +155,19 @@ pub fn Board.settle(edit self, booking: Booking, hours_late: Int) -> Delivery {
 pub fn Board.expire(edit self, now: Int) -> List<LoadId> {
   claim @loads == old @loads and @books == old @books
   claim every index, before in old @statuses {
-    @statuses[index] == before or (before.needs_carrier() and @statuses[index] == :missed)
+    is_too_late = before.needs_carrier() and @loads[index].freight.pickup.closes < now
+    @statuses[index] == if is_too_late { :missed } else { before }
   }
 
   var missed = List<LoadId>(), live = List<LoadId>()
-  for id in @live {
+  for done, id in @live {
+    invariant @statuses.size == old @statuses.size
+    invariant every index, before in old @statuses {
+      is_too_late = before.needs_carrier() and @loads[index].freight.pickup.closes < now
+      @statuses[index]
+        == if is_too_late and @live[..done].has(LoadId(index)) { :missed } else { before }
+    }
+
     status = @statuses[Int(id)]
     if status.needs_carrier() and @loads[Int(id)].freight.pickup.closes < now {
       @statuses[Int(id)] = :missed

@@ -25,6 +25,20 @@ pub spec fn Truck.docks_for_delivery(self, highways: Highways, trip: Trip) -> In
   }
 }
 
+// The hour by which a load is sure to be unloaded, however tired its driver is. It depends on
+// nothing that changes during a game.
+pub spec fn latest_delivery(trip: Trip, highways: Highways, rules: RestRules) -> Int {
+  opaque
+
+  require highways.atlas.has(trip.freight.pickup.city)
+    and highways.atlas.has(trip.freight.delivery.city)
+
+  Freight { pickup, delivery, .. } = trip.freight
+  haul = highways.hours_from(Place.in_city(pickup.city), delivery.city)
+  arrives = pickup.closes + pickup.dock_hours + trip.pickup_delay + slowest_run(rules, haul)
+  max(arrives, delivery.opens) + delivery.dock_hours + trip.delivery_delay
+}
+
 // Whether the truck is where it should be in its trip, if it has one.
 pub spec fn Truck.is_on_course(self, highways: Highways) -> Bool {
   opaque
@@ -34,7 +48,10 @@ pub spec fn Truck.is_on_course(self, highways: Highways) -> Bool {
 
   Freight { pickup, delivery, .. } = trip.freight
   docked = @logbook.hours.size - trip.hours_at_dock
-  (trip.pickup_delay > 0 or @docks_for_delivery(highways, trip) <= delivery.closes)
+  docks = @docks_for_delivery(highways, trip)
+  (trip.pickup_delay > 0 or docks <= delivery.closes)
+    and docks + delivery.dock_hours + trip.delivery_delay
+      <= latest_delivery(trip, highways, @logbook.rules)
     and match trip.stage {
       :to_pickup =>
         trip.hours_at_dock == 0 and would_be_on_time(highways, @place, @logbook, trip.freight)

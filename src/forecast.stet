@@ -14,6 +14,8 @@ pub fn Highways.driving_hours(self, miles: Int) -> Int { miles.ceil_div(@speed) 
 
 // The hours of driving from a place to a city, as the claims count them.
 pub spec fn Highways.hours_from(self, place: Place, city: CityId) -> Int {
+  opaque
+
   require @atlas.has_place(place) and @atlas.has(city)
   claim result >= 0 and (result == 0) == place.is_in(city)
 

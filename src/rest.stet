@@ -119,7 +119,13 @@ pub spec fn may_drive(log: [Duty], rules: RestRules) -> Bool {
 
 // How much more time off would complete a break, a rest and a restart.
 pub spec fn hours_until_rested(log: [Duty], rules: RestRules) -> Int {
-  max(0, max(rules.break_hours, max(rules.rest_hours, rules.restart_hours)) - off_at_end(log))
+  claim 0 <= result <= longest_rest(rules)
+
+  max(0, longest_rest(rules) - off_at_end(log))
+}
+
+pub spec fn longest_rest(rules: RestRules) -> Int {
+  max(rules.break_hours, max(rules.rest_hours, rules.restart_hours))
 }
 
 spec fn is_inside_limits(log: [Duty], rules: RestRules) -> Bool {
@@ -148,11 +154,13 @@ spec fn driving_since_break(log: [Duty], needed: Int) -> Int {
 }
 
 spec fn off_at_end(log: [Duty]) -> Int {
+  claim result >= 0
+
   if log.last() is some(:off) { off_at_end(log[..log.size - 1]) + 1 } else { 0 }
 }
 
 spec fn parked_at_end(log: [Duty]) -> Int {
-  claim result >= off_at_end(log) >= 0
+  claim result >= off_at_end(log)
 
   if log.last() is some(:off | :at_dock) { parked_at_end(log[..log.size - 1]) + 1 } else { 0 }
 }

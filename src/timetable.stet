@@ -4,7 +4,9 @@
 // A log has an entry for each hour since the game began, so its size is the time.
 
 import ./freight { Freight }
-import ./rest { Duty, Logbook, RestRules, hours_until_rested, may_drive, may_drive_on, repeated }
+import ./rest {
+  Duty, Logbook, RestRules, hours_until_rested, longest_rest, may_drive, may_drive_on, repeated,
+}
 
 // The log after some more hours of driving, by a driver who drives whenever the rules allow it.
 pub spec fn after_driving(log: [Duty], rules: RestRules, hours: Int) -> [Duty] {
@@ -38,6 +40,27 @@ pub spec fn is_on_time(
   loaded = at_pickup + repeated(:at_dock, pickup.dock_hours)
   at_pickup.size <= pickup.closes
     and until_docked(loaded, rules, loaded_hours, delivery.opens).size <= delivery.closes
+}
+
+// The most that some hours of driving can take, which is with the longest rest before each.
+pub spec fn slowest_run(rules: RestRules, hours: Int) -> Int { hours * (longest_rest(rules) + 1) }
+
+pub proof fn never_slower(log: [Duty], rules: RestRules, hours: Int) {
+  require hours >= 0
+  decreases (hours, hours_until_rested(log, rules))
+  claim after_driving(log, rules, hours).size <= log.size + slowest_run(rules, hours)
+  claim if hours > 0 {
+    after_driving(log, rules, hours).size
+      <= log.size + hours_until_rested(log, rules) + 1 + slowest_run(rules, hours - 1)
+  }
+
+  if hours > 0 {
+    if may_drive(log, rules) {
+      never_slower(log + [:driving], rules, hours - 1)
+    } else {
+      never_slower(log + [:off], rules, hours)
+    }
+  }
 }
 
 // Driving for as long as the clocks allow at once is the same as deciding each hour.

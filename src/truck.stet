@@ -1,6 +1,6 @@
 // One carrier's truck: what it would ask for a load, and how it spends each hour.
 
-part course
+part course, proofs/truck
 
 import ./board { Booking, Load }
 import ./carrier { Carrier }
@@ -8,9 +8,9 @@ import ./forecast { Highways, Schedule, forecast, is_workable, would_be_on_time 
 import ./freight { Appointment, Freight, can_haul, fits }
 import ./market { City, LikelyLoad, likely_loads }
 import ./pricing { Outlook, Quote, Reason, charge_for_being_due, quote }
-import ./rest { Duty, Logbook, RestRules, repeated }
+import ./rest { Duty, Logbook, RestRules, may_drive, repeated }
 import ./roads { Place }
-import ./timetable { until_docked }
+import ./timetable { never_slower, slowest_run, until_docked }
 import ./units { CityId, Hours, Usd }
 
 // The first two stages include any wait for the appointment to open.
@@ -231,6 +231,7 @@ pub fn Truck.start(edit self, highways: Highways, now: Int, trip: Trip) {
   proved require trip.stage == :to_pickup and trip.hours_at_dock == 0
   claim @is_on_course(highways)
 
+  proof ends_in_time(self, highways, trip)
   @trip = Trip { ..trip, hours_away_when_accepted: @hours_away }
 }
 
@@ -289,8 +290,15 @@ pub fn Truck.pass_hour(edit self, highways: Highways, now: Int) -> Progress {
   appointment = if is_loaded { trip.freight.delivery } else { trip.freight.pickup }
   if not @place.is_in(appointment.city) or now < appointment.opens {
     @head_for(highways, appointment.city)
+    proof hour_on_road(old self, self, highways, trip, appointment)
     return :nothing
   }
+
+  spec (log, loading) =
+    (@logbook.hours, trip.freight.pickup.dock_hours + trip.pickup_delay - trip.hours_at_dock)
+  prove until_docked(log, @logbook.rules, 0, appointment.opens) == log
+  prove is_loaded
+    or log + repeated(:at_dock, loading) == log + [:at_dock] + repeated(:at_dock, loading - 1)
 
   @log(:at_dock)
   progress = if is_loaded { trip.unload(now) } else { trip.load() }
@@ -343,6 +351,7 @@ fn Truck.head_for(edit self, highways: Highways, city: CityId) {
 
 fn Truck.log(edit self, duty: Duty) {
   proved require duty != :driving or @logbook.driving_left() > 0
+  claim @logbook.hours == old @logbook.hours + [duty]
 
   @logbook.record(duty)
   @last_duty = duty
