@@ -1,5 +1,7 @@
 // Simulates independent carriers that weigh a freight broker's offers, an hour at a time.
 
+part src/replay
+
 import random
 import ./src/board { Board, Booking, Books, Delivery, Load, Offer, Status }
 import ./src/forecast { Highways }
@@ -82,12 +84,20 @@ pub type Simulation {
   }
   // **On time.** A truck is on course for both appointments, unless its pickup has a delay.
   claim every truck in @trucks { truck.is_at(@highways, @hour) }
+  // **Paid once.** No truck has a load past an hour that was fixed when the load was posted.
+  claim every truck in @trucks {
+    if truck.trip is some(trip) {
+      @hour < latest_delivery(trip, @highways, truck.logbook.rules)
+    }
+  }
   // **On time.** A load is only ever late because its pickup held the truck.
   claim every index, status in @board.statuses {
     if status is :delivered(delivery) {
       delivery.hours_late == 0 or @board.loads[index].pickup_delay > 0
     }
   }
+  // **Reported.** A load stays as it was posted.
+  claim every method { (old @board.loads).is_prefix_of(@board.loads) }
   // The map, the speed and the carriers are the scenario's for the whole game.
   claim every method { @keeps_scenario_of(old self) }
   // **Paid once** and **Rest.** Only `advance` pays anyone or moves a truck.
@@ -155,22 +165,18 @@ export fn Simulation.advance(edit self) -> Report {
     }
   }
 
+  // **Reported.** The report has every change to the board, once, and nothing else.
+  claim every id: LoadId {
+    result.replay(id, status_on(old @board, id)) == some(status_on(@board, id))
+  }
+
   // **Paid once.** The report has each payment once, and nothing else.
   claim has_paid_just(@board, old @board, result.deliveries)
   claim result.margin == @board.books.margin
 
-  // **Paid once.** Every load comes to an end. It can't wait for a carrier once its pickup has
-  // closed, and it can't stay booked past an hour that was fixed when it was posted.
+  // **Paid once.** A load can't wait for a carrier once its pickup has closed.
   claim every index, status in @board.statuses {
-    load = @board.loads[index]
-    match status {
-      :open | :offered(_) => @hour <= load.freight.pickup.closes
-      :booked(booking) => @trucks.get(Int(booking.carrier)) is some(truck)
-        and truck.trip is some(trip)
-        and trip.is_for(load)
-        and @hour < latest_delivery(trip, @highways, truck.logbook.rules)
-      :delivered(_) | :missed => true
-    }
+    if status.needs_carrier() { @hour <= @board.loads[index].freight.pickup.closes }
   }
 
   // **Rest.** Each truck logs one hour, and stays where it is unless that's an hour of driving. It
@@ -266,6 +272,7 @@ spec fn Simulation.stands_as(self, before: Simulation) -> Bool {
 }
 
 fn Simulation.answer_offers(edit self, edit report: Report) {
+  claim report.keeps_up(@board, old report, old @board)
   claim @stands_as(old self) and report.deliveries == old report.deliveries
 
   // The first carrier to accept a load gets it, so their order is drawn anew each hour.
@@ -277,6 +284,7 @@ fn Simulation.answer_offers(edit self, edit report: Report) {
 
 // Has a carrier take the best load that pays enough, and refuse the trainee's other offers.
 fn Simulation.answer(edit self, carrier: CarrierId, offers: [Offer], edit report: Report) {
+  claim report.keeps_up(@board, old report, old @board)
   claim @stands_as(old self)
 
   var candidates = List<Trip>()
@@ -360,6 +368,8 @@ fn Simulation.consider(self, carrier: CarrierId, trip: Trip) -> Opinion {
 }
 
 fn Simulation.refuse(edit self, refusal: Refusal, edit report: Report) {
+  claim report.keeps_up(@board, old report, old @board)
+
   edit reasons = @reasons.get_or_insert(refusal.load, [])
   reasons.grow_to(@trucks.size, none)
   if reasons[Int(refusal.carrier)] == refusal.reason { return }
@@ -369,6 +379,7 @@ fn Simulation.refuse(edit self, refusal: Refusal, edit report: Report) {
 
 fn Simulation.accept(edit self, carrier: CarrierId, trip: Trip, edit report: Report) {
   proved require @may_accept(carrier, trip)
+  claim report.keeps_up(@board, old report, old @board)
   claim @stands_as(old self)
 
   // **Cause.** It really takes the load that it left any other for, and remembers how things stood.
@@ -395,6 +406,13 @@ fn Simulation.abandon(
   proved require @trucks.get(Int(carrier)) is some(truck)
     and not truck.is_loaded()
     and truck.may_abandon(reason, next)
+  claim report.abandonments
+    == old report.abandonments + match (old @trucks[Int(carrier)]).booking() {
+      some(booking) => [Abandonment { load: booking.load, carrier, reason }]
+      none => []
+    }
+
+  claim report.keeps_up(@board, old report, old @board)
 
   held = @trucks[Int(carrier)].booking()
   @trucks[Int(carrier)].abandon(proof_only(reason), next)
@@ -405,6 +423,7 @@ fn Simulation.abandon(
 }
 
 fn Simulation.reconsider(edit self, edit report: Report) {
+  claim report.keeps_up(@board, old report, old @board)
   claim @stands_as(old self) and report.deliveries == old report.deliveries
 
   for index in 0..@trucks.size {
@@ -417,6 +436,7 @@ fn Simulation.reconsider(edit self, edit report: Report) {
 
 fn Simulation.move_trucks(edit self, edit report: Report) {
   proved require report.deliveries.is_empty()
+  claim report.keeps_up(@board, old report, old @board)
   claim has_paid_just(@board, old @board, report.deliveries)
   claim @hour == old @hour + 1 and @trucks.size == old @trucks.size
   claim every index, truck in @trucks { truck.is_an_hour_after(old @trucks[index], @highways) }

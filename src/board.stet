@@ -159,6 +159,11 @@ pub fn Board.expire(edit self, now: Int) -> List<LoadId> {
     @statuses[index] == if is_too_late { :missed } else { before }
   }
 
+  claim every id: LoadId {
+    result.count(each => each == id)
+      == if @has(id) and @statuses[Int(id)] != old @statuses[Int(id)] { 1 } else { 0 }
+  }
+
   var missed = List<LoadId>(), live = List<LoadId>()
   for done, id in @live {
     invariant @statuses.size == old @statuses.size

@@ -43,6 +43,11 @@ pub spec fn latest_delivery(trip: Trip, highways: Highways, rules: RestRules) ->
 pub spec fn Truck.is_on_course(self, highways: Highways) -> Bool {
   opaque
 
+  claim if result and @trip is some(trip) {
+    highways.has_run(@place, trip.freight)
+      and @logbook.hours.size < latest_delivery(trip, highways, @logbook.rules)
+  }
+
   trip = @trip else return true
   if not highways.has_run(@place, trip.freight) { return false }
 
