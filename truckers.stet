@@ -170,6 +170,8 @@ export fn Simulation.advance(edit self) -> Report {
     result.replay(id, status_on(old @board, id)) == some(status_on(@board, id))
   }
 
+  claim result.has_all_freight(@board.loads, @trucks, old @trucks)
+
   // **Paid once.** The report has each payment once, and nothing else.
   claim has_paid_just(@board, old @board, result.deliveries)
   claim result.margin == @board.books.margin
@@ -259,13 +261,14 @@ spec fn Simulation.keeps_scenario_of(self, before: Simulation) -> Bool {
     }
 }
 
-// Whether no truck has moved or logged an hour, and no load has been paid for.
+// Whether no truck has moved, logged an hour, loaded or unloaded, and no load has been paid for.
 spec fn Simulation.stands_as(self, before: Simulation) -> Bool {
   @hour == before.hour
     and @trucks.size == before.trucks.size
     and (every index, truck in @trucks {
       truck.place == before.trucks[index].place
         and identical(truck.logbook, before.trucks[index].logbook)
+        and truck.on_board() == before.trucks[index].on_board()
     })
     and @board.keeps_payments_of(before.board)
     and every load: LoadId { @board.times_paid(load) == before.board.times_paid(load) }
@@ -273,7 +276,9 @@ spec fn Simulation.stands_as(self, before: Simulation) -> Bool {
 
 fn Simulation.answer_offers(edit self, edit report: Report) {
   claim report.keeps_up(@board, old report, old @board)
-  claim @stands_as(old self) and report.deliveries == old report.deliveries
+  claim @stands_as(old self)
+    and report.pickups == old report.pickups
+    and report.deliveries == old report.deliveries
 
   // The first carrier to accept a load gets it, so their order is drawn anew each hour.
   var order = List.filled_by(@trucks.size, index => CarrierId(index))
@@ -424,7 +429,9 @@ fn Simulation.abandon(
 
 fn Simulation.reconsider(edit self, edit report: Report) {
   claim report.keeps_up(@board, old report, old @board)
-  claim @stands_as(old self) and report.deliveries == old report.deliveries
+  claim @stands_as(old self)
+    and report.pickups == old report.pickups
+    and report.deliveries == old report.deliveries
 
   for index in 0..@trucks.size {
     invariant @stands_as(old self)
@@ -435,13 +442,19 @@ fn Simulation.reconsider(edit self, edit report: Report) {
 }
 
 fn Simulation.move_trucks(edit self, edit report: Report) {
-  proved require report.deliveries.is_empty()
+  proved require report.pickups.is_empty() and report.deliveries.is_empty()
+  claim report.has_all_freight(@board.loads, @trucks, old @trucks)
   claim report.keeps_up(@board, old report, old @board)
   claim has_paid_just(@board, old @board, report.deliveries)
   claim @hour == old @hour + 1 and @trucks.size == old @trucks.size
   claim every index, truck in @trucks { truck.is_an_hour_after(old @trucks[index], @highways) }
 
   for index in 0..@trucks.size {
+    invariant @trucks.size == old @trucks.size and @board.loads == old @board.loads
+    invariant every later in index..@trucks.size { identical(@trucks[later], old @trucks[later]) }
+    invariant report.keeps_up(@board, old report, old @board)
+    invariant report.has_all_freight(@board.loads, @trucks[..index], old @trucks)
+
     held = @trucks[index].booking()
     progress = @trucks[index].pass_hour(@highways, @hour)
     booking = held else continue

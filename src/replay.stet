@@ -48,3 +48,33 @@ spec fn Report.keeps_up(self, board: Board, earlier: Report, was: Board) -> Bool
     }
   }
 }
+
+// Whether the pickups and deliveries are all the freight that went on and off the trailers, and
+// each was at its own dock and time. `before` is the trucks an hour earlier.
+spec fn Report.has_all_freight(self, loads: [Load], trucks: [Truck], before: [Truck]) -> Bool {
+  trucks.size <= before.size
+    and (every booking in @pickups {
+      index = Int(booking.carrier)
+      0 <= index < trucks.size
+        and before[index].on_board() is none
+        and trucks[index].on_board() == some(booking)
+        and loads.get(Int(booking.load)) is some(load)
+        and trucks[index].has_just_loaded(load.freight, load.pickup_delay)
+    })
+    and (every delivery in @deliveries {
+      index = Int(delivery.carrier)
+      0 <= index < trucks.size
+        and before[index].on_board() is some(booking)
+        and booking.load == delivery.load
+        and loads.get(Int(booking.load)) is some(load)
+        and trucks[index].has_just_unloaded(load.freight, load.delivery_delay, delivery.hours_late)
+    })
+    and every index, truck in trucks {
+      match (before[index].on_board(), truck.on_board()) {
+        (none, none) => true
+        (none, some(booking)) => @pickups.count(each => each == booking) == 1
+        (some(was), some(booking)) => booking == was
+        (some(was), none) => @deliveries.any(each => each.load == was.load)
+      }
+    }
+}

@@ -75,6 +75,11 @@ pub fn Truck.booking(self) -> Booking? { (try @trip).booking }
 
 pub fn Truck.is_loaded(self) -> Bool { @trip?.stage is some(:to_delivery | :unloading) }
 
+// The trainee's load that's on the trailer, if any.
+pub spec fn Truck.on_board(self) -> Booking? {
+  if @is_loaded() { @booking() } else { none }
+}
+
 fn Truck.is_parked_at_home(self) -> Bool { @trip is none and @place.is_in(@carrier.home) }
 
 pub fn Truck.is_on_home_time(self) -> Bool {
@@ -271,6 +276,12 @@ pub fn Truck.pass_hour(edit self, highways: Highways, now: Int) -> Progress {
 
   claim if result is :loaded {
     old @trip is some(before) and @has_just_loaded(before.freight, before.pickup_delay)
+  }
+
+  claim match result {
+    :nothing => @is_loaded() == (old self).is_loaded()
+    :loaded => @is_loaded() and not (old self).is_loaded()
+    :unloaded(_) => (old self).is_loaded() and @trip is none
   }
 
   claim @booking() == if result is :unloaded(_) { none } else { (old self).booking() }
