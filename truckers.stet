@@ -69,6 +69,7 @@ pub type Simulation {
   claim every index, truck in @trucks {
     if truck.trip is some(trip) and trip.booking is some(booking) {
       booking.carrier == CarrierId(index)
+        and booking.pay == trip.pay
         and @board.has(booking.load)
         and @board.status(booking.load) == :booked(booking)
         and trip.is_for(@board.load(booking.load))
@@ -328,6 +329,7 @@ spec fn Simulation.may_accept(self, carrier: CarrierId, trip: Trip) -> Bool {
     and trip.stage == :to_pickup
     and trip.hours_at_dock == 0
     and not truck.is_loaded()
+    and truck.gains_as_recorded(@highways, @hour, trip)
     and truck.may_switch_for(trip.gain_when_accepted)
     and if trip.booking is some(booking) {
       booking.carrier == carrier

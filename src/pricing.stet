@@ -70,10 +70,9 @@ pub data Outlook {
   miles_home_here: Int = 0,
   miles_home_after: Int = 0,
   hours_away: Int = 0,
-  // What it would give up by abandoning its present load, with its loyalty.
-  switching: Usd = 0,
 }
 
+// What a carrier would ask if it had no other load to give up.
 pub fn quote(
   carrier: Carrier,
   outlook: Outlook,
@@ -83,6 +82,7 @@ pub fn quote(
   rules: RestRules,
 ) -> Quote {
   claim result.asking >= carrier.cost_per_mile * (schedule.empty_miles + schedule.loaded_miles)
+  claim result.switching == 0
 
   // An hour is worth what the next likely load would make of it.
   hourly: Usd = max(carrier.min_hourly, outlook.here?.hourly() else 0)
@@ -98,11 +98,16 @@ pub fn quote(
   waiting = hourly * schedule.waiting_hours
   reload = shortfall(outlook.after, hourly) - shortfall(outlook.here, hourly)
   home = homesickness(carrier, outlook, now, schedule, carrier.is_due_home(outlook.hours_away))
-  switching: Usd = max(outlook.switching, 0)
 
   running_cost = carrier.cost_per_mile * (schedule.empty_miles + schedule.loaded_miles)
-  asking = max(running_cost, haul + empty_run + extra_rest + waiting + reload + home) + switching
-  Quote { asking, running_cost, haul, empty_run, extra_rest, waiting, reload, home, switching }
+  asking = max(running_cost, haul + empty_run + extra_rest + waiting + reload + home)
+  Quote { asking, running_cost, haul, empty_run, extra_rest, waiting, reload, home, switching: 0 }
+}
+
+// Adds what the carrier would give up by abandoning its present load, with its loyalty.
+pub fn Quote.with_switching(self, cost: Usd) -> Quote {
+  switching: Usd = max(cost, 0)
+  Quote { ..self, asking: @asking + switching, switching }
 }
 
 // How far a load falls short of paying for its hours.

@@ -115,6 +115,14 @@ spec fn Truck.fell_due_during(self, trip: Trip) -> Bool {
   trip.hours_away_when_accepted < @carrier.tour_hours <= @hours_away
 }
 
+// Whether a trip's recorded gain is its pay less what the carrier asks for it now, and isn't a
+// loss.
+pub spec fn Truck.gains_as_recorded(self, highways: Highways, now: Int, trip: Trip) -> Bool {
+  @price(highways, now, trip.freight) is :asks(quote)
+    and trip.gain_when_accepted == trip.pay - quote.asking
+    and trip.gain_when_accepted >= 0
+}
+
 // Whether the carrier may leave any load that it has for another with this gain.
 pub spec fn Truck.may_switch_for(self, gain: Usd) -> Bool {
   trip = @trip else return true
@@ -142,6 +150,12 @@ pub fn Truck.weigh(self, highways: Highways, now: Int, freight: Freight) -> Verd
   }
 
   // A load that pays the asking price gains the carrier at least `switching`.
+  claim if result is :asks(quote) {
+    @price(highways, now, freight) is :asks(plain)
+      and quote.asking == plain.asking + quote.switching
+      and quote.switching >= 0
+  }
+
   claim if result is :asks(quote) { @may_switch_for(quote.switching) }
 
   if not can_haul(@carrier.rig.trailer, freight.needs) { return :refuses(:wrong_trailer) }
@@ -149,13 +163,20 @@ pub fn Truck.weigh(self, highways: Highways, now: Int, freight: Freight) -> Verd
   if @trip is some(trip) and trip.stage != :to_pickup { return :refuses(:busy) }
   if @is_on_home_time() { return :refuses(:home_time) }
 
+  match @price(highways, now, freight) {
+    :refuses(reason) => :refuses(reason)
+    :asks(quote) => :asks(quote.with_switching(@cost_of_switching(highways, now)))
+  }
+}
+
+// What the carrier would ask for some freight now, leaving aside any load that it has.
+fn Truck.price(self, highways: Highways, now: Int, freight: Freight) -> Verdict {
   match forecast(highways, now, @place, @logbook, freight) {
     :misses_pickup => :refuses(:misses_pickup)
     :misses_delivery => :refuses(:misses_delivery)
     :needs_rest => :refuses(:needs_rest)
     :on_time(schedule) => {
-      switching = @cost_of_switching(highways, now)
-      outlook = Outlook { ..@outlook(highways, freight), switching }
+      outlook = @outlook(highways, freight)
       :asks(quote(@carrier, outlook, now, schedule, highways, @logbook.rules))
     }
   }
@@ -187,13 +208,14 @@ fn Truck.cost_of_switching(self, highways: Highways, now: Int) -> Usd {
 fn Truck.held_gain(self, highways: Highways, now: Int, trip: Trip) -> Usd {
   proved require @is_at(highways, now) and @trip == trip and trip.stage == :to_pickup
 
-  :on_time(schedule) = forecast(highways, now, @place, @logbook, trip.freight) else fell_behind()
-  outlook = @outlook(highways, trip.freight)
-  gain_now = quote(@carrier, outlook, now, schedule, highways, @logbook.rules).gain(trip.pay)
+  :asks(quote) = @price(highways, now, trip.freight) else fell_behind()
+  gain_now = quote.gain(trip.pay)
   if not @has_fallen_due(trip) { return max(gain_now, trip.gain_when_accepted) }
 
   // The gain now already has this charge taken off.
-  max(gain_now, trip.gain_when_accepted - charge_for_being_due(@carrier, outlook, now, schedule))
+  :on_time(schedule) = forecast(highways, now, @place, @logbook, trip.freight) else fell_behind()
+  charge = charge_for_being_due(@carrier, @outlook(highways, trip.freight), now, schedule)
+  max(gain_now, trip.gain_when_accepted - charge)
 }
 
 fn fell_behind() -> never {
@@ -258,6 +280,7 @@ pub fn Truck.pass_hour(edit self, highways: Highways, now: Int) -> Progress {
   claim if @trip is some(trip) {
     old @trip is some(before)
       and trip.freight == before.freight
+      and trip.pay == before.pay
       and trip.pickup_delay == before.pickup_delay
       and trip.delivery_delay == before.delivery_delay
       and trip.gain_when_accepted == before.gain_when_accepted
