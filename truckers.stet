@@ -330,7 +330,7 @@ spec fn Simulation.may_accept(self, carrier: CarrierId, trip: Trip) -> Bool {
     and trip.hours_at_dock == 0
     and not truck.is_loaded()
     and truck.gains_as_recorded(@highways, @hour, trip)
-    and truck.may_switch_for(trip.gain_when_accepted)
+    and truck.may_switch_for(@highways, @hour, trip.gain_when_accepted)
     and if trip.booking is some(booking) {
       booking.carrier == carrier
         and booking.pay == trip.pay
@@ -412,7 +412,7 @@ fn Simulation.abandon(
   // **Cause.** The reason that's reported is the true one.
   proved require @trucks.get(Int(carrier)) is some(truck)
     and not truck.is_loaded()
-    and truck.may_abandon(reason, next)
+    and truck.may_abandon(@highways, @hour, reason, next)
   claim report.abandonments
     == old report.abandonments + match (old @trucks[Int(carrier)]).booking() {
       some(booking) => [Abandonment { load: booking.load, carrier, reason }]
@@ -422,7 +422,7 @@ fn Simulation.abandon(
   claim report.keeps_up(@board, old report, old @board)
 
   held = @trucks[Int(carrier)].booking()
-  @trucks[Int(carrier)].abandon(proof_only(reason), next)
+  @trucks[Int(carrier)].abandon(@highways, @hour, proof_only(reason), next)
   booking = held else return
   @board.reopen(booking.load)
   @abandoned.add((booking.load, carrier))

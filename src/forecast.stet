@@ -3,7 +3,7 @@
 import ./freight { Appointment, Freight }
 import ./rest { Duty, Logbook, is_legal, repeated }
 import ./roads { Atlas, Place }
-import ./timetable { after_driving, is_on_time, stint_at_once }
+import ./timetable { after_driving, is_on_time, planned_delivery, stint_at_once }
 import ./units { CityId, MilesPerHour }
 
 // The roads, and how fast trucks cover them.
@@ -62,6 +62,9 @@ pub fn forecast(
 
   claim if now == logbook.hours.size and highways.atlas.has_place(place) {
     (result is :on_time(_)) == would_be_on_time(highways, place, logbook, freight)
+      and if result is :on_time(schedule) {
+        schedule.ends == now + planned_hours(highways, place, logbook, freight)
+      }
   }
 
   Freight { pickup, delivery, .. } = freight
@@ -111,6 +114,21 @@ pub spec fn would_be_on_time(
   empty_hours = highways.hours_from(place, freight.pickup.city)
   loaded_hours = highways.hours_from(Place.in_city(freight.pickup.city), freight.delivery.city)
   is_on_time(logbook.hours, logbook.rules, empty_hours, loaded_hours, freight)
+}
+
+// How long it takes from now until the trailer is empty again, if no dock holds the truck up.
+pub spec fn planned_hours(
+  highways: Highways,
+  place: Place,
+  logbook: Logbook,
+  freight: Freight,
+) -> Int {
+  require highways.has_run(place, freight)
+
+  empty_hours = highways.hours_from(place, freight.pickup.city)
+  loaded_hours = highways.hours_from(Place.in_city(freight.pickup.city), freight.delivery.city)
+  docks = planned_delivery(logbook.hours, logbook.rules, empty_hours, loaded_hours, freight)
+  docks + freight.delivery.dock_hours - logbook.hours.size
 }
 
 // Whether a schedule covers the miles and keeps both appointments, without breaking a rest rule.

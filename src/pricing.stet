@@ -123,6 +123,15 @@ pub fn charge_for_being_due(
   now: Int,
   schedule: Schedule,
 ) -> Usd {
+  spec detour = schedule.empty_miles
+    + schedule.loaded_miles
+    + outlook.miles_home_after
+    - outlook.miles_home_here
+  spec away_by_then = outlook.hours_away + schedule.ends - now
+  claim if detour >= 0 and away_by_then >= 0 {
+    (result - 0.01) * carrier.tour_hours <= carrier.home_pull * detour * away_by_then
+  }
+
   homesickness(carrier, outlook, now, schedule, is_due: true)
     - homesickness(carrier, outlook, now, schedule, is_due: false)
 }

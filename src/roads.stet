@@ -109,6 +109,11 @@ pub fn Atlas.miles_from(self, place: Place, to: CityId) -> Int {
   place.miles_left + @miles(place.to, to)
 }
 
+pub proof fn Atlas.no_shortcut(self, from: CityId, via: CityId, to: CityId) {
+  require @has(from) and @has(via) and @has(to)
+  claim @miles(from, to) <= @miles(from, via) + @miles(via, to)
+}
+
 pub spec fn Atlas.has_place(self, place: Place) -> Bool {
   @has(place.to) and 0 <= place.miles_left <= max_miles
 }

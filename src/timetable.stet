@@ -35,11 +35,21 @@ pub spec fn is_on_time(
   loaded_hours: Int,
   freight: Freight,
 ) -> Bool {
-  Freight { pickup, delivery, .. } = freight
-  at_pickup = until_docked(log, rules, empty_hours, pickup.opens)
-  loaded = at_pickup + repeated(:at_dock, pickup.dock_hours)
-  at_pickup.size <= pickup.closes
-    and until_docked(loaded, rules, loaded_hours, delivery.opens).size <= delivery.closes
+  until_docked(log, rules, empty_hours, freight.pickup.opens).size <= freight.pickup.closes
+    and planned_delivery(log, rules, empty_hours, loaded_hours, freight) <= freight.delivery.closes
+}
+
+// The hour at which work begins at the delivery dock, if the pickup doesn't hold the truck up.
+pub spec fn planned_delivery(
+  log: [Duty],
+  rules: RestRules,
+  empty_hours: Int,
+  loaded_hours: Int,
+  freight: Freight,
+) -> Int {
+  at_pickup = until_docked(log, rules, empty_hours, freight.pickup.opens)
+  loaded = at_pickup + repeated(:at_dock, freight.pickup.dock_hours)
+  until_docked(loaded, rules, loaded_hours, freight.delivery.opens).size
 }
 
 // The most that some hours of driving can take, which is with the longest rest before each.

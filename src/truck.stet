@@ -1,10 +1,10 @@
 // One carrier's truck: what it would ask for a load, and how it spends each hour.
 
-part course, proofs/truck
+part course, loyalty, proofs/truck
 
 import ./board { Booking, Load }
 import ./carrier { Carrier }
-import ./forecast { Highways, Schedule, forecast, is_workable, would_be_on_time }
+import ./forecast { Highways, Schedule, forecast, is_workable, planned_hours, would_be_on_time }
 import ./freight { Appointment, Freight, can_haul, fits }
 import ./market { City, LikelyLoad, likely_loads }
 import ./pricing { Outlook, Quote, Reason, charge_for_being_due, quote }
@@ -55,6 +55,7 @@ pub type Truck {
   // How much of its time off at home it has had so far.
   hours_at_home: Int = 0,
 }
+  claim @hours_away >= 0
   // **Rest.** A truck only moves in an hour that's logged as driving.
   claim every pub method except [pass_hour] {
     @place == old @place and identical(@logbook, old @logbook)
@@ -111,37 +112,6 @@ pub spec fn Truck.may_accept(
   @can_take(highways, now, freight) and @covers_costs(highways, freight, pay)
 }
 
-spec fn Truck.fell_due_during(self, trip: Trip) -> Bool {
-  trip.hours_away_when_accepted < @carrier.tour_hours <= @hours_away
-}
-
-// Whether a trip's recorded gain is its pay less what the carrier asks for it now, and isn't a
-// loss.
-pub spec fn Truck.gains_as_recorded(self, highways: Highways, now: Int, trip: Trip) -> Bool {
-  @price(highways, now, trip.freight) is :asks(quote)
-    and trip.gain_when_accepted == trip.pay - quote.asking
-    and trip.gain_when_accepted >= 0
-}
-
-// Whether the carrier may leave any load that it has for another with this gain.
-pub spec fn Truck.may_switch_for(self, gain: Usd) -> Bool {
-  trip = @trip else return true
-  trip.stage == :to_pickup
-    and (@fell_due_during(trip) or gain >= trip.gain_when_accepted + @carrier.loyalty)
-}
-
-// Whether what a reason names has really happened. `next` is the trip that it takes instead.
-pub spec fn Truck.may_abandon(self, reason: Reason, next: Trip?) -> Bool {
-  trip = @trip else return true
-  match reason {
-    :better_load => next is some(other) and @may_switch_for(other.gain_when_accepted)
-    :held_at_dock => trip.stage == :loading
-      and trip.hours_at_dock - trip.freight.pickup.dock_hours >= @carrier.patience
-    :wants_home => trip.stage == :to_pickup and @fell_due_during(trip)
-    else => false
-  }
-}
-
 // Returns what the carrier would ask for some freight now, or why it can't take it at any price.
 pub fn Truck.weigh(self, highways: Highways, now: Int, freight: Freight) -> Verdict {
   proved require @is_at(highways, now)
@@ -156,7 +126,7 @@ pub fn Truck.weigh(self, highways: Highways, now: Int, freight: Freight) -> Verd
       and quote.switching >= 0
   }
 
-  claim if result is :asks(quote) { @may_switch_for(quote.switching) }
+  claim if result is :asks(quote) { @may_switch_for(highways, now, quote.switching) }
 
   if not can_haul(@carrier.rig.trailer, freight.needs) { return :refuses(:wrong_trailer) }
   if freight.pounds > @carrier.rig.max_pounds { return :refuses(:too_heavy) }
@@ -183,6 +153,8 @@ fn Truck.price(self, highways: Highways, now: Int, freight: Freight) -> Verdict 
 }
 
 fn Truck.outlook(self, highways: Highways, freight: Freight) -> Outlook {
+  claim highways.atlas.has(@carrier.home)
+
   // The truck has to finish the road that it's on, whichever load it takes.
   here =
     @likely[Int(@place.to)]?.after_empty_run(@place.miles_left, @carrier, highways, @logbook.rules)
@@ -207,15 +179,28 @@ fn Truck.cost_of_switching(self, highways: Highways, now: Int) -> Usd {
 // moves, even when all goes as agreed, so that alone never makes it count for less than it did.
 fn Truck.held_gain(self, highways: Highways, now: Int, trip: Trip) -> Usd {
   proved require @is_at(highways, now) and @trip == trip and trip.stage == :to_pickup
+  claim @values_at_most(highways, now, trip, result)
 
   :asks(quote) = @price(highways, now, trip.freight) else fell_behind()
   gain_now = quote.gain(trip.pay)
   if not @has_fallen_due(trip) { return max(gain_now, trip.gain_when_accepted) }
 
   // The gain now already has this charge taken off.
-  :on_time(schedule) = forecast(highways, now, @place, @logbook, trip.freight) else fell_behind()
-  charge = charge_for_being_due(@carrier, @outlook(highways, trip.freight), now, schedule)
-  max(gain_now, trip.gain_when_accepted - charge)
+  max(gain_now, trip.gain_when_accepted - @due_charge(highways, now, trip.freight))
+}
+
+fn Truck.due_charge(self, highways: Highways, now: Int, freight: Freight) -> Usd {
+  proved require @is_at(highways, now) and would_be_on_time(highways, @place, @logbook, freight)
+  claim every charge: Usd {
+    if charge <= result { @being_due_explains(highways, freight, charge) }
+  }
+
+  :on_time(schedule) = forecast(highways, now, @place, @logbook, freight) else fell_behind()
+  outlook = @outlook(highways, freight)
+  proof highways.atlas.no_shortcut(@place.to, freight.pickup.city, @carrier.home)
+  proof highways.atlas.no_shortcut(freight.pickup.city, freight.delivery.city, @carrier.home)
+  prove schedule.ends >= now
+  charge_for_being_due(@carrier, outlook, now, schedule)
 }
 
 fn fell_behind() -> never {
@@ -232,7 +217,7 @@ fn Truck.has_fallen_due(self, trip: Trip) -> Bool {
 // Returns why the carrier would now rather have no load than the one that it has, if it would.
 pub fn Truck.second_thoughts(self, highways: Highways, now: Int) -> Reason? {
   proved require @is_at(highways, now)
-  claim if result is some(reason) { @may_abandon(reason, none) }
+  claim if result is some(reason) { @may_abandon(highways, now, reason, none) }
 
   trip = try @trip
   match trip.stage {
@@ -244,9 +229,15 @@ pub fn Truck.second_thoughts(self, highways: Highways, now: Int) -> Reason? {
   }
 }
 
-pub fn Truck.abandon(edit self, reason: ProofOnly<Reason>, next: ProofOnly<Trip?>) {
+pub fn Truck.abandon(
+  edit self,
+  highways: Highways,
+  now: Int,
+  reason: ProofOnly<Reason>,
+  next: ProofOnly<Trip?>,
+) {
   // **Cause.** This is the only way for a truck to lose a load without delivering it.
-  proved require not @is_loaded() and @may_abandon(reason, next)
+  proved require not @is_loaded() and @may_abandon(highways, now, reason, next)
 
   @trip = none
 }
@@ -285,6 +276,9 @@ pub fn Truck.pass_hour(edit self, highways: Highways, now: Int) -> Progress {
       and trip.delivery_delay == before.delivery_delay
       and trip.gain_when_accepted == before.gain_when_accepted
       and trip.hours_away_when_accepted == before.hours_away_when_accepted
+      and @hours_away == old @hours_away + 1
+      and (trip.stage != :loading
+        or (@last_duty == :at_dock and trip.hours_at_dock == before.hours_at_dock + 1))
   }
 
   // **On time.** Nothing that happens in the hour changes when the truck will deliver.

@@ -1,0 +1,75 @@
+// What the claims say of a carrier's gain from a load, and of when it may give one up.
+
+part of truck
+
+// Whether a trip's recorded gain is its pay less what the carrier asks for it now, and isn't a
+// loss.
+pub spec fn Truck.gains_as_recorded(self, highways: Highways, now: Int, trip: Trip) -> Bool {
+  @price(highways, now, trip.freight) is :asks(quote)
+    and trip.gain_when_accepted == trip.pay - quote.asking
+    and trip.gain_when_accepted >= 0
+}
+
+// Whether what a reason names has really happened. `next` is the trip that it takes instead.
+pub spec fn Truck.may_abandon(
+  self,
+  highways: Highways,
+  now: Int,
+  reason: Reason,
+  next: Trip?,
+) -> Bool {
+  // Due home or not, nobody wins a truck with the same freight for less than its pay and loyalty.
+  claim if result and reason == :better_load and @trip is some(trip) and next is some(other) {
+    other.freight != trip.freight or other.pay >= trip.pay + @carrier.loyalty
+  }
+
+  trip = @trip else return true
+  match reason {
+    :better_load => next is some(other)
+      and @gains_as_recorded(highways, now, other)
+      and @may_switch_for(highways, now, other.gain_when_accepted)
+    :held_at_dock => trip.stage == :loading
+      and trip.hours_at_dock - trip.freight.pickup.dock_hours >= @carrier.patience
+      and trip.pickup_delay > @carrier.patience
+    :wants_home => trip.stage == :to_pickup
+      and @fell_due_during(trip)
+      and @values_at_most(highways, now, trip, -@carrier.loyalty - 0.01)
+    else => false
+  }
+}
+
+// Whether the carrier may leave any load that it has for another with this gain.
+pub spec fn Truck.may_switch_for(self, highways: Highways, now: Int, gain: Usd) -> Bool {
+  trip = @trip else return true
+  trip.stage == :to_pickup and @values_at_most(highways, now, trip, gain - @carrier.loyalty)
+}
+
+// Whether a held load may count for as little as this. It never counts for less than its gain now.
+// Nor does it count for less than its gain when accepted, except by the charge for falling due
+// home.
+spec fn Truck.values_at_most(self, highways: Highways, now: Int, trip: Trip, value: Usd) -> Bool {
+  @price(highways, now, trip.freight) is :asks(quote)
+    and value >= trip.pay - quote.asking
+    and (value >= trip.gain_when_accepted
+      or (@fell_due_during(trip)
+        and @being_due_explains(highways, trip.freight, trip.gain_when_accepted - value)))
+}
+
+spec fn Truck.fell_due_during(self, trip: Trip) -> Bool {
+  trip.hours_away_when_accepted < @carrier.tour_hours <= @hours_away
+}
+
+// Whether a charge is no more than the wish for home, as it will be when the trip ends, makes of
+// the miles that the trip adds to the way home. It allows a cent for rounding.
+spec fn Truck.being_due_explains(self, highways: Highways, freight: Freight, charge: Usd) -> Bool {
+  opaque
+
+  if not highways.has_run(@place, freight) or not highways.atlas.has(@carrier.home) { return false }
+  Freight { pickup, delivery, .. } = freight
+  detour = highways.atlas.miles_from(@place, pickup.city)
+    + highways.atlas.miles(pickup.city, delivery.city)
+    + highways.atlas.miles(delivery.city, @carrier.home)
+    - highways.atlas.miles_from(@place, @carrier.home)
+  away_by_then = @hours_away + planned_hours(highways, @place, @logbook, freight)
+  (charge - 0.01) * @carrier.tour_hours <= @carrier.home_pull * detour * away_by_then
+}
