@@ -103,8 +103,10 @@ pub type Simulation {
   claim every method { @keeps_scenario_of(old self) }
   // **Paid once** and **Rest.** Only `advance` pays anyone or moves a truck.
   claim every pub method except [advance] {
-    @board.books == old @board.books and identical(@trucks, old @trucks)
+    @board.books == old @board.books and identical(@trucks, old @trucks) and @hour == old @hour
   }
+  // A call that's turned down changes nothing.
+  claim every pub method except [advance] { succeeds or identical(self, old self) }
 
 // Starts a game at hour 0, with every truck empty and every driver rested.
 export fn Simulation.new(scenario: Scenario) -> Simulation fails Problem {
@@ -132,6 +134,16 @@ export fn Simulation.new(scenario: Scenario) -> Simulation fails Problem {
 
 // Takes on a customer's load. Carriers don't see it until it's offered.
 export fn Simulation.post(edit self, load: Load) -> LoadId fails Problem {
+  claim fails
+    == (not @highways.atlas.has(load.freight.pickup.city)
+      or not @highways.atlas.has(load.freight.delivery.city)
+      or load.freight.pickup.closes < @hour)
+  claim if succeeds {
+    Int(result) == old @board.loads.size
+      and @board.loads == old @board.loads + [load]
+      and @board.statuses == old @board.statuses + [:open]
+  }
+
   @check_city(load.freight.pickup.city)
   @check_city(load.freight.delivery.city)
   if load.freight.pickup.closes < @hour { fail :pickup_closed }
@@ -141,6 +153,14 @@ export fn Simulation.post(edit self, load: Load) -> LoadId fails Problem {
 // Offers a load to one carrier, or to all of them if `to` is none. They weigh it every hour, until
 // one accepts, the pickup closes, or it's withdrawn or replaced by another offer.
 export fn Simulation.offer(edit self, load: LoadId, pay: Price, to: CarrierId?) fails Problem {
+  claim succeeds
+    == (status_on(old @board, load).needs_carrier()
+      and if to is some(carrier) { 0 <= Int(carrier) < @trucks.size })
+  claim if succeeds {
+    @board.statuses
+      == (old @board.statuses).with_item_at(Int(load), :offered(Offer { load, pay, to }))
+  }
+
   if not @status(load).needs_carrier() { fail :not_open(load) }
   if to is some(carrier) { @check_carrier(carrier) }
   @board.offer(Offer { load, pay, to })
@@ -149,6 +169,11 @@ export fn Simulation.offer(edit self, load: LoadId, pay: Price, to: CarrierId?) 
 
 // Takes back a load's offer, if it has one. That's too late once a carrier has accepted it.
 export fn Simulation.withdraw(edit self, load: LoadId) fails Problem {
+  claim succeeds == status_on(old @board, load).needs_carrier()
+  claim if succeeds {
+    @board.statuses == (old @board.statuses).with_item_at(Int(load), :open)
+  }
+
   if not @status(load).needs_carrier() { fail :not_open(load) }
   @board.reopen(load)
   _ = @reasons.swap_remove(load)

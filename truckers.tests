@@ -334,6 +334,16 @@ test "mistaken calls are turned down" {
   expect game.post(load_for(stop(akron, 0, 0))) fails :pickup_closed
 }
 
+test "a load that's booked, delivered or missed can't be quoted, offered or withdrawn" {
+  var game = game_with([carrier_in(akron)])
+  (pay, hours): (Price, Int) = each((900, 1), (900, 20), (1, 20))
+  load = game.broadcast(load_for(stop(akron, 0, 5)), pay)
+  _ = game.run(hours)
+  expect game.quote(load, ann) fails :not_open(_)
+  expect game.offer(load, 950, none) fails :not_open(_)
+  expect game.withdraw(load) fails :not_open(_)
+}
+
 test "a carrier doesn't regret a fair price as soon as it sets out toward good freight" {
   cities = cities_with([(cairo, dover, 2_500), (dover, cairo, 2_500)])
   var game = Simulation.new(Scenario { ..scenario_with([carrier_in(berea)]), cities })

@@ -65,6 +65,14 @@ pub type Board {
   claim @books.carrier_pay
     == @statuses.sum(status => if status is :delivered(d) { d.carrier_pay } else { 0 })
   claim @books.margin == @books.revenue - @books.carrier_pay
+  // **Margin.** A customer pays its price, less any late fee, and never less than nothing.
+  claim every index, status in @statuses {
+    if status is :delivered(d) {
+      load = @loads[index]
+      d.revenue == max(load.customer_pays - load.late_fee_per_hour * d.hours_late, 0)
+        and d.margin == d.revenue - d.carrier_pay
+    }
+  }
   // **Paid once.** A payment is final, so a load that's delivered can't be booked or paid for
   // again.
   claim every method { @keeps_payments_of(old self) }
@@ -97,6 +105,10 @@ pub fn Board.post(edit self, load: Load) -> LoadId {
 
 // The standing offers, with the oldest load first.
 pub fn Board.offers(self) -> List<Offer> {
+  claim every status in @statuses {
+    if status is :offered(offer) { result.has(offer) }
+  }
+
   @live.filter_map(id => if @status(id) is :offered(offer) { offer } else { none })
 }
 

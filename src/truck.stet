@@ -119,6 +119,13 @@ pub fn Truck.weigh(self, highways: Highways, now: Int, freight: Freight) -> Verd
     @may_accept(highways, now, freight, quote.asking) and not @is_loaded()
   }
 
+  // It names a price for all freight that it's free to take, and can.
+  claim (result is :asks(_))
+    == (fits(freight, @carrier.rig)
+      and would_be_on_time(highways, @place, @logbook, freight)
+      and @trip?.stage is none | some(:to_pickup)
+      and not @is_on_home_time())
+
   // A load that pays the asking price gains the carrier at least `switching`.
   claim if result is :asks(quote) {
     @price(highways, now, freight) is :asks(plain)
@@ -247,7 +254,7 @@ pub fn Truck.start(edit self, highways: Highways, now: Int, trip: Trip) {
   proved require @may_accept(highways, now, trip.freight, trip.pay)
   proved require @trip is none
   proved require trip.stage == :to_pickup and trip.hours_at_dock == 0
-  claim @is_on_course(highways)
+  claim @trip == Trip { ..trip, hours_away_when_accepted: @hours_away } and @is_on_course(highways)
 
   proof ends_in_time(self, highways, trip)
   @trip = Trip { ..trip, hours_away_when_accepted: @hours_away }
