@@ -1,10 +1,10 @@
 // Plays generated games, and checks the rules from outside, with only what the game can see.
 
-import /src/board { Booking, Books, Load }
+import /src/board { Booking, Books, Load, Offer }
 import /src/carrier { Carrier }
 import /src/freight { Appointment, Freight, Rig, Trailer }
 import /src/market { City, Lane, LoadsPerWeek }
-import /src/pricing { Quote }
+import /src/pricing { Quote, Reason }
 import /src/rest { Duty, RestRules }
 import /src/roads { Place, Road }
 import /src/samples { cities_with, dry_freight, sample_roads, stop }
@@ -22,6 +22,8 @@ type Auditor {
   loads: List<Load> = [],
   bookings: Map<LoadId, Booking> = Map(),
   deals: Map<LoadId, Deal> = Map(),
+  // The last reason that each carrier gave for refusing each standing offer.
+  reasons: Map<(LoadId, CarrierId), Reason> = Map(),
   finished: Set<LoadId> = Set(),
   books: Books = Books { revenue: 0, carrier_pay: 0, margin: 0 },
 }
@@ -77,6 +79,11 @@ fn Auditor.post(edit self, load: Load) -> LoadId {
   @game.post(load)
 }
 
+fn Auditor.offer(edit self, load: LoadId, pay: Price, to: CarrierId?) {
+  @game.offer(load, pay, to)
+  @reasons.retain((key, _) => key.0 != load)
+}
+
 fn Auditor.advance(edit self) {
   carriers = List.filled_by(@logs.size, index => CarrierId(index))
   earlier = copy @game
@@ -84,6 +91,7 @@ fn Auditor.advance(edit self) {
   report = @game.advance()
   @follow(report)
   @follow_deals(report, earlier)
+  @follow_refusals(report, earlier)
 
   for index, carrier in carriers {
     truck = @game.truck(carrier)
@@ -186,14 +194,60 @@ fn Auditor.follow_deals(edit self, report: Report, earlier: Simulation) {
   for _, booking in @bookings { @check_switching(booking) }
 }
 
+// An offer that nobody took has been refused by every carrier that it's for, with the true reason.
+fn Auditor.follow_refusals(edit self, report: Report, earlier: Simulation) {
+  for refusal in report.refusals {
+    expect earlier.status(refusal.load) is :offered(offer) and is_for(offer, refusal.carrier)
+    expect @reasons.put((refusal.load, refusal.carrier), refusal.reason) != refusal.reason
+  }
+
+  for index in 0..@loads.size {
+    :offered(offer) = earlier.status(LoadId(index)) else continue
+    if report.acceptances.any(each => each.load == offer.load) { continue }
+    for number in 0..@logs.size {
+      carrier = CarrierId(number)
+      if is_for(offer, carrier) { @check_refusal(offer, carrier, report, earlier) }
+    }
+  }
+}
+
+fn is_for(offer: Offer, carrier: CarrierId) -> Bool { offer.to is none or offer.to == carrier }
+
+fn Auditor.check_refusal(
+  self,
+  offer: Offer,
+  carrier: CarrierId,
+  report: Report,
+  earlier: Simulation,
+) {
+  given = @reasons.get((offer.load, carrier))
+  match earlier.quote(offer.load, carrier) {
+    :refuses(reason) => expect given == reason
+    :asks(quote) if offer.pay < quote.asking => expect given == quote.objection(offer.pay)
+    :asks(quote) => {
+      expect given == :better_load
+      if report.acceptances.first_where(each => each.carrier == carrier) is some(taken) {
+        expect @deals[taken.load].gain >= gain_from(offer.pay, quote)
+      } else {
+        expect @has_taken_rivals_load(carrier)
+      }
+    }
+  }
+}
+
+// Another broker's load isn't reported, and may be dropped in the same hour on falling due.
+fn Auditor.has_taken_rivals_load(self, carrier: CarrierId) -> Bool {
+  truck = @game.truck(carrier)
+  truck.load is none
+    and (truck.stage is not none or truck.hours_away == @scenario.carriers[Int(carrier)].tour_hours)
+}
+
 fn Auditor.has_cause(self, gone: Abandonment, report: Report) -> Bool {
   truck = @game.truck(gone.carrier)
   (load, carrier) = (@loads[Int(gone.load)], @scenario.carriers[Int(gone.carrier)])
   match gone.reason {
-    // Another broker's load isn't reported, and may be dropped in the same hour on falling due.
-    :better_load => truck.stage is not none
+    :better_load => @has_taken_rivals_load(gone.carrier)
       or report.acceptances.any(each => each.carrier == gone.carrier and each.load != gone.load)
-      or truck.hours_away == carrier.tour_hours
     :held_at_dock => load.pickup_delay > carrier.patience
       and truck.duty == :at_dock
       and truck.place.is_in(load.freight.pickup.city)
@@ -327,13 +381,10 @@ fn Auditor.take_step(edit self, step: Step) {
         pickup_delay: haul.delay,
       }
 
-      @game.offer(
-        @post(Load { ..load, delivery_delay: haul.opens }),
-        Price(Usd(500 + pay * 400)),
-        none,
-      )
+      id = @post(Load { ..load, delivery_delay: haul.opens })
+      @offer(id, Price(Usd(500 + pay * 400)), none)
     }
-    :offer(load, pay, to) => @game.offer(
+    :offer(load, pay, to) => @offer(
       LoadId(load),
       Price(Usd(pay * 500)),
       to.map(n => CarrierId(n)),
@@ -402,7 +453,7 @@ fn book_early(scenario: Scenario, offers: [EarlyOffer]) {
     for index in 0..auditor.logs.size {
       :asks(quote) = auditor.game.quote(load, CarrierId(index)) else continue
       pay = Price.of(quote.asking + Usd(offer.premium * 40)) else continue
-      auditor.game.offer(load, pay, CarrierId(index))
+      auditor.offer(load, pay, CarrierId(index))
       break
     }
 
@@ -443,7 +494,8 @@ test "the rules hold, and nothing overflows, for any numbers that the game can p
     var load = generated
     load.freight.pickup.city = either(load.freight.pickup.city)
     load.freight.delivery.city = either(load.freight.delivery.city)
-    auditor.game.offer(auditor.post(load), pay, none)
+    id = auditor.post(load)
+    auditor.offer(id, pay, none)
   }
 
   for _ in 0..12 { auditor.advance() }
