@@ -201,6 +201,33 @@ test "a driver who's due home refuses a fair load, drives home, and stays for it
   expect game.advance().acceptances.size == 1
 }
 
+test "a driver's second time off at home is as long as its first" {
+  var game = game_with([homebody(akron, 100)])
+  _ = game.run(24)
+  _ = game.broadcast(load_for(stop(akron), stop(berea)), 5_000)
+  _ = game.run(100)
+  expect not game.truck(ann).is_on_home_time
+  _ = game.advance()
+
+  var hours_off = 0
+  while game.truck(ann).is_on_home_time {
+    _ = game.advance()
+    hours_off += 1
+  }
+
+  expect hours_off == 24
+}
+
+test "the way home from between cities includes the rest of the road" {
+  var game = game_with([homebody(cairo, 5)])
+  _ = game.broadcast(load_for(stop(berea), stop(cairo)), 5_000)
+  _ = game.advance()
+
+  // It's 450 miles from home, and this load would get it there after 19 hours away.
+  load = game.post(load_for(stop(berea), stop(akron)))
+  expect game.quote(load, ann) is :asks(quote) and quote.home == -42.75
+}
+
 test "waiting at home isn't time away" {
   var game = game_with([homebody(akron, 10), homebody(berea, 10)])
   _ = game.run(5)
@@ -230,6 +257,13 @@ test "a carrier passes up other brokers' loads that don't pay enough" {
   var game = Simulation.new(busy_scenario([carrier_in(akron)], 500))
   _ = game.run(100)
   expect game.truck(ann).stage is none and game.truck(ann).place == Place.in_city(akron)
+}
+
+test "other brokers call a truck from the city that it's driving to" {
+  var game = Simulation.new(busy_scenario([carrier_in(dover)], 3_000))
+  _ = game.run(7)
+  expect game.truck(ann).place == Place { from: dover, to: cairo, miles_left: 150 }
+  expect game.truck(ann).stage == :to_pickup
 }
 
 test "a carrier with steady work elsewhere still gets home" {

@@ -47,3 +47,17 @@ test "offers come about as often as their lanes say, and pay within a fifth of t
   expect 2_650 < pays[cairo].size < 2_950 and 620 < pays[berea].size < 780 and not pays.has(dover)
   expect pays[cairo].min() == 800 and pays[cairo].max() == 1_200
 }
+
+test "lanes share the hours when together they have more loads than a week has hours" {
+  var city = copy cities_with([(akron, cairo, 1_000), (akron, berea, 500)])[0], rng = random.new(1)
+  for edit lane in city.lanes { lane.loads_per_week = hours_per_week }
+
+  var to_berea = 0
+  for _ in 0..1_000 {
+    offer = city.draw_offer(akron, Rig { trailer: :dry_van }, edit rng)
+      else panic("there's one each hour")
+    if offer.freight.delivery.city == berea { to_berea += 1 }
+  }
+
+  expect 440 < to_berea < 560
+}

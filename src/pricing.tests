@@ -68,3 +68,21 @@ test "when it takes two extras to explain a refusal, the larger is named" {
   expect (both.haul, both.empty_run, both.waiting) == (520, 120, 200)
   expect both.objection(520) == :long_wait
 }
+
+test "a discount counts against the extras, in deciding whether the pay is just too low" {
+  outlook = Outlook { here: paying(600, 20), after: paying(700, 20) }
+  later = quote_for(stop(akron, opens: 20), outlook)
+  expect (later.haul, later.waiting, later.reload) == (950, 600, -100)
+  expect later.objection(850) == :long_wait and later.objection(849.99) == :low_pay
+}
+
+test "pay that's below the cost of the miles is too low, whatever the extras are" {
+  floored = quote_for(stop(berea), Outlook { here: none, after: paying(9_000, 20) })
+  expect floored.empty_run == 120 and floored.objection(499.99) == :low_pay
+}
+
+test "pay that would do for an empty truck is refused for the load that it has" {
+  held = quote_for(stop(akron)).with_switching(150)
+  expect held.asking == 800 and held.gain(800) == 150
+  expect held.objection(650) == :better_load and held.objection(649.99) == :low_pay
+}

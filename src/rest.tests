@@ -43,6 +43,11 @@ test "a full cycle needs a restart, and dock work counts toward it" {
   expect follow("wwDDDDDDDDD", rules) == "wwDDD....DD"
 }
 
+test "by default, a cycle is 70 hours of work and a restart is 34 hours off" {
+  nearly_full = "w".repeat(69) + ".".repeat(10)
+  expect follow(nearly_full + "D".repeat(36)) == nearly_full + "D" + ".".repeat(34) + "D"
+}
+
 type Run = Int where 1 <= it <= 40
 
 test "spending hours together is the same as one at a time" (runs: List<(Duty, Run)>) {

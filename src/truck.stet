@@ -298,6 +298,7 @@ pub fn Truck.pass_hour(edit self, highways: Highways, now: Int) -> Progress {
     }
   }
 
+  claim result is :nothing or @last_duty == :at_dock
   claim if result is :loaded {
     old @trip is some(before) and @has_just_loaded(before.freight, before.pickup_delay)
   }

@@ -144,6 +144,7 @@ fn Auditor.follow(edit self, report: Report) {
     arrived = @game.now() - load.freight.pickup.dock_hours - load.pickup_delay
     expect load.freight.pickup.opens <= arrived <= load.freight.pickup.closes
     expect @game.truck(booking.carrier).place.is_in(load.freight.pickup.city)
+    expect @game.truck(booking.carrier).duty == :at_dock
   }
 
   for delivery in report.deliveries {
@@ -152,6 +153,7 @@ fn Auditor.follow(edit self, report: Report) {
       and booking.carrier == delivery.carrier
       and booking.pay == pay
     expect @game.truck(delivery.carrier).place.is_in(load.freight.delivery.city)
+    expect @game.truck(delivery.carrier).duty == :at_dock
 
     arrived = @game.now() - load.freight.delivery.dock_hours - load.delivery_delay
     expect arrived >= load.freight.delivery.opens
