@@ -335,6 +335,8 @@ fn Simulation.answer(edit self, carrier: CarrierId, offers: [Offer], edit report
     candidates.push(candidate)
   }
 
+  // Saying this before the choice keeps the proof quick.
+  prove every candidate in candidates { @may_accept(carrier, candidate) }
   best = candidates.max_by(candidate => candidate.gain_when_accepted) else return
   for other in candidates {
     invariant @may_accept(carrier, best)

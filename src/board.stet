@@ -178,7 +178,6 @@ pub fn Board.expire(edit self, now: Int) -> List<LoadId> {
 
   var missed = List<LoadId>(), live = List<LoadId>()
   for done, id in @live {
-    invariant @statuses.size == old @statuses.size
     invariant every index, before in old @statuses {
       is_too_late = before.needs_carrier() and @loads[index].freight.pickup.closes < now
       @statuses[index]

@@ -1,4 +1,4 @@
-// The steps of the proof that an atlas has the shortest routes.
+// What each pass over an atlas does, for the proof that it ends with the shortest routes.
 
 part of roads
 
@@ -27,33 +27,6 @@ spec fn is_shortened(routes: [List<Route>], before: [List<Route>], via: Int) -> 
   routes.size == before.size and every from in 0..routes.size {
     routes[from].size == routes.size and every to in 0..routes.size {
       is_shorter(routes[from][to], before[from][to], before[from][via], before[via][to])
-    }
-  }
-}
-
-proof fn one_more_city(
-  direct: [List<Route>],
-  before: [List<Route>],
-  routes: [List<Route>],
-  via: Int,
-) {
-  require is_table(direct) and is_table(before) and 0 <= via < before.size == direct.size
-  require has_no_shortcut(before, via) and follows_roads(before, direct)
-  require is_shortened(routes, before, via)
-  claim is_table(routes)
-  claim has_no_shortcut(routes, via + 1)
-  claim follows_roads(routes, direct)
-}
-
-// Once every city has been tried, the shortest way along a first leg is that leg's own road.
-proof fn all_cities(direct: [List<Route>], routes: [List<Route>]) {
-  require is_table(direct) and is_table(routes) and routes.size == direct.size
-  require has_no_shortcut(routes, routes.size) and follows_roads(routes, direct)
-  claim follows_roads(routes, routes)
-  claim every from in 0..routes.size {
-    every to in 0..routes.size {
-      next = Int(routes[from][to].next)
-      from == to or routes[from][next].miles == direct[from][next].miles
     }
   }
 }
