@@ -115,7 +115,10 @@ export fn Simulation.new(scenario: Scenario) -> Simulation fails Problem {
       and result.highways.speed == scenario.speed
       and result.trucks.size == scenario.carriers.size
       and every index, truck in result.trucks {
-        truck.carrier == scenario.carriers[index] and truck.logbook.rules == scenario.rules
+        truck.carrier == scenario.carriers[index]
+          and truck.logbook.rules == scenario.rules
+          and truck.place.is_in(truck.carrier.starts_in)
+          and truck.hours_away == truck.carrier.starting_hours_away
       }
   }
 
@@ -196,6 +199,7 @@ export fn Simulation.advance(edit self) -> Report {
     result.replay(id, status_on(old @board, id)) == some(status_on(@board, id))
   }
 
+  // **Reported.** It has each pickup and delivery once, and the truck was there at the right time.
   claim result.has_all_freight(@board.loads, @trucks, old @trucks)
 
   // **Paid once.** The report has each payment once, and nothing else.
@@ -385,6 +389,9 @@ fn Simulation.draw_rival_trip(edit self, carrier: CarrierId) -> Trip? {
 
 // `load` is none if the freight is another broker's.
 fn Simulation.weigh(self, carrier: CarrierId, load: LoadId?, freight: Freight) -> Verdict {
+  claim (load is some(id) and @abandoned.has((id, carrier)))
+    or result == @trucks[Int(carrier)].weigh(@highways, @hour, freight)
+
   if load is some(id) and @abandoned.has((id, carrier)) { return :refuses(:abandoned_before) }
   @trucks[Int(carrier)].weigh(@highways, @hour, freight)
 }

@@ -60,6 +60,8 @@ pub type Truck {
   claim every pub method except [pass_hour] {
     @place == old @place and identical(@logbook, old @logbook)
   }
+  // **Cause.** Only the passing of an hour can make a carrier fall due home.
+  claim every pub method except [pass_hour] { @hours_away == old @hours_away }
 
 pub fn Truck.new(carrier: Carrier, cities: [City], highways: Highways, rules: RestRules) -> Truck {
   Truck {
