@@ -10,15 +10,18 @@
 1. A carrier never accepts a load that doesn't fit its trailer.
 2. A carrier never accepts a load that it doesn't expect to pick up and deliver in time, with its
    rest included. So a load is only ever late because a dock held the truck.
-3. Nobody drives past the game's limits, even after a dock delay.
+3. Nobody drives past the game's limits, even after a dock delay, or faster than the game's speed.
 4. A load never has two carriers.
-5. A delivered load is paid for exactly once, at the agreed pay, and no other load is paid for.
+5. A delivered load is paid for exactly once, at the agreed pay, and no other load is paid for. An
+   accepted load is in the end delivered or abandoned.
 6. The broker's margin is exactly what customers paid, less what carriers were paid.
-7. No carrier accepts less than it costs to run the miles.
+7. No carrier accepts less than it costs to run the miles, empty and loaded.
 8. A carrier abandons a load only because it takes a better one, a pickup holds it too long, or it has
    fallen due home since accepting. The reason given says which.
 9. Unless it has fallen due home since, a carrier never leaves the trainee's load for one that gains it
-   less than that load did when accepted, plus its loyalty.
+   less than that load did when accepted, plus its loyalty. Falling due lowers that by no more than the
+   charge for being due, and never below the load's gain now plus its loyalty.
+10. A report has every acceptance, abandonment, pickup, delivery and missed load of its hour, once.
 
 ## Other rules that a player would notice
 - Time is in whole hours, and a part of an hour of driving counts as a whole one.

@@ -72,34 +72,70 @@ whichever is more. It abandons one for just three reasons:
 NOTES.md has the smaller rules.
 
 ## What's proved
-These hold for every scenario and every sequence of calls, as long as the calls return.
-- A carrier only accepts freight that fits its trailer's kind and weight.
-- It only accepts a load if there's a way to drive the route and keep both appointments without
-  breaking a rest rule, supposing that no dock holds it up.
-- It never accepts less than it costs to run the route's miles, empty and loaded.
-- It only abandons a load to take another, because loading is unfinished after the planned time plus
-  its patience, or because it has fallen due home since accepting. The reason given says which.
-- Unless it has fallen due home since, it only leaves a load for one whose gain is at least the first
-  one's gain when accepted, plus its loyalty. Working out those gains is only tested, and so is
-  counting the hours at a dock and away from home.
+These hold for every scenario and every sequence of calls, as long as the calls return. The numbers
+are those of the rules in NOTES.md.
+
+**Accepting a load**
+- A carrier only accepts freight that fits its trailer's kind and weight (1).
+- It only accepts a load if it will keep both appointments, driving whenever the rest rules allow,
+  supposing that the pickup doesn't hold it up (2). It names a price for all such freight that fits,
+  unless it's busy, is having its time off at home or has abandoned that load before.
+- It never accepts less than it costs to run the route's miles, empty and loaded (7).
+
+**On the road**
+- Routes are the shortest that the scenario's roads allow.
 - Each truck logs one duty each hour, and only moves in an hour that's logged as driving. No hour of
-  driving breaks any of the game's four limits, whatever delays came before.
-- No two trucks ever have the same load, and a booked load is always with the truck that booked it.
-- A load is paid for at most once, at the pay that was accepted. Each payment is in exactly one
-  hour's report. The books count each delivered load once and no other, and the margin is their
-  revenue less their carrier pay.
+  driving breaks any of the game's four limits, whatever delays came before, or brings a truck
+  nearer to any city by more than the game's speed (3).
+- A truck loads and unloads in the right city, and never before the appointment opens. It's never
+  late for a pickup, and only late for a delivery if that load's pickup had a delay (2). The hours
+  late are counted from when it docked.
 
-## What's only tested
-- That routes are the shortest, and that an hour of driving covers no more than the game's speed.
-- That a truck keeps to its forecast, so that only a dock makes it late, and the count of hours late.
-- That every accepted load is in the end delivered, and so paid for, or else abandoned.
-- That carriers accept and abandon the loads that they should, what a load counts for once its carrier
-  has fallen due home, and all the rest of their prices, reasons for refusing, likely loads and trips
-  home. So are the reports' lists, apart from deliveries.
-- That no call panics. Overflow and indexes are checked at run time, and so are the ranges of the
-  numbers that the game passes.
+**Abandoning a load**
+- A carrier only abandons a load to take another, because the pickup's delay has outlasted its
+  patience, or because it has fallen due home since accepting. The reason given says which (8).
+  Freight that's on board only comes off by being delivered.
+- The gain that it remembers for a load is the pay less its price in the hour that it accepted.
+- It only leaves a load for one that beats both the first one's gain now and its gain when accepted
+  by its loyalty (9). If it has fallen due home since, a charge for that comes off the gain when
+  accepted. So the same freight never wins a truck for less than the pay plus the loyalty.
+- It only leaves a load to go home if the gain now, and the gain when accepted less that charge, are
+  both losses of more than its loyalty. In both rules, the charge is at most the carrier's wish for
+  home on the miles that the trip adds to its way there, plus a cent for rounding.
 
-Generated games are audited from outside against the rules, and the Rust caller has tests of its own.
-In the largest of those, with 400 cities, 1,000 carriers and some hundreds of standing offers, starting
-took about 2 seconds and an hour about 25 ms. An hour's work grows with carriers times standing
-offers, and starting with the square of the cities times the cities and carriers together.
+**The board and the money**
+- No two trucks ever have the same load, and a booked load is always with the truck that booked it (4).
+- Every load comes to an end, as long as the game keeps advancing. One with no carrier is missed once
+  its pickup closes. A booked one is delivered or abandoned by an hour that's fixed when it's posted.
+- A delivered load is paid for exactly once, at the pay that was offered and accepted, and no other
+  load is paid for (5). Its revenue is the posted price less any late fee, and never below zero. The
+  books add up those deliveries, and the margin is their revenue less their carrier pay (6).
+- A report has each of the hour's acceptances, abandonments, pickups, deliveries and missed loads
+  once, and no others (10), so a game that follows the reports knows the board.
+- `post`, `offer` and `withdraw` record what they're given, and only turn down a call that's
+  mistaken. A call that's turned down changes nothing.
+
+## Where the proofs stop
+- The rules about gains take the carrier's own price as given. That it covers the miles is proved.
+  The rest of it is only tested, as are the likely loads behind it.
+- They say when a carrier may accept or abandon a load. That it does when it should, and takes the
+  best one, is only tested. So is the exact charge for being due home, which is only proved not to be
+  too large.
+- Hours away are proved to be counted one by one during a trip. Between trips that's only tested,
+  along with time off at home and where an empty truck goes.
+- The claims are about the library's own state. That `truck`, `status`, `books`, `miles` and `quote`
+  show it correctly is only tested.
+
+## What else is only tested
+- The reports' refusals and their reasons, a carrier's memory of the loads that it abandoned, and
+  other brokers' offers.
+- Which scenarios `Simulation::new` turns down, and which mistake a turned-down call names.
+- That each call ends, and that none panics. Overflow and indexes are checked at run time, and so are
+  the ranges of the numbers that the game passes. The panic for a truck that has fallen behind before
+  its pickup is proved to be out of reach.
+
+Generated games are audited from outside against the rules, on generated maps, speeds and rest rules,
+and the Rust caller has tests of its own. In the largest of those, with 400 cities, 1,000 carriers and
+some hundreds of standing offers, starting took about 2 seconds and an hour about 25 ms. An hour's
+work grows with carriers times standing offers, and starting with the square of the cities times the
+cities and carriers together.
