@@ -339,8 +339,6 @@ fn Simulation.answer(edit self, carrier: CarrierId, offers: [Offer], edit report
     candidates.push(candidate)
   }
 
-  // Saying this before the choice keeps the proof quick.
-  prove every candidate in candidates { @may_accept(carrier, candidate) }
   best = candidates.max_by(candidate => candidate.gain_when_accepted) else return
   for other in candidates {
     invariant @may_accept(carrier, best)
@@ -399,6 +397,15 @@ fn Simulation.weigh(self, carrier: CarrierId, load: LoadId?, freight: Freight) -
 type Opinion = wants(Trip) | refuses(Reason)
 
 fn Simulation.consider(self, carrier: CarrierId, trip: Trip) -> Opinion {
+  claim if result is :wants(wanted) {
+    wanted == Trip { ..trip, gain_when_accepted: wanted.gain_when_accepted }
+      and @trucks.get(Int(carrier)) is some(truck)
+      and truck.may_accept(@highways, @hour, trip.freight, trip.pay)
+      and not truck.is_loaded()
+      and truck.gains_as_recorded(@highways, @hour, wanted)
+      and truck.may_switch_for(@highways, @hour, wanted.gain_when_accepted)
+  }
+
   match @weigh(carrier, trip.booking?.load, trip.freight) {
     :refuses(reason) => :refuses(reason)
     :asks(quote) => match quote.objection(trip.pay) {
