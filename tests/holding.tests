@@ -127,6 +127,15 @@ test "a second load that beats it by just the loyalty wins the truck" {
   expect run_until(edit game, 11) == ["11: accepts 1", "11: abandons 0 for better_load"]
 }
 
+test "a carrier with no loyalty keeps its load against one that's only as good" {
+  var game = game_with([], Carrier { ..van_from_a(), loyalty: 0 })
+  for _ in 0..2 { _ = offer(edit game, b_to_c(24), 3_000) }
+  expect run_until(edit game, 5) == ["1: accepts 0", "1: refuses 1 for better_load"]
+
+  expect offer(edit game, b_to_c(24), 3_000.01).asking == 3_000.01
+  expect run_until(edit game, 6) == ["6: accepts 2", "6: abandons 0 for better_load"]
+}
+
 test "a carrier that has waited for its pickup still leaves one that outlasts its patience" {
   var game = game_with_lane()
   _ = offer(edit game, Load { ..b_to_c(48), pickup_delay: 5 }, 3_270.60)
