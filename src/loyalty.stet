@@ -23,6 +23,14 @@ pub spec fn Truck.may_abandon(
     other.freight != trip.freight or other.pay >= trip.pay + @carrier.loyalty
   }
 
+  // Whatever its loyalty, a carrier that leaves for a better load is really better off.
+  claim if result and reason == :better_load and @trip is some(trip) and next is some(other) {
+    @price(highways, now, trip.freight) is :asks(held)
+      and @price(highways, now, other.freight) is :asks(taken)
+      and other.pay - taken.asking > trip.pay - held.asking
+      and (@fell_due_during(trip) or other.pay - taken.asking > trip.gain_when_accepted)
+  }
+
   trip = @trip else return true
   match reason {
     :better_load => next is some(other)
@@ -38,10 +46,13 @@ pub spec fn Truck.may_abandon(
   }
 }
 
-// Whether the carrier may leave any load that it has for another with this gain.
+// Whether the carrier may leave any load that it has for another with this gain. The gain has to be
+// more than the load counts for, and more by at least the loyalty.
 pub spec fn Truck.may_switch_for(self, highways: Highways, now: Int, gain: Usd) -> Bool {
   trip = @trip else return true
-  trip.stage == :to_pickup and @values_at_most(highways, now, trip, gain - @carrier.loyalty)
+  trip.stage == :to_pickup
+    and @values_at_most(highways, now, trip, gain - 0.01)
+    and @values_at_most(highways, now, trip, gain - @carrier.loyalty)
 }
 
 // Whether a held load may count for as little as this. It never counts for less than its gain now.

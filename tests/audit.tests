@@ -266,6 +266,8 @@ fn Auditor.check_switching(self, booking: Booking) {
   var trial = copy @game
   twin = trial.post(@loads[Int(booking.load)])
   quote = quote_in(trial, twin, booking.carrier)
+  expect quote.asking > booking.pay  // The same load at the same pay is no better.
+
   gain_now = gain_from(booking.pay, quote)
   better_gain = max(gain_now, @deals[booking.load].gain)
   counts_for = quote.switching - @scenario.carriers[Int(booking.carrier)].loyalty
