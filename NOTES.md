@@ -17,7 +17,8 @@
 6. The broker's margin is exactly what customers paid, less what carriers were paid.
 7. No carrier accepts less than it costs to run the miles, empty and loaded.
 8. A carrier abandons a load only because it takes a better one, a pickup holds it too long, or it has
-   fallen due home since accepting. The reason given says which.
+   fallen due home since accepting. The reason given says which. A load that's only as good isn't
+   better, even to a carrier with no loyalty.
 9. Unless it has fallen due home since, a carrier never leaves the trainee's load for one that gains it
    less than that load did when accepted, plus its loyalty. Falling due lowers that by no more than the
    charge for being due, and never below the load's gain now plus its loyalty.

@@ -63,7 +63,8 @@ A load's *gain* is its pay less that price, and the carrier takes the load that 
 that it holds, the trainee's or another broker's, counts for its gain now or its gain when accepted,
 whichever is more. It abandons one for just three reasons:
 - `better_load`: before loading begins, another load beats that figure by its `loyalty`. A quote's
-  `switching` is the figure plus the loyalty, and is added to what it asks for any other load.
+  `switching` is the figure plus the loyalty, and is added to what it asks for any other load. A tie
+  never wins, so a loyalty of 0 counts here as a cent.
 - `wants_home`: it has fallen due home since accepting. What being due adds to the charge for home
   then comes off the gain when accepted, and is already in the gain now. It leaves, before loading
   begins, if the load then counts for worse than none by more than its `loyalty`.
@@ -98,7 +99,8 @@ are those of the rules in NOTES.md.
 - The gain that it remembers for a load is the pay less its price in the hour that it accepted.
 - It only leaves a load for one that beats both the first one's gain now and its gain when accepted
   by its loyalty (9). If it has fallen due home since, a charge for that comes off the gain when
-  accepted. So the same freight never wins a truck for less than the pay plus the loyalty.
+  accepted. So the same freight never wins a truck for less than the pay plus the loyalty. Even with
+  no loyalty, the new load gains it strictly more than the first one now would (8).
 - It only leaves a load to go home if the gain now, and the gain when accepted less that charge, are
   both losses of more than its loyalty. In both rules, the charge is at most the carrier's wish for
   home on the miles that the trip adds to its way there, plus a cent for rounding.

@@ -11,7 +11,7 @@ pub data Carrier {
   cost_per_mile: PerMile = 1.10,
   // The least that it wants to clear for each hour of a trip, asleep or awake.
   min_hourly: Price = 15,
-  // How much better off it has to be to abandon a load that it has accepted.
+  // How much better off it has to be to abandon a load that it has accepted. At 0, a cent will do.
   loyalty: Price = 150,
   // The longest delay that it will sit through at a pickup. It leaves empty if it's held longer.
   patience: Hours = 4,

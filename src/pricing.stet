@@ -59,7 +59,7 @@ pub data Quote {
   // The price of ending further from home. It's negative for a load that goes toward home.
   home: Usd,
   // What it would take to tempt the carrier away from a load that it's on its way to pick up: what
-  // that load counts for, plus its loyalty.
+  // that load counts for, plus its loyalty, or plus a cent if it has none.
   switching: Usd,
 }
 

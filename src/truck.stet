@@ -181,7 +181,9 @@ fn Truck.cost_of_switching(self, highways: Highways, now: Int) -> Usd {
   proved require @is_at(highways, now) and @trip?.stage is none | some(:to_pickup)
 
   trip = @trip else return 0
-  @held_gain(highways, now, trip) + @carrier.loyalty
+
+  // A tie never wins the truck, even from a carrier with no loyalty.
+  @held_gain(highways, now, trip) + max(@carrier.loyalty, 0.01)
 }
 
 // What the load that the carrier is on its way to pick up counts for. Its price shifts as the truck

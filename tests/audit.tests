@@ -270,7 +270,7 @@ fn Auditor.check_switching(self, booking: Booking) {
 
   gain_now = gain_from(booking.pay, quote)
   better_gain = max(gain_now, @deals[booking.load].gain)
-  counts_for = quote.switching - @scenario.carriers[Int(booking.carrier)].loyalty
+  counts_for = quote.switching - max(@scenario.carriers[Int(booking.carrier)].loyalty, 0.01)
   if @has_fallen_due(@game, booking.load, booking.carrier) {
     expect gain_now <= counts_for <= better_gain
   } else {
