@@ -234,6 +234,22 @@ test "waiting at home isn't time away" {
   expect game.truck(ann).hours_away == 10 and game.truck(bob).hours_away == 15
 }
 
+test "the hour in which an empty truck drives off from home is time away" {
+  cities = cities_with([(cairo, dover, 2_500)])
+  var game = Simulation.new(Scenario { ..scenario_with([homebody(akron, 0)]), cities })
+  _ = game.advance()
+  expect game.truck(ann).duty == :driving and game.truck(ann).hours_away == 1
+}
+
+test "an empty truck doesn't set out for home until it's due there" {
+  var game = game_with([homebody(cairo, 99)])
+  _ = game.advance()
+  expect game.truck(ann).place == Place.in_city(cairo)
+
+  _ = game.advance()
+  expect game.truck(ann).place == Place { from: cairo, to: berea, miles_left: 350 }
+}
+
 // Other brokers offer a run each way between Akron and Cairo, every hour.
 fn busy_scenario(carriers: [Carrier], pay: Price) -> Scenario {
   var cities = cities_with([(akron, cairo, pay), (cairo, akron, pay)])
