@@ -275,10 +275,22 @@ pub spec fn Truck.is_an_hour_after(self, before: Truck, highways: Highways) -> B
     and highways.atlas.is_within(highways.speed, before.place, @place)
 }
 
+// Whether the last hour was counted as time away, unless the truck spent it at home with no load.
+// The count only starts again at home, and once the driver is due there.
+spec fn Truck.has_counted_time_away(self, before: Truck) -> Bool {
+  if before.trip is none and before.place.is_in(@carrier.home) and @place == before.place {
+    @hours_away == before.hours_away
+      or (@hours_away == 0 and before.hours_away >= @carrier.tour_hours)
+  } else {
+    @hours_away == before.hours_away + 1
+  }
+}
+
 // Spends the hour that begins at `now`.
 pub fn Truck.pass_hour(edit self, highways: Highways, now: Int) -> Progress {
   proved require @is_at(highways, now)
   claim @is_an_hour_after(old self, highways) and @is_on_course(highways)
+  claim @has_counted_time_away(old self)
   claim if @trip is some(trip) {
     old @trip is some(before)
       and trip.freight == before.freight

@@ -74,6 +74,36 @@ test "an empty truck moves to where the freight is, and waits there" {
   expect truck.place == Place.in_city(akron) and truck.last_duty == :off
 }
 
+type Town = Int where 0 <= it < 4
+type Tour = Int where 1 <= it <= 40
+
+test "an empty truck pays no heed to home until it's due, and then drives straight there" (
+  home: Town,
+  start: Town,
+  lane_from: Town?,
+  tour_hours: Tour,
+) {
+  highways = sample_highways()
+  cities = cities_with(if lane_from is some(from) { [(CityId(from), cairo, 2_500)] } else { [] })
+  carefree = Carrier { ..carrier_in(CityId(start)), home: CityId(home) }
+  var truck = Truck.new(Carrier { ..carefree, tour_hours }, cities, highways, RestRules {})
+  var never_due = Truck.new(carefree, cities, highways, RestRules {})
+
+  for now in 0..100 {
+    if truck.is_on_home_time() { return }
+    before = copy truck
+    _ = truck.pass_hour(highways, now)
+    _ = never_due.pass_hour(highways, now)
+    if before.hours_away < tour_hours {
+      expect truck.place == never_due.place
+    } else {
+      covered = if before.logbook.driving_left() > 0 { highways.speed } else { 0 }
+      expect highways.atlas.miles_from(truck.place, CityId(home))
+        == max(0, highways.atlas.miles_from(before.place, CityId(home)) - covered)
+    }
+  }
+}
+
 type Few = Int where 1 <= it <= 12
 type Soon = Int where 0 <= it <= 60
 data Leg { from: u8, to: u8, pickup_opens: Soon, delivery_opens: Soon, dock_hours: Few }
