@@ -91,6 +91,8 @@ are those of the rules in NOTES.md.
 - A truck loads and unloads in the right city, and never before the appointment opens. It's never
   late for a pickup, and only late for a delivery if that load's pickup had a delay (2). The hours
   late are counted from when it docked.
+- Every hour counts as time away, unless the truck spends it at home with no load. The count never
+  starts again unless the driver is at home, and due there.
 
 **Abandoning a load**
 - A carrier only abandons a load to take another, because the pickup's delay has outlasted its
@@ -123,8 +125,8 @@ are those of the rules in NOTES.md.
 - They say when a carrier may accept or abandon a load. That it does when it should, and takes the
   best one, is only tested. So is the exact charge for being due home, which is only proved not to be
   too large.
-- Hours away are proved to be counted one by one during a trip. Between trips that's only tested,
-  along with time off at home and where an empty truck goes.
+- How long time off at home lasts, that it starts the count of hours away again, and where an empty
+  truck goes are only tested.
 - The claims are about the library's own state. That `truck`, `status`, `books`, `miles` and `quote`
   show it correctly is only tested.
 

@@ -205,7 +205,9 @@ test "a driver's second time off at home is as long as its first" {
   var game = game_with([homebody(akron, 100)])
   _ = game.run(24)
   _ = game.broadcast(load_for(stop(akron), stop(berea)), 5_000)
-  _ = game.run(100)
+
+  // It's due after 100 hours, and Berea is two hours from home.
+  _ = game.run(101)
   expect not game.truck(ann).is_on_home_time
   _ = game.advance()
 

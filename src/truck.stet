@@ -299,7 +299,6 @@ pub fn Truck.pass_hour(edit self, highways: Highways, now: Int) -> Progress {
       and trip.delivery_delay == before.delivery_delay
       and trip.gain_when_accepted == before.gain_when_accepted
       and trip.hours_away_when_accepted == before.hours_away_when_accepted
-      and @hours_away == old @hours_away + 1
       and (trip.stage != :loading
         or (@last_duty == :at_dock and trip.hours_at_dock == before.hours_at_dock + 1))
   }
@@ -332,7 +331,6 @@ pub fn Truck.pass_hour(edit self, highways: Highways, now: Int) -> Progress {
     return :nothing
   }
 
-  if not @is_parked_at_home() { @hours_away += 1 }
   var trip = @trip else {
     @head_for(highways, @goal_when_empty())
     return :nothing
@@ -407,4 +405,5 @@ fn Truck.log(edit self, duty: Duty) {
 
   @logbook.record(duty)
   @last_duty = duty
+  if duty != :off or not @is_parked_at_home() { @hours_away += 1 }
 }
