@@ -87,7 +87,8 @@ are those of the rules in NOTES.md.
 - Routes are the shortest that the scenario's roads allow.
 - Each truck logs one duty each hour, and only moves in an hour that's logged as driving. No hour of
   driving breaks any of the game's four limits, whatever delays came before, or brings a truck
-  nearer to any city by more than the game's speed (3).
+  nearer to any city by more than the game's speed (3). Every hour at a dock, delays included, is
+  logged as work.
 - A truck loads and unloads in the right city, and never before the appointment opens. It's never
   late for a pickup, and only late for a delivery if that load's pickup had a delay (2). The hours
   late are counted from when it docked.

@@ -299,8 +299,7 @@ pub fn Truck.pass_hour(edit self, highways: Highways, now: Int) -> Progress {
       and trip.delivery_delay == before.delivery_delay
       and trip.gain_when_accepted == before.gain_when_accepted
       and trip.hours_away_when_accepted == before.hours_away_when_accepted
-      and (trip.stage != :loading
-        or (@last_duty == :at_dock and trip.hours_at_dock == before.hours_at_dock + 1))
+      and (trip.stage != :loading or trip.hours_at_dock == before.hours_at_dock + 1)
   }
 
   // **On time.** Nothing that happens in the hour changes when the truck will deliver.
@@ -313,7 +312,10 @@ pub fn Truck.pass_hour(edit self, highways: Highways, now: Int) -> Progress {
     }
   }
 
-  claim result is :nothing or @last_duty == :at_dock
+  // **Rest.** Every hour at either dock is logged as work, so no delay can pass for a rest.
+  claim (@last_duty == :at_dock)
+    == (result is not :nothing or @trip?.stage is some(:loading | :unloading))
+
   claim if result is :loaded {
     old @trip is some(before) and @has_just_loaded(before.freight, before.pickup_delay)
   }
