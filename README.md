@@ -111,7 +111,8 @@ are those of the rules in NOTES.md.
 **The board and the money**
 - No two trucks ever have the same load, and a booked load is always with the truck that booked it (4).
 - Every load comes to an end, as long as the game keeps advancing. One with no carrier is missed once
-  its pickup closes. A booked one is delivered or abandoned by an hour that's fixed when it's posted.
+  its pickup closes, and no sooner. A booked one is delivered or abandoned by an hour that's fixed
+  when it's posted.
 - A delivered load is paid for exactly once, at the pay that was offered and accepted, and no other
   load is paid for (5). Its revenue is the posted price less any late fee, and never below zero. The
   books add up those deliveries, and the margin is their revenue less their carrier pay (6).

@@ -208,7 +208,12 @@ export fn Simulation.advance(edit self) -> Report {
 
   // **Paid once.** A load can't wait for a carrier once its pickup has closed.
   claim every index, status in @board.statuses {
-    if status.needs_carrier() { @hour <= @board.loads[index].freight.pickup.closes }
+    if status is :open | :offered(_) { @hour <= @board.loads[index].freight.pickup.closes }
+  }
+
+  // Nor is it given up while a truck could still dock for it.
+  claim every id in result.missed {
+    @board.loads.get(Int(id)) is some(load) and load.freight.pickup.closes < @hour
   }
 
   // **Rest.** Each truck logs one hour, and stays where it is unless that's an hour of driving. It
