@@ -5,6 +5,20 @@
   better of the two gains, but the gain now already has it taken off. Here it comes off the gain when
   accepted, and the load counts for that or its gain now, whichever is more. Otherwise a carrier that
   had fallen due would leave a $5,000 load for the same one at $4,900, and call that a better load.
+- Should a long wait at home count as time off there? Here only a driver who's due gets time off. One
+  who was away for 165 hours, and has then sat at home for 1,000, accepts a pickup in its home city and
+  abandons it for `wants_home` two hours later, without having moved. Instead, `home_hours` spent
+  waiting at home could start a new tour.
+- Should a refusal name the empty miles when the pay doesn't even cover their cost? Here it's `low_pay`.
+  For a 100-mile haul that's worth $215, a truck 500 miles away says `low_pay` to $600, and
+  `empty_miles` to $700. In the demo's region, at 80% of the customer's price, over half of the first
+  `low_pay` answers are only for the empty miles. Instead, those could say `empty_miles`.
+- Should a carrier plan a later start, or an early rest? Here it doesn't. A rested driver an hour from a
+  pickup at hour 10, with 300 miles to deliver by hour 18, says `needs_rest` at first, because setting
+  out starts its shift. Four hours later it accepts, and is on time. Planning would have it accept at once.
+- Should a lane that a carrier would never haul count as its next likely load? Here it does, if no other
+  lane is better. With only a $10 lane on the map, a truck runs 1,000 miles empty to wait there, and
+  discounts loads that go that way. Instead, it could ignore lanes that lose money, and stay put.
 
 ## Rules that must always hold
 1. A carrier never accepts a load that doesn't fit its trailer.
@@ -40,9 +54,12 @@
 - A truck can't turn around between cities.
 - An empty truck drives to where its next likely load is, or home if it's due there, and still weighs
   offers on the way. It refuses every offer during its time off at home.
+- Waiting at home with no load isn't time away, but waiting there for a pickup is.
 - Other brokers' loads pay within 20% of their lane's average, have no appointments and no delays, and
-  don't run out when many trucks want them.
+  don't run out when many trucks want them. A truck is offered at most one an hour, from the city that
+  it's in or is driving to.
 - An abandoned load loses its offer, and is open until its pickup closes. The carrier that abandoned it
   never takes it again. A load's pickup delay holds every truck that comes for it.
 - Freight that's fully loaded is never abandoned, and the trainee can't cancel or reprice a booking.
-- The cities must all be joined by roads, within 25,000 miles. Appointments end by hour 1,000,000.
+- The cities must all be joined by roads, within 25,000 miles. Appointments end by hour 1,000,000,
+  and so do other brokers' loads.

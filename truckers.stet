@@ -48,7 +48,7 @@ pub data TruckView {
   stage: Stage?,
   // The trainee's load that it has, if any.
   load: LoadId?,
-  // The hours that it has spent away since its last time off at home.
+  // The hours that it has spent away, or with a load, since it last took its `home_hours`.
   hours_away: Int,
   is_on_home_time: Bool,
 }

@@ -18,7 +18,8 @@ pub type Reason =
   | misses_pickup
   // It couldn't make the delivery, even if it never rested.
   | misses_delivery
-  // It could only be on time by breaking the rest rules.
+  // The rest rules would make it late, if it set out now and drove whenever they allow. It doesn't
+  // plan a later start or an early rest, so it may take the same load in a later hour.
   | needs_rest
   // The pay wouldn't do even without the extras below, or doesn't cover the cost of the miles.
   | low_pay
