@@ -1,5 +1,5 @@
 import ./src/carrier { Carrier }
-import ./src/freight { Appointment }
+import ./src/freight { Appointment, Rig }
 import ./src/pricing { Quote }
 import ./src/units { Hours }
 import ./src/samples {
@@ -234,6 +234,43 @@ test "waiting at home isn't time away" {
   var game = game_with([homebody(akron, 10), homebody(berea, 10)])
   _ = game.run(5)
   expect game.truck(ann).hours_away == 10 and game.truck(bob).hours_away == 15
+}
+
+// A dry van with every setting at its default, so it's due home after 168 hours, and stays for 36.
+fn usual_van(home: CityId = akron, starts_in: CityId = akron, hours_away: Hours = 0) -> Carrier {
+  Carrier { rig: Rig { trailer: :dry_van }, home, starts_in, starting_hours_away: hours_away }
+}
+
+test "a driver who isn't due has its time off by waiting at home, and then hauls what it accepts" {
+  var game = game_with([usual_van(hours_away: 165)])
+  for hour in 1..=40 {
+    _ = game.advance()
+    expect game.truck(ann).hours_away == if hour < 36 { 165 } else { 0 }
+    expect not game.truck(ann).is_on_home_time
+  }
+
+  load = game.broadcast(load_for(stop(akron, 60, 64), stop(cairo, 70, 100)), 1_127.08)
+  booking = Booking { load, carrier: ann, pay: 1_127.08 }
+  expect game.quote(load, ann) is :asks(quote) and quote.asking == 1_127.08
+  expect game.advance() == Report { acceptances: [booking] }
+  expect game.run(20) == Report {}
+  expect game.advance() == Report { pickups: [booking] } and game.now() == 62
+  expect game.run(12) == Report {}
+  expect game.advance().deliveries.map(each => each.hours_late) == [0] and game.now() == 75
+}
+
+test "a load ends a wait at home, and shorter waits don't add up" {
+  var game = game_with([usual_van(hours_away: 100)])
+  _ = game.run(30)
+  _ = game.broadcast(load_for(stop(akron, 30, 34), stop(akron, 30, 60)), 500)
+  expect game.advance().acceptances.size == 1
+  expect game.run(2).deliveries.is_empty()
+  expect game.advance().deliveries.size == 1 and game.truck(ann).hours_away == 104
+
+  _ = game.run(35)
+  expect game.now() == 69 and game.truck(ann).hours_away == 104
+  _ = game.advance()
+  expect game.truck(ann).hours_away == 0
 }
 
 test "the hour in which an empty truck drives off from home is time away" {
