@@ -119,6 +119,7 @@ export fn Simulation.new(scenario: Scenario) -> Simulation fails Problem {
           and truck.logbook.rules == scenario.rules
           and truck.place.is_in(truck.carrier.starts_in)
           and truck.hours_away == truck.carrier.starting_hours_away
+          and truck.hours_at_home == 0
       }
   }
 

@@ -52,8 +52,8 @@ pub type Truck {
   pub readonly hours_away: Int,
   // The carrier's next likely load from each city.
   likely: List<LikelyLoad?>,
-  // How much of its time off at home it has had so far.
-  hours_at_home: Int = 0,
+  // How many of the latest hours, in a row, it has spent at home with no load.
+  pub readonly hours_at_home: Int = 0,
 }
   claim @hours_away >= 0
   // **Rest.** A truck only moves in an hour that's logged as driving.
@@ -62,6 +62,8 @@ pub type Truck {
   }
   // **Cause.** Only the passing of an hour can make a carrier fall due home.
   claim every pub method except [pass_hour] { @hours_away == old @hours_away }
+  // **Time off.** Nor does anything else add to a wait at home.
+  claim every pub method except [pass_hour] { @hours_at_home == old @hours_at_home }
 
 pub fn Truck.new(carrier: Carrier, cities: [City], highways: Highways, rules: RestRules) -> Truck {
   Truck {
@@ -276,13 +278,13 @@ pub spec fn Truck.is_an_hour_after(self, before: Truck, highways: Highways) -> B
 }
 
 // Whether the last hour was counted as time away, unless the truck spent it at home with no load.
-// The count only starts again at home, and once the driver is due there.
+// The count starts again just when there have been `home_hours` of those in a row.
 spec fn Truck.has_counted_time_away(self, before: Truck) -> Bool {
   if before.trip is none and before.place.is_in(@carrier.home) and @place == before.place {
-    @hours_away == before.hours_away
-      or (@hours_away == 0 and before.hours_away >= @carrier.tour_hours)
+    @hours_away == (if @hours_at_home >= @carrier.home_hours { 0 } else { before.hours_away })
+      and @hours_at_home == before.hours_at_home + 1
   } else {
-    @hours_away == before.hours_away + 1
+    @hours_away == before.hours_away + 1 and @hours_at_home == 0
   }
 }
 
@@ -290,7 +292,10 @@ spec fn Truck.has_counted_time_away(self, before: Truck) -> Bool {
 pub fn Truck.pass_hour(edit self, highways: Highways, now: Int) -> Progress {
   proved require @is_at(highways, now)
   claim @is_an_hour_after(old self, highways) and @is_on_course(highways)
+
+  // **Time off.**
   claim @has_counted_time_away(old self)
+
   claim if @trip is some(trip) {
     old @trip is some(before)
       and trip.freight == before.freight

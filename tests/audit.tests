@@ -17,6 +17,8 @@ type Auditor {
   scenario: Scenario,
   game: Simulation,
   logs: List<List<Duty>>,
+  // When each carrier was last away from home, or had a load.
+  last_away: List<Int>,
   // The auditor's own table of the miles between cities.
   miles: List<List<Int>>,
   loads: List<Load> = [],
@@ -38,7 +40,8 @@ fn Auditor.new(scenario: Scenario) -> Auditor {
     for to, expected in row { expect game.miles(CityId(from), CityId(to)) == expected }
   }
 
-  Auditor { scenario, game, logs: scenario.carriers.map(_ => List<Duty>()), miles }
+  logs = scenario.carriers.map(_ => List<Duty>())
+  Auditor { scenario, game, logs, last_away: List.filled(logs.size, 0), miles }
 }
 
 // This is the Bellman-Ford algorithm, which the library doesn't use.
@@ -97,6 +100,7 @@ fn Auditor.advance(edit self) {
     truck = @game.truck(carrier)
     @logs[index].push(truck.duty)
     if truck.duty == :driving { inspect(@logs[index], @scenario.rules) }
+    @follow_time_away(carrier, report, earlier)
 
     expect @is_on_the_map(truck.place)
     moved = @miles_from(before[index], truck.place.to) - truck.place.miles_left
@@ -174,6 +178,23 @@ fn Auditor.follow(edit self, report: Report) {
   }
 
   expect @game.books() == @books and report.margin == @books.margin
+}
+
+// An hour is time away unless it's spent at home with no load, and a full stay there clears them.
+fn Auditor.follow_time_away(edit self, id: CarrierId, report: Report, earlier: Simulation) {
+  (carrier, before, truck) = (@scenario.carriers[Int(id)], earlier.truck(id), @game.truck(id))
+  had_load = before.stage is not none or report.acceptances.any(each => each.carrier == id)
+  if had_load or truck.duty != :off or not truck.place.is_in(carrier.home) {
+    @last_away[Int(id)] = @game.now()
+    expect truck.hours_away == before.hours_away + 1
+  } else if @game.now() < @last_away[Int(id)] + carrier.home_hours {
+    expect truck.hours_away == before.hours_away
+  } else {
+    expect truck.hours_away == 0
+  }
+
+  is_home = truck.stage is none and truck.place.is_in(carrier.home)
+  expect truck.is_on_home_time == (is_home and truck.hours_away >= carrier.tour_hours)
 }
 
 // `earlier` is the game as it was before the report's hour.
@@ -413,6 +434,29 @@ test "the rules hold for generated loads on any map, at any speed" (
   steps: List<Step>,
 ) {
   play(small_scenario(limits, country, seed), steps)
+}
+
+data Homebody { tour_hours: Limit, home_hours: Limit, hours_away: Digit }
+
+test "the rules hold for drivers who start at home, and are never far from being due" (
+  limits: [Limit; 7]?,
+  country: Country,
+  drivers: [Homebody; 5],
+  has_lanes: Bool,
+  seed: u8,
+  steps: List<Step>,
+) {
+  var scenario = small_scenario(limits, country, seed)
+  if not has_lanes { scenario.cities = cities_with([]) }
+  for index, driver in drivers {
+    edit carrier = scenario.carriers[index]
+    carrier.starts_in = carrier.home
+    carrier.tour_hours = driver.tour_hours
+    carrier.home_hours = driver.home_hours
+    carrier.starting_hours_away = driver.hours_away
+  }
+
+  play(scenario, steps)
 }
 
 fn play(scenario: Scenario, steps: [Step]) {
