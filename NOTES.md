@@ -5,10 +5,6 @@
   better of the two gains, but the gain now already has it taken off. Here it comes off the gain when
   accepted, and the load counts for that or its gain now, whichever is more. Otherwise a carrier that
   had fallen due would leave a $5,000 load for the same one at $4,900, and call that a better load.
-- Should a long wait at home count as time off there? Here only a driver who's due gets time off. One
-  who was away for 165 hours, and has then sat at home for 1,000, accepts a pickup in its home city and
-  abandons it for `wants_home` two hours later, without having moved. Instead, `home_hours` spent
-  waiting at home could start a new tour.
 - Should a refusal name the empty miles when the pay doesn't even cover their cost? Here it's `low_pay`.
   For a 100-mile haul that's worth $215, a truck 500 miles away says `low_pay` to $600, and
   `empty_miles` to $700. In the demo's region, at 80% of the customer's price, over half of the first
@@ -37,6 +33,8 @@
    less than that load did when accepted, plus its loyalty. Falling due lowers that by no more than the
    charge for being due, and never below the load's gain now plus its loyalty.
 10. A report has every acceptance, abandonment, pickup, delivery and missed load of its hour, once.
+11. A driver's hours away start again when, and only when, it has spent its `home_hours` in a row at
+    home with no load, due or not.
 
 ## Other rules that a player would notice
 - Time is in whole hours, and a part of an hour of driving counts as a whole one.
@@ -53,8 +51,11 @@
 - A driver drives whenever the rules allow it, and never rests early.
 - A truck can't turn around between cities.
 - An empty truck drives to where its next likely load is, or home if it's due there, and still weighs
-  offers on the way. It refuses every offer during its time off at home.
-- Waiting at home with no load isn't time away, but waiting there for a pickup is.
+  offers on the way.
+- A driver who's due refuses every offer during its time off at home. One who isn't due weighs them
+  there, and leaves for its next likely load.
+- Waiting at home with no load isn't time away, but waiting there for a pickup is. Taking a load or
+  driving off ends a wait. Those shorter than `home_hours` count for nothing, and don't add up.
 - Other brokers' loads pay within 20% of their lane's average, have no appointments and no delays, and
   don't run out when many trucks want them. A truck is offered at most one an hour, from the city that
   it's in or is driving to.

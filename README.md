@@ -80,7 +80,7 @@ are those of the rules in NOTES.md.
 - A carrier only accepts freight that fits its trailer's kind and weight (1).
 - It only accepts a load if it will keep both appointments, driving whenever the rest rules allow,
   supposing that the pickup doesn't hold it up (2). It names a price for all such freight that fits,
-  unless it's busy, is having its time off at home or has abandoned that load before.
+  unless it's busy, is at home and due there, or has abandoned that load before.
 - It never accepts less than it costs to run the route's miles, empty and loaded (7).
 
 **On the road**
@@ -92,8 +92,8 @@ are those of the rules in NOTES.md.
 - A truck loads and unloads in the right city, and never before the appointment opens. It's never
   late for a pickup, and only late for a delivery if that load's pickup had a delay (2). The hours
   late are counted from when it docked.
-- Every hour counts as time away, unless the truck spends it at home with no load. The count never
-  starts again unless the driver is at home, and due there.
+- Every hour counts as time away, unless the truck spends it at home with no load. The count starts
+  again when, and only when, the driver has spent its `home_hours` in a row that way, due or not (11).
 
 **Abandoning a load**
 - A carrier only abandons a load to take another, because the pickup's delay has outlasted its
@@ -127,8 +127,7 @@ are those of the rules in NOTES.md.
 - They say when a carrier may accept or abandon a load. That it does when it should, and takes the
   best one, is only tested. So is the exact charge for being due home, which is only proved not to be
   too large.
-- How long time off at home lasts, that it starts the count of hours away again, and where an empty
-  truck goes are only tested.
+- Where an empty truck goes, and that a driver who's due stays at home, are only tested.
 - The claims are about the library's own state. That `truck`, `status`, `books`, `miles` and `quote`
   show it correctly is only tested.
 

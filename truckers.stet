@@ -50,6 +50,7 @@ pub data TruckView {
   load: LoadId?,
   // The hours that it has spent away, or with a load, since it last took its `home_hours`.
   hours_away: Int,
+  // Whether it's at home with no load and due there, and so refuses every offer.
   is_on_home_time: Bool,
 }
 

@@ -17,7 +17,8 @@ pub data Carrier {
   patience: Hours = 4,
   // After this many hours away it's due home, and heads there whenever it has no load.
   tour_hours: Period = 168,
-  // How long it then stays.
+  // How long it then stays. Due or not, this many hours in a row at home with no load are its time
+  // off, and start its hours away again.
   home_hours: Period = 36,
   // What it would give to end a load one mile nearer home, at the end of a tour. The wish grows in
   // proportion to its time away.

@@ -12,7 +12,7 @@ pub type Reason =
   | too_heavy
   // It already has freight on board, or is at a dock.
   | busy
-  // It's taking its time off at home.
+  // It's due home, and is taking its time off there.
   | home_time
   // It couldn't make the pickup, even if it never rested.
   | misses_pickup

@@ -333,11 +333,6 @@ pub fn Truck.pass_hour(edit self, highways: Highways, now: Int) -> Progress {
 
   claim @booking() == if result is :unloaded(_) { none } else { (old self).booking() }
 
-  if @is_on_home_time() {
-    @stay_home()
-    return :nothing
-  }
-
   var trip = @trip else {
     @head_for(highways, @goal_when_empty())
     return :nothing
@@ -381,16 +376,11 @@ fn Trip.unload(edit self, now: Int) -> Progress {
   :unloaded(@hours_late)
 }
 
-// An empty truck goes home if it's due there, and otherwise to where its next likely load is.
+// An empty truck goes home and stays while it's due there, and otherwise goes to where its next
+// likely load is.
 fn Truck.goal_when_empty(self) -> CityId {
   if @carrier.is_due_home(@hours_away) { return @carrier.home }
   @likely[Int(@place.to)]?.found_in else @place.to
-}
-
-fn Truck.stay_home(edit self) {
-  @log(:off)
-  @hours_at_home += 1
-  if @hours_at_home >= @carrier.home_hours { (@hours_away, @hours_at_home) = (0, 0) }
 }
 
 // Drives for an hour toward a city, or rests if it's there or the rules say to.
@@ -412,5 +402,11 @@ fn Truck.log(edit self, duty: Duty) {
 
   @logbook.record(duty)
   @last_duty = duty
-  if duty != :off or not @is_parked_at_home() { @hours_away += 1 }
+  if duty == :off and @is_parked_at_home() {
+    @hours_at_home += 1
+    if @hours_at_home >= @carrier.home_hours { @hours_away = 0 }
+  } else {
+    @hours_away += 1
+    @hours_at_home = 0
+  }
 }
