@@ -289,6 +289,39 @@ test "an empty truck doesn't set out for home until it's due there" {
   expect game.truck(ann).place == Place { from: cairo, to: berea, miles_left: 350 }
 }
 
+// Returns why a carrier refuses a first offer, or none if it accepts.
+fn refusal_by(carrier: Carrier, load: Load, pay: Price) -> Reason? {
+  var game = game_with([carrier])
+  _ = game.broadcast(load, pay)
+  report = game.advance()
+  expect report.refusals.size + report.acceptances.size == 1
+  report.refusals.first()?.reason
+}
+
+test "a distant truck blames the empty miles, and not pay that covers the haul" {
+  (van, load) = (usual_van(cairo, cairo), load_for(stop(berea, 0, 24), stop(akron, 0, 60)))
+  quote = asked_by(van, load)
+  expect (quote.haul, quote.running_cost, quote.asking) == (200, 550, 780.83)
+  expect refusal_by(van, load, 199.99) == :low_pay
+  expect refusal_by(van, load, each(200, 549.99, 550)) == :empty_miles
+}
+
+test "the empty miles are named until their cost is covered, even if the wait is a larger extra" {
+  (van, load) = (usual_van(cairo, cairo), load_for(stop(berea, 48, 52), stop(akron, 48, 90)))
+  expect asked_by(van, load).asking == 1_440.35
+  expect refusal_by(van, load, 549.99) == :empty_miles
+  expect refusal_by(van, load, 550) == :long_wait
+}
+
+test "whatever the discount, pay that doesn't cover the loaded miles is too low" {
+  (van, load) = (usual_van(akron, cairo, 160), load_for(stop(berea, 0, 24), stop(akron, 0, 60)))
+  quote = asked_by(van, load)
+  expect (quote.home, quote.asking) == (-258.92, 550)
+  expect refusal_by(van, load, 109.99) == :low_pay
+  expect refusal_by(van, load, 110) == :empty_miles
+  expect refusal_by(van, load, 550) is none
+}
+
 // Other brokers offer a run each way between Akron and Cairo, every hour.
 fn busy_scenario(carriers: [Carrier], pay: Price) -> Scenario {
   var cities = cities_with([(akron, cairo, pay), (cairo, akron, pay)])
