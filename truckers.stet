@@ -413,6 +413,18 @@ fn Simulation.consider(self, carrier: CarrierId, trip: Trip) -> Opinion {
       and truck.may_switch_for(@highways, @hour, wanted.gain_when_accepted)
   }
 
+  // **Reasons.** A carrier that names a price says `low_pay` just when the pay is too low. Any
+  // other pay that doesn't cover the miles is refused for the empty ones.
+  claim if @weigh(carrier, trip.booking?.load, trip.freight) is :asks(_) {
+    @trucks.get(Int(carrier)) is some(truck)
+      and (result == :refuses(:low_pay))
+        == truck.finds_too_low(@highways, @hour, trip.freight, trip.pay)
+      and (truck.covers_costs(@highways, trip.freight, trip.pay)
+        or result is :refuses(:low_pay | :empty_miles))
+  } else {
+    result != :refuses(:low_pay)
+  }
+
   match @weigh(carrier, trip.booking?.load, trip.freight) {
     :refuses(reason) => :refuses(reason)
     :asks(quote) => match quote.objection(trip.pay) {
@@ -423,6 +435,14 @@ fn Simulation.consider(self, carrier: CarrierId, trip: Trip) -> Opinion {
 }
 
 fn Simulation.refuse(edit self, refusal: Refusal, edit report: Report) {
+  // **Reasons.** This is the only way for a refusal to be reported.
+  proved require if refusal.reason == :low_pay {
+    @board.statuses.get(Int(refusal.load)) is some(:offered(offer))
+      and @board.loads.get(Int(refusal.load)) is some(load)
+      and @trucks.get(Int(refusal.carrier)) is some(truck)
+      and truck.finds_too_low(@highways, @hour, load.freight, offer.pay)
+  }
+
   claim report.keeps_up(@board, old report, old @board)
 
   edit reasons = @reasons.get_or_insert(refusal.load, [])

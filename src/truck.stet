@@ -100,10 +100,24 @@ spec fn Truck.can_take(self, highways: Highways, now: Int, freight: Freight) -> 
     }
 }
 
-spec fn Truck.covers_costs(self, highways: Highways, freight: Freight, pay: Usd) -> Bool {
+pub spec fn Truck.covers_costs(self, highways: Highways, freight: Freight, pay: Usd) -> Bool {
   empty_miles = highways.atlas.miles_from(@place, freight.pickup.city)
   loaded_miles = highways.atlas.miles(freight.pickup.city, freight.delivery.city)
   pay >= @carrier.cost_per_mile * (empty_miles + loaded_miles)
+}
+
+// Whether some pay is less than the haul with its discounts, or than the cost of the loaded miles.
+pub spec fn Truck.finds_too_low(
+  self,
+  highways: Highways,
+  now: Int,
+  freight: Freight,
+  pay: Usd,
+) -> Bool {
+  :asks(quote) = @price(highways, now, freight) else return false
+  loaded_miles = highways.atlas.miles(freight.pickup.city, freight.delivery.city)
+  pay < quote.haul + min(quote.reload, 0) + min(quote.home, 0)
+    or pay < @carrier.cost_per_mile * loaded_miles
 }
 
 pub spec fn Truck.may_accept(

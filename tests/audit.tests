@@ -246,7 +246,10 @@ fn Auditor.check_refusal(
   given = @reasons.get((offer.load, carrier))
   match earlier.quote(offer.load, carrier) {
     :refuses(reason) => expect given == reason
-    :asks(quote) if offer.pay < quote.asking => expect given == quote.objection(offer.pay)
+    :asks(quote) if offer.pay < quote.asking => {
+      expect given == quote.objection(offer.pay)
+      @check_blame(offer, carrier, quote, given)
+    }
     :asks(quote) => {
       expect given == :better_load
       if report.acceptances.first_where(each => each.carrier == carrier) is some(taken) {
@@ -255,6 +258,20 @@ fn Auditor.check_refusal(
         expect @has_taken_rivals_load(carrier)
       }
     }
+  }
+}
+
+// The pay is only blamed if it falls short of the haul itself, with no empty miles or other extras.
+fn Auditor.check_blame(self, offer: Offer, carrier: CarrierId, quote: Quote, given: Reason?) {
+  at_the_door = Place.in_city(@loads[Int(offer.load)].freight.pickup.city)
+  loaded_cost = @running_cost(Booking { load: offer.load, carrier, pay: offer.pay }, at_the_door)
+  discounted = quote.haul + min(quote.reload, 0) + min(quote.home, 0)
+  if offer.pay < max(discounted, loaded_cost) {
+    expect given == :low_pay
+  } else if offer.pay < quote.running_cost {
+    expect given == :empty_miles
+  } else {
+    expect given != :low_pay
   }
 }
 
