@@ -5,10 +5,6 @@
   better of the two gains, but the gain now already has it taken off. Here it comes off the gain when
   accepted, and the load counts for that or its gain now, whichever is more. Otherwise a carrier that
   had fallen due would leave a $5,000 load for the same one at $4,900, and call that a better load.
-- Should a refusal name the empty miles when the pay doesn't even cover their cost? Here it's `low_pay`.
-  For a 100-mile haul that's worth $215, a truck 500 miles away says `low_pay` to $600, and
-  `empty_miles` to $700. In the demo's region, at 80% of the customer's price, over half of the first
-  `low_pay` answers are only for the empty miles. Instead, those could say `empty_miles`.
 - Should a carrier plan a later start, or an early rest? Here it doesn't. A rested driver an hour from a
   pickup at hour 10, with 300 miles to deliver by hour 18, says `needs_rest` at first, because setting
   out starts its shift. Four hours later it accepts, and is on time. Planning would have it accept at once.
@@ -35,6 +31,8 @@
 10. A report has every acceptance, abandonment, pickup, delivery and missed load of its hour, once.
 11. A driver's hours away start again when, and only when, it has spent its `home_hours` in a row at
     home with no load, due or not.
+12. A carrier never says `low_pay` to pay that covers both the haul, less its discounts, and the cost
+    of the loaded miles.
 
 ## Other rules that a player would notice
 - Time is in whole hours, and a part of an hour of driving counts as a whole one.

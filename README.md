@@ -59,6 +59,10 @@ also tell a carrier what its next load is likely to clear per hour. It asks the 
 - how much worse the freight is where the load ends, or a discount if it's better
 - a charge for ending further from home, or a discount for ending nearer, which grows with time away.
 
+It says `low_pay` to pay that's less than the quote's `haul` with its discounts taken off, or less than
+`loaded_cost`, the cost of the loaded miles. Other pay that's less than `running_cost` is refused for
+`empty_miles`. Above that, a refusal names the largest extra.
+
 A load's *gain* is its pay less that price, and the carrier takes the load that gains it most. A load
 that it holds, the trainee's or another broker's, counts for its gain now or its gain when accepted,
 whichever is more. It abandons one for just three reasons:
@@ -82,6 +86,9 @@ are those of the rules in NOTES.md.
   supposing that the pickup doesn't hold it up (2). It names a price for all such freight that fits,
   unless it's busy, is at home and due there, or has abandoned that load before.
 - It never accepts less than it costs to run the route's miles, empty and loaded (7).
+- A carrier that names a price says `low_pay` just when the pay is less than the haul with its
+  discounts taken off, or less than the cost of the loaded miles. No other refusal is reported as
+  `low_pay` (12). To any other pay that doesn't cover all the miles, it says `empty_miles`.
 
 **On the road**
 - Routes are the shortest that the scenario's roads allow.
@@ -122,8 +129,8 @@ are those of the rules in NOTES.md.
   mistaken. A call that's turned down changes nothing.
 
 ## Where the proofs stop
-- The rules about gains take the carrier's own price as given. That it covers the miles is proved.
-  The rest of it is only tested, as are the likely loads behind it.
+- The rules about gains and `low_pay` take the carrier's own price, and its parts, as given. That it
+  covers the miles is proved. The rest of it is only tested, as are the likely loads behind it.
 - They say when a carrier may accept or abandon a load. That it does when it should, and takes the
   best one, is only tested. So is the exact charge for being due home, which is only proved not to be
   too large.
@@ -132,8 +139,8 @@ are those of the rules in NOTES.md.
   show it correctly is only tested.
 
 ## What else is only tested
-- The reports' refusals and their reasons, a carrier's memory of the loads that it abandoned, and
-  other brokers' offers.
+- That each refusal is reported, the other reasons for one, a carrier's memory of the loads that it
+  abandoned, and other brokers' offers.
 - Which scenarios `Simulation::new` turns down, and which mistake a turned-down call names.
 - That each call ends, and that none panics. Overflow and indexes are checked at run time, and so are
   the ranges of the numbers that the game passes. The panic for a truck that has fallen behind before

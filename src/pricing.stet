@@ -21,9 +21,10 @@ pub type Reason =
   // The rest rules would make it late, if it set out now and drove whenever they allow. It doesn't
   // plan a later start or an early rest, so it may take the same load in a later hour.
   | needs_rest
-  // The pay wouldn't do even without the extras below, or doesn't cover the cost of the miles.
+  // The pay is less than the haul with its discounts taken off, or than the loaded miles cost.
   | low_pay
-  // The pay doesn't cover the extras, and the largest is the empty run to the pickup.
+  // The pay would do for the haul, but doesn't cover the cost of the empty miles too. Or it covers
+  // that but not the extras, and the largest is the empty run to the pickup.
   | empty_miles
   // The largest extra is the rest that this driver needs, beyond what's usual.
   | tired
@@ -47,6 +48,8 @@ pub data Quote {
   asking: Usd,
   // What it costs the carrier to run the miles, empty and loaded.
   running_cost: Usd,
+  // The part of `running_cost` that's for the loaded miles.
+  loaded_cost: Usd,
   // The loaded miles, and the time for them, the docks and the usual rest.
   haul: Usd,
   // The miles and time to reach the pickup.
@@ -93,7 +96,8 @@ pub fn quote(
   extra_rest_hours = max(0, schedule.rest_hours - usual)
   haul_hours = schedule.ends - now - empty_hours - extra_rest_hours - schedule.waiting_hours
 
-  haul = carrier.cost_per_mile * schedule.loaded_miles + hourly * haul_hours
+  loaded_cost = carrier.cost_per_mile * schedule.loaded_miles
+  haul = loaded_cost + hourly * haul_hours
   empty_run = carrier.cost_per_mile * schedule.empty_miles + hourly * empty_hours
   extra_rest = hourly * extra_rest_hours
   waiting = hourly * schedule.waiting_hours
@@ -102,7 +106,18 @@ pub fn quote(
 
   running_cost = carrier.cost_per_mile * (schedule.empty_miles + schedule.loaded_miles)
   asking = max(running_cost, haul + empty_run + extra_rest + waiting + reload + home)
-  Quote { asking, running_cost, haul, empty_run, extra_rest, waiting, reload, home, switching: 0 }
+  Quote {
+    asking,
+    running_cost,
+    loaded_cost,
+    haul,
+    empty_run,
+    extra_rest,
+    waiting,
+    reload,
+    home,
+    switching: 0,
+  }
 }
 
 // Adds what the carrier would give up by abandoning its present load, with its loyalty.
@@ -157,7 +172,8 @@ fn homesickness(
 // How much better off some pay leaves the carrier than having no load would.
 pub fn Quote.gain(self, pay: Usd) -> Usd { pay - (@asking - @switching) }
 
-// Returns why the pay isn't enough. That's the largest extra, if the extras account for the gap.
+// Returns why the pay isn't enough. Once it covers the haul and all the miles, that's the largest
+// extra.
 pub fn Quote.objection(self, pay: Usd) -> Reason? {
   claim (result is none) == (pay >= @asking)
 
@@ -173,7 +189,8 @@ pub fn Quote.objection(self, pay: Usd) -> Reason? {
   ]
 
   without_extras = @haul + extras.sum(((_, cost)) => min(cost, 0))
-  if pay < without_extras or pay < @running_cost { return :low_pay }
+  if pay < without_extras or pay < @loaded_cost { return :low_pay }
+  if pay < @running_cost { return :empty_miles }
 
   (reason, _) = extras.max_by(((_, cost)) => cost) else panic("the list isn't empty")
   reason

@@ -76,9 +76,10 @@ test "a discount counts against the extras, in deciding whether the pay is just 
   expect later.objection(850) == :long_wait and later.objection(849.99) == :low_pay
 }
 
-test "pay that's below the cost of the miles is too low, whatever the extras are" {
+test "pay that's below the cost of the loaded miles is too low, whatever the extras are" {
   floored = quote_for(stop(berea), Outlook { here: none, after: paying(9_000, 20) })
-  expect floored.empty_run == 120 and floored.objection(499.99) == :low_pay
+  expect floored.empty_run == 120 and floored.objection(399.99) == :low_pay
+  expect floored.objection(each(400, 499.99)) == :empty_miles
 }
 
 test "pay that would do for an empty truck is refused for the load that it has" {
