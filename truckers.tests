@@ -1,5 +1,6 @@
 import ./src/carrier { Carrier }
 import ./src/freight { Appointment, Rig }
+import ./src/market { Lane, LoadsPerWeek }
 import ./src/pricing { Quote }
 import ./src/units { Hours }
 import ./src/samples {
@@ -320,6 +321,49 @@ test "whatever the discount, pay that doesn't cover the loaded miles is too low"
   expect refusal_by(van, load, 109.99) == :low_pay
   expect refusal_by(van, load, 110) == :empty_miles
   expect refusal_by(van, load, 550) is none
+}
+
+// Other brokers offer a run from Cairo for each (to, pay, loads a week).
+fn game_with_lanes(carrier: Carrier, lanes: [(CityId, Price, LoadsPerWeek)]) -> Simulation {
+  var cities = cities_with([])
+  for (to, pay, loads_per_week) in lanes {
+    cities[Int(cairo)].lanes.push(Lane { to, needs: :dry_van, pay, loads_per_week })
+  }
+
+  Simulation.new(Scenario { ..scenario_with([carrier]), cities })
+}
+
+// The 400 miles from Cairo to Berea cost the usual van $440.
+test "a truck doesn't chase a lane that would earn it nothing, or give a discount to get there" {
+  var game = game_with_lanes(usual_van(), [(berea, each(440, 10), 20)])
+  load = game.post(load_for(stop(akron, 0, 4), stop(cairo, 0, 60)))
+  expect game.quote(load, ann) is :asks(quote) and (quote.asking, quote.reload) == (797.32, 0)
+
+  _ = game.run(24)
+  expect game.truck(ann).place == Place.in_city(akron)
+}
+
+test "a lane that clears the cost of its miles by a cent counts, however far away it is" {
+  var game = game_with_lanes(usual_van(), [(berea, 440.01, 20)])
+  load = game.post(load_for(stop(akron, 0, 4), stop(cairo, 0, 60)))
+  expect game.quote(load, ann) is :asks(quote) and quote.asking == 550
+
+  _ = game.run(11)
+  expect game.truck(ann).place == Place.in_city(cairo)
+}
+
+test "a lane that would earn nothing doesn't water down a good one" {
+  lanes: List<(CityId, Price, LoadsPerWeek)> = [(berea, 1_500, 7), (akron, 10, 20)]
+  var game = game_with_lanes(usual_van(cairo, cairo), lanes[..each(1, 2)])
+  load = game.post(load_for(stop(cairo, 0, 4), stop(akron, 0, 60)))
+  expect game.quote(load, ann) is :asks(quote) and quote.asking == 1_960.42
+}
+
+test "a lane that would earn nothing on average is still offered, and its better loads are taken" {
+  van = Carrier { ..usual_van(cairo, cairo), min_hourly: 0, home_pull: 0 }
+  var game = game_with_lanes(van, [(berea, 440, 168)])
+  _ = game.run(48)
+  expect game.truck(ann).place == Place.in_city(berea) and game.truck(ann).stage is none
 }
 
 // Other brokers offer a run each way between Akron and Cairo, every hour.
