@@ -97,6 +97,18 @@ pub fn likely_loads(
   highways: Highways,
   rules: RestRules,
 ) -> List<LikelyLoad?> {
+  // **Lanes.** It expects a load just when some lane would earn it something, and only looks for
+  // one where there's such a lane.
+  claim result.size == cities.size and every likely in result {
+    match likely {
+      some(load) => cities.get(Int(load.found_in)) is some(city)
+        and any lane in city.lanes { would_earn(carrier, load.found_in, lane, highways) }
+      none => every index, city in cities {
+        every lane in city.lanes { not would_earn(carrier, CityId(index), lane, highways) }
+      }
+    }
+  }
+
   var local_loads = List<LikelyLoad>()
   for index, city in cities {
     if average_load(carrier, CityId(index), city.lanes, highways, rules) is some(load) {
@@ -115,6 +127,15 @@ pub fn likely_loads(
   })
 }
 
+// Whether a carrier can haul a lane's loads, and their average pay is more than their miles cost
+// it.
+spec fn would_earn(carrier: Carrier, from: CityId, lane: Lane, highways: Highways) -> Bool {
+  can_haul(carrier.rig.trailer, lane.needs)
+    and highways.atlas.has(from)
+    and highways.atlas.has(lane.to)
+    and lane.pay > carrier.cost_per_mile * highways.atlas.miles(from, lane.to)
+}
+
 // The average of the loads that a carrier is offered in one city.
 fn average_load(
   carrier: Carrier,
@@ -123,6 +144,11 @@ fn average_load(
   highways: Highways,
   rules: RestRules,
 ) -> LikelyLoad? {
+  // **Lanes.** This is the only way for a lane to count toward a likely load.
+  proved require every lane in lanes { would_earn(carrier, from, lane, highways) }
+  claim (result is none) == lanes.is_empty()
+  claim if result is some(load) { load.found_in == from and load.profit > 0 }
+
   var loads = 0, profit: Usd = 0, hours = 0
   for lane in lanes {
     if not can_haul(carrier.rig.trailer, lane.needs) { continue }

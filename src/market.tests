@@ -1,4 +1,5 @@
 import ./samples { akron, berea, cairo, carrier_in, cities_with, dover, sample_highways }
+import ./units { PerMile }
 
 fn likely(cities: [City], from: CityId, trailer: Trailer = :dry_van) -> LikelyLoad? {
   likely_loads(carrier_in(akron, trailer), cities, sample_highways(), RestRules {})[Int(from)]
@@ -25,6 +26,36 @@ test "a carrier expects to run empty from a city with no freight, or with poor f
 test "when every load loses money, it expects the smallest loss" {
   cities = cities_with([(akron, berea, 10), (dover, cairo, 1_300)])
   expect likely(cities, akron) == LikelyLoad { found_in: akron, profit: -90, hours: 13 }
+}
+
+const cent: Usd = 0.01
+
+type Town = Int where 0 <= it < 4
+type Cents = Int where 0 <= it <= 300
+
+// A lane's pay is given by the mile, and is then moved by some cents, so that ties are common.
+type Nudge = Int where -1 <= it <= 1
+data Run { from: Town, to: Town, per_mile: Cents?, nudge: Nudge, loads_per_week: LoadsPerWeek }
+
+test "a carrier expects the same with or without the lanes that would earn it nothing" (
+  cost: Cents,
+  runs: List<Run>,
+) {
+  carrier = Carrier { ..carrier_in(akron), cost_per_mile: PerMile(cent * cost) }
+  highways = sample_highways()
+  var all = cities_with([]), earning = cities_with([])
+  for run in runs {
+    miles = highways.atlas.miles(CityId(run.from), CityId(run.to))
+    cents = max(0, (run.per_mile else cost) * miles + run.nudge)
+    pay = Price(cent * cents)
+    lane = Lane { to: CityId(run.to), needs: :dry_van, pay, loads_per_week: run.loads_per_week }
+    all[run.from].lanes.push(lane)
+    if cents > cost * miles { earning[run.from].lanes.push(lane) }
+  }
+
+  expected = likely_loads(carrier, earning, highways, RestRules {})
+  expect likely_loads(carrier, all, highways, RestRules {}) == expected
+  expect expected.has(none) == earning.all(city => city.lanes.is_empty())
 }
 
 test "only lanes that suit the trailer count" {
