@@ -8,9 +8,6 @@
 - Should a carrier plan a later start, or an early rest? Here it doesn't. A rested driver an hour from a
   pickup at hour 10, with 300 miles to deliver by hour 18, says `needs_rest` at first, because setting
   out starts its shift. Four hours later it accepts, and is on time. Planning would have it accept at once.
-- Should a lane that a carrier would never haul count as its next likely load? Here it does, if no other
-  lane is better. With only a $10 lane on the map, a truck runs 1,000 miles empty to wait there, and
-  discounts loads that go that way. Instead, it could ignore lanes that lose money, and stay put.
 
 ## Rules that must always hold
 1. A carrier never accepts a load that doesn't fit its trailer.
@@ -33,6 +30,8 @@
     home with no load, due or not.
 12. A carrier never says `low_pay` to pay that covers both the haul, less its discounts, and the cost
     of the loaded miles.
+13. A carrier never counts on a lane that would earn it nothing: one whose average pay is no more than
+    its own cost for the loaded miles.
 
 ## Other rules that a player would notice
 - Time is in whole hours, and a part of an hour of driving counts as a whole one.

@@ -59,6 +59,11 @@ also tell a carrier what its next load is likely to clear per hour. It asks the 
 - how much worse the freight is where the load ends, or a discount if it's better
 - a charge for ending further from home, or a discount for ending nearer, which grows with time away.
 
+A lane whose average pay is no more than a carrier's cost for its loaded miles is left out of that
+carrier's next likely load, though its loads are still offered and weighed. That's the only test: a
+lane that clears the cost of its miles counts, however far away it is, and even if the carrier would
+refuse most of its loads.
+
 It says `low_pay` to pay that's less than the quote's `haul` with its discounts taken off, or less than
 `loaded_cost`, the cost of the loaded miles. Other pay that's less than `running_cost` is refused for
 `empty_miles`. Above that, a refusal names the largest extra.
@@ -89,6 +94,8 @@ are those of the rules in NOTES.md.
 - A carrier that names a price says `low_pay` just when the pay is less than the haul with its
   discounts taken off, or less than the cost of the loaded miles. No other refusal is reported as
   `low_pay` (12). To any other pay that doesn't cover all the miles, it says `empty_miles`.
+- Only lanes that suit its trailer, and pay more than their loaded miles cost it, go into its next
+  likely load (13). It expects one just when the map has such a lane, and only in a city that has one.
 
 **On the road**
 - Routes are the shortest that the scenario's roads allow.
@@ -130,7 +137,8 @@ are those of the rules in NOTES.md.
 
 ## Where the proofs stop
 - The rules about gains and `low_pay` take the carrier's own price, and its parts, as given. That it
-  covers the miles is proved. The rest of it is only tested, as are the likely loads behind it.
+  covers the miles is proved. The rest of it is only tested, as are a likely load's profit and hours,
+  and the choice of the best one.
 - They say when a carrier may accept or abandon a load. That it does when it should, and takes the
   best one, is only tested. So is the exact charge for being due home, which is only proved not to be
   too large.

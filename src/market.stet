@@ -27,6 +27,11 @@ pub data Lane {
   loads_per_week: LoadsPerWeek,
 }
 
+// The average pay, less the cost of the loaded miles.
+fn Lane.profit(self, carrier: Carrier, from: CityId, highways: Highways) -> Usd {
+  @pay - carrier.cost_per_mile * highways.atlas.miles(from, @to)
+}
+
 // A city with no lanes has no freight but the trainee's.
 pub data City { lanes: List<Lane> }
 
@@ -90,7 +95,8 @@ pub fn usual_rest(rules: RestRules, driving_hours: Int) -> Int {
   driving_hours * rules.rest_hours / rules.max_driving
 }
 
-// Returns the carrier's next likely load from each city. It's none if no lane anywhere suits it.
+// Returns the carrier's next likely load from each city. It's none if no lane anywhere would earn
+// it something.
 pub fn likely_loads(
   carrier: Carrier,
   cities: [City],
@@ -111,9 +117,23 @@ pub fn likely_loads(
 
   var local_loads = List<LikelyLoad>()
   for index, city in cities {
-    if average_load(carrier, CityId(index), city.lanes, highways, rules) is some(load) {
-      local_loads.push(load)
+    invariant every load in local_loads {
+      cities.get(Int(load.found_in)) is some(found_in)
+        and any lane in found_in.lanes { would_earn(carrier, load.found_in, lane, highways) }
     }
+
+    invariant not local_loads.is_empty() or every earlier in 0..index {
+      every lane in cities[earlier].lanes {
+        not would_earn(carrier, CityId(earlier), lane, highways)
+      }
+    }
+
+    from = CityId(index)
+    lanes = city.lanes.filter(lane => {
+      can_haul(carrier.rig.trailer, lane.needs) and lane.profit(carrier, from, highways) > 0
+    })
+
+    if average_load(carrier, from, lanes, highways, rules) is some(load) { local_loads.push(load) }
   }
 
   List.filled_by(cities.size, index => {
@@ -136,7 +156,7 @@ spec fn would_earn(carrier: Carrier, from: CityId, lane: Lane, highways: Highway
     and lane.pay > carrier.cost_per_mile * highways.atlas.miles(from, lane.to)
 }
 
-// The average of the loads that a carrier is offered in one city.
+// The average of the loads on some lanes from one city.
 fn average_load(
   carrier: Carrier,
   from: CityId,
@@ -151,10 +171,9 @@ fn average_load(
 
   var loads = 0, profit: Usd = 0, hours = 0
   for lane in lanes {
-    if not can_haul(carrier.rig.trailer, lane.needs) { continue }
     miles = highways.atlas.miles(from, lane.to)
     loads += lane.loads_per_week
-    profit += (lane.pay - carrier.cost_per_mile * miles) * lane.loads_per_week
+    profit += lane.profit(carrier, from, highways) * lane.loads_per_week
     hours += (road_hours(miles, highways, rules) + 2 * usual_dock_hours) * lane.loads_per_week
   }
 

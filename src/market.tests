@@ -23,9 +23,9 @@ test "a carrier expects to run empty from a city with no freight, or with poor f
   expect likely(cities_with([(akron, cairo, 1_100), (berea, cairo, 450)]), berea) == from_akron
 }
 
-test "when every load loses money, it expects the smallest loss" {
-  cities = cities_with([(akron, berea, 10), (dover, cairo, 1_300)])
-  expect likely(cities, akron) == LikelyLoad { found_in: akron, profit: -90, hours: 13 }
+test "when the empty run makes every load a loss, it expects the smallest loss" {
+  cities = cities_with([(berea, akron, 110), (dover, cairo, 1_300)])
+  expect likely(cities, akron) == LikelyLoad { found_in: berea, profit: -90, hours: 16 }
 }
 
 const cent: Usd = 0.01
