@@ -1,13 +1,7 @@
 # Notes
 
 ## Open questions about the spec
-- Is being due home charged twice against a load's gain now? The ticket takes that charge off the
-  better of the two gains, but the gain now already has it taken off. Here it comes off the gain when
-  accepted, and the load counts for that or its gain now, whichever is more. Otherwise a carrier that
-  had fallen due would leave a $5,000 load for the same one at $4,900, and call that a better load.
-- Should a carrier plan a later start, or an early rest? Here it doesn't. A rested driver an hour from a
-  pickup at hour 10, with 300 miles to deliver by hour 18, says `needs_rest` at first, because setting
-  out starts its shift. Four hours later it accepts, and is on time. Planning would have it accept at once.
+There are none.
 
 ## Rules that must always hold
 1. A carrier never accepts a load that doesn't fit its trailer.
@@ -45,7 +39,6 @@
 - A carrier has one load at a time, and doesn't book its next one ahead.
 - When several carriers want a load, chance decides which gets it.
 - Time at a dock is work. Waiting for an appointment or for a load is time off, and can count as rest.
-- A driver drives whenever the rules allow it, and never rests early.
 - A truck can't turn around between cities.
 - An empty truck drives to where its next likely load is, or home if it's due there, and still weighs
   offers on the way.

@@ -84,6 +84,15 @@ test "a standing offer is accepted once the wait is short enough" {
   expect game.advance().acceptances.size == 1
 }
 
+test "a carrier doesn't plan a later start, so it can say it needs rest and then accept" {
+  // The delivery is at hour 20, so setting out before hour 6 would use up the 14-hour shift.
+  var game = game_with([carrier_in(akron)])
+  load = game.broadcast(load_for(stop(berea, 10, 10), stop(cairo, 0, 20)), 2_000)
+  expect game.run(6) == Report { refusals: [Refusal { load, carrier: ann, reason: :needs_rest }] }
+  expect game.advance().acceptances.size == 1
+  expect game.run(20).deliveries.map(each => each.hours_late) == [0]
+}
+
 test "when several carriers want a load, one gets it, and not always the same one" {
   var winners = Set<CarrierId>()
   for seed in 0..20 {
