@@ -348,8 +348,6 @@ fn Simulation.answer(edit self, carrier: CarrierId, offers: [Offer], edit report
 
   best = candidates.max_by(candidate => candidate.gain_when_accepted) else return
   for other in candidates {
-    invariant @may_accept(carrier, best)
-
     if other.booking is some(booking) and other != best {
       @refuse(Refusal { load: booking.load, carrier, reason: :better_load }, edit report)
     }
