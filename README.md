@@ -59,16 +59,17 @@ also tell a carrier what its next load is likely to clear per hour. It asks the 
 - how much worse the freight is where the load ends, or a discount if it's better
 - a charge for ending further from home, or a discount for ending nearer, which grows with time away.
 
+The reason for a refusal is `low_pay` if the pay is less than the quote's `haul` with its discounts
+taken off, or less than `loaded_cost`, the cost of the loaded miles. Other pay that's less than
+`running_cost` is refused for `empty_miles`. For the rest of the way up to that price, a refusal names
+the largest extra.
+
 A lane whose average pay is no more than a carrier's cost for its loaded miles is left out of that
-carrier's next likely load, though its loads are still offered and weighed. That's the only test: a
+carrier's next likely load, though its loads are still offered and weighed. That rule has a limit: a
 lane that clears the cost of its miles counts, however far away it is, and even if the carrier would
 refuse most of its loads.
 
-It says `low_pay` to pay that's less than the quote's `haul` with its discounts taken off, or less than
-`loaded_cost`, the cost of the loaded miles. Other pay that's less than `running_cost` is refused for
-`empty_miles`. Above that, a refusal names the largest extra.
-
-A load's *gain* is its pay less that price, and the carrier takes the load that gains it most. A load
+A load's *gain* is its pay less its price, and the carrier takes the load that gains it most. A load
 that it holds, the trainee's or another broker's, counts for its gain now or its gain when accepted,
 whichever is more. It abandons one for just three reasons:
 - `better_load`: before loading begins, another load beats that figure by its `loyalty`. A quote's
@@ -145,7 +146,8 @@ are those of the rules in NOTES.md.
 - They say when a carrier may accept or abandon a load. That it does when it should, and takes the
   best one, is only tested. So is the exact charge for being due home, which is only proved not to be
   too large.
-- Where an empty truck goes, and that a driver who's due stays at home, are only tested.
+- Where an empty truck goes is only tested. So is that a driver who's due stays at home, and that only
+  such a driver refuses offers for `home_time`.
 - The claims are about the library's own state. That `truck`, `status`, `books`, `miles` and `quote`
   show it correctly is only tested.
 
