@@ -1,31 +1,43 @@
 # Notes
 
 ## Open questions about the spec
-There are none.
+1. A driver who's due, and has a load toward home, books a next load for after its time off. It then
+   abandons the first load away from home, and so loses that time off. Should it be able to abandon
+   the next one for `wants_home`? That load wasn't priced for a driver who's due, but the driver
+   hasn't fallen due since accepting it (rule 8). For now it keeps the load.
 
 ## Rules that must always hold
 1. A carrier never accepts a load that doesn't fit its trailer.
 2. A carrier never accepts a load that it doesn't expect to pick up and deliver in time, with its
-   rest included. So a load is only ever late because a dock held the truck.
+   rest included. For a next load, that's after its present load and any time off. So a load is only
+   ever late because its own pickup held the truck.
 3. Nobody drives past the game's limits, even after a dock delay, or faster than the game's speed.
 4. A load never has two carriers.
 5. A delivered load is paid for exactly once, at the agreed pay, and no other load is paid for. An
    accepted load is in the end delivered or abandoned.
 6. The broker's margin is exactly what customers paid, less what carriers were paid.
-7. No carrier accepts less than it costs to run the miles, empty and loaded.
-8. A carrier abandons a load only because it takes a better one, a pickup holds it too long, or it has
-   fallen due home since accepting. The reason given says which. A load that's only as good isn't
-   better, even to a carrier with no loyalty.
-9. Unless it has fallen due home since, a carrier never leaves the trainee's load for one that gains it
-   less than that load did when accepted, plus its loyalty. Falling due lowers that by no more than the
-   charge for being due, and never below the load's gain now plus its loyalty.
+7. No carrier accepts less than it costs to run the miles, empty and loaded. A next load's are counted
+   from where the carrier will be free.
+8. A carrier abandons its present load only because it takes a better one, a pickup holds it too long,
+   or it has fallen due home since accepting, and didn't price the load for that. The reason given
+   says which. A load that's only as good isn't better, even to a carrier with no loyalty.
+9. Unless it has fallen due home in that way, a carrier never leaves the trainee's load for one that
+   gains it less than that load did when accepted, plus its loyalty. Falling due lowers that by no more
+   than the charge for being due, and never below the load's gain now plus its loyalty.
 10. A report has every acceptance, abandonment, pickup, delivery and missed load of its hour, once.
 11. A driver's hours away start again when, and only when, it has spent its `home_hours` in a row at
-    home with no load, due or not.
+    home with no present load, due or not. Holding a next load makes no difference.
 12. A carrier never says `low_pay` to pay that covers both the haul, less its discounts, and the cost
     of the loaded miles.
 13. A carrier never counts on a lane that would earn it nothing: one whose average pay is no more than
     its own cost for the loaded miles.
+14. A carrier holds at most one next load, which is the trainee's. While it does, it takes no other
+    freight, and trades neither load.
+15. A delay on one load never makes another late, or strands it. A next load is given back, for
+    `earlier_load`, in the first hour that the carrier doesn't expect to keep its appointments. It's
+    also given back if the carrier abandons its present load, and the pay doesn't cover the miles from
+    where it stands. Nothing else loses it.
+16. No price, answer or free hour reveals a dock delay that hasn't yet happened.
 
 ## Other rules that a player would notice
 - Time is in whole hours, and a part of an hour of driving counts as a whole one.
@@ -36,21 +48,24 @@ There are none.
 - A load is paid for on delivery alone. One that nobody picks up earns and costs nothing, and a
   carrier that abandons one gets nothing.
 - A reefer can haul dry freight. No other trailer stands in for another.
-- A carrier has one load at a time, and doesn't book its next one ahead.
+- A truck's free hour is for its present load or time off, and leaves out any next load.
+- Of two offers that are as far above its asking prices, a carrier takes the load that was posted
+  first, and the trainee's before another broker's.
 - When several carriers want a load, chance decides which gets it.
 - Time at a dock is work. Waiting for an appointment or for a load is time off, and can count as rest.
 - A truck can't turn around between cities.
 - An empty truck drives to where its next likely load is, or home if it's due there, and still weighs
   offers on the way.
-- A driver who's due refuses every offer during its time off at home. One who isn't due weighs them
-  there, and leaves for its next likely load.
-- Waiting at home with no load isn't time away, but waiting there for a pickup is. Taking a load or
-  driving off ends a wait. Those shorter than `home_hours` count for nothing, and don't add up.
+- A driver who's due takes nothing but a next load during its time off at home. One who isn't due has
+  no free hour there: it weighs offers as starting now, and leaves for its next likely load.
+- Waiting at home with no present load isn't time away, but waiting there for its pickup is. Starting
+  a load or driving off ends a wait. Those shorter than `home_hours` count for nothing, and don't add up.
 - Other brokers' loads pay within 20% of their lane's average, have no appointments and no delays, and
   don't run out when many trucks want them. A truck is offered at most one an hour, from the city that
   it's in or is driving to.
 - An abandoned load loses its offer, and is open until its pickup closes. The carrier that abandoned it
-  never takes it again. A load's pickup delay holds every truck that comes for it.
+  never takes it again, and says `abandoned_before` even when it's busy. A load's pickup delay holds
+  every truck that comes for it.
 - Freight that's fully loaded is never abandoned, and the trainee can't cancel or reprice a booking.
 - The cities must all be joined by roads, within 25,000 miles. Appointments end by hour 1,000,000,
   and so do other brokers' loads.
