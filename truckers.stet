@@ -48,6 +48,11 @@ pub data TruckView {
   stage: Stage?,
   // The trainee's load that it has, if any.
   load: LoadId?,
+  // When it expects to be done with its present load, and with any time off that's due where that
+  // leaves it. It's none if it has no load and isn't on home time.
+  free_at: Int?,
+  // Where it will be then.
+  free_in: CityId?,
   // The hours that it has spent away, or with a load, since it last took its `home_hours`.
   hours_away: Int,
   // Whether it's at home with no load and due there, and so refuses every offer.
@@ -255,12 +260,15 @@ export fn Simulation.status(self, load: LoadId) -> Status fails Problem {
 export fn Simulation.truck(self, carrier: CarrierId) -> TruckView fails Problem {
   @check_carrier(carrier)
   truck = @trucks[Int(carrier)]
+  free = truck.when_free(@highways, @hour)
   TruckView {
     place: truck.place,
     duty: truck.last_duty,
     driving_left: truck.logbook.driving_left(),
     stage: truck.trip?.stage,
     load: truck.booking()?.load,
+    free_at: free?.hour,
+    free_in: free?.truck.place.to,
     hours_away: truck.hours_away,
     is_on_home_time: truck.is_on_home_time(),
   }

@@ -163,6 +163,8 @@ test "the game can show where a truck is and what it's doing" {
     driving_left: 5,
     stage: :to_delivery,
     load,
+    free_at: 15,
+    free_in: cairo,
     hours_away: 5,
     is_on_home_time: false,
   }

@@ -161,9 +161,9 @@ pub spec fn is_workable(
 spec fn driving_in(log: [Duty]) -> Int { log.count(duty => duty == :driving) }
 
 // A trip that's made on paper, in a copy of the driver's logbook.
-type DryRun { now: Int, logbook: Logbook, rest_hours: Int = 0, waiting_hours: Int = 0 }
+pub data DryRun { now: Int, logbook: Logbook, rest_hours: Int = 0, waiting_hours: Int = 0 }
 
-fn DryRun.spend(edit self, duty: Duty, hours: Int) {
+pub fn DryRun.spend(edit self, duty: Duty, hours: Int) {
   proved require duty != :driving or hours <= @logbook.driving_left()
 
   @logbook.record(duty, hours)
@@ -217,4 +217,16 @@ fn DryRun.visit(edit self, appointment: Appointment) {
   }
 
   @spend(:at_dock, appointment.dock_hours)
+}
+
+// Drives to an appointment and does its work, however late that is.
+pub fn DryRun.call_at(edit self, highways: Highways, from: Place, appointment: Appointment) {
+  miles = highways.atlas.miles_from(from, appointment.city)
+  if not @drive(highways.driving_hours(miles), Int.max_value()) { panic("no trip is that long") }
+  @visit(appointment)
+}
+
+// Once a dock's planned hours are up, a carrier expects one more hour there.
+pub fn DryRun.finish_at_dock(edit self, appointment: Appointment, hours_so_far: Int) {
+  @spend(:at_dock, max(appointment.dock_hours - hours_so_far, 1))
 }

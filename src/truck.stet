@@ -1,10 +1,12 @@
 // One carrier's truck: what it would ask for a load, and how it spends each hour.
 
-part course, loyalty, proofs/truck
+part ahead, course, loyalty, proofs/truck
 
 import ./board { Booking, Load }
 import ./carrier { Carrier }
-import ./forecast { Highways, Schedule, forecast, is_workable, planned_hours, would_be_on_time }
+import ./forecast {
+  DryRun, Highways, Schedule, forecast, is_workable, planned_hours, would_be_on_time,
+}
 import ./freight { Appointment, Freight, can_haul, fits }
 import ./market { City, LikelyLoad, likely_loads }
 import ./pricing { Outlook, Quote, Reason, charge_for_being_due, quote }
@@ -50,8 +52,8 @@ pub type Truck {
   pub readonly last_duty: Duty = :off,
   pub readonly trip: Trip? = none,
   pub readonly hours_away: Int,
-  // The carrier's next likely load from each city.
-  likely: List<LikelyLoad?>,
+  // The carrier's next likely load from each city. It's shared, so that a truck is cheap to copy.
+  likely: Frozen<List<LikelyLoad?>>,
   // How many of the latest hours, in a row, it has spent at home with no load.
   pub readonly hours_at_home: Int = 0,
 }
@@ -70,7 +72,7 @@ pub fn Truck.new(carrier: Carrier, cities: [City], highways: Highways, rules: Re
     carrier,
     place: Place.in_city(carrier.starts_in),
     logbook: Logbook.new(rules),
-    likely: likely_loads(carrier, cities, highways, rules),
+    likely: Frozen.of(likely_loads(carrier, cities, highways, rules)),
     hours_away: carrier.starting_hours_away,
   }
 }

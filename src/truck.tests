@@ -108,11 +108,8 @@ type Few = Int where 1 <= it <= 12
 type Soon = Int where 0 <= it <= 60
 data Leg { from: u8, to: u8, pickup_opens: Soon, delivery_opens: Soon, dock_hours: Few }
 
-test "with no delays, a trip goes just as forecast, under any rules" (
-  n: [Few; 7],
-  legs: List<Leg>,
-) {
-  rules = RestRules {
+fn rules_from(n: [Few; 7]) -> RestRules {
+  RestRules {
     max_driving: n[0],
     max_shift: n[1],
     rest_hours: n[2],
@@ -121,8 +118,13 @@ test "with no delays, a trip goes just as forecast, under any rules" (
     max_cycle: n[5],
     restart_hours: n[6],
   }
+}
 
-  var truck = truck_in(akron, :dry_van, rules), now = 0
+test "with no delays, a trip goes just as forecast, under any rules" (
+  n: [Few; 7],
+  legs: List<Leg>,
+) {
+  var truck = truck_in(akron, :dry_van, rules_from(n)), now = 0
   for leg in legs.first_items(5) {
     opens = now + leg.pickup_opens
     pickup = Appointment { ..stop(CityId(leg.from % 4), opens, 9_000), dock_hours: leg.dock_hours }
@@ -135,5 +137,37 @@ test "with no delays, a trip goes just as forecast, under any rules" (
     hauled = haul(edit truck, now, trip_for(freight))
     now += hauled.log.size
     expect now == schedule.ends and hauled.hours_late == 0
+  }
+}
+
+test "once no delay is left to come, a truck ends up just as it expects to when it's free" (
+  n: [Few; 7],
+  leg: Leg,
+  tour_hours: Tour,
+  home_hours: Few,
+  delay: Few?,
+) {
+  highways = sample_highways()
+  carrier = Carrier { ..carrier_in(berea), tour_hours, home_hours }
+  pickup = Appointment {
+    ..stop(CityId(leg.from % 4), leg.pickup_opens),
+    dock_hours: leg.dock_hours,
+  }
+
+  freight = dry_freight(pickup, stop(CityId(leg.to % 4), leg.delivery_opens))
+  var truck = Truck.new(carrier, cities_with([]), highways, rules_from(n))
+  truck.start(highways, 0, Trip { ..trip_for(freight), pickup_delay: delay else 0 })
+
+  var expected = List<Free>(), now = 0
+  while truck.when_free(highways, now) is some(free) {
+    if delay is none or truck.trip?.stage is not some(:to_pickup | :loading) { expected.push(free) }
+    _ = truck.pass_hour(highways, now)
+    now += 1
+  }
+
+  for free in expected {
+    expect (free.hour, free.truck.place, free.truck.hours_away)
+      == (now, truck.place, truck.hours_away)
+    expect free.truck.logbook.clocks == truck.logbook.clocks
   }
 }

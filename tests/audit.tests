@@ -101,6 +101,7 @@ fn Auditor.advance(edit self) {
     @logs[index].push(truck.duty)
     if truck.duty == :driving { inspect(@logs[index], @scenario.rules) }
     @follow_time_away(carrier, report, earlier)
+    expect (truck.free_at is none) == (truck.stage is none and not truck.is_on_home_time)
 
     expect @is_on_the_map(truck.place)
     moved = @miles_from(before[index], truck.place.to) - truck.place.miles_left

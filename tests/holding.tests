@@ -10,6 +10,7 @@ import /src/samples { dry_freight, stop }
 import /src/scenario { Scenario }
 import /src/units { CarrierId, CityId, Hour, Hours, LoadId, Price, Usd }
 import /truckers { Simulation }
+import ./news { run_until }
 
 // A --300-- B --700-- C
 const a = CityId(0)
@@ -72,23 +73,6 @@ fn switching(game: Simulation) -> Usd {
   var trial = copy game
   load = trial.post(b_to_a())
   quote_for(trial, load).switching
-}
-
-// Runs the game, and returns a line for each event, with the time after its report.
-fn run_until(edit game: Simulation, hour: Int) -> List<Text> {
-  var news = List<Text>()
-  while game.now() < hour {
-    report = game.advance()
-    lines = report.acceptances.map(each => "accepts {Int(each.load)}")
-      + report.refusals.map(each => "refuses {Int(each.load)} for {each.reason.name}")
-      + report.abandonments.map(each => "abandons {Int(each.load)} for {each.reason.name}")
-      + report.pickups.map(each => "loads {Int(each.load)}")
-      + report.deliveries.map(each => "delivers {Int(each.load)}, {each.hours_late} late")
-      + report.missed.map(load => "misses {Int(load)}")
-    news += lines.map(line => "{game.now()}: {line}")
-  }
-
-  news
 }
 
 test "a carrier hauls a load that it accepted at just its asking price" {
