@@ -46,16 +46,18 @@ pub data TruckView {
   driving_left: Int,
   // How far along its trip it is. It's none if it has no load.
   stage: Stage?,
-  // The trainee's load that it has, if any.
+  // Its present load, if that's the trainee's.
   load: LoadId?,
+  // The load that it has booked for when it's free.
+  next_load: LoadId?,
   // When it expects to be done with its present load, and with any time off that's due where that
   // leaves it. It's none if it has no load and isn't on home time.
   free_at: Int?,
   // Where it will be then.
   free_in: CityId?,
-  // The hours that it has spent away, or with a load, since it last took its `home_hours`.
+  // The hours that it has spent away, or with a present load, since it last took its `home_hours`.
   hours_away: Int,
-  // Whether it's at home with no load and due there, and so refuses every offer.
+  // Whether it's at home with no present load and due there, and so can only book ahead.
   is_on_home_time: Bool,
 }
 
@@ -190,7 +192,7 @@ export fn Simulation.withdraw(edit self, load: LoadId) fails Problem {
 }
 
 // Runs one hour. The carriers answer the standing offers, then drive, work or rest, and then
-// think again about any load that isn't yet on board.
+// think again about any load that isn't yet on board. One that's now free takes up its next load.
 export fn Simulation.advance(edit self) -> Report {
   // **One carrier.**
   claim every one, truck in @trucks {
@@ -267,6 +269,7 @@ export fn Simulation.truck(self, carrier: CarrierId) -> TruckView fails Problem 
     driving_left: truck.logbook.driving_left(),
     stage: truck.trip?.stage,
     load: truck.booking()?.load,
+    next_load: truck.next_booking()?.load,
     free_at: free?.hour,
     free_in: free?.truck.place.to,
     hours_away: truck.hours_away,
@@ -332,12 +335,15 @@ fn Simulation.answer_offers(edit self, edit report: Report) {
   for carrier in order { @answer(carrier, offers, edit report) }
 }
 
+// A trip that pays what its carrier asks, as its present load or as its next.
+type Candidate { trip: Trip, is_next: Bool, above_asking: Usd }
+
 // Has a carrier take the best load that pays enough, and refuse the trainee's other offers.
 fn Simulation.answer(edit self, carrier: CarrierId, offers: [Offer], edit report: Report) {
   claim report.keeps_up(@board, old report, old @board)
   claim @stands_as(old self)
 
-  var candidates = List<Trip>()
+  var candidates = List<Candidate>()
   for offer in offers {
     invariant every candidate in candidates { @may_accept(carrier, candidate) }
 
@@ -354,9 +360,9 @@ fn Simulation.answer(edit self, carrier: CarrierId, offers: [Offer], edit report
     candidates.push(candidate)
   }
 
-  best = candidates.max_by(candidate => candidate.gain_when_accepted) else return
+  best = candidates.max_by(candidate => candidate.above_asking) else return
   for other in candidates {
-    if other.booking is some(booking) and other != best {
+    if other.trip.booking is some(booking) and other != best {
       @refuse(Refusal { load: booking.load, carrier, reason: :better_load }, edit report)
     }
   }
@@ -365,7 +371,8 @@ fn Simulation.answer(edit self, carrier: CarrierId, offers: [Offer], edit report
 }
 
 // Whether a carrier may take a trip, and the trip is just what any offer behind it says.
-spec fn Simulation.may_accept(self, carrier: CarrierId, trip: Trip) -> Bool {
+spec fn Simulation.may_accept(self, carrier: CarrierId, candidate: Candidate) -> Bool {
+  trip = candidate.trip
   truck = @trucks.get(Int(carrier)) else return false
   truck.may_accept(@highways, @hour, trip.freight, trip.pay)
     and trip.stage == :to_pickup
@@ -404,13 +411,19 @@ fn Simulation.weigh(self, carrier: CarrierId, load: LoadId?, freight: Freight) -
     or result == @trucks[Int(carrier)].weigh(@highways, @hour, freight)
 
   if load is some(id) and @abandoned.has((id, carrier)) { return :refuses(:abandoned_before) }
-  @trucks[Int(carrier)].weigh(@highways, @hour, freight)
+  truck = @trucks[Int(carrier)]
+  if load is not none and truck.weigh_ahead(@highways, @hour, freight) is some(quote) {
+    return :asks(quote)
+  }
+
+  truck.weigh(@highways, @hour, freight)
 }
 
-type Opinion = wants(Trip) | refuses(Reason)
+type Opinion = wants(Candidate) | refuses(Reason)
 
 fn Simulation.consider(self, carrier: CarrierId, trip: Trip) -> Opinion {
-  claim if result is :wants(wanted) {
+  claim if result is :wants(candidate) {
+    wanted = candidate.trip
     wanted == Trip { ..trip, gain_when_accepted: wanted.gain_when_accepted }
       and @trucks.get(Int(carrier)) is some(truck)
       and truck.may_accept(@highways, @hour, trip.freight, trip.pay)
@@ -435,7 +448,11 @@ fn Simulation.consider(self, carrier: CarrierId, trip: Trip) -> Opinion {
     :refuses(reason) => :refuses(reason)
     :asks(quote) => match quote.objection(trip.pay) {
       some(reason) => :refuses(reason)
-      none => :wants(Trip { ..trip, gain_when_accepted: quote.gain(trip.pay) })
+      none => :wants(Candidate {
+        trip: Trip { ..trip, gain_when_accepted: quote.gain(trip.pay) },
+        is_next: quote.starts_at > @hour,
+        above_asking: trip.pay - quote.asking,
+      })
     }
   }
 }
@@ -458,35 +475,42 @@ fn Simulation.refuse(edit self, refusal: Refusal, edit report: Report) {
   report.refusals.push(refusal)
 }
 
-fn Simulation.accept(edit self, carrier: CarrierId, trip: Trip, edit report: Report) {
-  proved require @may_accept(carrier, trip)
+fn Simulation.accept(edit self, carrier: CarrierId, candidate: Candidate, edit report: Report) {
+  proved require @may_accept(carrier, candidate)
   claim report.keeps_up(@board, old report, old @board)
   claim @stands_as(old self)
 
   // **Cause.** It really takes the load that it left any other for, and remembers how things stood.
   claim @trucks.get(Int(carrier)) is some(truck)
-    and truck.trip == Trip { ..trip, hours_away_when_accepted: truck.hours_away }
+    and (if candidate.is_next { truck.next } else { truck.trip })
+      == Trip { ..candidate.trip, hours_away_when_accepted: truck.hours_away }
 
-  @abandon(carrier, :better_load, proof_only(trip), edit report)
-  @trucks[Int(carrier)].start(@highways, @hour, trip)
+  trip = candidate.trip
+  if candidate.is_next {
+    @trucks[Int(carrier)].book_ahead(trip)
+  } else {
+    @abandon(carrier, :better_load, proof_only(trip), edit report)
+    @trucks[Int(carrier)].start(@highways, @hour, trip)
+  }
+
   booking = trip.booking else return
   @board.book(booking)
   _ = @reasons.swap_remove(booking.load)
   report.acceptances.push(booking)
 }
 
-// Has a carrier give up its load, if it has one. `next` is the trip that it takes instead.
+// Has a carrier give up its present load, if it has one. `instead` is any trip that it leaves for.
 fn Simulation.abandon(
   edit self,
   carrier: CarrierId,
   reason: Reason,
-  next: ProofOnly<Trip?>,
+  instead: ProofOnly<Trip?>,
   edit report: Report,
 ) {
   // **Cause.** The reason that's reported is the true one.
   proved require @trucks.get(Int(carrier)) is some(truck)
     and not truck.is_loaded()
-    and truck.may_abandon(@highways, @hour, reason, next)
+    and truck.may_abandon(@highways, @hour, reason, instead)
   claim report.abandonments
     == old report.abandonments + match (old @trucks[Int(carrier)]).booking() {
       some(booking) => [Abandonment { load: booking.load, carrier, reason }]
@@ -496,7 +520,7 @@ fn Simulation.abandon(
   claim report.keeps_up(@board, old report, old @board)
 
   held = @trucks[Int(carrier)].booking()
-  @trucks[Int(carrier)].abandon(@highways, @hour, proof_only(reason), next)
+  @trucks[Int(carrier)].abandon(@highways, @hour, proof_only(reason), instead)
   booking = held else return
   @board.reopen(booking.load)
   @abandoned.add((booking.load, carrier))
@@ -512,8 +536,35 @@ fn Simulation.reconsider(edit self, edit report: Report) {
   for index in 0..@trucks.size {
     invariant @stands_as(old self)
 
-    reason = @trucks[index].second_thoughts(@highways, @hour) else continue
-    @abandon(CarrierId(index), reason, proof_only(none), edit report)
+    has_abandoned = @reconsider_present(CarrierId(index), edit report)
+    @reconsider_next(CarrierId(index), has_abandoned, edit report)
+  }
+}
+
+// Returns whether the carrier abandoned its present load.
+fn Simulation.reconsider_present(edit self, carrier: CarrierId, edit report: Report) -> Bool {
+  reason = @trucks[Int(carrier)].second_thoughts(@highways, @hour) else return false
+  @abandon(carrier, reason, proof_only(none), edit report)
+  true
+}
+
+// Has a carrier give back a next load that has fallen through, or take it up if it's now free.
+fn Simulation.reconsider_next(
+  edit self,
+  carrier: CarrierId,
+  has_abandoned: Bool,
+  edit report: Report,
+) {
+  edit truck = @trucks[Int(carrier)]
+  booking = truck.next_booking() else return
+  if truck.must_give_back_next(@highways, @hour, has_abandoned) {
+    truck.give_back_next()
+    @board.reopen(booking.load)
+    @abandoned.add((booking.load, carrier))
+    report.abandonments.push(Abandonment { load: booking.load, carrier, reason: :earlier_load })
+  } else if truck.is_free() {
+    truck.start_next()
+    _ = @reconsider_present(carrier, edit report)
   }
 }
 

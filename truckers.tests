@@ -116,7 +116,7 @@ test "an offer to one carrier isn't seen by the others" {
 
 test "a carrier takes the load that gains it most, and not the one that pays most" {
   var game = game_with([carrier_in(akron)])
-  long = game.broadcast(load_for(), 700)
+  long = game.broadcast(load_for(stop(akron, 0, 5)), 700)
   short = game.broadcast(load_for(delivery: stop(berea)), 300)
   report = game.run(2)
   expect report.acceptances.map(each => each.load) == [short]
@@ -163,6 +163,7 @@ test "the game can show where a truck is and what it's doing" {
     driving_left: 5,
     stage: :to_delivery,
     load,
+    next_load: none,
     free_at: 15,
     free_in: cairo,
     hours_away: 5,
@@ -202,14 +203,15 @@ test "the longer a driver is away, the more it asks to go further, and the less 
 
 test "a driver who's due home refuses a fair load, drives home, and stays for its time off" {
   var game = game_with([homebody(berea, 100)])
-  _ = game.broadcast(load_for(stop(berea)), 600)
+  _ = game.broadcast(load_for(stop(berea, 0, 25)), 600)
   expect game.run(2).refusals.map(each => each.reason) == [:wants_home]
   expect game.truck(ann).place == Place.in_city(akron) and game.truck(ann).is_on_home_time
 
-  _ = game.broadcast(load_for(), 5_000)
+  _ = game.broadcast(load_for(stop(akron, 0, 25)), 5_000)
   report = game.run(24)
   expect report.acceptances.is_empty() and report.refusals.all(each => each.reason == :home_time)
   expect game.truck(ann).hours_away == 0
+  _ = game.broadcast(load_for(stop(akron, 0, 26)), 5_000)
   expect game.advance().acceptances.size == 1
 }
 
@@ -238,7 +240,7 @@ test "the way home from between cities includes the rest of the road" {
   _ = game.advance()
 
   // It's 450 miles from home, and this load would get it there after 19 hours away.
-  load = game.post(load_for(stop(berea), stop(akron)))
+  load = game.post(load_for(stop(berea, 0, 20), stop(akron)))
   expect game.quote(load, ann) is :asks(quote) and quote.home == -42.75
 }
 
@@ -419,11 +421,11 @@ test "a carrier with steady work elsewhere still gets home" {
 
 test "a carrier abandons a load for one that's better by its loyalty, and doesn't come back" {
   var game = game_with([carrier_in(berea)])
-  first = game.broadcast(load_for(stop(akron, 4)), 1_000)
+  first = game.broadcast(load_for(stop(akron, 4, 20)), 1_000)
   _ = game.advance()
 
   // The two loads are alike, and the carrier's loyalty is $150.
-  second = game.broadcast(load_for(stop(akron, 4)), 1_149.99)
+  second = game.broadcast(load_for(stop(akron, 4, 20)), 1_149.99)
   expect game.quote(second, ann) is :asks(quote) and quote.asking == 1_150
   expect game.advance().refusals == [Refusal { load: second, carrier: ann, reason: :better_load }]
 
@@ -458,7 +460,7 @@ test "no pay tempts a carrier once loading has begun" {
   var game = game_with([carrier_in(akron)])
   _ = game.broadcast(load_for(), 650)
   _ = game.run(each(1, 2, 5, 14))
-  load = game.broadcast(load_for(), 1_000_000)
+  load = game.broadcast(load_for(stop(akron, 0, 20)), 1_000_000)
   expect game.advance().refusals == [Refusal { load, carrier: ann, reason: :busy }]
 }
 

@@ -5,12 +5,14 @@ part of truck
 // A truck as it expects to be at its free hour: empty, and done with any time off that's then due.
 pub data Free { hour: Int, truck: Truck }
 
+pub fn Truck.is_free(self) -> Bool { @trip is none and not @is_on_home_time() }
+
 // It's none if the truck is free already. It leaves out any next load.
 pub fn Truck.when_free(self, highways: Highways, now: Int) -> Free? {
-  if @trip is none and not @is_on_home_time() { return none }
+  if @is_free() { return none }
 
   var run = DryRun { now, logbook: @logbook }
-  var truck = Truck { ..self, trip: none }
+  var truck = Truck { ..self, trip: none, next: none }
   if @trip is some(trip) {
     finish_on_paper(edit run, highways, @place, trip)
     truck.place = Place.in_city(trip.freight.delivery.city)
@@ -41,4 +43,35 @@ fn finish_on_paper(edit run: DryRun, highways: Highways, place: Place, trip: Tri
   if trip.stage is :to_pickup | :loading {
     run.call_at(highways, Place.in_city(pickup.city), delivery)
   }
+}
+
+pub fn Truck.next_booking(self) -> Booking? { (try @next).booking }
+
+// Returns what the carrier would ask for some freight as its next load, if it could be that.
+pub fn Truck.weigh_ahead(self, highways: Highways, now: Int, freight: Freight) -> Quote? {
+  if @next is not none { return none }
+  free = try @when_free(highways, now)
+  if free.truck.weigh(highways, free.hour, freight) is :asks(quote) { quote } else { none }
+}
+
+pub fn Truck.book_ahead(edit self, trip: Trip) {
+  @next = Trip { ..trip, hours_away_when_accepted: @hours_away }
+}
+
+// `has_abandoned` says whether the carrier has just abandoned its present load.
+pub fn Truck.must_give_back_next(self, highways: Highways, now: Int, has_abandoned: Bool) -> Bool {
+  next = @next else return false
+  free = @when_free(highways, now) else Free { hour: now, truck: self }
+  :asks(quote) = free.truck.price(highways, free.hour, next.freight) else return true
+  has_abandoned and next.pay < quote.running_cost
+}
+
+pub fn Truck.give_back_next(edit self) { @next = none }
+
+// Makes the next load the present one.
+pub fn Truck.start_next(edit self) {
+  next = @next.take() else return
+
+  // A driver who was due when it accepted, but has since had its time off, can fall due anew.
+  @trip = Trip { ..next, hours_away_when_accepted: min(next.hours_away_when_accepted, @hours_away) }
 }

@@ -10,21 +10,21 @@ pub spec fn Truck.gains_as_recorded(self, highways: Highways, now: Int, trip: Tr
     and trip.gain_when_accepted >= 0
 }
 
-// Whether what a reason names has really happened. `next` is the trip that it takes instead.
+// Whether what a reason names has really happened. `instead` is any trip that it leaves for.
 pub spec fn Truck.may_abandon(
   self,
   highways: Highways,
   now: Int,
   reason: Reason,
-  next: Trip?,
+  instead: Trip?,
 ) -> Bool {
   // Due home or not, nobody wins a truck with the same freight for less than its pay and loyalty.
-  claim if result and reason == :better_load and @trip is some(trip) and next is some(other) {
+  claim if result and reason == :better_load and @trip is some(trip) and instead is some(other) {
     other.freight != trip.freight or other.pay >= trip.pay + @carrier.loyalty
   }
 
   // Whatever its loyalty, a carrier that leaves for a better load is really better off.
-  claim if result and reason == :better_load and @trip is some(trip) and next is some(other) {
+  claim if result and reason == :better_load and @trip is some(trip) and instead is some(other) {
     @price(highways, now, trip.freight) is :asks(held)
       and @price(highways, now, other.freight) is :asks(taken)
       and other.pay - taken.asking > trip.pay - held.asking
@@ -33,7 +33,7 @@ pub spec fn Truck.may_abandon(
 
   trip = @trip else return true
   match reason {
-    :better_load => next is some(other)
+    :better_load => instead is some(other)
       and @gains_as_recorded(highways, now, other)
       and @may_switch_for(highways, now, other.gain_when_accepted)
     :held_at_dock => trip.stage == :loading

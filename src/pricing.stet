@@ -10,9 +10,9 @@ import ./units { Usd }
 pub type Reason =
   | wrong_trailer
   | too_heavy
-  // It already has freight on board, or is at a dock.
+  // It holds a next load. Or it has freight on board or is at a dock, and won't be free in time.
   | busy
-  // It's due home, and is taking its time off there.
+  // It's due home, and is taking time off there that won't end in time.
   | home_time
   // It couldn't make the pickup, even if it never rested.
   | misses_pickup
@@ -41,6 +41,8 @@ pub type Reason =
   | held_at_dock
   // It once abandoned this load, and won't come back to it.
   | abandoned_before
+  // It gave back its next load, because the load before was delayed or abandoned.
+  | earlier_load
 
 // The least that a carrier would take for a load, and the parts that it's made of.
 pub data Quote {
@@ -65,6 +67,8 @@ pub data Quote {
   // What it would take to tempt the carrier away from a load that it's on its way to pick up: what
   // that load counts for, plus its loyalty, or plus a cent if it has none.
   switching: Usd,
+  // When the carrier would set out: its free hour for a next load, and otherwise the present time.
+  starts_at: Int,
 }
 
 // What a carrier expects if it turns a load down, and if it delivers it.
@@ -117,6 +121,7 @@ pub fn quote(
     reload,
     home,
     switching: 0,
+    starts_at: now,
   }
 }
 

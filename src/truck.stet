@@ -51,6 +51,8 @@ pub type Truck {
   pub readonly logbook: Logbook,
   pub readonly last_duty: Duty = :off,
   pub readonly trip: Trip? = none,
+  // A load that it has booked for when it's free.
+  pub readonly next: Trip? = none,
   pub readonly hours_away: Int,
   // The carrier's next likely load from each city. It's shared, so that a truck is cheap to copy.
   likely: Frozen<List<LikelyLoad?>>,
@@ -77,7 +79,7 @@ pub fn Truck.new(carrier: Carrier, cities: [City], highways: Highways, rules: Re
   }
 }
 
-// The trainee's load that this truck has, if any.
+// Its present load, if that's the trainee's.
 pub fn Truck.booking(self) -> Booking? { (try @trip).booking }
 
 pub fn Truck.is_loaded(self) -> Bool { @trip?.stage is some(:to_delivery | :unloading) }
@@ -132,7 +134,7 @@ pub spec fn Truck.may_accept(
   @can_take(highways, now, freight) and @covers_costs(highways, freight, pay)
 }
 
-// Returns what the carrier would ask for some freight now, or why it can't take it at any price.
+// Returns what the carrier would ask to set out for some freight now, or why it can't at any price.
 pub fn Truck.weigh(self, highways: Highways, now: Int, freight: Freight) -> Verdict {
   proved require @is_at(highways, now)
   claim if result is :asks(quote) {
@@ -144,6 +146,7 @@ pub fn Truck.weigh(self, highways: Highways, now: Int, freight: Freight) -> Verd
     == (fits(freight, @carrier.rig)
       and would_be_on_time(highways, @place, @logbook, freight)
       and @trip?.stage is none | some(:to_pickup)
+      and @next is none
       and not @is_on_home_time())
 
   // A load that pays the asking price gains the carrier at least `switching`.
@@ -157,6 +160,7 @@ pub fn Truck.weigh(self, highways: Highways, now: Int, freight: Freight) -> Verd
 
   if not can_haul(@carrier.rig.trailer, freight.needs) { return :refuses(:wrong_trailer) }
   if freight.pounds > @carrier.rig.max_pounds { return :refuses(:too_heavy) }
+  if @next is not none { return :refuses(:busy) }
   if @trip is some(trip) and trip.stage != :to_pickup { return :refuses(:busy) }
   if @is_on_home_time() { return :refuses(:home_time) }
 
@@ -263,16 +267,16 @@ pub fn Truck.abandon(
   highways: Highways,
   now: Int,
   reason: ProofOnly<Reason>,
-  next: ProofOnly<Trip?>,
+  instead: ProofOnly<Trip?>,
 ) {
-  // **Cause.** This is the only way for a truck to lose a load without delivering it.
-  proved require not @is_loaded() and @may_abandon(highways, now, reason, next)
+  // **Cause.** This is the only way for a truck to lose its present load without delivering it.
+  proved require not @is_loaded() and @may_abandon(highways, now, reason, instead)
 
   @trip = none
 }
 
 pub fn Truck.start(edit self, highways: Highways, now: Int, trip: Trip) {
-  // **Fit, Reach** and **Cost.** This is the only way for a truck to get a load.
+  // **Fit, Reach** and **Cost.** This and `book_ahead` are the only ways for a truck to get a load.
   proved require @may_accept(highways, now, trip.freight, trip.pay)
   proved require @trip is none
   proved require trip.stage == :to_pickup and trip.hours_at_dock == 0

@@ -3,8 +3,10 @@
 import /src/board { Load }
 import /src/carrier { Carrier }
 import /src/freight { Appointment, Rig }
+import /src/pricing { Quote }
 import /src/samples { akron, berea, cairo, cities_with, dry_freight, sample_roads, stop }
 import /src/scenario { Scenario }
+import /src/truck { Verdict }
 import /src/units { CarrierId, CityId, Hours, LoadId, Price }
 import /truckers { Simulation }
 import ./news { run_until }
@@ -72,4 +74,184 @@ test "a driver who will be at home and due isn't free until its time off ends" {
   expect is_free(game, 42, akron)
   _ = run_until(edit game, 42)
   expect is_free(game, none, none)
+}
+
+// What the van would say to a load, if it were posted now.
+fn verdict_on(game: Simulation, load: Load) -> Verdict {
+  var trial = copy game
+  trial.quote(trial.post(load), van)
+}
+
+fn quote_for(game: Simulation, load: Load) -> Quote {
+  :asks(quote) = verdict_on(game, load) else panic("it can take the load")
+  quote
+}
+
+// Checks what the van asks for a load, and offers that.
+fn offer_asking(edit game: Simulation, load: Load, asking: Price, starts_at: Int) {
+  quote = quote_for(game, load)
+  expect quote.asking == asking and quote.starts_at == starts_at and quote.switching == 0
+  offer(edit game, load, asking)
+}
+
+// It's hour 4, and the van has just booked a load back from Cairo.
+fn game_with_next_load(delivery_delay: Hours = 0) -> Simulation {
+  var game = game_with_first_load(delivery_delay: delivery_delay)
+  _ = run_until(edit game, 3)
+  offer_asking(edit game, load_for(stop(cairo, 16, 20), stop(berea, 16, 60)), 739.77, starts_at: 15)
+  expect run_until(edit game, 4) == ["4: accepts 1"]
+  game
+}
+
+test "a loaded truck books its next load, and takes it up when it's empty" {
+  var game = game_with_next_load()
+  expect game.truck(van).load == LoadId(0) and game.truck(van).next_load == LoadId(1)
+  expect is_free(game, 15, cairo)
+
+  expect run_until(edit game, 15) == ["15: delivers 0, 0 late"]
+  expect game.truck(van).load == LoadId(1) and game.truck(van).next_load is none
+  expect is_free(game, 38, berea)
+
+  expect run_until(edit game, 38) == ["18: loads 1", "38: delivers 1, 0 late"]
+  expect is_free(game, none, none) and game.books().margin == 4_260.23
+}
+
+test "a carrier that holds a next load is busy to other freight that fits" {
+  var game = game_with_next_load(), load = load_for(stop(berea, 60, 70), stop(akron, 60, 90))
+  _ = run_until(edit game, 5)
+  expect verdict_on(game, load) == :refuses(:busy)
+
+  load.freight.needs = :flatbed
+  expect verdict_on(game, load) == :refuses(:wrong_trailer)
+}
+
+test "a next load has to allow for the shift that the present one uses up" {
+  var game = game_with_first_load()
+  _ = run_until(edit game, 3)
+  expect verdict_on(game, load_for(stop(cairo, 15, 16), stop(berea, 15, 34))) == :refuses(:busy)
+  expect quote_for(game, load_for(stop(cairo, 15, 16), stop(berea, 15, 35))).asking == 725.96
+}
+
+test "a next load is given back in the first hour that a delay puts it out of reach" {
+  var game = game_with_next_load(delivery_delay: 10)
+  expect run_until(edit game, 19) == [] and is_free(game, 20, cairo)
+  expect run_until(edit game, 20) == ["20: abandons 1 for earlier_load"]
+  expect game.status(LoadId(1)) == :open and game.truck(van).next_load is none
+  expect game.quote(LoadId(1), van) == :refuses(:abandoned_before)
+
+  expect run_until(edit game, 60) == ["21: misses 1", "25: delivers 0, 0 late"]
+  expect game.books().carrier_pay == 1_000
+}
+
+test "a next load that's still in reach after a delay is delivered on time" {
+  var game = game_with_next_load(delivery_delay: 5)
+  expect run_until(edit game, 60)
+    == ["20: delivers 0, 0 late", "22: loads 1", "42: delivers 1, 0 late"]
+}
+
+test "a carrier that abandons its load keeps the next only if the pay covers the miles from there" {
+  pay: Price = each(989.99, 990)
+  var game = game_with_first_load(pickup_delay: 9)
+  offer(edit game, load_for(stop(cairo, 16, 40), stop(berea, 16, 70)), pay)
+  expect run_until(edit game, 5) == ["2: accepts 1"]
+  expect run_until(edit game, 38)
+    == if pay == 990 {
+      ["6: abandons 0 for held_at_dock", "6: misses 0", "28: loads 1", "38: delivers 1, 0 late"]
+    } else {
+      ["6: abandons 0 for held_at_dock", "6: abandons 1 for earlier_load", "6: misses 0"]
+    }
+}
+
+// It's hour 1, and the van is on its way to a pickup in Berea.
+fn game_before_pickup() -> Simulation {
+  var game = new_game()
+  offer(edit game, load_for(stop(berea, 10, 14), stop(cairo, 10, 40)), 1_200)
+  expect run_until(edit game, 1) == ["1: accepts 0"]
+  game
+}
+
+fn clashing_load() -> Load { load_for(stop(berea, 10, 14), stop(akron, 10, 40)) }
+
+fn following_load() -> Load { load_for(stop(cairo, 30, 40), stop(berea, 30, 70)) }
+
+test "a carrier only weighs a switch for a load that can't follow its present one" {
+  var game = game_before_pickup()
+  quote = quote_for(game, clashing_load())
+  expect (quote.asking, quote.switching, quote.starts_at) == (739.53, 356.67, 1)
+
+  offer_asking(edit game, following_load(), 705.72, starts_at: 32)
+  expect run_until(edit game, 2) == ["2: accepts 1"]
+  expect verdict_on(game, clashing_load()) == :refuses(:busy)
+  expect verdict_on(game, following_load()) == :refuses(:busy)
+  expect run_until(edit game, 60)
+    == ["12: loads 0", "32: delivers 0, 0 late", "34: loads 1", "54: delivers 1, 0 late"]
+}
+
+test "once a next load is the present one, a better load can win the truck from it" {
+  var game = game_with_next_load()
+  offer(edit game, load_for(stop(cairo, 16, 20), stop(berea, 16, 60)), 889.77)
+  expect run_until(edit game, 15) == ["5: refuses 2 for busy", "15: delivers 0, 0 late"]
+  expect run_until(edit game, 16) == ["16: accepts 2", "16: abandons 1 for better_load"]
+}
+
+test "of a switch and a next load, a carrier takes the one that pays furthest above its price" {
+  // The switch pays $100 above its price, and the next load a cent less or more than that.
+  pay: Price = each(805.71, 805.73)
+  var game = game_before_pickup()
+  offer(edit game, clashing_load(), 839.53)
+  offer(edit game, following_load(), pay)
+  expect run_until(edit game, 2)
+    == if pay == 805.73 {
+      ["2: accepts 2", "2: refuses 1 for better_load"]
+    } else {
+      ["2: accepts 1", "2: refuses 2 for better_load", "2: abandons 0 for better_load"]
+    }
+}
+
+test "a driver books ahead during its time off, and still has all of it" {
+  var game = game_heading_home()
+  _ = run_until(edit game, 7)
+  too_soon = load_for(stop(akron, 6, 41), stop(berea, 6, 70))
+  expect verdict_on(game, too_soon) == :refuses(:home_time)
+
+  offer_asking(edit game, load_for(stop(akron, 6, 42), stop(berea, 6, 70)), 201.78, starts_at: 42)
+  expect run_until(edit game, 41) == ["8: accepts 1"] and game.truck(van).hours_away == 168
+  expect verdict_on(game, too_soon) == :refuses(:busy)
+  expect run_until(edit game, 42) == [] and game.truck(van).hours_away == 0
+  expect run_until(edit game, 60) == ["44: loads 1", "48: delivers 1, 0 late"]
+}
+
+test "a driver who falls due because of a delay can abandon its next load as it takes it up" {
+  delivery_delay: Hours = each(0, 6)
+  var game = new_game(hours_away: 158)
+  offer(edit game, Load { ..load_for(stop(akron, 0, 4), stop(berea, 0, 30)), delivery_delay }, 500)
+  _ = run_until(edit game, 1)
+  offer_asking(edit game, load_for(stop(berea, 6, 20), stop(cairo, 6, 60)), 991.42, starts_at: 6)
+  expect run_until(edit game, 2) == ["2: accepts 1", "2: loads 0"]
+  expect run_until(edit game, 60)
+    == if delivery_delay == 0 {
+      ["6: delivers 0, 0 late", "8: loads 1", "28: delivers 1, 0 late"]
+    } else {
+      ["12: abandons 1 for wants_home", "12: delivers 0, 0 late", "21: misses 1"]
+    }
+}
+
+test "a delay that brings on time off costs a next load that was to come before it" {
+  var game = new_game(berea, 160)
+  home_run = load_for(stop(berea, 0, 4), stop(akron, 0, 30))
+  offer(edit game, Load { ..home_run, delivery_delay: 4 }, 500)
+  _ = run_until(edit game, 1)
+  offer(edit game, load_for(stop(akron, 6, 30), stop(berea)), 500)
+  expect run_until(edit game, 10)
+    == ["2: accepts 1", "2: loads 0", "7: abandons 1 for earlier_load", "10: delivers 0, 0 late"]
+}
+
+// This is the open question in NOTES.md.
+test "a driver who was due when it booked ahead keeps the load, though it never gets its time off" {
+  var game = new_game(berea, 168)
+  offer(edit game, Load { ..load_for(stop(berea), stop(akron)), pickup_delay: 9 }, 500)
+  _ = run_until(edit game, 1)
+  offer_asking(edit game, load_for(stop(akron, 42), stop(cairo)), 797.32, starts_at: 42)
+  expect run_until(edit game, 60)
+    == ["2: accepts 1", "6: abandons 0 for held_at_dock", "44: loads 1", "57: delivers 1, 0 late"]
 }

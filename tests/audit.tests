@@ -30,8 +30,10 @@ type Auditor {
   books: Books = Books { revenue: 0, carrier_pay: 0, margin: 0 },
 }
 
-// How things stood for a carrier when it accepted a load.
-data Deal { gain: Usd, hours_away: Int }
+// How things stood for a carrier when it accepted a load. `hours_away` is its fewest since then.
+data Deal { pay: Usd, quote: Quote, hours_away: Int }
+
+fn Deal.gain(self) -> Usd { gain_from(@pay, @quote) }
 
 fn Auditor.new(scenario: Scenario) -> Auditor {
   game = Simulation.new(scenario)
@@ -112,7 +114,11 @@ fn Auditor.advance(edit self) {
     }
 
     held = @bookings.values().filter(booking => booking.carrier == carrier).map(each => each.load)
-    expect held.size <= 1 and truck.load == held.first()
+    shown = [truck.load, truck.next_load].filter_map(load => load)
+    expect held.size == shown.size and Set.of(held) == Set.of(shown)
+    if truck.next_load is some(next) {
+      expect truck.free_at is some(hour) and hour <= @loads[Int(next)].freight.pickup.closes
+    }
   }
 
   for index, load in @loads {
@@ -184,7 +190,8 @@ fn Auditor.follow(edit self, report: Report) {
 // An hour is time away unless it's spent at home with no load, and a full stay there clears them.
 fn Auditor.follow_time_away(edit self, id: CarrierId, report: Report, earlier: Simulation) {
   (carrier, before, truck) = (@scenario.carriers[Int(id)], earlier.truck(id), @game.truck(id))
-  had_load = before.stage is not none or report.acceptances.any(each => each.carrier == id)
+  had_load = before.stage is not none
+    or (not before.is_on_home_time and report.acceptances.any(each => each.carrier == id))
   if had_load or truck.duty != :off or not truck.place.is_in(carrier.home) {
     @last_away[Int(id)] = @game.now()
     expect truck.hours_away == before.hours_away + 1
@@ -203,19 +210,30 @@ fn Auditor.follow_deals(edit self, report: Report, earlier: Simulation) {
   for booking in report.acceptances {
     quote = quote_in(earlier, booking.load, booking.carrier)
     truck = earlier.truck(booking.carrier)
-    expect quote.running_cost == @running_cost(booking, truck.place)
     expect booking.pay >= quote.asking >= quote.running_cost
+    expect truck.next_load is none
+    expect report.acceptances.count(each => each.carrier == booking.carrier) == 1
 
-    gain = gain_from(booking.pay, quote)
-    if truck.load is some(held) and not @has_fallen_due(earlier, held, booking.carrier) {
-      expect gain >= @deals[held].gain + @scenario.carriers[Int(booking.carrier)].loyalty
+    deal = Deal { pay: booking.pay, quote, hours_away: truck.hours_away }
+    if truck.free_at == quote.starts_at and truck.free_in is some(city) {
+      expect quote.running_cost == @running_cost(booking, Place.in_city(city))
+      expect quote.switching == 0
+    } else {
+      expect quote.starts_at == earlier.now()
+      expect quote.running_cost == @running_cost(booking, truck.place)
+      if truck.load is some(held) and not @has_fallen_due(earlier, held, booking.carrier) {
+        expect deal.gain() >= @deals[held].gain() + @scenario.carriers[Int(booking.carrier)].loyalty
+      }
     }
 
-    @deals[booking.load] = Deal { gain, hours_away: truck.hours_away }
+    @deals[booking.load] = deal
   }
 
-  for gone in report.abandonments { expect @has_cause(gone, report) }
-  for _, booking in @bookings { @check_switching(booking) }
+  for gone in report.abandonments { expect @has_cause(gone, report, earlier) }
+  for load, booking in @bookings {
+    @deals[load].hours_away = min(@deals[load].hours_away, @game.truck(booking.carrier).hours_away)
+    @check_switching(booking)
+  }
 }
 
 // An offer that nobody took has been refused by every carrier that it's for, with the true reason.
@@ -254,7 +272,7 @@ fn Auditor.check_refusal(
     :asks(quote) => {
       expect given == :better_load
       if report.acceptances.first_where(each => each.carrier == carrier) is some(taken) {
-        expect @deals[taken.load].gain >= gain_from(offer.pay, quote)
+        expect taken.pay - @deals[taken.load].quote.asking >= offer.pay - quote.asking
       } else {
         expect @has_taken_rivals_load(carrier)
       }
@@ -283,32 +301,53 @@ fn Auditor.has_taken_rivals_load(self, carrier: CarrierId) -> Bool {
     and (truck.stage is not none or truck.hours_away == @scenario.carriers[Int(carrier)].tour_hours)
 }
 
-fn Auditor.has_cause(self, gone: Abandonment, report: Report) -> Bool {
+fn Auditor.has_cause(self, gone: Abandonment, report: Report, earlier: Simulation) -> Bool {
   truck = @game.truck(gone.carrier)
   (load, carrier) = (@loads[Int(gone.load)], @scenario.carriers[Int(gone.carrier)])
   match gone.reason {
+    :better_load if earlier.truck(gone.carrier).next_load is not none => false
     :better_load => @has_taken_rivals_load(gone.carrier)
       or report.acceptances.any(each => each.carrier == gone.carrier and each.load != gone.load)
     :held_at_dock => load.pickup_delay > carrier.patience
       and truck.duty == :at_dock
       and truck.place.is_in(load.freight.pickup.city)
     :wants_home => @has_fallen_due(@game, gone.load, gone.carrier)
+    :earlier_load => @has_had_setback(gone, report, earlier)
     else => false
   }
 }
 
+// Whether the carrier has just abandoned another load, or been at the dock with one that has a
+// delay.
+fn Auditor.has_had_setback(self, gone: Abandonment, report: Report, earlier: Simulation) -> Bool {
+  present = earlier.truck(gone.carrier).load else return false
+  if present == gone.load { return false }
+  load = @loads[Int(present)]
+  report.abandonments.any(each => each.load == present)
+    or (@game.truck(gone.carrier).duty == :at_dock and load.pickup_delay + load.delivery_delay > 0)
+}
+
 // Checks what it would take for any load, the trainee's or another broker's, to win a truck.
 fn Auditor.check_switching(self, booking: Booking) {
-  if @game.truck(booking.carrier).stage != :to_pickup { return }
+  truck = @game.truck(booking.carrier)
+  if truck.stage != :to_pickup or truck.load != booking.load { return }
 
-  // A twin of the load, in a copy of the game, shows what the carrier makes of it now.
-  var trial = copy @game
-  twin = trial.post(@loads[Int(booking.load)])
+  // A twin of the load, in a copy of the game, shows what the carrier makes of it now. Its pickup
+  // closes too soon for it to be a next load.
+  free_at = truck.free_at else panic("it has a load")
+  var trial = copy @game, load = @loads[Int(booking.load)]
+  load.freight.pickup.closes = min(load.freight.pickup.closes, free_at - 1)
+  twin = trial.post(load)
+  if truck.next_load is not none {
+    expect trial.quote(twin, booking.carrier) == :refuses(:busy)
+    return
+  }
+
   quote = quote_in(trial, twin, booking.carrier)
   expect quote.asking > booking.pay  // The same load at the same pay is no better.
 
   gain_now = gain_from(booking.pay, quote)
-  better_gain = max(gain_now, @deals[booking.load].gain)
+  better_gain = max(gain_now, @deals[booking.load].gain())
   counts_for = quote.switching - max(@scenario.carriers[Int(booking.carrier)].loyalty, 0.01)
   if @has_fallen_due(@game, booking.load, booking.carrier) {
     expect gain_now <= counts_for <= better_gain
