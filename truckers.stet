@@ -487,7 +487,7 @@ fn Simulation.accept(edit self, carrier: CarrierId, candidate: Candidate, edit r
 
   trip = candidate.trip
   if candidate.is_next {
-    @trucks[Int(carrier)].book_ahead(trip)
+    @trucks[Int(carrier)].book_ahead(@highways, @hour, trip)
   } else {
     @abandon(carrier, :better_load, proof_only(trip), edit report)
     @trucks[Int(carrier)].start(@highways, @hour, trip)

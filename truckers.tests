@@ -485,9 +485,12 @@ test "a load that's abandoned after its pickup has closed is missed" {
 }
 
 test "a driver who falls due home on the way to a pickup abandons a thin load" {
-  var game = game_with([homebody(cairo, 98)])
-  load = game.broadcast(load_for(stop(cairo, 5), stop(dover)), 1_050)
-  report = game.run(5)
+  // It expects to load after 99 hours away, but a delay on the load before makes that 101.
+  var game = game_with([homebody(akron, 93)])
+  _ = game.broadcast(Load { ..load_for(stop(akron), stop(akron)), delivery_delay: 2 }, 100)
+  _ = game.advance()
+  load = game.broadcast(load_for(stop(berea), stop(dover)), 2_200)
+  report = game.run(6)
   expect report.acceptances.size == 1
   expect report.abandonments == [Abandonment { load, carrier: ann, reason: :wants_home }]
 }

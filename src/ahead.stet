@@ -54,8 +54,10 @@ pub fn Truck.weigh_ahead(self, highways: Highways, now: Int, freight: Freight) -
   if free.truck.weigh(highways, free.hour, freight) is :asks(quote) { quote } else { none }
 }
 
-pub fn Truck.book_ahead(edit self, trip: Trip) {
-  @next = Trip { ..trip, hours_away_when_accepted: @hours_away }
+pub fn Truck.book_ahead(edit self, highways: Highways, now: Int, trip: Trip) {
+  free = @when_free(highways, now) else panic("a truck that's free doesn't book ahead")
+  is_priced_as_due = free.truck.prices_as_due(highways, free.hour, trip.freight)
+  @next = Trip { ..trip, hours_away_when_accepted: @hours_away, is_priced_as_due }
 }
 
 // `has_abandoned` says whether the carrier has just abandoned its present load.

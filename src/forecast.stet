@@ -32,6 +32,7 @@ pub data Schedule {
   empty_miles: Int,
   loaded_miles: Int,
   reaches_pickup: Int,
+  starts_loading: Int,
   reaches_delivery: Int,
   // When the trailer is empty again.
   ends: Int,
@@ -94,6 +95,7 @@ pub fn forecast(
     empty_miles,
     loaded_miles,
     reaches_pickup,
+    starts_loading: max(reaches_pickup, pickup.opens),
     reaches_delivery,
     ends: run.now,
     rest_hours: run.rest_hours,

@@ -33,7 +33,7 @@ pub type Reason =
   // The largest extra is for the poor freight where the load ends.
   | poor_reload
   // The largest extra is for the wish to get home. If it abandons a load for this, it has fallen
-  // due home since accepting.
+  // due home since accepting, and hadn't priced the load for that.
   | wants_home
   // The pay would do, but it prefers another load.
   | better_load
@@ -106,7 +106,8 @@ pub fn quote(
   extra_rest = hourly * extra_rest_hours
   waiting = hourly * schedule.waiting_hours
   reload = shortfall(outlook.after, hourly) - shortfall(outlook.here, hourly)
-  home = homesickness(carrier, outlook, now, schedule, carrier.is_due_home(outlook.hours_away))
+  is_due = is_due_by_loading(carrier, outlook.hours_away, now, schedule)
+  home = homesickness(carrier, outlook, now, schedule, is_due)
 
   running_cost = carrier.cost_per_mile * (schedule.empty_miles + schedule.loaded_miles)
   asking = max(running_cost, haul + empty_run + extra_rest + waiting + reload + home)
@@ -135,6 +136,11 @@ pub fn Quote.with_switching(self, cost: Usd) -> Quote {
 fn shortfall(likely: LikelyLoad?, hourly: Usd) -> Usd {
   load = likely else return 0
   hourly * load.hours - load.profit
+}
+
+// A driver who expects to be due when loading begins prices the load as one who's due already.
+pub fn is_due_by_loading(carrier: Carrier, hours_away: Int, now: Int, schedule: Schedule) -> Bool {
+  carrier.is_due_home(hours_away + schedule.starts_loading - now)
 }
 
 // What being due home adds to a quote's `home`.

@@ -9,7 +9,7 @@ import ./forecast {
 }
 import ./freight { Appointment, Freight, can_haul, fits }
 import ./market { City, LikelyLoad, likely_loads }
-import ./pricing { Outlook, Quote, Reason, charge_for_being_due, quote }
+import ./pricing { Outlook, Quote, Reason, charge_for_being_due, is_due_by_loading, quote }
 import ./rest { Duty, Logbook, RestRules, may_drive, repeated }
 import ./roads { Place }
 import ./timetable { never_slower, slowest_run, until_docked }
@@ -26,9 +26,10 @@ pub data Trip {
   freight: Freight,
   pickup_delay: Hours = 0,
   delivery_delay: Hours = 0,
-  // These two are filled in as the carrier weighs the offer and starts the trip, and then stay.
+  // These three are filled in as the carrier weighs the offer and starts the trip, and then stay.
   gain_when_accepted: Usd = 0,
   hours_away_when_accepted: Int = 0,
+  is_priced_as_due: Bool = false,
   stage: Stage = :to_pickup,
   hours_at_dock: Int = 0,
   hours_late: Int = 0,
@@ -243,8 +244,16 @@ fn fell_behind() -> never {
   panic("nothing can delay a truck before its pickup")
 }
 
+fn Truck.prices_as_due(self, highways: Highways, now: Int, freight: Freight) -> Bool {
+  forecast(highways, now, @place, @logbook, freight) is :on_time(schedule)
+    and is_due_by_loading(@carrier, @hours_away, now, schedule)
+}
+
+// Falling due changes nothing for a load that was priced for it.
 fn Truck.has_fallen_due(self, trip: Trip) -> Bool {
-  @carrier.is_due_home(@hours_away) and not @carrier.is_due_home(trip.hours_away_when_accepted)
+  @carrier.is_due_home(@hours_away)
+    and not @carrier.is_due_home(trip.hours_away_when_accepted)
+    and not trip.is_priced_as_due
 }
 
 // Returns why the carrier would now rather have no load than the one that it has, if it would.
@@ -283,7 +292,8 @@ pub fn Truck.start(edit self, highways: Highways, now: Int, trip: Trip) {
   claim @trip == Trip { ..trip, hours_away_when_accepted: @hours_away } and @is_on_course(highways)
 
   proof ends_in_time(self, highways, trip)
-  @trip = Trip { ..trip, hours_away_when_accepted: @hours_away }
+  is_priced_as_due = @prices_as_due(highways, now, trip.freight)
+  @trip = Trip { ..trip, hours_away_when_accepted: @hours_away, is_priced_as_due }
 }
 
 // Whether the truck has logged just one more hour, only moved if that was an hour of driving, and

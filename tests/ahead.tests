@@ -221,6 +221,25 @@ test "a driver books ahead during its time off, and still has all of it" {
   expect run_until(edit game, 60) == ["44: loads 1", "48: delivers 1, 0 late"]
 }
 
+test "a driver who will be due by the hour that loading begins prices the load that way" {
+  (hours_away, asking): (Hours, Price) = each((143, 1_356.36), (144, 1_893.57), (160, 1_965))
+  var game = new_game(hours_away: hours_away)
+  offer_asking(edit game, load_for(stop(berea, 24, 28), stop(cairo, 24, 60)), asking, starts_at: 0)
+  expect run_until(edit game, 60) == ["1: accepts 0", "26: loads 0", "36: delivers 0, 0 late"]
+}
+
+test "a driver who expects to fall due before its next load asks for that, and then hauls it" {
+  var game = new_game(hours_away: 162)
+  offer(edit game, load_for(stop(akron, 0, 4), stop(berea, 0, 30)), 500)
+  _ = run_until(edit game, 1)
+
+  // That's $440 for the miles, $330 for 22 hours, and $0.50 * 1,200 * 190 / 168 for home.
+  offer_asking(edit game, load_for(stop(berea, 6, 20), stop(cairo, 6, 60)), 1_448.57, starts_at: 6)
+  expect run_until(edit game, 2) == ["2: accepts 1", "2: loads 0"]
+  expect run_until(edit game, 60)
+    == ["6: delivers 0, 0 late", "8: loads 1", "28: delivers 1, 0 late"]
+}
+
 test "a driver who falls due because of a delay can abandon its next load as it takes it up" {
   delivery_delay: Hours = each(0, 6)
   var game = new_game(hours_away: 158)

@@ -31,7 +31,7 @@ type Auditor {
 }
 
 // How things stood for a carrier when it accepted a load. `hours_away` is its fewest since then.
-data Deal { pay: Usd, quote: Quote, hours_away: Int }
+data Deal { pay: Usd, quote: Quote, is_ahead: Bool, hours_away: Int }
 
 fn Deal.gain(self) -> Usd { gain_from(@pay, @quote) }
 
@@ -214,8 +214,9 @@ fn Auditor.follow_deals(edit self, report: Report, earlier: Simulation) {
     expect truck.next_load is none
     expect report.acceptances.count(each => each.carrier == booking.carrier) == 1
 
-    deal = Deal { pay: booking.pay, quote, hours_away: truck.hours_away }
-    if truck.free_at == quote.starts_at and truck.free_in is some(city) {
+    is_ahead = truck.free_at == quote.starts_at
+    deal = Deal { pay: booking.pay, quote, is_ahead, hours_away: truck.hours_away }
+    if is_ahead and truck.free_in is some(city) {
       expect quote.running_cost == @running_cost(booking, Place.in_city(city))
       expect quote.switching == 0
     } else {
@@ -294,11 +295,10 @@ fn Auditor.check_blame(self, offer: Offer, carrier: CarrierId, quote: Quote, giv
   }
 }
 
-// Another broker's load isn't reported, and may be dropped in the same hour on falling due.
+// Another broker's load isn't reported.
 fn Auditor.has_taken_rivals_load(self, carrier: CarrierId) -> Bool {
   truck = @game.truck(carrier)
-  truck.load is none
-    and (truck.stage is not none or truck.hours_away == @scenario.carriers[Int(carrier)].tour_hours)
+  truck.load is none and truck.stage is not none
 }
 
 fn Auditor.has_cause(self, gone: Abandonment, report: Report, earlier: Simulation) -> Bool {
@@ -356,9 +356,10 @@ fn Auditor.check_switching(self, booking: Booking) {
   }
 }
 
+// Only a load that was booked ahead can be loaded later than its price allowed for.
 fn Auditor.has_fallen_due(self, game: Simulation, load: LoadId, carrier: CarrierId) -> Bool {
   tour_hours = @scenario.carriers[Int(carrier)].tour_hours
-  @deals[load].hours_away < tour_hours <= game.truck(carrier).hours_away
+  @deals[load].is_ahead and @deals[load].hours_away < tour_hours <= game.truck(carrier).hours_away
 }
 
 fn quote_in(game: Simulation, load: LoadId, carrier: CarrierId) -> Quote {

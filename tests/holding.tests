@@ -127,11 +127,16 @@ test "a carrier that has waited for its pickup still leaves one that outlasts it
     == ["1: accepts 0", "54: abandons 0 for held_at_dock", "54: misses 0"]
 }
 
-test "a carrier that falls due home abandons a load at its asking price" {
+test "a carrier that will fall due home before loading asks for that, and then hauls the load" {
   var game = game_near_tours_end()
-  expect offer(edit game, b_to_c(24), 2_148.57).asking == 2_148.57
-  expect run_until(edit game, 200)
-    == ["1: accepts 0", "8: abandons 0 for wants_home", "29: misses 0"]
+  expect offer(edit game, b_to_c(24), 3_036.07).asking == 3_036.07
+  expect run_until(edit game, 200) == ["1: accepts 0", "26: loads 0", "53: delivers 0, 0 late"]
+}
+
+test "falling due as expected doesn't lower what a load counts for" {
+  var game = game_with_lane(van_away_for(160))
+  offer_with_gain(edit game, b_to_c(120), 100)
+  expect run_until(edit game, each(7, 8)) == ["1: accepts 0"] and switching(game) == 100 + 150
 }
 
 test "a carrier that falls due home hauls a load that pays well" {
@@ -157,39 +162,69 @@ test "a load counts for its gain now, once that's more" {
   expect switching(game) == 6 * 70 + 2 * 15 + 150
 }
 
-// The trip would end 309 hours into the tour, and being due adds 1,400 miles to the charge for
-// home: $0.50 * 1,400 * 309 / 168 = $1,287.50. The wait is a larger part of the price than home is.
-test "falling due home takes just what it adds off the gain when accepted" {
-  gain: Usd = each(1_137.49, 1_137.50, 2_000)
-  var game = game_with_lane(van_away_for(160))
-  offer_with_gain(edit game, b_to_c(120), gain)
-  expect run_until(edit game, 7) == ["1: accepts 0"] and switching(game) == gain + 150
+// It's hour 1, and the van has a load within A. It expects to be free at hour 4, so it could be in
+// B at 10, an hour before it falls due. But the dock will hold it until hour 7.
+fn delayed_in_a(take game: Simulation) -> Simulation {
+  freight = dry_freight(stop(a), stop(a))
+  _ = offer(edit game, Load { freight, customer_pays: 500, delivery_delay: 3 }, 500)
+  expect run_until(edit game, 1) == ["1: accepts 0"]
+  game
+}
 
-  news = run_until(edit game, 8)
-  if gain == 1_137.49 {
-    expect news == ["8: abandons 0 for wants_home"]
+fn b_to_c_soon() -> Load {
+  Load { freight: dry_freight(stop(b, 0, 20), stop(c)), customer_pays: 6_000 }
+}
+
+// The trip would end 209 hours into the tour, and being due adds 1,400 miles to the charge for
+// home: $0.50 * 1,400 * 209 / 168 = $870.83. The van's hours get dearer as it nears the lane, so
+// the gain now is the lower one.
+test "falling due home takes just what it adds off the gain when accepted" {
+  gain: Usd = each(720.82, 720.83, 2_000)
+  var game = delayed_in_a(game_with_lane(van_away_for(157)))
+  offer_with_gain(edit game, b_to_c_soon(), gain)
+  expect run_until(edit game, 10) == ["2: accepts 1", "2: loads 0", "7: delivers 0, 0 late"]
+  expect switching(game) == gain + 150
+
+  news = run_until(edit game, 11)
+  if gain == 720.82 {
+    expect news == ["11: abandons 1 for wants_home"]
   } else {
-    expect news == [] and switching(game) == gain - 1_287.50 + 150
+    expect news == [] and switching(game) == gain - 870.83 + 150
   }
 }
 
-// At hour 8 the carrier would ask $2,776.25 for this load, with $887.50 of that for being due.
+// At hour 11 the carrier would ask $2,739.04 for this load, with $870.83 of that for being due.
 test "being due home isn't taken off the gain now a second time" {
-  pay: Price = each(2_626.24, 2_626.25)
-  var game = game_near_tours_end()
-  _ = offer(edit game, b_to_c(24), pay)
-  expect run_until(edit game, 26) == [
-    "1: accepts 0",
-    if pay == 2_626.25 { "26: loads 0" } else { "8: abandons 0 for wants_home" },
-  ]
+  pay: Price = each(2_589.03, 2_589.04)
+  var game = delayed_in_a(game_with([], van_away_for(157)))
+  _ = offer(edit game, b_to_c_soon(), pay)
+  _ = run_until(edit game, 10)
+  expect run_until(edit game, 15)
+    == [if pay == 2_589.04 { "15: loads 1" } else { "11: abandons 1 for wants_home" }]
 }
 
 test "a carrier that has fallen due home doesn't swap its load for the same one at less pay" {
-  var game = game_near_tours_end()
-  _ = offer(edit game, b_to_c(24), 5_000)
-  _ = run_until(edit game, 8)
-  expect offer(edit game, b_to_c(24), 4_900).asking == 5_150
-  expect run_until(edit game, 9) == ["9: refuses 1 for better_load"]
+  var game = delayed_in_a(game_with([], van_away_for(each(157, 160))))
+  _ = offer(edit game, b_to_c_soon(), 5_000)
+  _ = run_until(edit game, 11)
+  expect offer(edit game, b_to_c_soon(), 4_900).asking == 5_150
+  expect run_until(edit game, 12) == ["12: refuses 2 for better_load"]
+}
+
+// The van is 100 miles short of B when it gives up, so the 1,500 miles would cost it $1,650.
+test "a carrier that leaves a load for home keeps its next if the pay covers the miles" {
+  pay: Price = each(1_649.99, 5_000)
+  var game = delayed_in_a(game_with([], van_away_for(157)))
+  offer_with_gain(edit game, b_to_c_soon(), 0)
+  _ = run_until(edit game, 7)
+  _ = offer(edit game, Load { freight: dry_freight(stop(c), stop(b)), customer_pays: 6_000 }, pay)
+  expect run_until(edit game, 10) == ["8: accepts 2"]
+  expect run_until(edit game, 11)
+    == if pay == 5_000 {
+      ["11: abandons 1 for wants_home"]
+    } else {
+      ["11: abandons 1 for wants_home", "11: abandons 2 for earlier_load"]
+    }
 }
 
 test "a carrier that was already due home when it accepted keeps the load" {
