@@ -12,7 +12,7 @@ import ./src/problem { Problem }
 import ./src/rest { Duty }
 import ./src/roads { Atlas, Place }
 import ./src/scenario { Scenario }
-import ./src/truck { Stage, Trip, Truck, Verdict, latest_delivery }
+import ./src/truck { Free, Stage, Trip, Truck, Verdict, latest_delivery }
 import ./src/units { CarrierId, CityId, LoadId, Price, Usd }
 
 pub data Refusal { load: LoadId, carrier: CarrierId, reason: Reason }
@@ -282,7 +282,8 @@ export fn Simulation.truck(self, carrier: CarrierId) -> TruckView fails Problem 
 export fn Simulation.quote(self, load: LoadId, carrier: CarrierId) -> Verdict fails Problem {
   if not @status(load).needs_carrier() { fail :not_open(load) }
   @check_carrier(carrier)
-  @weigh(carrier, load, @board.load(load).freight)
+  free = @trucks[Int(carrier)].when_free(@highways, @hour)
+  @weigh(carrier, free, load, @board.load(load).freight)
 }
 
 // The length of the shortest route between two cities.
@@ -335,14 +336,16 @@ fn Simulation.answer_offers(edit self, edit report: Report) {
   for carrier in order { @answer(carrier, offers, edit report) }
 }
 
-// A trip that pays what its carrier asks, as its present load or as its next.
-type Candidate { trip: Trip, is_next: Bool, above_asking: Usd }
+// A trip that pays what its carrier asks. It's a next load if it has a `later_start`.
+type Candidate { trip: Trip, above_asking: Usd, later_start: Free? }
 
 // Has a carrier take the best load that pays enough, and refuse the trainee's other offers.
 fn Simulation.answer(edit self, carrier: CarrierId, offers: [Offer], edit report: Report) {
   claim report.keeps_up(@board, old report, old @board)
   claim @stands_as(old self)
 
+  // This takes as long as weighing an offer, so it's only worked out once.
+  free = if offers.is_empty() { none } else { @trucks[Int(carrier)].when_free(@highways, @hour) }
   var candidates = List<Candidate>()
   for offer in offers {
     invariant every candidate in candidates { @may_accept(carrier, candidate) }
@@ -350,19 +353,20 @@ fn Simulation.answer(edit self, carrier: CarrierId, offers: [Offer], edit report
     is_for_carrier = offer.to is none or offer.to == carrier
     if not is_for_carrier or @board.status(offer.load) != :offered(offer) { continue }
 
-    match @consider(carrier, @trip_for(offer, carrier)) {
+    match @consider(carrier, free, @trip_for(offer, carrier)) {
       :wants(candidate) => candidates.push(candidate)
       :refuses(reason) => @refuse(Refusal { load: offer.load, carrier, reason }, edit report)
     }
   }
 
-  if @draw_rival_trip(carrier) is some(trip) and @consider(carrier, trip) is :wants(candidate) {
+  if @draw_rival_trip(carrier) is some(trip)
+      and @consider(carrier, none, trip) is :wants(candidate) {
     candidates.push(candidate)
   }
 
   best = candidates.max_by(candidate => candidate.above_asking) else return
   for other in candidates {
-    if other.trip.booking is some(booking) and other != best {
+    if other.trip.booking is some(booking) and other.trip != best.trip {
       @refuse(Refusal { load: booking.load, carrier, reason: :better_load }, edit report)
     }
   }
@@ -405,23 +409,28 @@ fn Simulation.draw_rival_trip(edit self, carrier: CarrierId) -> Trip? {
   Trip { booking: none, pay: offer.pay, freight: offer.freight }
 }
 
-// `load` is none if the freight is another broker's.
-fn Simulation.weigh(self, carrier: CarrierId, load: LoadId?, freight: Freight) -> Verdict {
+// `load` and `free` are none if the freight is another broker's, which is never booked ahead.
+fn Simulation.weigh(
+  self,
+  carrier: CarrierId,
+  free: Free?,
+  load: LoadId?,
+  freight: Freight,
+) -> Verdict {
   claim (load is some(id) and @abandoned.has((id, carrier)))
     or result == @trucks[Int(carrier)].weigh(@highways, @hour, freight)
 
   if load is some(id) and @abandoned.has((id, carrier)) { return :refuses(:abandoned_before) }
-  truck = @trucks[Int(carrier)]
-  if load is not none and truck.weigh_ahead(@highways, @hour, freight) is some(quote) {
+  if free is some(later) and later.truck.weigh(@highways, later.hour, freight) is :asks(quote) {
     return :asks(quote)
   }
 
-  truck.weigh(@highways, @hour, freight)
+  @trucks[Int(carrier)].weigh(@highways, @hour, freight)
 }
 
 type Opinion = wants(Candidate) | refuses(Reason)
 
-fn Simulation.consider(self, carrier: CarrierId, trip: Trip) -> Opinion {
+fn Simulation.consider(self, carrier: CarrierId, free: Free?, trip: Trip) -> Opinion {
   claim if result is :wants(candidate) {
     wanted = candidate.trip
     wanted == Trip { ..trip, gain_when_accepted: wanted.gain_when_accepted }
@@ -434,7 +443,7 @@ fn Simulation.consider(self, carrier: CarrierId, trip: Trip) -> Opinion {
 
   // **Reasons.** A carrier that names a price says `low_pay` just when the pay is too low. Any
   // other pay that doesn't cover the miles is refused for the empty ones.
-  claim if @weigh(carrier, trip.booking?.load, trip.freight) is :asks(_) {
+  claim if @weigh(carrier, free, trip.booking?.load, trip.freight) is :asks(_) {
     @trucks.get(Int(carrier)) is some(truck)
       and (result == :refuses(:low_pay))
         == truck.finds_too_low(@highways, @hour, trip.freight, trip.pay)
@@ -444,14 +453,14 @@ fn Simulation.consider(self, carrier: CarrierId, trip: Trip) -> Opinion {
     result != :refuses(:low_pay)
   }
 
-  match @weigh(carrier, trip.booking?.load, trip.freight) {
+  match @weigh(carrier, free, trip.booking?.load, trip.freight) {
     :refuses(reason) => :refuses(reason)
     :asks(quote) => match quote.objection(trip.pay) {
       some(reason) => :refuses(reason)
       none => :wants(Candidate {
         trip: Trip { ..trip, gain_when_accepted: quote.gain(trip.pay) },
-        is_next: quote.starts_at > @hour,
         above_asking: trip.pay - quote.asking,
+        later_start: if quote.starts_at > @hour { free } else { none },
       })
     }
   }
@@ -482,12 +491,12 @@ fn Simulation.accept(edit self, carrier: CarrierId, candidate: Candidate, edit r
 
   // **Cause.** It really takes the load that it left any other for, and remembers how things stood.
   claim @trucks.get(Int(carrier)) is some(truck)
-    and (if candidate.is_next { truck.next } else { truck.trip })
+    and (if candidate.later_start is none { truck.trip } else { truck.next })
       == Trip { ..candidate.trip, hours_away_when_accepted: truck.hours_away }
 
   trip = candidate.trip
-  if candidate.is_next {
-    @trucks[Int(carrier)].book_ahead(@highways, @hour, trip)
+  if candidate.later_start is some(free) {
+    @trucks[Int(carrier)].book_ahead(@highways, free, trip)
   } else {
     @abandon(carrier, :better_load, proof_only(trip), edit report)
     @trucks[Int(carrier)].start(@highways, @hour, trip)

@@ -7,12 +7,12 @@ pub data Free { hour: Int, truck: Truck }
 
 pub fn Truck.is_free(self) -> Bool { @trip is none and not @is_on_home_time() }
 
-// It's none if the truck is free already. It leaves out any next load.
+// It's none if the truck is free already. It will still hold any next load.
 pub fn Truck.when_free(self, highways: Highways, now: Int) -> Free? {
   if @is_free() { return none }
 
   var run = DryRun { now, logbook: @logbook }
-  var truck = Truck { ..self, trip: none, next: none }
+  var truck = Truck { ..self, trip: none }
   if @trip is some(trip) {
     finish_on_paper(edit run, highways, @place, trip)
     truck.place = Place.in_city(trip.freight.delivery.city)
@@ -47,15 +47,7 @@ fn finish_on_paper(edit run: DryRun, highways: Highways, place: Place, trip: Tri
 
 pub fn Truck.next_booking(self) -> Booking? { (try @next).booking }
 
-// Returns what the carrier would ask for some freight as its next load, if it could be that.
-pub fn Truck.weigh_ahead(self, highways: Highways, now: Int, freight: Freight) -> Quote? {
-  if @next is not none { return none }
-  free = try @when_free(highways, now)
-  if free.truck.weigh(highways, free.hour, freight) is :asks(quote) { quote } else { none }
-}
-
-pub fn Truck.book_ahead(edit self, highways: Highways, now: Int, trip: Trip) {
-  free = @when_free(highways, now) else panic("a truck that's free doesn't book ahead")
+pub fn Truck.book_ahead(edit self, highways: Highways, free: Free, trip: Trip) {
   is_priced_as_due = free.truck.prices_as_due(highways, free.hour, trip.freight)
   @next = Trip { ..trip, hours_away_when_accepted: @hours_away, is_priced_as_due }
 }
