@@ -73,14 +73,13 @@ pub type Simulation {
   reasons: Map<LoadId, List<Reason?>> = Map(),
   abandoned: Set<(LoadId, CarrierId)> = Set(),
 }
-  // **One carrier.** A truck only has a load that the board has booked to it.
+  // **One carrier.** A truck only has loads that the board has booked to it, and each just once.
   claim every index, truck in @trucks {
-    if truck.trip is some(trip) and trip.booking is some(booking) {
-      booking.carrier == CarrierId(index)
-        and booking.pay == trip.pay
-        and @board.has(booking.load)
-        and @board.status(booking.load) == :booked(booking)
-        and trip.is_for(@board.load(booking.load))
+    if truck.trip is some(trip) { is_booked_to(@board, trip, CarrierId(index)) }
+  }
+  claim every index, truck in @trucks {
+    if truck.next is some(next) {
+      is_booked_to(@board, next, CarrierId(index)) and next.booking != truck.booking()
     }
   }
   // A booked load is never forgotten by its truck.
@@ -88,7 +87,7 @@ pub type Simulation {
     if status is :booked(booking) {
       booking.load == LoadId(index)
         and @trucks.get(Int(booking.carrier)) is some(truck)
-        and truck.booking() == booking
+        and (truck.booking() == booking or truck.next_booking() == booking)
     }
   }
   // **On time.** A truck is on course for both appointments, unless its pickup has a delay.
@@ -115,6 +114,16 @@ pub type Simulation {
   }
   // A call that's turned down changes nothing.
   claim every pub method except [advance] { succeeds or identical(self, old self) }
+
+// Whether a trip is just what the board has booked to a carrier, if it's the trainee's.
+spec fn is_booked_to(board: Board, trip: Trip, carrier: CarrierId) -> Bool {
+  booking = trip.booking else return true
+  booking.carrier == carrier
+    and booking.pay == trip.pay
+    and board.has(booking.load)
+    and board.status(booking.load) == :booked(booking)
+    and trip.is_for(board.load(booking.load))
+}
 
 // Starts a game at hour 0, with every truck empty and every driver rested.
 export fn Simulation.new(scenario: Scenario) -> Simulation fails Problem {
@@ -197,8 +206,8 @@ export fn Simulation.advance(edit self) -> Report {
   // **One carrier.**
   claim every one, truck in @trucks {
     every other, rival in @trucks {
-      if truck.booking() is some(a) and rival.booking() is some(b) and a.load == b.load {
-        one == other
+      every load: LoadId {
+        if truck.holds(load) and rival.holds(load) { one == other }
       }
     }
   }
@@ -355,7 +364,8 @@ fn Simulation.answer(edit self, carrier: CarrierId, offers: [Offer], edit report
 
     match @consider(carrier, free, @trip_for(offer, carrier)) {
       :wants(candidate) => candidates.push(candidate)
-      :refuses(reason) => @refuse(Refusal { load: offer.load, carrier, reason }, edit report)
+      :refuses(reason) =>
+        @refuse(Refusal { load: offer.load, carrier, reason }, proof_only(free), edit report)
     }
   }
 
@@ -367,23 +377,40 @@ fn Simulation.answer(edit self, carrier: CarrierId, offers: [Offer], edit report
   best = candidates.max_by(candidate => candidate.above_asking) else return
   for other in candidates {
     if other.trip.booking is some(booking) and other.trip != best.trip {
-      @refuse(Refusal { load: booking.load, carrier, reason: :better_load }, edit report)
+      @refuse(
+        Refusal { load: booking.load, carrier, reason: :better_load },
+        proof_only(free),
+        edit report,
+      )
     }
   }
 
   @accept(carrier, best, edit report)
 }
 
+// Whether a truck may take a trip now, or else book it as its next load.
+spec fn Candidate.suits(self, truck: Truck, highways: Highways, now: Int) -> Bool {
+  opaque
+
+  truck.next is none and match @later_start {
+    some(free) => @trip.booking is not none
+      and truck.foresees(highways, free)
+      and free.truck.may_accept(highways, free.hour, @trip.freight, @trip.pay)
+      and free.truck.gains_as_recorded(highways, free.hour, @trip)
+    none => truck.may_accept(highways, now, @trip.freight, @trip.pay)
+      and not truck.is_loaded()
+      and truck.gains_as_recorded(highways, now, @trip)
+      and truck.may_switch_for(highways, now, @trip.gain_when_accepted)
+  }
+}
+
 // Whether a carrier may take a trip, and the trip is just what any offer behind it says.
 spec fn Simulation.may_accept(self, carrier: CarrierId, candidate: Candidate) -> Bool {
   trip = candidate.trip
   truck = @trucks.get(Int(carrier)) else return false
-  truck.may_accept(@highways, @hour, trip.freight, trip.pay)
+  candidate.suits(truck, @highways, @hour)
     and trip.stage == :to_pickup
     and trip.hours_at_dock == 0
-    and not truck.is_loaded()
-    and truck.gains_as_recorded(@highways, @hour, trip)
-    and truck.may_switch_for(@highways, @hour, trip.gain_when_accepted)
     and if trip.booking is some(booking) {
       booking.carrier == carrier
         and booking.pay == trip.pay
@@ -417,8 +444,13 @@ fn Simulation.weigh(
   load: LoadId?,
   freight: Freight,
 ) -> Verdict {
+  proved require @starts_from(carrier, free, load)
+  spec start = @trucks[Int(carrier)].setting_out(@highways, @hour, free, freight)
+
+  // **Next load.** Freight that could be one gets just the answer that it would at the free hour.
   claim (load is some(id) and @abandoned.has((id, carrier)))
-    or result == @trucks[Int(carrier)].weigh(@highways, @hour, freight)
+    or result == start.truck.weigh(@highways, start.hour, freight)
+  claim if result is :asks(quote) { quote.starts_at == start.hour and quote.adds_up() }
 
   if load is some(id) and @abandoned.has((id, carrier)) { return :refuses(:abandoned_before) }
   if free is some(later) and later.truck.weigh(@highways, later.hour, freight) is :asks(quote) {
@@ -428,51 +460,76 @@ fn Simulation.weigh(
   @trucks[Int(carrier)].weigh(@highways, @hour, freight)
 }
 
+// Whether `free` is the carrier's free hour, if it has one and the load is the trainee's.
+spec fn Simulation.starts_from(self, carrier: CarrierId, free: Free?, load: LoadId?) -> Bool {
+  truck = @trucks.get(Int(carrier)) else return false
+  match free {
+    some(later) => load is not none and truck.foresees(@highways, later)
+    none => load is none or truck.is_free()
+  }
+}
+
 type Opinion = wants(Candidate) | refuses(Reason)
 
 fn Simulation.consider(self, carrier: CarrierId, free: Free?, trip: Trip) -> Opinion {
-  claim if result is :wants(candidate) {
-    wanted = candidate.trip
-    wanted == Trip { ..trip, gain_when_accepted: wanted.gain_when_accepted }
-      and @trucks.get(Int(carrier)) is some(truck)
-      and truck.may_accept(@highways, @hour, trip.freight, trip.pay)
-      and not truck.is_loaded()
-      and truck.gains_as_recorded(@highways, @hour, wanted)
-      and truck.may_switch_for(@highways, @hour, wanted.gain_when_accepted)
+  proved require @starts_from(carrier, free, trip.booking?.load)
+  spec start = @trucks[Int(carrier)].setting_out(@highways, @hour, free, trip.freight)
+  claim if result is :wants(wanted) {
+    wanted.trip == Trip { ..trip, gain_when_accepted: wanted.trip.gain_when_accepted }
+      and wanted.suits(@trucks[Int(carrier)], @highways, @hour)
   }
 
   // **Reasons.** A carrier that names a price says `low_pay` just when the pay is too low. Any
   // other pay that doesn't cover the miles is refused for the empty ones.
   claim if @weigh(carrier, free, trip.booking?.load, trip.freight) is :asks(_) {
-    @trucks.get(Int(carrier)) is some(truck)
-      and (result == :refuses(:low_pay))
-        == truck.finds_too_low(@highways, @hour, trip.freight, trip.pay)
-      and (truck.covers_costs(@highways, trip.freight, trip.pay)
+    (result == :refuses(:low_pay))
+        == start.truck.finds_too_low(@highways, start.hour, trip.freight, trip.pay)
+      and (start.truck.covers_costs(@highways, trip.freight, trip.pay)
         or result is :refuses(:low_pay | :empty_miles))
   } else {
     result != :refuses(:low_pay)
   }
 
-  match @weigh(carrier, free, trip.booking?.load, trip.freight) {
-    :refuses(reason) => :refuses(reason)
-    :asks(quote) => match quote.objection(trip.pay) {
-      some(reason) => :refuses(reason)
-      none => :wants(Candidate {
-        trip: Trip { ..trip, gain_when_accepted: quote.gain(trip.pay) },
-        above_asking: trip.pay - quote.asking,
-        later_start: if quote.starts_at > @hour { free } else { none },
-      })
-    }
+  quote = match @weigh(carrier, free, trip.booking?.load, trip.freight) {
+    :refuses(reason) => return :refuses(reason)
+    :asks(quote) => quote
   }
+
+  prove start.truck.is_at(@highways, start.hour)
+  prove start.truck.weigh(@highways, start.hour, trip.freight) == :asks(quote)
+  prove start.truck.finds_too_low(@highways, start.hour, trip.freight, trip.pay)
+    == (trip.pay < quote.haul + min(quote.reload, 0) + min(quote.home, 0)
+      or trip.pay < quote.loaded_cost)
+  prove quote.switching >= 0
+  if quote.objection(trip.pay) is some(reason) { return :refuses(reason) }
+
+  wanted = Trip { ..trip, gain_when_accepted: quote.gain(trip.pay) }
+  prove start.truck.may_accept(@highways, start.hour, trip.freight, trip.pay)
+  prove start.truck.gains_as_recorded(@highways, start.hour, wanted)
+  prove start.truck.may_switch_for(@highways, start.hour, wanted.gain_when_accepted)
+  later_start = if quote.starts_at > @hour { free } else { none }
+  :wants(Candidate { trip: wanted, above_asking: trip.pay - quote.asking, later_start })
 }
 
-fn Simulation.refuse(edit self, refusal: Refusal, edit report: Report) {
+spec fn Simulation.finds_too_low(
+  self,
+  carrier: CarrierId,
+  free: Free?,
+  freight: Freight,
+  pay: Usd,
+) -> Bool {
+  truck = @trucks.get(Int(carrier)) else return false
+  start = truck.setting_out(@highways, @hour, free, freight)
+  start.truck.finds_too_low(@highways, start.hour, freight, pay)
+}
+
+fn Simulation.refuse(edit self, refusal: Refusal, free: ProofOnly<Free?>, edit report: Report) {
   // **Reasons.** This is the only way for a refusal to be reported.
   proved require if refusal.reason == :low_pay {
     @board.statuses.get(Int(refusal.load)) is some(:offered(offer))
       and @board.loads.get(Int(refusal.load)) is some(load)
-      and @trucks.get(Int(refusal.carrier)) is some(truck)
-      and truck.finds_too_low(@highways, @hour, load.freight, offer.pay)
+      and @starts_from(refusal.carrier, free, refusal.load)
+      and @finds_too_low(refusal.carrier, free, load.freight, offer.pay)
   }
 
   claim report.keeps_up(@board, old report, old @board)
@@ -491,8 +548,8 @@ fn Simulation.accept(edit self, carrier: CarrierId, candidate: Candidate, edit r
 
   // **Cause.** It really takes the load that it left any other for, and remembers how things stood.
   claim @trucks.get(Int(carrier)) is some(truck)
-    and (if candidate.later_start is none { truck.trip } else { truck.next })
-      == Trip { ..candidate.trip, hours_away_when_accepted: truck.hours_away }
+    and (if candidate.later_start is none { truck.trip } else { truck.next }) is some(held)
+    and held.is_accepted_as(candidate.trip, truck.hours_away)
 
   trip = candidate.trip
   if candidate.later_start is some(free) {
@@ -552,6 +609,9 @@ fn Simulation.reconsider(edit self, edit report: Report) {
 
 // Returns whether the carrier abandoned its present load.
 fn Simulation.reconsider_present(edit self, carrier: CarrierId, edit report: Report) -> Bool {
+  claim report.keeps_up(@board, old report, old @board)
+  claim @stands_as(old self)
+
   reason = @trucks[Int(carrier)].second_thoughts(@highways, @hour) else return false
   @abandon(carrier, reason, proof_only(none), edit report)
   true
@@ -564,6 +624,9 @@ fn Simulation.reconsider_next(
   has_abandoned: Bool,
   edit report: Report,
 ) {
+  claim report.keeps_up(@board, old report, old @board)
+  claim @stands_as(old self)
+
   edit truck = @trucks[Int(carrier)]
   booking = truck.next_booking() else return
   if truck.must_give_back_next(@highways, @hour, has_abandoned) {
@@ -572,7 +635,7 @@ fn Simulation.reconsider_next(
     @abandoned.add((booking.load, carrier))
     report.abandonments.push(Abandonment { load: booking.load, carrier, reason: :earlier_load })
   } else if truck.is_free() {
-    truck.start_next()
+    truck.start_next(@highways)
     _ = @reconsider_present(carrier, edit report)
   }
 }

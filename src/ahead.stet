@@ -9,12 +9,15 @@ pub fn Truck.is_free(self) -> Bool { @trip is none and not @is_on_home_time() }
 
 // It's none if the truck is free already. It will still hold any next load.
 pub fn Truck.when_free(self, highways: Highways, now: Int) -> Free? {
+  proved require @is_at(highways, now)
+  claim if result is some(free) { @foresees(highways, free) } else { @is_free() }
+
   if @is_free() { return none }
 
   var run = DryRun { now, logbook: @logbook }
   var truck = Truck { ..self, trip: none }
   if @trip is some(trip) {
-    finish_on_paper(edit run, highways, @place, trip)
+    @finish_on_paper(edit run, highways, trip)
     truck.place = Place.in_city(trip.freight.delivery.city)
     truck.hours_away += run.now - now
     truck.hours_at_home = 0
@@ -31,12 +34,16 @@ pub fn Truck.when_free(self, highways: Highways, now: Int) -> Free? {
 }
 
 // Runs the rest of a trip as the carrier expects it to go. This must never read the trip's delays.
-fn finish_on_paper(edit run: DryRun, highways: Highways, place: Place, trip: Trip) {
+fn Truck.finish_on_paper(self, edit run: DryRun, highways: Highways, trip: Trip) {
+  proved require @is_at(highways, run.now) and @trip == trip and identical(run.logbook, @logbook)
+  claim run.logbook.hours == @log_when_empty(highways) and run.logbook.rules == @logbook.rules
+  claim run.now == run.logbook.hours.size and run.now > old run.now
+
   Freight { pickup, delivery, .. } = trip.freight
   match trip.stage {
-    :to_pickup => run.call_at(highways, place, pickup)
+    :to_pickup => run.call_at(highways, @place, pickup)
     :loading => run.finish_at_dock(pickup, trip.hours_at_dock)
-    :to_delivery => run.call_at(highways, place, delivery)
+    :to_delivery => run.call_at(highways, @place, delivery)
     :unloading => run.finish_at_dock(delivery, trip.hours_at_dock)
   }
 
@@ -47,13 +54,27 @@ fn finish_on_paper(edit run: DryRun, highways: Highways, place: Place, trip: Tri
 
 pub fn Truck.next_booking(self) -> Booking? { (try @next).booking }
 
+pub spec fn Truck.holds(self, load: LoadId) -> Bool {
+  @booking()?.load == load or @next_booking()?.load == load
+}
+
 pub fn Truck.book_ahead(edit self, highways: Highways, free: Free, trip: Trip) {
+  // **Fit, Reach** and **Cost,** as the truck expects to be when it's free.
+  proved require @foresees(highways, free)
+    and free.truck.may_accept(highways, free.hour, trip.freight, trip.pay)
+  proved require @next is none and trip.booking is not none
+  proved require trip.stage == :to_pickup and trip.hours_at_dock == 0
+  claim @next is some(next) and next.is_accepted_as(trip, @hours_away)
+
   is_priced_as_due = free.truck.prices_as_due(highways, free.hour, trip.freight)
   @next = Trip { ..trip, hours_away_when_accepted: @hours_away, is_priced_as_due }
 }
 
 // `has_abandoned` says whether the carrier has just abandoned its present load.
 pub fn Truck.must_give_back_next(self, highways: Highways, now: Int, has_abandoned: Bool) -> Bool {
+  proved require @is_at(highways, now)
+  claim if @next is some(next) and not result { @expects_to_keep(highways, next.freight) }
+
   next = @next else return false
   free = @when_free(highways, now) else Free { hour: now, truck: self }
   :asks(quote) = free.truck.price(highways, free.hour, next.freight) else return true
@@ -63,8 +84,16 @@ pub fn Truck.must_give_back_next(self, highways: Highways, now: Int, has_abandon
 pub fn Truck.give_back_next(edit self) { @next = none }
 
 // Makes the next load the present one.
-pub fn Truck.start_next(edit self) {
-  next = @next.take() else return
+pub fn Truck.start_next(edit self, highways: Highways) {
+  proved require @is_free() and @next is some(next) and @expects_to_keep(highways, next.freight)
+  claim old @next is some(next)
+    and @trip is some(trip)
+    and trip.is_accepted_as(next, min(next.hours_away_when_accepted, @hours_away))
+    and trip.is_priced_as_due == next.is_priced_as_due
+  claim @next is none and @is_on_course(highways)
+
+  next = @next.take() else panic("it holds a next load")
+  proof ends_in_time(self, highways, next)
 
   // A driver who was due when it accepted, but has since had its time off, can fall due anew.
   @trip = Trip { ..next, hours_away_when_accepted: min(next.hours_away_when_accepted, @hours_away) }

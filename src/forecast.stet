@@ -3,7 +3,7 @@
 import ./freight { Appointment, Freight }
 import ./rest { Duty, Logbook, is_legal, repeated }
 import ./roads { Atlas, Place }
-import ./timetable { after_driving, is_on_time, planned_delivery, stint_at_once }
+import ./timetable { after_call, after_driving, is_on_time, planned_delivery, stint_at_once }
 import ./units { CityId, MilesPerHour }
 
 // The roads, and how fast trucks cover them.
@@ -223,6 +223,12 @@ fn DryRun.visit(edit self, appointment: Appointment) {
 
 // Drives to an appointment and does its work, however late that is.
 pub fn DryRun.call_at(edit self, highways: Highways, from: Place, appointment: Appointment) {
+  proved require @now == @logbook.hours.size
+  proved require highways.atlas.has_place(from) and highways.atlas.has(appointment.city)
+  spec hours = highways.hours_from(from, appointment.city)
+  claim @logbook.hours == after_call(old @logbook.hours, @logbook.rules, hours, appointment)
+  claim @now == @logbook.hours.size and @logbook.rules == old @logbook.rules
+
   miles = highways.atlas.miles_from(from, appointment.city)
   if not @drive(highways.driving_hours(miles), Int.max_value()) { panic("no trip is that long") }
   @visit(appointment)

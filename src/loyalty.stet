@@ -34,6 +34,7 @@ pub spec fn Truck.may_abandon(
   trip = @trip else return true
   match reason {
     :better_load => instead is some(other)
+      and @next is none
       and @gains_as_recorded(highways, now, other)
       and @may_switch_for(highways, now, other.gain_when_accepted)
     :held_at_dock => trip.stage == :loading
@@ -67,7 +68,7 @@ spec fn Truck.values_at_most(self, highways: Highways, now: Int, trip: Trip, val
 }
 
 spec fn Truck.fell_due_during(self, trip: Trip) -> Bool {
-  trip.hours_away_when_accepted < @carrier.tour_hours <= @hours_away
+  trip.hours_away_when_accepted < @carrier.tour_hours <= @hours_away and not trip.is_priced_as_due
 }
 
 // Whether a charge is no more than the wish for home, as it will be when the trip ends, makes of

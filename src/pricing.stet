@@ -71,6 +71,16 @@ pub data Quote {
   starts_at: Int,
 }
 
+// Whether `asking` is made of the parts, of which only `reload` and `home` can be discounts.
+pub spec fn Quote.adds_up(self) -> Bool {
+  parts = @haul + @empty_run + @extra_rest + @waiting + @reload + @home
+  @asking == max(@running_cost, parts) + @switching
+    and @empty_run >= 0
+    and @extra_rest >= 0
+    and @waiting >= 0
+    and @loaded_cost <= @running_cost
+}
+
 // What a carrier expects if it turns a load down, and if it delivers it.
 pub data Outlook {
   here: LikelyLoad?,
@@ -187,6 +197,9 @@ pub fn Quote.gain(self, pay: Usd) -> Usd { pay - (@asking - @switching) }
 // extra.
 pub fn Quote.objection(self, pay: Usd) -> Reason? {
   claim (result is none) == (pay >= @asking)
+  claim if @adds_up() and @switching >= 0 {
+    (result == :low_pay) == (pay < @haul + min(@reload, 0) + min(@home, 0) or pay < @loaded_cost)
+  }
 
   if pay >= @asking { return none }
   if pay >= @asking - @switching { return :better_load }

@@ -3,7 +3,7 @@
 //
 // A log has an entry for each hour since the game began, so its size is the time.
 
-import ./freight { Freight }
+import ./freight { Appointment, Freight }
 import ./rest {
   Duty, Logbook, RestRules, hours_until_rested, longest_rest, may_drive, may_drive_on, repeated,
 }
@@ -25,6 +25,13 @@ pub spec fn after_driving(log: [Duty], rules: RestRules, hours: Int) -> [Duty] {
 pub spec fn until_docked(log: [Duty], rules: RestRules, hours: Int, opens: Int) -> [Duty] {
   arrived = after_driving(log, rules, hours)
   arrived + repeated(:off, opens - arrived.size)
+}
+
+// The log when that work ends, if the dock doesn't hold the truck up.
+pub spec fn after_call(log: [Duty], rules: RestRules, hours: Int, stop: Appointment) -> [Duty] {
+  claim result.size > log.size
+
+  until_docked(log, rules, hours, stop.opens) + repeated(:at_dock, stop.dock_hours)
 }
 
 // Whether the truck docks in time for both appointments, if no dock holds it up.

@@ -1,6 +1,6 @@
 // One carrier's truck: what it would ask for a load, and how it spends each hour.
 
-part ahead, course, loyalty, proofs/truck
+part ahead, course, expectation, loyalty, proofs/truck
 
 import ./board { Booking, Load }
 import ./carrier { Carrier }
@@ -12,8 +12,8 @@ import ./market { City, LikelyLoad, likely_loads }
 import ./pricing { Outlook, Quote, Reason, charge_for_being_due, is_due_by_loading, quote }
 import ./rest { Duty, Logbook, RestRules, may_drive, repeated }
 import ./roads { Place }
-import ./timetable { never_slower, slowest_run, until_docked }
-import ./units { CityId, Hours, Usd }
+import ./timetable { after_call, is_on_time, never_slower, slowest_run, until_docked }
+import ./units { CityId, Hours, LoadId, Usd }
 
 // The first two stages include any wait for the appointment to open.
 pub type Stage = to_pickup | to_delivery | loading | unloading
@@ -41,6 +41,17 @@ pub spec fn Trip.is_for(self, load: Load) -> Bool {
     and @delivery_delay == load.delivery_delay
 }
 
+// Whether this is the trip that was weighed, as it's recorded by a driver who's been away this
+// long.
+pub spec fn Trip.is_accepted_as(self, weighed: Trip, hours_away: Int) -> Bool {
+  @hours_away_when_accepted == hours_away
+    and self == Trip {
+      ..weighed,
+      hours_away_when_accepted: @hours_away_when_accepted,
+      is_priced_as_due: @is_priced_as_due,
+    }
+}
+
 // What a truck finished in an hour.
 pub type Progress = nothing | loaded | unloaded(Int)
 
@@ -61,6 +72,10 @@ pub type Truck {
   pub readonly hours_at_home: Int = 0,
 }
   claim @hours_away >= 0
+  // **Next load.** It's the trainee's, and nothing has yet been done about it.
+  claim if @next is some(next) {
+    next.booking is not none and next.stage == :to_pickup and next.hours_at_dock == 0
+  }
   // **Rest.** A truck only moves in an hour that's logged as driving.
   claim every pub method except [pass_hour] {
     @place == old @place and identical(@logbook, old @logbook)
@@ -69,6 +84,8 @@ pub type Truck {
   claim every pub method except [pass_hour] { @hours_away == old @hours_away }
   // **Time off.** Nor does anything else add to a wait at home.
   claim every pub method except [pass_hour] { @hours_at_home == old @hours_at_home }
+  // **Next load.** Nothing else books one or loses one.
+  claim every pub method except [book_ahead, give_back_next, start_next] { @next == old @next }
 
 pub fn Truck.new(carrier: Carrier, cities: [City], highways: Highways, rules: RestRules) -> Truck {
   Truck {
@@ -125,6 +142,14 @@ pub spec fn Truck.finds_too_low(
     or pay < @carrier.cost_per_mile * loaded_miles
 }
 
+// Whether a quote has the true cost of the miles, both loaded and in all.
+spec fn Truck.has_costed(self, highways: Highways, freight: Freight, quote: Quote) -> Bool {
+  empty_miles = highways.atlas.miles_from(@place, freight.pickup.city)
+  loaded_miles = highways.atlas.miles(freight.pickup.city, freight.delivery.city)
+  quote.loaded_cost == @carrier.cost_per_mile * loaded_miles
+    and quote.running_cost == @carrier.cost_per_mile * (empty_miles + loaded_miles)
+}
+
 pub spec fn Truck.may_accept(
   self,
   highways: Highways,
@@ -154,7 +179,12 @@ pub fn Truck.weigh(self, highways: Highways, now: Int, freight: Freight) -> Verd
   claim if result is :asks(quote) {
     @price(highways, now, freight) is :asks(plain)
       and quote.asking == plain.asking + quote.switching
+      and quote == Quote { ..plain, asking: quote.asking, switching: quote.switching }
+      and quote.adds_up()
+      and @has_costed(highways, freight, quote)
       and quote.switching >= 0
+      and (@trip is not none or quote.switching == 0)
+      and quote.starts_at == now
   }
 
   claim if result is :asks(quote) { @may_switch_for(highways, now, quote.switching) }
@@ -287,9 +317,9 @@ pub fn Truck.abandon(
 pub fn Truck.start(edit self, highways: Highways, now: Int, trip: Trip) {
   // **Fit, Reach** and **Cost.** This and `book_ahead` are the only ways for a truck to get a load.
   proved require @may_accept(highways, now, trip.freight, trip.pay)
-  proved require @trip is none
+  proved require @trip is none and @next is none
   proved require trip.stage == :to_pickup and trip.hours_at_dock == 0
-  claim @trip == Trip { ..trip, hours_away_when_accepted: @hours_away } and @is_on_course(highways)
+  claim @trip is some(held) and held.is_accepted_as(trip, @hours_away) and @is_on_course(highways)
 
   proof ends_in_time(self, highways, trip)
   is_priced_as_due = @prices_as_due(highways, now, trip.freight)
@@ -334,6 +364,7 @@ pub fn Truck.pass_hour(edit self, highways: Highways, now: Int) -> Progress {
       and trip.delivery_delay == before.delivery_delay
       and trip.gain_when_accepted == before.gain_when_accepted
       and trip.hours_away_when_accepted == before.hours_away_when_accepted
+      and trip.is_priced_as_due == before.is_priced_as_due
       and (trip.stage != :loading or trip.hours_at_dock == before.hours_at_dock + 1)
   }
 

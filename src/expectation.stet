@@ -1,0 +1,102 @@
+// What the claims say of a truck's free hour. Like the timetable, it reads the log hour by hour,
+// and shares no code with the trip that's made on paper.
+
+part of truck
+
+// The log when the trailer is empty, if no dock holds the truck any longer than it already has.
+spec fn Truck.log_when_empty(self, highways: Highways) -> [Duty] {
+  opaque
+
+  claim result.size >= @logbook.hours.size
+
+  Logbook { hours: log, rules, .. } = @logbook
+  trip = @trip else return log
+  if not highways.has_run(@place, trip.freight) { return log }
+
+  Freight { pickup, delivery, .. } = trip.freight
+  haul = highways.hours_from(Place.in_city(pickup.city), delivery.city)
+  match trip.stage {
+    :to_pickup => {
+      loaded = after_call(log, rules, highways.hours_from(@place, pickup.city), pickup)
+      after_call(loaded, rules, haul, delivery)
+    }
+    :loading => after_call(log + rest_of_visit(pickup, trip), rules, haul, delivery)
+    :to_delivery => after_call(log, rules, highways.hours_from(@place, delivery.city), delivery)
+    :unloading => log + rest_of_visit(delivery, trip)
+  }
+}
+
+spec fn rest_of_visit(appointment: Appointment, trip: Trip) -> [Duty] {
+  left = appointment.dock_hours - trip.hours_at_dock
+  repeated(:at_dock, if left > 0 { left } else { 1 })
+}
+
+spec fn Truck.place_when_free(self) -> Place {
+  if @trip is some(trip) { Place.in_city(trip.freight.delivery.city) } else { @place }
+}
+
+spec fn Truck.away_when_empty(self, highways: Highways) -> Int {
+  @hours_away + @log_when_empty(highways).size - @logbook.hours.size
+}
+
+spec fn Truck.expects_time_off(self, highways: Highways) -> Bool {
+  @place_when_free().is_in(@carrier.home) and @away_when_empty(highways) >= @carrier.tour_hours
+}
+
+spec fn Truck.log_when_free(self, highways: Highways) -> [Duty] {
+  if not @expects_time_off(highways) { return @log_when_empty(highways) }
+  taken = if @trip is none { @hours_at_home } else { 0 }
+  @log_when_empty(highways) + repeated(:off, @carrier.home_hours - taken)
+}
+
+// Whether the truck would keep both appointments, if it set out at its free hour, or now if it has
+// none.
+pub spec fn Truck.expects_to_keep(self, highways: Highways, freight: Freight) -> Bool {
+  opaque
+
+  claim if result { @logbook.hours.size <= freight.pickup.closes }
+
+  if not highways.has_run(@place_when_free(), freight) { return false }
+  empty_hours = highways.hours_from(@place_when_free(), freight.pickup.city)
+  loaded_hours = highways.hours_from(Place.in_city(freight.pickup.city), freight.delivery.city)
+  is_on_time(@log_when_free(highways), @logbook.rules, empty_hours, loaded_hours, freight)
+}
+
+// Whether `free` is just what the truck expects to be at its free hour.
+pub spec fn Truck.foresees(self, highways: Highways, free: Free) -> Bool {
+  opaque
+
+  claim if result {
+    every freight: Freight {
+      @expects_to_keep(highways, freight)
+        == would_be_on_time(highways, free.truck.place, free.truck.logbook, freight)
+    }
+  }
+
+  later = free.truck
+  not @is_free()
+    and later.is_free()
+    and later.is_at(highways, free.hour)
+    and free.hour > @logbook.hours.size
+    and later.place == @place_when_free()
+    and later.logbook.hours == @log_when_free(highways)
+    and later.hours_away
+      == (if @expects_time_off(highways) { 0 } else { @away_when_empty(highways) })
+    and later.logbook.rules == @logbook.rules
+    and later.carrier == @carrier
+    and later.next == @next
+    and identical(later.likely, @likely)
+}
+
+// The truck that weighs some freight, and when. That's at its free hour if it would be in time
+// then.
+pub spec fn Truck.setting_out(
+  self,
+  highways: Highways,
+  now: Int,
+  free: Free?,
+  freight: Freight,
+) -> Free {
+  if free is some(later) and @next is none and @expects_to_keep(highways, freight) { return later }
+  Free { hour: now, truck: self }
+}
