@@ -234,6 +234,10 @@ export fn Simulation.advance(edit self) -> Report {
     @board.loads.get(Int(id)) is some(load) and load.freight.pickup.closes < @hour
   }
 
+  // **Next load.** No report leaves one with a carrier that expects to be late for it, or with one
+  // that could have taken it up.
+  claim every truck in @trucks { truck.has_next_in_hand(@highways) }
+
   // **Rest.** Each truck logs one hour, and stays where it is unless that's an hour of driving. It
   // covers no more miles than the speed.
   claim @hour == old @hour + 1 and @trucks.size == old @trucks.size
@@ -598,19 +602,29 @@ fn Simulation.reconsider(edit self, edit report: Report) {
   claim @stands_as(old self)
     and report.pickups == old report.pickups
     and report.deliveries == old report.deliveries
+  claim every truck in @trucks { truck.has_next_in_hand(@highways) }
 
   for index in 0..@trucks.size {
     invariant @stands_as(old self)
+    invariant every done in 0..index { @trucks[done].has_next_in_hand(@highways) }
 
     has_abandoned = @reconsider_present(CarrierId(index), edit report)
     @reconsider_next(CarrierId(index), has_abandoned, edit report)
   }
 }
 
+spec fn Simulation.keeps_other_trucks_of(self, before: Simulation, carrier: CarrierId) -> Bool {
+  @trucks.size == before.trucks.size and every index, truck in @trucks {
+    index == Int(carrier) or identical(truck, before.trucks[index])
+  }
+}
+
 // Returns whether the carrier abandoned its present load.
 fn Simulation.reconsider_present(edit self, carrier: CarrierId, edit report: Report) -> Bool {
   claim report.keeps_up(@board, old report, old @board)
-  claim @stands_as(old self)
+  claim @stands_as(old self) and @keeps_other_trucks_of(old self, carrier)
+  claim result
+    == (old @trucks[Int(carrier)].trip is not none and @trucks[Int(carrier)].trip is none)
 
   reason = @trucks[Int(carrier)].second_thoughts(@highways, @hour) else return false
   @abandon(carrier, reason, proof_only(none), edit report)
@@ -624,13 +638,25 @@ fn Simulation.reconsider_next(
   has_abandoned: Bool,
   edit report: Report,
 ) {
+  proved require @trucks.get(Int(carrier)) is some(truck)
+    and (not has_abandoned or truck.trip is none)
   claim report.keeps_up(@board, old report, old @board)
-  claim @stands_as(old self)
+  claim @stands_as(old self) and @keeps_other_trucks_of(old self, carrier)
+  claim @trucks[Int(carrier)].has_next_in_hand(@highways)
+
+  // **Cause.** A next load that has fallen through is reported, with that reason.
+  spec before = old @trucks[Int(carrier)]
+  claim if before.has_lost_next(@highways, has_abandoned) {
+    before.next_booking() is some(booking)
+      and report.abandonments
+        == old report.abandonments
+          + [Abandonment { load: booking.load, carrier, reason: :earlier_load }]
+  }
 
   edit truck = @trucks[Int(carrier)]
   booking = truck.next_booking() else return
   if truck.must_give_back_next(@highways, @hour, has_abandoned) {
-    truck.give_back_next()
+    truck.give_back_next(@highways, has_abandoned)
     @board.reopen(booking.load)
     @abandoned.add((booking.load, carrier))
     report.abandonments.push(Abandonment { load: booking.load, carrier, reason: :earlier_load })

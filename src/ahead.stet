@@ -72,8 +72,8 @@ pub fn Truck.book_ahead(edit self, highways: Highways, free: Free, trip: Trip) {
 
 // `has_abandoned` says whether the carrier has just abandoned its present load.
 pub fn Truck.must_give_back_next(self, highways: Highways, now: Int, has_abandoned: Bool) -> Bool {
-  proved require @is_at(highways, now)
-  claim if @next is some(next) and not result { @expects_to_keep(highways, next.freight) }
+  proved require @is_at(highways, now) and (not has_abandoned or @trip is none)
+  claim result == @has_lost_next(highways, has_abandoned)
 
   next = @next else return false
   free = @when_free(highways, now) else Free { hour: now, truck: self }
@@ -81,7 +81,12 @@ pub fn Truck.must_give_back_next(self, highways: Highways, now: Int, has_abandon
   has_abandoned and next.pay < quote.running_cost
 }
 
-pub fn Truck.give_back_next(edit self) { @next = none }
+pub fn Truck.give_back_next(edit self, highways: Highways, has_abandoned: Bool) {
+  // **Cause.** This is the only way for a truck to lose a next load.
+  proved require @has_lost_next(highways, has_abandoned)
+
+  @next = none
+}
 
 // Makes the next load the present one.
 pub fn Truck.start_next(edit self, highways: Highways) {

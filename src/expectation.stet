@@ -100,3 +100,17 @@ pub spec fn Truck.setting_out(
   if free is some(later) and @next is none and @expects_to_keep(highways, freight) { return later }
   Free { hour: now, truck: self }
 }
+
+// Whether the truck's next load is out of reach, or else no longer covers the miles now that the
+// load before it has been abandoned.
+pub spec fn Truck.has_lost_next(self, highways: Highways, has_abandoned: Bool) -> Bool {
+  next = @next else return false
+  not @expects_to_keep(highways, next.freight)
+    or (has_abandoned and not @covers_costs(highways, next.freight, next.pay))
+}
+
+// Whether any next load is still expected to be on time, and is only waiting for the free hour.
+pub spec fn Truck.has_next_in_hand(self, highways: Highways) -> Bool {
+  next = @next else return true
+  @expects_to_keep(highways, next.freight) and not @is_free()
+}
