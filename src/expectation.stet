@@ -82,6 +82,8 @@ pub spec fn Truck.foresees(self, highways: Highways, free: Free) -> Bool {
     and later.logbook.hours == @log_when_free(highways)
     and later.hours_away
       == (if @expects_time_off(highways) { 0 } else { @away_when_empty(highways) })
+    and later.hours_at_home == (if @expects_time_off(highways) { @carrier.home_hours } else { 0 })
+    and later.last_duty == @last_duty
     and later.logbook.rules == @logbook.rules
     and later.carrier == @carrier
     and later.next == @next
@@ -114,3 +116,49 @@ pub spec fn Truck.has_next_in_hand(self, highways: Highways) -> Bool {
   next = @next else return true
   @expects_to_keep(highways, next.freight) and not @is_free()
 }
+
+// **No foresight.** Two trucks that differ only in the delays still to come give the same answer.
+pub proof fn answer_hides_delays(
+  one: Truck,
+  other: Truck,
+  highways: Highways,
+  now: Int,
+  freight: Freight,
+) {
+  require one.is_at(highways, now) and other.is_at(highways, now) and one.is_twin_of(other)
+  claim if one.weigh(highways, now, freight) returns a
+      and other.weigh(highways, now, freight) returns b {
+    a == b
+  }
+
+  prices_alike(one, other, highways, now, freight)
+  if one.trip is some(trip) { prices_alike(one, other, highways, now, trip.freight) }
+}
+
+// **No foresight.** They also have the same free hour, and expect to be just as alike then. So they
+// give the same answer for a next load too.
+pub proof fn free_hour_hides_delays(
+  one: Truck,
+  other: Truck,
+  highways: Highways,
+  a: Free,
+  b: Free,
+) {
+  require one.is_twin_of(other)
+  claim one.is_free() == other.is_free()
+  claim if one.foresees(highways, a) and other.foresees(highways, b) {
+    a.hour == b.hour and a.truck.is_twin_of(b.truck)
+  }
+
+  prove one.log_when_empty(highways) == other.log_when_empty(highways)
+}
+
+spec fn Truck.is_twin_of(self, other: Truck) -> Bool {
+  identical(@without_delays(), other.without_delays())
+}
+
+spec fn Truck.without_delays(self) -> Truck {
+  Truck { ..self, trip: @trip?.without_delays(), next: @next?.without_delays() }
+}
+
+spec fn Trip.without_delays(self) -> Trip { Trip { ..self, pickup_delay: 0, delivery_delay: 0 } }

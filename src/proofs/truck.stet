@@ -53,3 +53,18 @@ proof fn hour_on_road(
     goal.opens,
   ) == until_docked(log, rules, hours, goal.opens)
 }
+
+proof fn prices_alike(one: Truck, other: Truck, highways: Highways, now: Int, freight: Freight) {
+  require one.is_twin_of(other)
+  claim if one.price(highways, now, freight) returns a
+      and other.price(highways, now, freight) returns b {
+    a == b
+  }
+
+  prove identical(one.logbook, other.logbook)
+    and one.place == other.place
+    and one.carrier == other.carrier
+  prove if one.outlook(highways, freight) returns a and other.outlook(highways, freight) returns b {
+    a == b
+  }
+}
