@@ -66,6 +66,9 @@ pub fn Truck.book_ahead(edit self, highways: Highways, free: Free, trip: Trip) {
   proved require trip.stage == :to_pickup and trip.hours_at_dock == 0
   claim @next is some(next) and next.is_accepted_as(trip, @hours_away)
 
+  // **Home.**
+  claim @next?.is_priced_as_due == free.truck.would_load_when_due(highways, trip.freight)
+
   is_priced_as_due = free.truck.prices_as_due(highways, free.hour, trip.freight)
   @next = Trip { ..trip, hours_away_when_accepted: @hours_away, is_priced_as_due }
 }

@@ -3,7 +3,9 @@
 import ./freight { Appointment, Freight }
 import ./rest { Duty, Logbook, is_legal, repeated }
 import ./roads { Atlas, Place }
-import ./timetable { after_call, after_driving, is_on_time, planned_delivery, stint_at_once }
+import ./timetable {
+  after_call, after_driving, is_on_time, planned_delivery, stint_at_once, until_docked,
+}
 import ./units { CityId, MilesPerHour }
 
 // The roads, and how fast trucks cover them.
@@ -65,6 +67,7 @@ pub fn forecast(
     (result is :on_time(_)) == would_be_on_time(highways, place, logbook, freight)
       and if result is :on_time(schedule) {
         schedule.ends == now + planned_hours(highways, place, logbook, freight)
+          and schedule.starts_loading == planned_loading(highways, place, logbook, freight)
       }
   }
 
@@ -116,6 +119,19 @@ pub spec fn would_be_on_time(
   empty_hours = highways.hours_from(place, freight.pickup.city)
   loaded_hours = highways.hours_from(Place.in_city(freight.pickup.city), freight.delivery.city)
   is_on_time(logbook.hours, logbook.rules, empty_hours, loaded_hours, freight)
+}
+
+// The hour at which loading begins, for a truck that sets out now.
+pub spec fn planned_loading(
+  highways: Highways,
+  place: Place,
+  logbook: Logbook,
+  freight: Freight,
+) -> Int {
+  require highways.has_run(place, freight)
+
+  empty_hours = highways.hours_from(place, freight.pickup.city)
+  until_docked(logbook.hours, logbook.rules, empty_hours, freight.pickup.opens).size
 }
 
 // How long it takes from now until the trailer is empty again, if no dock holds the truck up.

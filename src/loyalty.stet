@@ -67,6 +67,13 @@ spec fn Truck.values_at_most(self, highways: Highways, now: Int, trip: Trip, val
         and @being_due_explains(highways, trip.freight, trip.gain_when_accepted - value)))
 }
 
+// Whether a driver who sets out now will be due home by the hour that loading begins.
+spec fn Truck.would_load_when_due(self, highways: Highways, freight: Freight) -> Bool {
+  if not highways.has_run(@place, freight) { return false }
+  until_loading = planned_loading(highways, @place, @logbook, freight) - @logbook.hours.size
+  @hours_away + until_loading >= @carrier.tour_hours
+}
+
 spec fn Truck.fell_due_during(self, trip: Trip) -> Bool {
   trip.hours_away_when_accepted < @carrier.tour_hours <= @hours_away and not trip.is_priced_as_due
 }

@@ -5,7 +5,8 @@ part ahead, course, expectation, loyalty, proofs/truck
 import ./board { Booking, Load }
 import ./carrier { Carrier }
 import ./forecast {
-  DryRun, Highways, Schedule, forecast, is_workable, planned_hours, would_be_on_time,
+  DryRun, Highways, Schedule, forecast, is_workable, planned_hours, planned_loading,
+  would_be_on_time,
 }
 import ./freight { Appointment, Freight, can_haul, fits }
 import ./market { City, LikelyLoad, likely_loads }
@@ -72,6 +73,8 @@ pub type Truck {
   pub readonly hours_at_home: Int = 0,
 }
   claim @hours_away >= 0
+  // **Time off.** A driver who's due always has some of it left to take.
+  claim @hours_away == 0 or @hours_at_home < @carrier.home_hours
   // **Next load.** It's the trainee's, and nothing has yet been done about it.
   claim if @next is some(next) {
     next.booking is not none and next.stage == :to_pickup and next.hours_at_dock == 0
@@ -317,9 +320,12 @@ pub fn Truck.abandon(
 pub fn Truck.start(edit self, highways: Highways, now: Int, trip: Trip) {
   // **Fit, Reach** and **Cost.** This and `book_ahead` are the only ways for a truck to get a load.
   proved require @may_accept(highways, now, trip.freight, trip.pay)
-  proved require @trip is none and @next is none
+  proved require @is_at(highways, now) and @trip is none and @next is none
   proved require trip.stage == :to_pickup and trip.hours_at_dock == 0
   claim @trip is some(held) and held.is_accepted_as(trip, @hours_away) and @is_on_course(highways)
+
+  // **Home.**
+  claim @trip?.is_priced_as_due == @would_load_when_due(highways, trip.freight)
 
   proof ends_in_time(self, highways, trip)
   is_priced_as_due = @prices_as_due(highways, now, trip.freight)
