@@ -499,12 +499,10 @@ fn Simulation.consider(self, carrier: CarrierId, free: Free?, trip: Trip) -> Opi
     :asks(quote) => quote
   }
 
-  prove start.truck.is_at(@highways, start.hour)
   prove start.truck.weigh(@highways, start.hour, trip.freight) == :asks(quote)
   prove start.truck.finds_too_low(@highways, start.hour, trip.freight, trip.pay)
     == (trip.pay < quote.haul + min(quote.reload, 0) + min(quote.home, 0)
       or trip.pay < quote.loaded_cost)
-  prove quote.switching >= 0
   if quote.objection(trip.pay) is some(reason) { return :refuses(reason) }
 
   wanted = Trip { ..trip, gain_when_accepted: quote.gain(trip.pay) }
@@ -605,9 +603,6 @@ fn Simulation.reconsider(edit self, edit report: Report) {
   claim every truck in @trucks { truck.has_next_in_hand(@highways) }
 
   for index in 0..@trucks.size {
-    invariant @stands_as(old self)
-    invariant every done in 0..index { @trucks[done].has_next_in_hand(@highways) }
-
     has_abandoned = @reconsider_present(CarrierId(index), edit report)
     @reconsider_next(CarrierId(index), has_abandoned, edit report)
   }

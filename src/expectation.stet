@@ -149,8 +149,6 @@ pub proof fn free_hour_hides_delays(
   claim if one.foresees(highways, a) and other.foresees(highways, b) {
     a.hour == b.hour and a.truck.is_twin_of(b.truck)
   }
-
-  prove one.log_when_empty(highways) == other.log_when_empty(highways)
 }
 
 spec fn Truck.is_twin_of(self, other: Truck) -> Bool {

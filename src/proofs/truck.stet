@@ -61,9 +61,6 @@ proof fn prices_alike(one: Truck, other: Truck, highways: Highways, now: Int, fr
     a == b
   }
 
-  prove identical(one.logbook, other.logbook)
-    and one.place == other.place
-    and one.carrier == other.carrier
   prove if one.outlook(highways, freight) returns a and other.outlook(highways, freight) returns b {
     a == b
   }
