@@ -42,8 +42,9 @@ fn paying_more_misses_fewer_loads_and_loses_fewer_trucks() -> Result<()> {
     Ok(())
 }
 
-#[test]
-fn booking_early_and_paying_well_keeps_the_truck() -> Result<()> {
+/// Books a load two days early with each of 40 seeds. Returns how many were delivered, and the seed
+/// and reason for each abandonment.
+fn book_early(pay: i64) -> Result<(usize, Vec<(i64, Reason)>)> {
     // Other brokers pay $1,900 for this lane.
     let (chicago, atlanta) = (CityId(0), CityId(5));
     let freight = Freight {
@@ -57,14 +58,22 @@ fn booking_early_and_paying_well_keeps_the_truck() -> Result<()> {
     for seed in 0..40 {
         let mut simulation = Simulation::new(&scenario(seed))?;
         let load = simulation.post(&Load::with_defaults(freight, dollars(6_000)))?;
-        simulation.offer(load, dollars(2_800), None)?;
+        simulation.offer(load, dollars(pay), None)?;
         for _ in 0..100 {
             let report = simulation.advance()?;
             delivered += report.deliveries.len();
-            reasons.extend(report.abandonments.iter().map(|gone| gone.reason));
+            reasons.extend(report.abandonments.iter().map(|gone| (seed, gone.reason)));
         }
     }
 
-    assert_eq!((delivered, reasons), (40, vec![]));
+    Ok((delivered, reasons))
+}
+
+#[test]
+fn booking_early_and_paying_well_keeps_the_truck() -> Result<()> {
+    // With seed 3 the driver will be due home by the pickup, and its price allows for that. This
+    // pay then gains it so little that another broker's load toward home wins the truck.
+    assert_eq!(book_early(2_800)?, (39, vec![(3, Reason::BetterLoad)]));
+    assert_eq!(book_early(3_600)?, (40, vec![]));
     Ok(())
 }
