@@ -49,7 +49,7 @@ fn main() -> Result<(), Box<dyn std::error::Error>> {
 | `offer`, `withdraw` | Offers a load to one carrier or to all, or takes the offer back. An offer stands, and is weighed again each hour. |
 | `advance` | Runs one hour, and reports what happened to the trainee's loads. |
 | `status`, `truck`, `books`, `miles`, `now` | Give a screen what it needs. |
-| `quote` | Shows what a carrier would ask for a load, part by part, for hints and debriefs. |
+| `quote` | Shows what a carrier would ask for a load, part by part, and when it would set out, for hints and debriefs. |
 
 ## How a carrier decides
 A city's *lanes* are the loads that other brokers offer there. Carriers really take those, and they
@@ -58,6 +58,7 @@ also tell a carrier what its next load is likely to clear per hour. It asks the 
 - the trip's hours, with rest and waiting, at that hourly figure or at its own minimum
 - how much worse the freight is where the load ends, or a discount if it's better
 - a charge for ending further from home, or a discount for ending nearer, which grows with time away.
+  A driver who's due home, or expects to be by the hour that loading begins, also charges for the detour.
 
 The reason for a refusal is `low_pay` if the pay is less than the quote's `haul` with its discounts
 taken off, or less than `loaded_cost`, the cost of the loaded miles. Other pay that's less than
@@ -69,19 +70,39 @@ carrier's next likely load, though its loads are still offered and weighed. That
 lane that clears the cost of its miles counts, however far away it is, and even if the carrier would
 refuse most of its loads.
 
-A load's *gain* is its pay less its price, and the carrier takes the load that gains it most. A load
-that it holds, the trainee's or another broker's, counts for its gain now or its gain when accepted,
-whichever is more. It abandons one for just three reasons:
+A carrier accepts at most one load an hour: the one whose pay is furthest above what it asks. A load's
+*gain* is its pay less its price. Its present load, the trainee's or another broker's, counts for its
+gain now or its gain when accepted, whichever is more. It abandons that load for just three reasons:
 - `better_load`: before loading begins, another load beats that figure by its `loyalty`. A quote's
   `switching` is the figure plus the loyalty, and is added to what it asks for any other load. A tie
   never wins, so a loyalty of 0 counts here as a cent.
-- `wants_home`: it has fallen due home since accepting. What being due adds to the charge for home
+- `wants_home`: it has fallen due home since accepting, and hadn't priced the load for that, which
+  only happens to a load that was booked ahead. What being due adds to the charge for home
   then comes off the gain when accepted, and is already in the gain now, so it's charged once. It
   leaves, before loading begins, if the load then counts for worse than none by more than its `loyalty`.
 - `held_at_dock`: the pickup holds it for longer than its `patience`.
 
 A driver drives whenever the rules allow it, and doesn't plan a later start or an early rest. So a
 carrier can say `needs_rest`, and then accept the same offer in a later hour and deliver on time.
+
+## Booking ahead
+Besides its present load, a carrier may hold one *next load*, which is always the trainee's. It's
+offered, booked and reported like any other.
+
+A carrier that has a load, or is on home time, has a *free hour*: when it expects to be empty, or if it
+would then be at home and due, when its time off ends. It foresees no dock delay. Once a dock's planned
+hours are up, it expects one more hour there. `truck` shows `next_load`, `free_at` and `free_in`.
+
+- **Weighing.** If it could keep an offer's appointments by starting at its free hour, it weighs the
+  offer only as its next load. It answers just as it would then, empty, with the place, rest clocks
+  and hours away that it expects. The quote's `starts_at` is the free hour, and its `switching` is 0.
+  Otherwise it says `busy` or `home_time`, or weighs a switch that starts now.
+- **Holding.** With a next load, it's `busy` to all other freight that fits, and trades neither load.
+  That neither shortens its time off nor counts as time away. The next load becomes the present one as
+  soon as the carrier is empty and not on home time, and the rules above apply from that hour's report.
+- **Falling through.** In the first hour that it no longer expects to keep the next load's
+  appointments, it abandons that load for `earlier_load`, so the trainee can cover it again. It also
+  does so if it abandons its present load, and the next one's pay doesn't cover the miles from there.
 
 NOTES.md has the smaller rules.
 
@@ -92,9 +113,10 @@ are those of the rules in NOTES.md.
 **Accepting a load**
 - A carrier only accepts freight that fits its trailer's kind and weight (1).
 - It only accepts a load if it will keep both appointments, driving whenever the rest rules allow,
-  supposing that the pickup doesn't hold it up (2). It names a price for all such freight that fits,
-  unless it's busy, is at home and due there, or has abandoned that load before.
-- It never accepts less than it costs to run the route's miles, empty and loaded (7).
+  supposing that no dock holds it up (2). It names a price for all freight that fits and that it could
+  set out for now, unless it's busy, is at home and due there, or has abandoned that load before.
+- It never accepts less than it costs to run the route's miles, empty and loaded. For a next load,
+  they're counted from where it will be free (7).
 - A carrier that names a price says `low_pay` just when the pay is less than the haul with its
   discounts taken off, or less than the cost of the loaded miles. No other refusal is reported as
   `low_pay` (12). To any other pay that doesn't cover all the miles, it says `empty_miles`.
@@ -110,13 +132,28 @@ are those of the rules in NOTES.md.
 - A truck loads and unloads in the right city, and never before the appointment opens. It's never
   late for a pickup, and only late for a delivery if that load's pickup had a delay (2). The hours
   late are counted from when it docked.
-- Every hour counts as time away, unless the truck spends it at home with no load. The count starts
-  again when, and only when, the driver has spent its `home_hours` in a row that way, due or not (11).
+- Every hour counts as time away, unless the truck spends it at home with no present load. The count
+  starts again when, and only when, the driver has spent its `home_hours` in a row that way, due or
+  not (11).
 
-**Abandoning a load**
-- A carrier only abandons a load to take another, because the pickup's delay has outlasted its
+**Booking ahead**
+- A carrier only books ahead a load that it expects to pick up and deliver in time, after its present
+  load, its rest and any time off (2). Unless it holds a next load or has abandoned this one before,
+  it answers every such offer of the trainee's as the empty truck that it then expects to be.
+- It holds at most one next load, which is the trainee's. While it does, it accepts nothing else, and
+  leaves neither load for a better one (14).
+- After every hour, each next load is still expected to be on time, and its carrier isn't yet free
+  for it. One is given back, for `earlier_load`, just when it's out of reach, or the carrier has just
+  abandoned its present load and the pay doesn't cover the miles from where it stands (15).
+- Two trucks that differ only in the dock delays still to come have the same free hour, and give the
+  same price or refusal for any freight, now or as a next load (16).
+
+**Abandoning the present load**
+- A carrier only abandons it to take another, because the pickup's delay has outlasted its
   patience, or because it has fallen due home since accepting. The reason given says which (8).
   Freight that's on board only comes off by being delivered.
+- In these rules, falling due doesn't count if the driver expected, when it accepted, to be due by the
+  hour that loading begins.
 - The gain that it remembers for a load is the pay less its price in the hour that it accepted.
 - It only leaves a load for one that beats both the first one's gain now and its gain when accepted
   by its loyalty (9). If it has fallen due home since, a charge for that comes off the gain when
@@ -142,10 +179,12 @@ are those of the rules in NOTES.md.
 ## Where the proofs stop
 - The rules about gains and `low_pay` take the carrier's own price, and its parts, as given. That it
   covers the miles is proved. The rest of it is only tested, as are a likely load's profit and hours,
-  and the choice of the best one.
-- They say when a carrier may accept or abandon a load. That it does when it should, and takes the
-  best one, is only tested. So is the exact charge for being due home, which is only proved not to be
-  too large.
+  the choice of the best one, and that a driver who expects to be due charges for it.
+- They say when a carrier may accept a load or abandon its present one. That it does when it should,
+  and takes just the best one each hour, is only tested. So is the exact charge for being due home,
+  which is only proved not to be too large, and that only a load booked ahead is left for home.
+- That a truck with no more delays is free at just the hour that it expects, with just those clocks
+  and hours away, is only tested.
 - Where an empty truck goes is only tested. So is that a driver who's due stays at home, and that only
   such a driver refuses offers for `home_time`.
 - The claims are about the library's own state. That `truck`, `status`, `books`, `miles` and `quote`

@@ -27,7 +27,8 @@ pub data Trip {
   freight: Freight,
   pickup_delay: Hours = 0,
   delivery_delay: Hours = 0,
-  // These three are filled in as the carrier weighs the offer and starts the trip, and then stay.
+  // These three are filled in as the carrier weighs the offer and accepts it. They then stay,
+  // except that time off before a next load clears its `hours_away_when_accepted`.
   gain_when_accepted: Usd = 0,
   hours_away_when_accepted: Int = 0,
   is_priced_as_due: Bool = false,
