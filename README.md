@@ -77,9 +77,9 @@ gain now or its gain when accepted, whichever is more. It abandons that load for
   `switching` is the figure plus the loyalty, and is added to what it asks for any other load. A tie
   never wins, so a loyalty of 0 counts here as a cent.
 - `wants_home`: it has fallen due home since accepting, and hadn't priced the load for that, which
-  only happens to a load that was booked ahead. What being due adds to the charge for home
-  then comes off the gain when accepted, and is already in the gain now, so it's charged once. It
-  leaves, before loading begins, if the load then counts for worse than none by more than its `loyalty`.
+  only happens to a load that was booked ahead. What being due adds to the charge for home then
+  comes off the gain when accepted, and is already in the gain now, so it's charged once. It leaves,
+  before loading begins, if the load then counts for worse than none by more than its `loyalty`.
 - `held_at_dock`: the pickup holds it for longer than its `patience`.
 
 A driver drives whenever the rules allow it, and doesn't plan a later start or an early rest. So a

@@ -49,8 +49,7 @@ spec fn Truck.log_when_free(self, highways: Highways) -> [Duty] {
   @log_when_empty(highways) + repeated(:off, @carrier.home_hours - taken)
 }
 
-// Whether the truck would keep both appointments, if it set out at its free hour, or now if it has
-// none.
+// Whether the truck would keep both appointments, if it set out as soon as it's free.
 pub spec fn Truck.expects_to_keep(self, highways: Highways, freight: Freight) -> Bool {
   opaque
 
@@ -90,8 +89,7 @@ pub spec fn Truck.foresees(self, highways: Highways, free: Free) -> Bool {
     and identical(later.likely, @likely)
 }
 
-// The truck that weighs some freight, and when. That's at its free hour if it would be in time
-// then.
+// The truck that weighs some freight, and when: at its free hour, if that would be in time.
 pub spec fn Truck.setting_out(
   self,
   highways: Highways,

@@ -43,8 +43,7 @@ pub spec fn Trip.is_for(self, load: Load) -> Bool {
     and @delivery_delay == load.delivery_delay
 }
 
-// Whether this is the trip that was weighed, as it's recorded by a driver who's been away this
-// long.
+// Whether this is the trip that was weighed, as accepted by a driver who's been away this long.
 pub spec fn Trip.is_accepted_as(self, weighed: Trip, hours_away: Int) -> Bool {
   @hours_away_when_accepted == hours_away
     and self == Trip {

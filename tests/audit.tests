@@ -317,8 +317,7 @@ fn Auditor.has_cause(self, gone: Abandonment, report: Report, earlier: Simulatio
   }
 }
 
-// Whether the carrier has just abandoned another load, or been at the dock with one that has a
-// delay.
+// Whether the carrier has just abandoned another load, or is at a dock with one that has a delay.
 fn Auditor.has_had_setback(self, gone: Abandonment, report: Report, earlier: Simulation) -> Bool {
   present = earlier.truck(gone.carrier).load else return false
   if present == gone.load { return false }
