@@ -1,10 +1,12 @@
 # Notes
 
 ## Open questions about the spec
-1. A driver who's due, and has a load toward home, books a next load for after its time off. It then
-   abandons the first load away from home, and so loses that time off. Should it be able to abandon
-   the next one for `wants_home`? That load wasn't priced for a driver who's due, but the driver
-   hasn't fallen due since accepting it (rule 8). For now it keeps the load.
+1. What should happen when a postponement would make the load's own carrier late? A wait that's too
+   short for a rest uses up the shift, so one more hour at the pickup can cost ten on the road. The
+   ticket says that the booking keeps its carrier, but rule 2 forbids the lateness, rule 8 forbids
+   abandoning a present load for it, and rule 15 would take a next load from its carrier. For now the
+   postponement is turned down, as `would_be_late` (rule 20). Should the carrier give the load back
+   instead, for a new reason?
 
 ## Rules that must always hold
 1. A carrier never accepts a load that doesn't fit its trailer.
@@ -38,6 +40,11 @@
     also given back if the carrier abandons its present load, and the pay doesn't cover the miles from
     where it stands. Nothing else loses it.
 16. No price, answer or free hour reveals a dock delay that hasn't yet happened.
+17. Postponing never changes a customer's price, a carrier's agreed pay, or another load's appointments.
+    A postponed booking keeps its carrier and its gain when accepted.
+18. No freight is loaded or unloaded before its appointment opens, as last postponed.
+19. A postponement that's turned down changes nothing.
+20. A postponement never puts the postponed load out of its carrier's reach. One that would is turned down.
 
 ## Other rules that a player would notice
 - Time is in whole hours, and a part of an hour of driving counts as a whole one.
@@ -49,6 +56,12 @@
   carrier that abandons one gets nothing.
 - A reefer can haul dry freight. No other trailer stands in for another.
 - A truck's free hour is for its present load or time off, and leaves out any next load.
+- A driver who was due when it booked its next load, and loses its time off by abandoning its load
+  home, can't then leave the next one for `wants_home`.
+- A postponement with several problems gets the first of `unknown_load`, `too_late`, `past_last_hour`
+  and `would_be_late`.
+- A next load that's already out of reach, because the load before it has just been postponed, is never
+  turned down as `would_be_late`. It's given back if it's still out of reach after the next hour.
 - Of two offers that are as far above its asking prices, a carrier takes the load that was posted
   first, and the trainee's before another broker's.
 - When several carriers want a load, chance decides which gets it.

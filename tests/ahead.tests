@@ -265,7 +265,6 @@ test "a delay that brings on time off costs a next load that was to come before 
     == ["2: accepts 1", "2: loads 0", "7: abandons 1 for earlier_load", "10: delivers 0, 0 late"]
 }
 
-// This is the open question in NOTES.md.
 test "a driver who was due when it booked ahead keeps the load, though it never gets its time off" {
   var game = new_game(berea, 168)
   offer(edit game, Load { ..load_for(stop(berea), stop(akron)), pickup_delay: 9 }, 500)
