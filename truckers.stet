@@ -13,7 +13,7 @@ import ./src/rest { Duty }
 import ./src/roads { Atlas, Place }
 import ./src/scenario { Scenario }
 import ./src/truck { Free, Stage, Trip, Truck, Verdict, latest_delivery }
-import ./src/units { CarrierId, CityId, LoadId, Price, Usd }
+import ./src/units { CarrierId, CityId, LoadId, Period, Price, Usd }
 
 pub data Refusal { load: LoadId, carrier: CarrierId, reason: Reason }
 
@@ -197,6 +197,18 @@ export fn Simulation.withdraw(edit self, load: LoadId) fails Problem {
 
   if not @status(load).needs_carrier() { fail :not_open(load) }
   @board.reopen(load)
+  _ = @reasons.swap_remove(load)
+}
+
+// Makes both of a load's appointments open and close some hours later. Any offer still stands, and
+// its refusals are reported afresh.
+export fn Simulation.postpone(edit self, load: LoadId, hours: Period) fails Problem {
+  status = @status(load)
+  if status is :booked(_) { fail :not_open(load) }
+  if not status.needs_carrier() { fail :too_late(load) }
+  freight = @board.load(load).freight.postponed(hours) else fail :past_last_hour
+
+  @board.reschedule(load, freight)
   _ = @reasons.swap_remove(load)
 }
 

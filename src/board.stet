@@ -103,6 +103,12 @@ pub fn Board.post(edit self, load: Load) -> LoadId {
   id
 }
 
+pub fn Board.reschedule(edit self, id: LoadId, freight: Freight) {
+  proved require @has(id) and @status(id) is :open | :offered(_) | :booked(_)
+
+  @loads[Int(id)].freight = freight
+}
+
 // The standing offers, with the oldest load first.
 pub fn Board.offers(self) -> List<Offer> {
   claim every status in @statuses {

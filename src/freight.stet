@@ -1,6 +1,6 @@
 // What a carrier is told about a load.
 
-import ./units { CityId, Hour, Period, Pounds }
+import ./units { CityId, Hour, Period, Pounds, last_hour }
 
 // A reefer is a refrigerated van.
 pub type Trailer = dry_van | reefer | flatbed
@@ -18,6 +18,16 @@ pub data Appointment {
 } where opens <= closes
 
 pub data Freight { needs: Trailer, pounds: Pounds, pickup: Appointment, delivery: Appointment }
+
+// It's none if an appointment would end after the last hour.
+pub fn Freight.postponed(self, hours: Period) -> Freight? {
+  Freight { ..self, pickup: try @pickup.postponed(hours), delivery: try @delivery.postponed(hours) }
+}
+
+fn Appointment.postponed(self, hours: Period) -> Appointment? {
+  if @closes + hours > last_hour { return none }
+  Appointment { ..self, opens: @opens + hours, closes: @closes + hours }
+}
 
 pub table can_haul(trailer: Trailer, needs: Trailer) -> Bool {
   :dry_van or :reefer | :dry_van => true

@@ -1,6 +1,6 @@
 // Why the library turns a call down.
 
-import ./units { CarrierId, CityId, LoadId, max_miles }
+import ./units { CarrierId, CityId, LoadId, last_hour, max_miles }
 
 // A mistake in a call, which then changes nothing.
 pub type Problem =
@@ -13,6 +13,10 @@ pub type Problem =
   | pickup_closed
   // The load is booked, delivered or missed.
   | not_open(LoadId)
+  // The load can't be postponed, because its loading has begun, or it's delivered or missed.
+  | too_late(LoadId)
+  // A postponed appointment would end after hour 1,000,000.
+  | past_last_hour
 
 Problem is Shown {
   fn text(self) -> Text {
@@ -24,6 +28,8 @@ Problem is Shown {
         "no route of at most {max_miles} miles joins cities {Int(from)} and {Int(to)}"
       :pickup_closed => "the pickup appointment is already over"
       :not_open(load) => "load {Int(load)} is already booked, delivered or missed"
+      :too_late(load) => "it's too late to postpone load {Int(load)}"
+      :past_last_hour => "an appointment would end after hour {last_hour}"
     }
   }
 }
