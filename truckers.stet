@@ -200,16 +200,29 @@ export fn Simulation.withdraw(edit self, load: LoadId) fails Problem {
   _ = @reasons.swap_remove(load)
 }
 
-// Makes both of a load's appointments open and close some hours later. Any offer still stands, and
-// its refusals are reported afresh.
+// Makes both of a load's appointments open and close some hours later, if loading hasn't begun. A
+// booking keeps its carrier and its pay. An offer still stands, and its refusals are reported
+// afresh.
 export fn Simulation.postpone(edit self, load: LoadId, hours: Period) fails Problem {
-  status = @status(load)
-  if status is :booked(_) { fail :not_open(load) }
-  if not status.needs_carrier() { fail :too_late(load) }
+  if not @awaits_loading(load) { fail :too_late(load) }
   freight = @board.load(load).freight.postponed(hours) else fail :past_last_hour
+
+  if @board.status(load) is :booked(booking) {
+    edit truck = @trucks[Int(booking.carrier)]
+    if truck.would_be_made_late(@highways, @hour, load, freight) { fail :would_be_late(load) }
+    truck.reschedule(load, freight)
+  }
 
   @board.reschedule(load, freight)
   _ = @reasons.swap_remove(load)
+}
+
+fn Simulation.awaits_loading(self, load: LoadId) -> Bool fails Problem {
+  match @status(load) {
+    :open | :offered(_) => true
+    :booked(booking) => not @trucks[Int(booking.carrier)].has_begun_loading(load)
+    :delivered(_) | :missed => false
+  }
 }
 
 // Runs one hour. The carriers answer the standing offers, then drive, work or rest, and then

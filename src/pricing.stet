@@ -41,7 +41,7 @@ pub type Reason =
   | held_at_dock
   // It once abandoned this load, and won't come back to it.
   | abandoned_before
-  // It gave back its next load, because the load before was delayed or abandoned.
+  // It gave back its next load, because the load before was delayed, postponed or abandoned.
   | earlier_load
 
 // The least that a carrier would take for a load, and the parts that it's made of.

@@ -17,6 +17,9 @@ pub type Problem =
   | too_late(LoadId)
   // A postponed appointment would end after hour 1,000,000.
   | past_last_hour
+  // The load's carrier would be late for the new appointments, because of where its rest would then
+  // fall. A shorter or a longer postponement may be granted.
+  | would_be_late(LoadId)
 
 Problem is Shown {
   fn text(self) -> Text {
@@ -30,6 +33,7 @@ Problem is Shown {
       :not_open(load) => "load {Int(load)} is already booked, delivered or missed"
       :too_late(load) => "it's too late to postpone load {Int(load)}"
       :past_last_hour => "an appointment would end after hour {last_hour}"
+      :would_be_late(load) => "load {Int(load)}'s carrier would be late for the new appointments"
     }
   }
 }

@@ -6,12 +6,13 @@ import /src/freight { Appointment, Rig }
 import /src/problem { Problem }
 import /src/samples { akron, berea, cairo, cities_with, dry_freight, sample_roads, stop }
 import /src/scenario { Scenario }
-import /src/units { CarrierId, Hours, LoadId, Period, Price }
+import /src/units { CarrierId, Hour, Hours, LoadId, Period, Price }
 import /truckers { Simulation }
 import ./news { run_until }
 
 const van = CarrierId(0)
 const first = LoadId(0)
+const second = LoadId(1)
 
 // The only carrier lives and starts in Akron, and has every setting at its default.
 fn new_game(hours_away: Hours = 0) -> Simulation {
@@ -104,4 +105,144 @@ test "a load that was never posted can't be postponed" {
   _ = game.post(load_for(stop(akron), stop(berea)))
   load = LoadId(each(7, 1, -1))
   expect problem_with(edit game, load, 1) == :unknown_load(load)
+}
+
+// It's hour 1, and the van has just accepted a load that it will start loading at hour 10.
+fn game_with_booking(pickup_delay: Hours = 0, delivery_closes: Hour = 40) -> Simulation {
+  var game = new_game()
+  load = load_for(stop(berea, 10, 14), stop(cairo, 10, delivery_closes))
+  offer(edit game, Load { ..load, late_fee_per_hour: 100, pickup_delay }, 1_200)
+  expect run_until(edit game, 1) == ["1: accepts 0"]
+  game
+}
+
+test "a postponed booking is hauled at the new times, for the same pay" {
+  var game = game_with_booking()
+  expect run_until(edit game, each(5, 10)) == [] and game.truck(van).free_at == 32
+  game.postpone(first, 24)
+  expect game.truck(van).free_at == 46
+  expect run_until(edit game, 60) == ["36: loads 0", "46: delivers 0, 0 late"]
+  expect game.books().margin == 1_800
+}
+
+test "it's too late to postpone a load once its loading has begun" {
+  var game = game_with_booking()
+  news = run_until(edit game, each(11, 20, 31, 40))
+  expect problem_with(edit game, first, 24) == :too_late(first)
+  expect news + run_until(edit game, 60) == ["12: loads 0", "32: delivers 0, 0 late"]
+}
+
+test "a postponed load keeps its dock delay, and its late fee counts from the new times" {
+  var game = game_with_booking(pickup_delay: 4, delivery_closes: 30)
+  game.postpone(first, 1)
+  expect run_until(edit game, 60) == ["17: loads 0", "37: delivers 0, 4 late"]
+  expect game.books().revenue == 2_600
+}
+
+test "a postponed booking still counts for its gain when accepted" {
+  var game = game_with_booking()
+  other = game.post(load_for(stop(berea, 10, 14), stop(akron, 10, 40)))
+  expect game.quote(other, van) is :asks(before) and before.switching == 356.67
+
+  // That was its gain now, which the wait wipes out. When it accepted, it asked $550 for the miles,
+  // $480 for 32 hours and $47.61 for home, and so gained $122.39. Its loyalty is $150.
+  game.postpone(first, 100)
+  expect game.quote(other, van) is :asks(after) and after.switching == 272.39
+}
+
+test "a driver who falls due during a postponement leaves, unless the load pays for that" {
+  pay: Price = each(1_356.36, 2_000)
+  var game = new_game(hours_away: 143)
+  offer(edit game, load_for(stop(berea, 24, 28), stop(cairo, 24, 60)), pay)
+  expect game.quote(first, van) is :asks(quote) and quote.asking == 1_356.36
+  expect run_until(edit game, 5) == ["1: accepts 0"]
+  game.postpone(first, 24)
+  expect run_until(edit game, 70)
+    == if pay == 2_000 {
+      ["50: loads 0", "60: delivers 0, 0 late"]
+    } else {
+      ["25: abandons 0 for wants_home", "53: misses 0"]
+    }
+}
+
+test "a postponement is turned down if the wait would use up the shift and make the carrier late" {
+  // The trip leaves 2 hours of the shift, and a wait of 10 hours is a rest.
+  hours: Period = each(1..=11)
+  var game = new_game()
+  offer(edit game, load_for(stop(berea, 2, 2), stop(cairo, 2, 12)), 1_200)
+  expect run_until(edit game, each(1, 2)) == ["1: accepts 0"]
+
+  is_granted = hours <= 2 or hours >= 10
+  expect problem_with(edit game, first, hours)
+    == if is_granted { none } else { :would_be_late(first) }
+  wait = if is_granted { hours } else { 0 }
+  expect run_until(edit game, 40) == ["{4 + wait}: loads 0", "{14 + wait}: delivers 0, 0 late"]
+}
+
+test "postponing a next load saves it from a delay on the load before" {
+  is_postponed = each(false, true)
+  var game = new_game()
+  offer(
+    edit game,
+    Load { ..load_for(stop(akron, 0, 4), stop(cairo, 0, 30)), delivery_delay: 10 },
+    1_000,
+  )
+  _ = run_until(edit game, 3)
+  offer(edit game, load_for(stop(cairo, 16, 20), stop(berea, 16, 60)), 739.77)
+  expect run_until(edit game, 19) == ["4: accepts 1"]
+  if is_postponed { game.postpone(second, 6) }
+  expect run_until(edit game, 60)
+    == if is_postponed {
+      ["25: delivers 0, 0 late", "27: loads 1", "47: delivers 1, 0 late"]
+    } else {
+      ["20: abandons 1 for earlier_load", "21: misses 1", "25: delivers 0, 0 late"]
+    }
+}
+
+// It's hour 2. The van will haul a load to Berea from hour 4 to 10, and has booked one straight
+// back.
+fn game_with_round_trip() -> Simulation {
+  var game = new_game()
+  offer(edit game, load_for(stop(akron, 4, 4), stop(berea, 4, 30)), 1_000)
+  _ = run_until(edit game, 1)
+  offer(edit game, load_for(stop(berea, 10, 10), stop(akron, 10, 14)), 1_000)
+  expect run_until(edit game, 2) == ["2: accepts 1"] and game.truck(van).next_load == second
+  game
+}
+
+test "a postponement that would put a next load out of its carrier's reach is turned down" {
+  // The two loads leave 4 hours of the shift.
+  hours: Period = each(1..=11)
+  var game = game_with_round_trip()
+  is_granted = hours <= 4 or hours >= 10
+  expect problem_with(edit game, second, hours)
+    == if is_granted { none } else { :would_be_late(second) }
+  wait = if is_granted { hours } else { 0 }
+  expect run_until(edit game, 10) == ["6: loads 0", "10: delivers 0, 0 late"]
+  expect run_until(edit game, 40) == ["{12 + wait}: loads 1", "{16 + wait}: delivers 1, 0 late"]
+}
+
+test "postponing the present load costs the next one, unless that's postponed enough too" {
+  var game = game_with_round_trip()
+  game.postpone(first, 24)
+  times = each(0, 1, 2)
+  for _ in 0..times { game.postpone(second, 12) }
+
+  if times == 2 {
+    expect run_until(edit game, 60)
+      == ["30: loads 0", "34: delivers 0, 0 late", "36: loads 1", "40: delivers 1, 0 late"]
+  } else {
+    expect run_until(edit game, 3) == ["3: abandons 1 for earlier_load"]
+    expect run_until(edit game, 60)
+      == ["{11 + times * 12}: misses 1", "30: loads 0", "34: delivers 0, 0 late"]
+  }
+}
+
+test "a postponement with several problems gets the first" {
+  var game = new_game()
+  offer(edit game, load_for(stop(berea, 2, 999_998), stop(cairo, 2, 12)), 1_200)
+  _ = run_until(edit game, 1)
+  expect problem_with(edit game, first, 3) == :past_last_hour
+  _ = run_until(edit game, 3)
+  expect problem_with(edit game, first, 3) == :too_late(first)
 }
