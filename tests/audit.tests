@@ -5,11 +5,12 @@ import /src/carrier { Carrier }
 import /src/freight { Appointment, Freight, Rig, Trailer }
 import /src/market { City, Lane, LoadsPerWeek }
 import /src/pricing { Quote, Reason }
+import /src/problem { Problem }
 import /src/rest { Duty, RestRules }
 import /src/roads { Place, Road }
 import /src/samples { cities_with, dry_freight, sample_roads, stop }
 import /src/scenario { Scenario }
-import /src/units { CarrierId, CityId, LoadId, Miles, MilesPerHour, Price, Usd }
+import /src/units { CarrierId, CityId, LoadId, Miles, MilesPerHour, Period, Price, Usd }
 import /truckers { Abandonment, Report, Simulation }
 
 // Follows a game through its reports.
@@ -26,12 +27,14 @@ type Auditor {
   deals: Map<LoadId, Deal> = Map(),
   // The last reason that each carrier gave for refusing each standing offer.
   reasons: Map<(LoadId, CarrierId), Reason> = Map(),
+  // The loads that have been postponed since the last report.
+  just_postponed: Set<LoadId> = Set(),
   finished: Set<LoadId> = Set(),
   books: Books = Books { revenue: 0, carrier_pay: 0, margin: 0 },
 }
 
 // How things stood for a carrier when it accepted a load. `hours_away` is its fewest since then.
-data Deal { pay: Usd, quote: Quote, is_ahead: Bool, hours_away: Int }
+data Deal { pay: Usd, quote: Quote, is_ahead: Bool, hours_away: Int, is_postponed: Bool = false }
 
 fn Deal.gain(self) -> Usd { gain_from(@pay, @quote) }
 
@@ -89,6 +92,39 @@ fn Auditor.offer(edit self, load: LoadId, pay: Price, to: CarrierId?) {
   @reasons.retain((key, _) => key.0 != load)
 }
 
+fn Auditor.postpone(edit self, id: LoadId, hours: Period) {
+  mistake = @mistake_in_postponing(id, hours)
+  @game.postpone(id, hours) catch problem {
+    expect problem == (mistake else :would_be_late(id))
+    expect mistake is not none or @bookings.has(id)
+    return
+  }
+
+  expect mistake is none
+  edit freight = @loads[Int(id)].freight
+  freight.pickup = later_by(hours, freight.pickup)
+  freight.delivery = later_by(hours, freight.delivery)
+  @reasons.retain((key, _) => key.0 != id)
+  @just_postponed.add(id)
+  if @bookings.has(id) { @deals[id].is_postponed = true }
+}
+
+fn Auditor.mistake_in_postponing(self, id: LoadId, hours: Period) -> Problem? {
+  load = @loads.get(Int(id)) else return :unknown_load(id)
+  if @finished.has(id) { return :too_late(id) }
+  if @bookings.get(id) is some(booking) {
+    truck = @game.truck(booking.carrier)
+    if truck.next_load != id and truck.stage != :to_pickup { return :too_late(id) }
+  }
+
+  ends = max(load.freight.pickup.closes, load.freight.delivery.closes) + hours
+  if ends > 1_000_000 { :past_last_hour } else { none }
+}
+
+fn later_by(hours: Period, was: Appointment) -> Appointment {
+  Appointment { ..was, opens: was.opens + hours, closes: was.closes + hours }
+}
+
 fn Auditor.advance(edit self) {
   carriers = List.filled_by(@logs.size, index => CarrierId(index))
   earlier = copy @game
@@ -97,6 +133,7 @@ fn Auditor.advance(edit self) {
   @follow(report)
   @follow_deals(report, earlier)
   @follow_refusals(report, earlier)
+  @just_postponed = Set()
 
   for index, carrier in carriers {
     truck = @game.truck(carrier)
@@ -317,12 +354,14 @@ fn Auditor.has_cause(self, gone: Abandonment, report: Report, earlier: Simulatio
   }
 }
 
-// Whether the carrier has just abandoned another load, or is at a dock with one that has a delay.
+// Whether the carrier's other load has just been abandoned or postponed, or is at a dock and has a
+// delay.
 fn Auditor.has_had_setback(self, gone: Abandonment, report: Report, earlier: Simulation) -> Bool {
   present = earlier.truck(gone.carrier).load else return false
   if present == gone.load { return false }
   load = @loads[Int(present)]
   report.abandonments.any(each => each.load == present)
+    or @just_postponed.has(present)
     or (@game.truck(gone.carrier).duty == :at_dock and load.pickup_delay + load.delivery_delay > 0)
 }
 
@@ -355,10 +394,12 @@ fn Auditor.check_switching(self, booking: Booking) {
   }
 }
 
-// Only a load that was booked ahead can be loaded later than its price allowed for.
+// Only a load that was booked ahead or postponed can be loaded later than its price allowed for.
 fn Auditor.has_fallen_due(self, game: Simulation, load: LoadId, carrier: CarrierId) -> Bool {
   tour_hours = @scenario.carriers[Int(carrier)].tour_hours
-  @deals[load].is_ahead and @deals[load].hours_away < tour_hours <= game.truck(carrier).hours_away
+  deal = @deals[load]
+  (deal.is_ahead or deal.is_postponed)
+    and deal.hours_away < tour_hours <= game.truck(carrier).hours_away
 }
 
 fn quote_in(game: Simulation, load: LoadId, carrier: CarrierId) -> Quote {
@@ -395,7 +436,13 @@ type Limit = Int where 1 <= it <= 12
 type Town = Int where 0 <= it < 4
 
 data Haul { from: Town, to: Town, needs: Trailer, opens: Digit, slack: Digit, delay: Digit }
-type Step = post(Haul, Digit) | offer(Digit, Digit, Digit?) | withdraw(Digit) | wait(Limit)
+
+type Step =
+  | post(Haul, Digit)
+  | offer(Digit, Digit, Digit?)
+  | withdraw(Digit)
+  | postpone(Digit, Limit)
+  | wait(Limit)
 
 // A road's length, in tenths of an hour of driving, so that loads can be made at any speed.
 type Tenths = Int where 0 <= it <= 80
@@ -472,6 +519,7 @@ fn Auditor.take_step(edit self, step: Step) {
       to.map(n => CarrierId(n)),
     ) catch _ {}
     :withdraw(load) => @game.withdraw(LoadId(load)) catch _ {}
+    :postpone(load, hours) => @postpone(LoadId(load), hours)
     :wait(hours) => for _ in 0..hours { @advance() }
   }
 }
@@ -568,6 +616,57 @@ fn book_early(scenario: Scenario, offers: [EarlyOffer]) {
   auditor.finish()
 }
 
+// A load that's offered to the first carrier. It or the one before is then postponed.
+data Rush {
+  from: Town,
+  to: Town,
+  notice: Digit,
+  premium: Digit,
+  postpones_earlier: Bool,
+  hours: Limit,
+  then_wait: Digit,
+}
+
+test "the rules hold when bookings that have no time to spare are postponed" (
+  limits: [Limit; 7]?,
+  country: Country?,
+  seed: u8,
+  rushes: [Rush; 8],
+) {
+  var scenario = small_scenario(limits, country, seed)
+  scenario.carriers.truncate(1)
+  var auditor = Auditor.new(scenario)
+  for rush in rushes {
+    if tightest_load(auditor.game, rush) is some((load, quote)) {
+      id = auditor.post(load)
+      auditor.offer(id, Price(quote.asking + Usd(rush.premium * 40)), none)
+    }
+
+    auditor.advance()
+    auditor.postpone(
+      LoadId(auditor.loads.size - if rush.postpones_earlier { 2 } else { 1 }),
+      rush.hours,
+    )
+    for _ in 0..rush.then_wait { auditor.advance() }
+  }
+
+  auditor.finish()
+}
+
+// Has the appointments close as soon as the first carrier can manage, if that's within three days.
+fn tightest_load(game: Simulation, rush: Rush) -> (Load, Quote)? {
+  var trial = copy game
+  opens = game.now() + rush.notice * 2
+  for closes in opens..opens + 72 {
+    freight =
+      dry_freight(stop(CityId(rush.from), opens, closes), stop(CityId(rush.to), opens, closes))
+    load = Load { freight, customer_pays: 2_000 }
+    if trial.quote(trial.post(load), CarrierId(0)) is :asks(quote) { return (load, quote) }
+  }
+
+  none
+}
+
 test "the rules hold, and nothing overflows, for any numbers that the game can pass" (
   rules: RestRules,
   speed: MilesPerHour,
@@ -575,6 +674,7 @@ test "the rules hold, and nothing overflows, for any numbers that the game can p
   carriers: [Carrier; 2],
   lanes: [(Price, LoadsPerWeek); 2],
   loads: [(Load, Price); 3],
+  postponements: [Period; 3],
 ) {
   var cities = List<City>()
   for index, (pay, loads_per_week) in lanes {
@@ -604,6 +704,8 @@ test "the rules hold, and nothing overflows, for any numbers that the game can p
   }
 
   for _ in 0..12 { auditor.advance() }
+  for index, hours in postponements { auditor.postpone(LoadId(index), hours) }
+  for _ in 0..2 { auditor.advance() }
 }
 
 fn either(city: CityId) -> CityId { CityId(Int(city).floor_mod(2)) }
