@@ -92,7 +92,8 @@ pub type Simulation {
   }
   // **On time.** A truck is on course for both appointments, unless its pickup has a delay.
   claim every truck in @trucks { truck.is_at(@highways, @hour) }
-  // **Paid once.** No truck has a load past an hour that was fixed when the load was posted.
+  // **Paid once.** No truck has a load past an hour that was fixed when the load was posted, or
+  // last postponed.
   claim every truck in @trucks {
     if truck.trip is some(trip) {
       @hour < latest_delivery(trip, @highways, truck.logbook.rules)
@@ -104,14 +105,15 @@ pub type Simulation {
       delivery.hours_late == 0 or @board.loads[index].pickup_delay > 0
     }
   }
-  // **Reported.** A load stays as it was posted.
-  claim every method { (old @board.loads).is_prefix_of(@board.loads) }
+  // **Reported.** A load stays as it was posted, unless it's postponed.
+  claim every method except [postpone] { (old @board.loads).is_prefix_of(@board.loads) }
   // The map, the speed and the carriers are the scenario's for the whole game.
   claim every method { @keeps_scenario_of(old self) }
   // **Paid once** and **Rest.** Only `advance` pays anyone or moves a truck.
   claim every pub method except [advance] {
-    @board.books == old @board.books and identical(@trucks, old @trucks) and @hour == old @hour
+    @board.books == old @board.books and @hour == old @hour
   }
+  claim every pub method except [advance, postpone] { identical(@trucks, old @trucks) }
   // A call that's turned down changes nothing.
   claim every pub method except [advance] { succeeds or identical(self, old self) }
 
@@ -204,17 +206,48 @@ export fn Simulation.withdraw(edit self, load: LoadId) fails Problem {
 // booking keeps its carrier and its pay. An offer still stands, and its refusals are reported
 // afresh.
 export fn Simulation.postpone(edit self, load: LoadId, hours: Period) fails Problem {
+  claim succeeds == (old self).may_postpone(load, hours)
+
+  // **Postponing.** The load's times change, on the board and in its truck, and nothing else does.
+  claim @board.statuses == old @board.statuses and identical(@abandoned, old @abandoned)
+  claim if succeeds {
+    (was, freight) = ((old @board).load(load), @board.load(load).freight)
+    freight.is_later_by(hours, was.freight)
+      and @board.loads == (old @board.loads).with_item_at(Int(load), Load { ..was, freight })
+      and every index, truck in @trucks {
+        identical(truck, (old @trucks[index]).with_freight(load, freight))
+      }
+  }
+
+  // **Next load.** Its own postponement never makes one fall through.
+  claim every index, before in old @trucks {
+    if before.booking()?.load != load and before.has_next_in_hand(@highways) {
+      @trucks[index].has_next_in_hand(@highways)
+    }
+  }
+
   if not @awaits_loading(load) { fail :too_late(load) }
   freight = @board.load(load).freight.postponed(hours) else fail :past_last_hour
 
   if @board.status(load) is :booked(booking) {
     edit truck = @trucks[Int(booking.carrier)]
     if truck.would_be_made_late(@highways, @hour, load, freight) { fail :would_be_late(load) }
-    truck.reschedule(load, freight)
+    truck.reschedule(@highways, load, freight)
   }
 
   @board.reschedule(load, freight)
   _ = @reasons.swap_remove(load)
+}
+
+spec fn Simulation.may_postpone(self, load: LoadId, hours: Period) -> Bool {
+  if status_on(@board, load) is :delivered(_) | :missed { return false }
+  freight = @board.load(load).freight.postponed(hours) else return false
+  every truck in @trucks {
+    if truck.holds(load) {
+      (truck.next_booking()?.load == load or truck.trip?.stage == :to_pickup)
+        and not truck.loses_reach_of(@highways, load, freight)
+    }
+  }
 }
 
 fn Simulation.awaits_loading(self, load: LoadId) -> Bool fails Problem {

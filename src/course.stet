@@ -25,8 +25,8 @@ pub spec fn Truck.docks_for_delivery(self, highways: Highways, trip: Trip) -> In
   }
 }
 
-// The hour by which a load is sure to be unloaded, however tired its driver is. It depends on
-// nothing that changes during a game.
+// The hour by which a load is sure to be unloaded, however tired its driver is. Only a
+// postponement can change it.
 pub spec fn latest_delivery(trip: Trip, highways: Highways, rules: RestRules) -> Int {
   opaque
 

@@ -21,12 +21,28 @@ pub data Freight { needs: Trailer, pounds: Pounds, pickup: Appointment, delivery
 
 // It's none if an appointment would end after the last hour.
 pub fn Freight.postponed(self, hours: Period) -> Freight? {
+  claim (result is none) == (max(@pickup.closes, @delivery.closes) + hours > 1_000_000)
+  claim if result is some(later) { later.is_later_by(hours, self) }
+
   Freight { ..self, pickup: try @pickup.postponed(hours), delivery: try @delivery.postponed(hours) }
 }
 
 fn Appointment.postponed(self, hours: Period) -> Appointment? {
   if @closes + hours > last_hour { return none }
   Appointment { ..self, opens: @opens + hours, closes: @closes + hours }
+}
+
+// Whether both appointments open and close this many hours later, and nothing else differs.
+pub spec fn Freight.is_later_by(self, hours: Int, was: Freight) -> Bool {
+  self == Freight { ..was, pickup: @pickup, delivery: @delivery }
+    and @pickup.is_later_by(hours, was.pickup)
+    and @delivery.is_later_by(hours, was.delivery)
+}
+
+spec fn Appointment.is_later_by(self, hours: Int, was: Appointment) -> Bool {
+  self == Appointment { ..was, opens: @opens, closes: @closes }
+    and @opens == was.opens + hours
+    and @closes == was.closes + hours
 }
 
 pub table can_haul(trailer: Trailer, needs: Trailer) -> Bool {

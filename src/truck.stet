@@ -87,8 +87,10 @@ pub type Truck {
   claim every pub method except [pass_hour] { @hours_away == old @hours_away }
   // **Time off.** Nor does anything else add to a wait at home.
   claim every pub method except [pass_hour] { @hours_at_home == old @hours_at_home }
-  // **Next load.** Nothing else books one or loses one.
-  claim every pub method except [book_ahead, give_back_next, start_next] { @next == old @next }
+  // **Next load.** Nothing else books one, changes one or loses one.
+  claim every pub method except [book_ahead, give_back_next, reschedule, start_next] {
+    @next == old @next
+  }
 
 pub fn Truck.new(carrier: Carrier, cities: [City], highways: Highways, rules: RestRules) -> Truck {
   Truck {
