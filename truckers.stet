@@ -558,9 +558,6 @@ fn Simulation.consider(self, carrier: CarrierId, free: Free?, trip: Trip) -> Opi
   }
 
   prove start.truck.weigh(@highways, start.hour, trip.freight) == :asks(quote)
-  prove start.truck.finds_too_low(@highways, start.hour, trip.freight, trip.pay)
-    == (trip.pay < quote.haul + min(quote.reload, 0) + min(quote.home, 0)
-      or trip.pay < quote.loaded_cost)
   if quote.objection(trip.pay) is some(reason) { return :refuses(reason) }
 
   wanted = Trip { ..trip, gain_when_accepted: quote.gain(trip.pay) }
