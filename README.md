@@ -47,6 +47,7 @@ fn main() -> Result<(), Box<dyn std::error::Error>> {
 | `Simulation::new` | Starts a game. The same seed and the same calls always give the same game. |
 | `post` | Takes on a customer's load, with any dock delays that are to surprise its carrier. |
 | `offer`, `withdraw` | Offers a load to one carrier or to all, or takes the offer back. An offer stands, and is weighed again each hour. |
+| `postpone` | Moves both of a load's appointments later, if its loading hasn't begun. |
 | `advance` | Runs one hour, and reports what happened to the trainee's loads. |
 | `status`, `truck`, `books`, `miles`, `now` | Give a screen what it needs. |
 | `quote` | Shows what a carrier would ask for a load, part by part, and when it would set out, for hints and debriefs. |
@@ -77,9 +78,9 @@ gain now or its gain when accepted, whichever is more. It abandons that load for
   `switching` is the figure plus the loyalty, and is added to what it asks for any other load. A tie
   never wins, so a loyalty of 0 counts here as a cent.
 - `wants_home`: it has fallen due home since accepting, and hadn't priced the load for that, which
-  only happens to a load that was booked ahead. What being due adds to the charge for home then
-  comes off the gain when accepted, and is already in the gain now, so it's charged once. It leaves,
-  before loading begins, if the load then counts for worse than none by more than its `loyalty`.
+  only happens to a load that was booked ahead or postponed. What being due adds to the charge for
+  home then comes off the gain when accepted, and is already in the gain now, so it's charged once. It
+  leaves, before loading begins, if the load then counts for worse than none by more than its `loyalty`.
 - `held_at_dock`: the pickup holds it for longer than its `patience`.
 
 A driver drives whenever the rules allow it, and doesn't plan a later start or an early rest. So a
@@ -103,6 +104,31 @@ hours are up, it expects one more hour there. `truck` shows `next_load`, `free_a
 - **Falling through.** In the first hour that it no longer expects to keep the next load's
   appointments, it abandons that load for `earlier_load`, so the trainee can cover it again. It also
   does so if it abandons its present load, and the next one's pay doesn't cover the miles from there.
+
+## Postponing a load
+`game.postpone(load, hours)` makes both appointments open and close from 1 to 10,000 hours later. It's
+for a load that's open, offered or booked, next loads included, until its loading begins. The load
+keeps everything else, even its dock delays, and postponements add up. Quotes, free hours, lateness,
+late fees and the hour when it's missed all use the new times at once.
+
+- **An offer** still stands, and its refusals are reported afresh.
+- **A booking** keeps its carrier, its pay and its gain when accepted, so the wait earns nothing extra.
+  A driver who falls due during it may leave for `wants_home`, as above.
+- **A next load** doesn't move with the load before it. If that leaves it out of reach, the next report
+  gives it back for `earlier_load`, unless the trainee first postpones it far enough too.
+
+A postponement that's turned down changes nothing, and says why:
+
+| Problem | When |
+|-|-|
+| `unknown_load` | The load was never posted. |
+| `too_late` | Its loading has begun, or it's delivered or missed. One that was abandoned at the dock is open again. |
+| `past_last_hour` | An appointment would end after hour 1,000,000. |
+| `would_be_late` | Its carrier expects to keep the present appointments, but wouldn't keep the new ones. |
+
+The last can happen because a wait that's too short for a rest still uses up the shift. A driver with
+a tight delivery and 2 hours of its shift to spare can wait 2 hours, or rest for 10, but 3 to 9 would
+force a rest on the road. So a shorter or a longer postponement may be granted.
 
 NOTES.md has the smaller rules.
 
@@ -148,6 +174,15 @@ are those of the rules in NOTES.md.
 - Two trucks that differ only in the dock delays still to come have the same free hour, and give the
   same price or refusal for any freight, now or as a next load (16).
 
+**Postponing**
+- A postponement moves both appointments by just the hours given, on the board and for any carrier.
+  It changes nothing else about any load, offer, booking or truck, or the books (17). One that's turned
+  down changes nothing at all (19).
+- It's granted just when none of the four problems above applies. So it never puts the postponed load
+  out of its carrier's reach (20), and whether it's granted doesn't depend on delays still to come (16).
+- All the other rules here hold with the new times, so no freight is loaded or unloaded before its new
+  appointment opens (18).
+
 **Abandoning the present load**
 - A carrier only abandons it to take another, because the pickup's delay has outlasted its
   patience, or because it has fallen due home since accepting. The reason given says which (8).
@@ -167,7 +202,7 @@ are those of the rules in NOTES.md.
 - No two trucks ever have the same load, and a booked load is always with the truck that booked it (4).
 - Every load comes to an end, as long as the game keeps advancing. One with no carrier is missed once
   its pickup closes, and no sooner. A booked one is delivered or abandoned by an hour that's fixed
-  when it's posted.
+  when it's posted, or last postponed.
 - A delivered load is paid for exactly once, at the pay that was offered and accepted, and no other
   load is paid for (5). Its revenue is the posted price less any late fee, and never below zero. The
   books add up those deliveries, and the margin is their revenue less their carrier pay (6).
@@ -182,7 +217,8 @@ are those of the rules in NOTES.md.
   the choice of the best one, and that a driver who expects to be due charges for it.
 - They say when a carrier may accept a load or abandon its present one. That it does when it should,
   and takes just the best one each hour, is only tested. So is the exact charge for being due home,
-  which is only proved not to be too large, and that only a load booked ahead is left for home.
+  which is only proved not to be too large, and that only a load that's booked ahead or postponed is
+  left for home.
 - That a truck with no more delays is free at just the hour that it expects, with just those clocks
   and hours away, is only tested.
 - Where an empty truck goes is only tested. So is that a driver who's due stays at home, and that only
@@ -191,8 +227,8 @@ are those of the rules in NOTES.md.
   show it correctly is only tested.
 
 ## What else is only tested
-- That each refusal is reported, the other reasons for one, a carrier's memory of the loads that it
-  abandoned, and other brokers' offers.
+- That each refusal is reported, and afresh after a postponement, the other reasons for one, a carrier's
+  memory of the loads that it abandoned, and other brokers' offers.
 - Which scenarios `Simulation::new` turns down, and which mistake a turned-down call names.
 - That each call ends, and that none panics. Overflow and indexes are checked at run time, and so are
   the ranges of the numbers that the game passes. The panic for a truck that has fallen behind before
