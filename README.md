@@ -138,9 +138,9 @@ are those of the rules in NOTES.md.
 
 **Accepting a load**
 - A carrier only accepts freight that fits its trailer's kind and weight (1).
-- It only accepts a load if it will keep both appointments, driving whenever the rest rules allow,
-  supposing that no dock holds it up (2). It names a price for all freight that fits and that it could
-  set out for now, unless it's busy, is at home and due there, or has abandoned that load before.
+- It only accepts a load if it would keep both appointments, rest included, with no dock delay (2).
+- It names a price for all freight that fits, if setting out now and driving whenever the rules allow
+  would be in time, unless it's busy, is on home time, or has abandoned that load before.
 - It never accepts less than it costs to run the route's miles, empty and loaded. For a next load,
   they're counted from where it will be free (7).
 - A carrier that names a price says `low_pay` just when the pay is less than the haul with its
@@ -151,10 +151,9 @@ are those of the rules in NOTES.md.
 
 **On the road**
 - Routes are the shortest that the scenario's roads allow.
-- Each truck logs one duty each hour, and only moves in an hour that's logged as driving. No hour of
-  driving breaks any of the game's four limits, whatever delays came before, or brings a truck
-  nearer to any city by more than the game's speed (3). Every hour at a dock, delays included, is
-  logged as work.
+- No truck goes faster than the game's speed, or drives past its limits on driving, the shift, breaks
+  and the work cycle, whatever delays came before (3). Every hour in which it moves counts as driving,
+  and every hour at a dock, delays included, counts as work.
 - A truck loads and unloads in the right city, and never before the appointment opens. It's never
   late for a pickup, and only late for a delivery if that load's pickup had a delay (2). The hours
   late are counted from when it docked.
@@ -165,14 +164,16 @@ are those of the rules in NOTES.md.
 **Booking ahead**
 - A carrier only books ahead a load that it expects to pick up and deliver in time, after its present
   load, its rest and any time off (2). Unless it holds a next load or has abandoned this one before,
-  it answers every such offer of the trainee's as the empty truck that it then expects to be.
+  it prices every such offer of the trainee's as the empty truck that it then expects to be.
 - It holds at most one next load, which is the trainee's. While it does, it accepts nothing else, and
   leaves neither load for a better one (14).
 - After every hour, each next load is still expected to be on time, and its carrier isn't yet free
-  for it. One is given back, for `earlier_load`, just when it's out of reach, or the carrier has just
-  abandoned its present load and the pay doesn't cover the miles from where it stands (15).
-- Two trucks that differ only in the dock delays still to come have the same free hour, and give the
-  same price or refusal for any freight, now or as a next load (16).
+  for it. One that's out of reach is given back, for `earlier_load`. Any other is only given back if
+  the carrier has no present load, and the pay doesn't cover the miles from where it stands (15). That
+  this happens just when it has abandoned its present load is only tested.
+- A dock delay that's still to come never changes a truck's free hour, whether it names a price, or
+  what price it names, now or for a next load (16). That it doesn't sway which offers the carrier then
+  accepts is only tested.
 
 **Postponing**
 - A postponement moves both appointments by just the hours given, on the board and for any carrier.
@@ -187,16 +188,14 @@ are those of the rules in NOTES.md.
 - A carrier only abandons it to take another, because the pickup's delay has outlasted its
   patience, or because it has fallen due home since accepting. The reason given says which (8).
   Freight that's on board only comes off by being delivered.
-- In these rules, falling due doesn't count if the driver expected, when it accepted, to be due by the
-  hour that loading begins.
-- The gain that it remembers for a load is the pay less its price in the hour that it accepted.
-- It only leaves a load for one that beats both the first one's gain now and its gain when accepted
-  by its loyalty (9). If it has fallen due home since, a charge for that comes off the gain when
-  accepted. So the same freight never wins a truck for less than the pay plus the loyalty. Even with
-  no loyalty, the new load gains it strictly more than the first one now would (8).
-- It only leaves a load to go home if the gain now, and the gain when accepted less that charge, are
-  both losses of more than its loyalty. In both rules, the charge is at most the carrier's wish for
-  home on the miles that the trip adds to its way there, plus a cent for rounding.
+- A load counts for at least its gain now, and at least its gain when accepted, which is the pay less
+  the price that the carrier named then.
+- The one exception is that falling due home takes a charge off the gain when accepted. That's at
+  most the carrier's wish for home on the trip's detour, plus a cent for rounding. A driver who
+  expected to be due by the time of loading has priced that in, and doesn't count as falling due.
+- It only leaves a load for another whose gain beats what the first counts for by its loyalty, and
+  never for a tie (8, 9). So the same freight never wins a truck for less than the pay plus the loyalty.
+- It only leaves a load to go home if the load counts for a loss of more than its loyalty.
 
 **The board and the money**
 - No two trucks ever have the same load, and a booked load is always with the truck that booked it (4).
