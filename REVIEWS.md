@@ -43,3 +43,57 @@ otherwise, A to B is 100 miles, B to C is 400, and one default dry van lives and
 8. **A truck chases a lane that earns a cent,** which is the limit that README.md names. With one such lane
    on the map, 2,000 miles off, the truck sets out in the first hour, and then says `misses_pickup` to a
    load that's open until hour 24 in the city that it left.
+
+## 2027-01-07, a second look, mainly at prices
+**No bug was found.** The last review checked answers against the quotes, so this one checked the quotes.
+
+### What was tried
+All of it was through the demo, or a Rust caller that isn't committed.
+- 6,000 random games of 400 hours, beside an hour-by-hour model. They agreed on every part of 4.8 million
+  quotes, next loads included, on each refusal's reason and when it's repeated, on `driving_left`, and on
+  where empty trucks go. The model leaves out `switching`. It takes its formulas and rounding from the code
+  where README.md gives none, so it doesn't show that they're the right ones.
+- A twin of each game, with longer dock delays on its later loads, and each postponement made an hour at a
+  time. Reports and trucks were the same until a delay could have shown.
+- Chance. Five equal trucks shared 10,000 ties evenly, and lanes were offered at their weekly rates.
+- The same game on 16 threads at once, and one moved to a new thread each hour, all with the same reports.
+  Starting and dropping 9,000 games leaked no memory.
+- Scenarios that are empty, have an island or an unknown city, or span 25,000 and 25,001 miles. Odd text as
+  money, and the demo with good and bad arguments.
+- Large fleets. Starting took 4 seconds with 135 cities, 18,000 lanes and 10,000 carriers, and 37 with 900
+  cities and 5,000 carriers.
+
+### For the owner to decide
+These too follow README.md and NOTES.md, and the map and the carrier are as above.
+
+1. **A driver who's due turns down a well-paid load home, and then drives the same road empty.** It charges
+   for the freight that it would leave behind, though it's leaving anyway. Start it in C, away for 168 hours,
+   with a lane from C to B at $1,000 and 7 loads a week. For C (0 to 4) to A (0 to 40), whose miles cost $550,
+   it asks $1,337.68, with $835 of `reload`. It refuses $1,200 for `poor_reload`, and is home, empty, at hour
+   11. In the demo's region, due drivers drove out of a city empty 4,914 times, and in 3,155 of them had
+   just asked over one and a half times the miles' cost for a load straight home.
+2. **The discount for going home grows the longer a load keeps the driver from home.** With no lanes, that
+   driver gives $272.32 off for the same load, and $522.32 if it's a week later. That can pay for the whole
+   wait: one with a `home_pull` of $2, at the end of a 48-hour tour, asks $550 whether the pickup is now or at
+   hour 1,000, and waits in C for it.
+3. **A driver can abandon a load for `wants_home`, and then drive that load's route empty, away from home.**
+   It has been away for 143 hours. Book B (24 to 28) to C (24 to 60) at its quote, and at time 1 book C (36 to
+   70) to B (36 to 110) at $1,500. At time 5, postpone the first by 24 hours. It abandons that in B at hour
+   25, and runs to C for the second.
+4. **An abandoned load isn't always open again,** though the comment on `Abandonment` tells the game that it
+   "needs a new offer". Book A (0 to 4) to C (0 to 30) at $1,000, with a pickup delay of 5. At hour 6 it's
+   both abandoned and missed, so `offer` is `not_open`, `postpone` is `too_late`, and the trainee has no turn
+   to save it. In 500 of the demo's weeks, that was 372 of 1,002 abandonments for `held_at_dock`.
+5. **An hour's delay can cost a next load that has 34 hours to spare.** Start the driver in B, away for 161
+   hours. Book B (0 to 4) to A (0 to 30) at $500, and at time 1 book A (10 to 40) to C (10 to 80) at $2,900.
+   A delivery delay of 1 makes it due at home, so it gives the second back at hour 6 to take its time off,
+   though it had already charged for being due. The reason is `earlier_load`, which doesn't mention home.
+6. **A wider appointment can raise the price, and lose the truck.** Book B (10 to 14) to C (10 to 40) at
+   $1,200. At time 1, $740 wins the truck for B (10 to 14) to A (10 to 80). If that pickup closes at 60, it's
+   only weighed as a next load, so the carrier asks $826.67, and says `empty_miles`.
+7. **A fully rested driver can say `tired`,** since the usual rest leaves out breaks. Make B to C 500 miles,
+   and have the carrier live in C and start in A. At time 0 it refuses $1,010 for A (0 to 0) to C (0 to 60)
+   as `tired`, though no fresher driver exists.
+8. **More freight in a city can make its trucks cheaper,** since its lanes are averaged. With a lane from A
+   to B at $1,000 and 7 loads a week, the carrier asks $480.08 for A (0 to 4) to B (0 to 30). Add a lane from
+   A to C at $600 and 20 a week, and it asks $356.78.
