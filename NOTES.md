@@ -1,12 +1,7 @@
 # Notes
 
 ## Open questions about the spec
-1. What should happen when a postponement would make the load's own carrier late? A wait that's too
-   short for a rest uses up the shift, so one more hour at the pickup can cost ten on the road. The
-   ticket says that the booking keeps its carrier, but rule 2 forbids the lateness, rule 8 forbids
-   abandoning a present load for it, and rule 15 would take a next load from its carrier. For now the
-   postponement is turned down, as `would_be_late` (rule 20). Should the carrier give the load back
-   instead, for a new reason?
+None.
 
 ## Rules that must always hold
 1. A carrier never accepts a load that doesn't fit its trailer.
