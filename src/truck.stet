@@ -1,6 +1,6 @@
 // One carrier's truck: what it would ask for a load, and how it spends each hour.
 
-part ahead, course, expectation, loyalty, postponing, proofs/truck
+part ahead, course, expectation, homeward, loyalty, postponing, proofs/truck
 
 import ./board { Booking, Load }
 import ./carrier { Carrier }
