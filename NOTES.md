@@ -40,6 +40,7 @@ None.
 18. No freight is loaded or unloaded before its appointment opens, as last postponed.
 19. A postponement that's turned down changes nothing.
 20. A postponement never puts the postponed load out of its carrier's reach. One that would is turned down.
+21. From the same start, later appointments never earn a bigger discount for going home.
 
 ## Other rules that a player would notice
 - Time is in whole hours, and a part of an hour of driving counts as a whole one.

@@ -60,6 +60,8 @@ also tell a carrier what its next load is likely to clear per hour. It asks the 
 - how much worse the freight is where the load ends, or a discount if it's better
 - a charge for ending further from home, or a discount for ending nearer, which grows with time away.
   A driver who's due home, or expects to be by the hour that loading begins, also charges for the detour.
+  If that comes to a charge, it goes by the hours away when the trip would end. If it comes to a
+  discount, it goes by the hours away when the driver would set out.
 
 The reason for a refusal is `low_pay` if the pay is less than the quote's `haul` with its discounts
 taken off, or less than `loaded_cost`, the cost of the loaded miles. Other pay that's less than
@@ -148,6 +150,8 @@ are those of the rules in NOTES.md.
   `low_pay` (12). To any other pay that doesn't cover all the miles, it says `empty_miles`.
 - Only lanes that suit its trailer, and pay more than their loaded miles cost it, go into its next
   likely load (13). It expects one just when the map has such a lane, and only in a city that has one.
+- From the same start, a load between the same cities never earns a bigger discount for going home by
+  having later appointments (21).
 
 **On the road**
 - Routes are the shortest that the scenario's roads allow.

@@ -189,16 +189,16 @@ fn asked_by(carrier: Carrier, load: Load) -> Quote {
 }
 
 test "the longer a driver is away, the more it asks to go further, and the less to go home" {
-  // Either trip is 500 miles, and takes 15 hours.
+  // Either trip is 500 miles, and takes 15 hours, which count toward a charge but not a discount.
   (outward, homeward) = (load_for(stop(cairo), stop(dover)), load_for(stop(cairo), stop(akron)))
   expect asked_by(homebody(cairo, 5), outward).asking == 650 + 50
-  expect asked_by(homebody(cairo, 5), homeward).asking == 650 - 50
+  expect asked_by(homebody(cairo, 5), homeward).asking == 637.50
   expect asked_by(homebody(cairo, 25), outward).asking == 650 + 100
-  expect asked_by(homebody(cairo, 25), homeward).asking == 650 - 100
+  expect asked_by(homebody(cairo, 25), homeward).asking == 587.50
 
   // Once it's due home, the 1,000 miles there and back count too.
   expect asked_by(homebody(cairo, 105), outward).home == 900
-  expect asked_by(homebody(cairo, 105), homeward).home == -300
+  expect asked_by(homebody(cairo, 105), homeward).home == -262.50
 }
 
 test "a driver who's due home refuses a fair load, drives home, and stays for its time off" {
@@ -239,9 +239,9 @@ test "the way home from between cities includes the rest of the road" {
   _ = game.broadcast(load_for(stop(berea), stop(cairo)), 5_000)
   _ = game.advance()
 
-  // It's 450 miles from home, and this load would get it there after 19 hours away.
+  // It's 450 miles from home, and has been away for 6 hours.
   load = game.post(load_for(stop(berea, 0, 20), stop(akron)))
-  expect game.quote(load, ann) is :asks(quote) and quote.home == -42.75
+  expect game.quote(load, ann) is :asks(quote) and quote.home == -13.50
 }
 
 test "waiting at home isn't time away" {
@@ -330,7 +330,7 @@ test "the empty miles are named until their cost is covered, even if the wait is
 test "whatever the discount, pay that doesn't cover the loaded miles is too low" {
   (van, load) = (usual_van(akron, cairo, 160), load_for(stop(berea, 0, 24), stop(akron, 0, 60)))
   quote = asked_by(van, load)
-  expect (quote.home, quote.asking) == (-258.92, 550)
+  expect (quote.home, quote.asking) == (-238.09, 550)
   expect refusal_by(van, load, 109.99) == :low_pay
   expect refusal_by(van, load, 110) == :empty_miles
   expect refusal_by(van, load, 550) is none

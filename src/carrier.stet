@@ -21,7 +21,7 @@ pub data Carrier {
   // off, and start its hours away again.
   home_hours: Period = 36,
   // What it would give to end a load one mile nearer home, at the end of a tour. The wish grows in
-  // proportion to its time away.
+  // proportion to its time away: by the trip's end for a charge, and by its start for a discount.
   home_pull: PerMile = 0.50,
   // How long it has been away when the game begins.
   starting_hours_away: Hours = 0,

@@ -62,7 +62,8 @@ pub data Quote {
   waiting: Usd,
   // How much worse the next likely load is at the far end than here. It's negative if it's better.
   reload: Usd,
-  // The price of ending further from home. It's negative for a load that goes toward home.
+  // The price of ending further from home. It's negative for a load that goes toward home. A charge
+  // goes by the hours away when the trip would end, and a discount by those at `starts_at`.
   home: Usd,
   // What it would take to tempt the carrier away from a load that it's on its way to pick up: what
   // that load counts for, plus its loyalty, or plus a cent if it has none.
@@ -165,8 +166,16 @@ pub fn charge_for_being_due(
     + outlook.miles_home_after
     - outlook.miles_home_here
   spec away_by_then = outlook.hours_away + schedule.ends - now
-  claim if detour >= 0 and away_by_then >= 0 {
+  claim if detour >= 0 and 0 <= outlook.hours_away <= away_by_then {
     (result - 0.01) * carrier.tour_hours <= carrier.home_pull * detour * away_by_then
+  }
+
+  spec further = outlook.miles_home_after - outlook.miles_home_here
+  prove if detour >= 0 and 0 <= outlook.hours_away <= away_by_then {
+    carrier.home_pull * detour * outlook.hours_away <= carrier.home_pull * detour * away_by_then
+      and (further >= 0
+        or carrier.home_pull * further * away_by_then
+          <= carrier.home_pull * further * outlook.hours_away)
   }
 
   homesickness(carrier, outlook, now, schedule, is_due: true)
@@ -186,8 +195,9 @@ fn homesickness(
   detour = schedule.empty_miles + schedule.loaded_miles + further
   miles = if is_due { further + detour } else { further }
 
-  away_by_then = outlook.hours_away + schedule.ends - now
-  (carrier.home_pull * miles * away_by_then).div(carrier.tour_hours, :down)
+  // A charge grows with the trip's own hours. A discount mustn't, or it would reward a long wait.
+  hours_away = if miles < 0 { outlook.hours_away } else { outlook.hours_away + schedule.ends - now }
+  (carrier.home_pull * miles * hours_away).div(carrier.tour_hours, :down)
 }
 
 // How much better off some pay leaves the carrier than having no load would.

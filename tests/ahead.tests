@@ -98,7 +98,7 @@ fn offer_asking(edit game: Simulation, load: Load, asking: Price, starts_at: Int
 fn game_with_next_load(delivery_delay: Hours = 0) -> Simulation {
   var game = game_with_first_load(delivery_delay: delivery_delay)
   _ = run_until(edit game, 3)
-  offer_asking(edit game, load_for(stop(cairo, 16, 20), stop(berea, 16, 60)), 739.77, starts_at: 15)
+  offer_asking(edit game, load_for(stop(cairo, 16, 20), stop(berea, 16, 60)), 767.15, starts_at: 15)
   expect run_until(edit game, 4) == ["4: accepts 1"]
   game
 }
@@ -113,7 +113,13 @@ test "a loaded truck books its next load, and takes it up when it's empty" {
   expect is_free(game, 38, berea)
 
   expect run_until(edit game, 38) == ["18: loads 1", "38: delivers 1, 0 late"]
-  expect is_free(game, none, none) and game.books().margin == 4_260.23
+  expect is_free(game, none, none) and game.books().margin == 4_232.85
+}
+
+test "a next load's discount for going home goes by the hours away at the free hour" {
+  var game = game_with_first_load()
+  _ = run_until(edit game, 3)
+  expect quote_for(game, load_for(stop(cairo, 16, 20), stop(berea, 16, 60))).home == -17.85
 }
 
 test "a carrier that holds a next load is busy to other freight that fits" {
@@ -129,7 +135,7 @@ test "a next load has to allow for the shift that the present one uses up" {
   var game = game_with_first_load()
   _ = run_until(edit game, 3)
   expect verdict_on(game, load_for(stop(cairo, 15, 16), stop(berea, 15, 34))) == :refuses(:busy)
-  expect quote_for(game, load_for(stop(cairo, 15, 16), stop(berea, 15, 35))).asking == 725.96
+  expect quote_for(game, load_for(stop(cairo, 15, 16), stop(berea, 15, 35))).asking == 752.15
 }
 
 test "a next load is given back in the first hour that a delay puts it out of reach" {
@@ -177,9 +183,9 @@ fn following_load() -> Load { load_for(stop(cairo, 30, 40), stop(berea, 30, 70))
 test "a carrier only weighs a switch for a load that can't follow its present one" {
   var game = game_before_pickup()
   quote = quote_for(game, clashing_load())
-  expect (quote.asking, quote.switching, quote.starts_at) == (739.53, 356.67, 1)
+  expect (quote.asking, quote.switching, quote.starts_at) == (746.23, 356.67, 1)
 
-  offer_asking(edit game, following_load(), 705.72, starts_at: 32)
+  offer_asking(edit game, following_load(), 731.91, starts_at: 32)
   expect run_until(edit game, 2) == ["2: accepts 1"]
   expect verdict_on(game, clashing_load()) == :refuses(:busy)
   expect verdict_on(game, following_load()) == :refuses(:busy)
@@ -189,19 +195,19 @@ test "a carrier only weighs a switch for a load that can't follow its present on
 
 test "once a next load is the present one, a better load can win the truck from it" {
   var game = game_with_next_load()
-  offer(edit game, load_for(stop(cairo, 16, 20), stop(berea, 16, 60)), 889.77)
+  offer(edit game, load_for(stop(cairo, 16, 20), stop(berea, 16, 60)), 917.15)
   expect run_until(edit game, 15) == ["5: refuses 2 for busy", "15: delivers 0, 0 late"]
   expect run_until(edit game, 16) == ["16: accepts 2", "16: abandons 1 for better_load"]
 }
 
 test "of a switch and a next load, a carrier takes the one that pays furthest above its price" {
   // The switch pays $100 above its price, and the next load a cent less or more than that.
-  pay: Price = each(805.71, 805.73)
+  pay: Price = each(831.90, 831.92)
   var game = game_before_pickup()
-  offer(edit game, clashing_load(), 839.53)
+  offer(edit game, clashing_load(), 846.23)
   offer(edit game, following_load(), pay)
   expect run_until(edit game, 2)
-    == if pay == 805.73 {
+    == if pay == 831.92 {
       ["2: accepts 2", "2: refuses 1 for better_load"]
     } else {
       ["2: accepts 1", "2: refuses 2 for better_load", "2: abandons 0 for better_load"]

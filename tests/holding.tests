@@ -94,8 +94,8 @@ test "a second load has to beat the first one's gain when accepted by the whole 
   _ = offer(edit game, b_to_c(48), 3_600)
   expect run_until(edit game, 10) == ["1: accepts 0"]
 
-  quote = offer(edit game, b_to_a(), 2_034.24)
-  expect quote.switching == 479.40 and quote.asking == 2_034.25
+  quote = offer(edit game, b_to_a(), 2_052.10)
+  expect quote.switching == 479.40 and quote.asking == 2_052.11
   expect run_until(edit game, 11) == ["11: refuses 1 for better_load"]
 
   game.withdraw(LoadId(1))
@@ -107,7 +107,7 @@ test "a second load that beats it by just the loyalty wins the truck" {
   _ = offer(edit game, b_to_c(48), 3_600)
   expect run_until(edit game, 10) == ["1: accepts 0"]
 
-  _ = offer(edit game, b_to_a(), 2_034.25)
+  _ = offer(edit game, b_to_a(), 2_052.11)
   expect run_until(edit game, 11) == ["11: accepts 1", "11: abandons 0 for better_load"]
 }
 

@@ -188,7 +188,7 @@ test "postponing a next load saves it from a delay on the load before" {
     1_000,
   )
   _ = run_until(edit game, 3)
-  offer(edit game, load_for(stop(cairo, 16, 20), stop(berea, 16, 60)), 739.77)
+  offer(edit game, load_for(stop(cairo, 16, 20), stop(berea, 16, 60)), 767.15)
   expect run_until(edit game, 19) == ["4: accepts 1"]
   if is_postponed { game.postpone(second, 6) }
   expect run_until(edit game, 60)

@@ -24,7 +24,7 @@ fn a_next_load_is_shown_and_is_given_back_after_a_long_delay() -> Result<()> {
 
     let second = game.post(&load(stop(c, 16, 20), stop(b, 16, 60)))?;
     let Verdict::Asks(quote) = game.quote(second, van)? else { panic!("it's free in time") };
-    assert_eq!((quote.asking, quote.starts_at), ("739.77".parse()?, 15));
+    assert_eq!((quote.asking, quote.starts_at), ("767.15".parse()?, 15));
     game.offer(second, quote.asking, None)?;
     game.advance()?;
 
