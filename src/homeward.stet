@@ -2,6 +2,28 @@
 
 part of truck
 
+// **Home.** A driver who's due names the same price whatever its likely loads are, so it's the one
+// that it would name on a map with no lanes.
+pub proof fn due_driver_ignores_lanes(
+  one: Truck,
+  other: Truck,
+  highways: Highways,
+  now: Int,
+  freight: Freight,
+) {
+  require one.hours_away >= one.carrier.tour_hours
+  require other.carrier == one.carrier and other.hours_away == one.hours_away
+  require other.place == one.place and identical(other.logbook, one.logbook)
+  claim if one.price(highways, now, freight) returns a
+      and other.price(highways, now, freight) returns b {
+    a == b
+  }
+
+  prove if one.outlook(highways, freight) returns a and other.outlook(highways, freight) returns b {
+    a == b
+  }
+}
+
 // **Home.** From the same start, later appointments never earn a bigger discount for going home.
 pub proof fn later_load_earns_no_bigger_discount(
   truck: Truck,
