@@ -41,6 +41,8 @@ None.
 19. A postponement that's turned down changes nothing.
 20. A postponement never puts the postponed load out of its carrier's reach. One that would is turned down.
 21. From the same start, later appointments never earn a bigger discount for going home.
+22. A driver who's due when it would set out prices a load just as it would on a map with no lanes,
+    apart from `switching`.
 
 ## Other rules that a player would notice
 - Time is in whole hours, and a part of an hour of driving counts as a whole one.

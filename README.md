@@ -63,6 +63,10 @@ also tell a carrier what its next load is likely to clear per hour. It asks the 
   If that comes to a charge, it goes by the hours away when the trip would end. If it comes to a
   discount, it goes by the hours away when the driver would set out.
 
+A driver who's due when it would set out counts on no likely load, at either end. Its `reload` is 0,
+and its hours are priced at its own minimum, for other brokers' loads and a held load's gain now too.
+One who only expects to fall due later still counts on its likely loads.
+
 The reason for a refusal is `low_pay` if the pay is less than the quote's `haul` with its discounts
 taken off, or less than `loaded_cost`, the cost of the loaded miles. Other pay that's less than
 `running_cost` is refused for `empty_miles`. For the rest of the way up to that price, a refusal names
@@ -152,6 +156,8 @@ are those of the rules in NOTES.md.
   likely load (13). It expects one just when the map has such a lane, and only in a city that has one.
 - From the same start, a load between the same cities never earns a bigger discount for going home by
   having later appointments (21).
+- A driver who's due when it would set out names the same price whatever its likely loads are, apart
+  from `switching` (22). That any other driver does count on them is only tested.
 
 **On the road**
 - Routes are the shortest that the scenario's roads allow.

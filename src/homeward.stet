@@ -31,16 +31,19 @@ pub proof fn later_load_earns_no_bigger_discount(
   now: Int,
   sooner: Freight,
   later: Freight,
+  first: Quote,
+  second: Quote,
 ) {
   require truck.is_at(highways, now)
   require later.pickup.city == sooner.pickup.city and later.delivery.city == sooner.delivery.city
 
   // The delivery's times and the hours at the docks can be anything.
   require later.pickup.opens >= sooner.pickup.opens
-  claim if truck.price(highways, now, sooner) returns a
-      and truck.price(highways, now, later) returns b
-      and a is :asks(first)
-      and b is :asks(second) {
-    min(second.home, 0) >= min(first.home, 0)
+  require truck.price(highways, now, sooner) == :asks(first)
+  require truck.price(highways, now, later) == :asks(second)
+  claim min(second.home, 0) >= min(first.home, 0)
+
+  prove if truck.outlook(highways, sooner) returns a and truck.outlook(highways, later) returns b {
+    a == b
   }
 }

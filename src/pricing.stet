@@ -61,6 +61,7 @@ pub data Quote {
   // Time spent waiting for appointments to open.
   waiting: Usd,
   // How much worse the next likely load is at the far end than here. It's negative if it's better.
+  // It's 0 for a driver who's due home at `starts_at`, since that one counts on no likely load.
   reload: Usd,
   // The price of ending further from home. It's negative for a load that goes toward home. A charge
   // goes by the hours away when the trip would end, and a discount by those at `starts_at`.

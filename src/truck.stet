@@ -220,19 +220,24 @@ fn Truck.price(self, highways: Highways, now: Int, freight: Freight) -> Verdict 
 }
 
 fn Truck.outlook(self, highways: Highways, freight: Freight) -> Outlook {
-  claim highways.atlas.has(@carrier.home)
+  claim highways.atlas.has(@carrier.home) and result.hours_away == @hours_away
 
   // The truck has to finish the road that it's on, whichever load it takes.
   here =
-    @likely[Int(@place.to)]?.after_empty_run(@place.miles_left, @carrier, highways, @logbook.rules)
+    @likely_from(@place.to)?.after_empty_run(@place.miles_left, @carrier, highways, @logbook.rules)
 
   Outlook {
     here,
-    after: @likely[Int(freight.delivery.city)],
+    after: @likely_from(freight.delivery.city),
     miles_home_here: highways.atlas.miles_from(@place, @carrier.home),
     miles_home_after: highways.atlas.miles(freight.delivery.city, @carrier.home),
     hours_away: @hours_away,
   }
+}
+
+// A driver who's due won't stay anywhere for freight, so it counts on none.
+fn Truck.likely_from(self, city: CityId) -> LikelyLoad? {
+  if @carrier.is_due_home(@hours_away) { none } else { @likely[Int(city)] }
 }
 
 fn Truck.cost_of_switching(self, highways: Highways, now: Int) -> Usd {

@@ -18,9 +18,13 @@ const b = CityId(1)
 const c = CityId(2)
 const van = CarrierId(0)
 
-fn game_with(lanes_from_b: List<Lane>, carrier: Carrier) -> Simulation {
+fn game_with(
+  lanes_from_b: List<Lane>,
+  carrier: Carrier,
+  lanes_from_c: List<Lane> = [],
+) -> Simulation {
   Simulation.new(Scenario {
-    cities: [City { lanes: [] }, City { lanes: lanes_from_b }, City { lanes: [] }],
+    cities: [City { lanes: [] }, City { lanes: lanes_from_b }, City { lanes: lanes_from_c }],
     roads: [Road { from: a, to: b, miles: 300 }, Road { from: b, to: c, miles: 700 }],
     carriers: [carrier],
     seed: each(0..3),
@@ -36,8 +40,10 @@ fn van_away_for(hours: Hours) -> Carrier {
   Carrier { ..van_from_a(), home: b, starting_hours_away: hours }
 }
 
+fn lane(to: CityId, pay: Price) -> Lane { Lane { to, needs: :dry_van, pay, loads_per_week: 20 } }
+
 fn game_with_lane(carrier: Carrier = van_from_a()) -> Simulation {
-  game_with([Lane { to: c, needs: :dry_van, pay: 1_900, loads_per_week: 20 }], carrier)
+  game_with([lane(c, 1_900)], carrier)
 }
 
 fn game_near_tours_end() -> Simulation { game_with([], van_away_for(160)) }
@@ -134,7 +140,8 @@ test "a carrier that will fall due home before loading asks for that, and then h
 }
 
 test "falling due as expected doesn't lower what a load counts for" {
-  var game = game_with_lane(van_away_for(160))
+  // The discount for the lane from C lapses when it falls due, so the gain now is the lower one.
+  var game = game_with([], van_away_for(160), [lane(b, 1_900)])
   offer_with_gain(edit game, b_to_c(120), 100)
   expect run_until(edit game, each(7, 8)) == ["1: accepts 0"] and switching(game) == 100 + 150
 }
@@ -176,11 +183,11 @@ fn b_to_c_soon() -> Load {
 }
 
 // The trip would end 209 hours into the tour, and being due adds 1,400 miles to the charge for
-// home: $0.50 * 1,400 * 209 / 168 = $870.83. The van's hours get dearer as it nears the lane, so
-// the gain now is the lower one.
+// home: $0.50 * 1,400 * 209 / 168 = $870.83. The van's hours get dearer as it nears B, and the
+// discount for the lane from C lapses when it falls due, so the gain now is the lower one.
 test "falling due home takes just what it adds off the gain when accepted" {
   gain: Usd = each(720.82, 720.83, 2_000)
-  var game = delayed_in_a(game_with_lane(van_away_for(157)))
+  var game = delayed_in_a(game_with([lane(c, 1_900)], van_away_for(157), [lane(b, 1_700)]))
   offer_with_gain(edit game, b_to_c_soon(), gain)
   expect run_until(edit game, 10) == ["2: accepts 1", "2: loads 0", "7: delivers 0, 0 late"]
   expect switching(game) == gain + 150
