@@ -292,6 +292,9 @@ export fn Simulation.advance(edit self) -> Report {
     @board.loads.get(Int(id)) is some(load) and load.freight.pickup.closes < @hour
   }
 
+  // **Open again.** The trainee has a turn to save a load that's abandoned, for any reason.
+  claim every gone in result.abandonments { status_on(@board, gone.load) == :open }
+
   // **Next load.** No report leaves one with a carrier that expects to be late for it, or with one
   // that could have taken it up.
   claim every truck in @trucks { truck.has_next_in_hand(@highways) }

@@ -185,6 +185,7 @@ fn Auditor.follow(edit self, report: Report) {
 
   for gone in report.abandonments {
     expect @bookings.swap_remove(gone.load)?.carrier == gone.carrier
+    expect @game.status(gone.load) == :open
   }
 
   for booking in report.pickups {
