@@ -43,6 +43,7 @@ None.
 21. From the same start, later appointments never earn a bigger discount for going home.
 22. A driver who's due when it would set out prices a load just as it would on a map with no lanes,
     apart from `switching`.
+23. No load is abandoned and missed in the same report, and every load still comes to an end.
 
 ## Other rules that a player would notice
 - Time is in whole hours, and a part of an hour of driving counts as a whole one.
@@ -74,9 +75,8 @@ None.
 - Other brokers' loads pay within 20% of their lane's average, have no appointments and no delays, and
   don't run out when many trucks want them. A truck is offered at most one an hour, from the city that
   it's in or is driving to.
-- An abandoned load loses its offer, and is open until its pickup closes. The carrier that abandoned it
-  never takes it again, and says `abandoned_before` even when it's busy. A load's pickup delay holds
-  every truck that comes for it.
+- The carrier that abandoned a load never takes it again, and says `abandoned_before` even when it's busy.
+- A load's pickup delay holds every truck that comes for it.
 - Freight that's fully loaded is never abandoned, and the trainee can't cancel or reprice a booking.
 - The cities must all be joined by roads, within 25,000 miles. Appointments end by hour 1,000,000,
   and so do other brokers' loads.

@@ -89,6 +89,10 @@ gain now or its gain when accepted, whichever is more. It abandons that load for
   leaves, before loading begins, if the load then counts for worse than none by more than its `loyalty`.
 - `held_at_dock`: the pickup holds it for longer than its `patience`.
 
+A load that's abandoned, for any reason, loses its offer and is open after that report, even if its
+pickup has closed. Nobody picks up after closing, so such a load is missed in the next report, unless
+the trainee first postpones it far enough.
+
 A driver drives whenever the rules allow it, and doesn't plan a later start or an early rest. So a
 carrier can say `needs_rest`, and then accept the same offer in a later hour and deliver on time.
 
@@ -212,6 +216,8 @@ are those of the rules in NOTES.md.
 - Every load comes to an end, as long as the game keeps advancing. One with no carrier is missed once
   its pickup closes, and no sooner. A booked one is delivered or abandoned by an hour that's fixed
   when it's posted, or last postponed.
+- The one exception is that an abandoned load is always open after that report. If its pickup has
+  closed, it's missed in the next, unless it has been postponed far enough (23).
 - A delivered load is paid for exactly once, at the pay that was offered and accepted, and no other
   load is paid for (5). Its revenue is the posted price less any late fee, and never below zero. The
   books add up those deliveries, and the margin is their revenue less their carrier pay (6).

@@ -17,7 +17,8 @@ import ./src/units { CarrierId, CityId, LoadId, Period, Price, Usd }
 
 pub data Refusal { load: LoadId, carrier: CarrierId, reason: Reason }
 
-// A load that a carrier accepted and then gave up. It's open again, and needs a new offer.
+// A load that a carrier accepted and then gave up. It's open again, and needs a new offer. If its
+// pickup has closed, it has to be postponed first, or the next report has it as missed.
 pub data Abandonment { load: LoadId, carrier: CarrierId, reason: Reason }
 
 // What happened to the trainee's loads in one hour.
@@ -31,7 +32,7 @@ pub data Report {
   pickups: List<Booking> = [],
   // The loads that were unloaded and paid for, whether late or on time.
   deliveries: List<Delivery> = [],
-  // The loads whose pickups closed while they had no carrier.
+  // The loads that have no carrier, and whose pickups have closed. None is in `abandonments`.
   missed: List<LoadId> = [],
   // The broker's margin since the game began.
   margin: Usd = 0,
@@ -282,9 +283,20 @@ export fn Simulation.advance(edit self) -> Report {
   claim has_paid_just(@board, old @board, result.deliveries)
   claim result.margin == @board.books.margin
 
-  // **Paid once.** A load can't wait for a carrier once its pickup has closed.
+  // **Paid once.** A load can't wait for a carrier once its pickup has closed, unless it has just
+  // been abandoned.
   claim every index, status in @board.statuses {
-    if status is :open | :offered(_) { @hour <= @board.loads[index].freight.pickup.closes }
+    if status is :open | :offered(_) {
+      @hour <= @board.loads[index].freight.pickup.closes
+        or result.abandonments.any(gone => gone.load == LoadId(index))
+    }
+  }
+
+  // That only lasts for one report, since nobody takes a load after closing.
+  claim every index, status in old @board.statuses {
+    if status is :open | :offered(_) and @board.loads[index].freight.pickup.closes < old @hour {
+      @board.statuses[index] == :missed
+    }
   }
 
   // Nor is it given up while a truck could still dock for it.
@@ -309,7 +321,13 @@ export fn Simulation.advance(edit self) -> Report {
   @move_trucks(edit report)
   @reconsider(edit report)
 
-  report.missed = @board.expire(@hour)
+  prove (old self).is_before_closing(report.acceptances)
+  prove every gone in report.abandonments {
+    report.replay(gone.load, status_on(old @board, gone.load)) == some(status_on(@board, gone.load))
+      and status_on(@board, gone.load) == :open
+  }
+
+  report.missed = @board.expire(@hour, spared: Set.of(report.abandonments.map(gone => gone.load)))
   for load in report.missed { _ = @reasons.swap_remove(load) }
   report.margin = @board.books.margin
   report
@@ -397,11 +415,19 @@ spec fn Simulation.stands_as(self, before: Simulation) -> Bool {
     and every load: LoadId { @board.times_paid(load) == before.board.times_paid(load) }
 }
 
+// Whether a truck could still dock for each of these loads.
+spec fn Simulation.is_before_closing(self, bookings: [Booking]) -> Bool {
+  every booking in bookings {
+    @board.loads.get(Int(booking.load)) is some(load) and @hour <= load.freight.pickup.closes
+  }
+}
+
 fn Simulation.answer_offers(edit self, edit report: Report) {
   claim report.keeps_up(@board, old report, old @board)
   claim @stands_as(old self)
     and report.pickups == old report.pickups
     and report.deliveries == old report.deliveries
+  claim if @is_before_closing(old report.acceptances) { @is_before_closing(report.acceptances) }
 
   // The first carrier to accept a load gets it, so their order is drawn anew each hour.
   var order = List.filled_by(@trucks.size, index => CarrierId(index))
@@ -417,6 +443,7 @@ type Candidate { trip: Trip, above_asking: Usd, later_start: Free? }
 fn Simulation.answer(edit self, carrier: CarrierId, offers: [Offer], edit report: Report) {
   claim report.keeps_up(@board, old report, old @board)
   claim @stands_as(old self)
+  claim if @is_before_closing(old report.acceptances) { @is_before_closing(report.acceptances) }
 
   // This takes as long as weighing an offer, so it's only worked out once.
   free = if offers.is_empty() { none } else { @trucks[Int(carrier)].when_free(@highways, @hour) }
@@ -605,6 +632,7 @@ fn Simulation.accept(edit self, carrier: CarrierId, candidate: Candidate, edit r
   proved require @may_accept(carrier, candidate)
   claim report.keeps_up(@board, old report, old @board)
   claim @stands_as(old self)
+  claim if @is_before_closing(old report.acceptances) { @is_before_closing(report.acceptances) }
 
   // **Cause.** It really takes the load that it left any other for, and remembers how things stood.
   claim @trucks.get(Int(carrier)) is some(truck)

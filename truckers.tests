@@ -476,12 +476,13 @@ test "a carrier leaves a dock that outlasts its patience, and only the next carr
   expect game.books().carrier_pay == 900
 }
 
-test "a load that's abandoned after its pickup has closed is missed" {
+test "a load that's abandoned after its pickup has closed is missed in the next report" {
   var game = game_with([carrier_in(akron)])
   load = game.broadcast(Load { ..load_for(stop(akron, 0, 1)), pickup_delay: 5 }, 700)
   _ = game.run(5)
   report = game.advance()
-  expect report.abandonments.size == 1 and report.missed == [load] and report.margin == 0
+  expect report.abandonments.size == 1 and report.missed.is_empty()
+  expect game.advance() == Report { missed: [load], margin: 0 }
 }
 
 test "a driver who falls due home on the way to a pickup abandons a thin load" {

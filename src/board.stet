@@ -38,7 +38,7 @@ pub type Status =
   | offered(Offer)
   | booked(Booking)
   | delivered(Delivery)
-  // Its pickup closed while it had no carrier.
+  // Its pickup has closed, and it had no carrier.
   | missed
 
 pub fn Status.needs_carrier(self) -> Bool { self is :open | :offered(_) }
@@ -169,12 +169,12 @@ pub fn Board.settle(edit self, booking: Booking, hours_late: Int) -> Delivery {
   delivery
 }
 
-// Gives up on the loads that no truck can now pick up, and returns them.
-pub fn Board.expire(edit self, now: Int) -> List<LoadId> {
+// Gives up on the loads that no truck can now pick up, unless they're `spared`, and returns them.
+pub fn Board.expire(edit self, now: Int, spared: Set<LoadId>) -> List<LoadId> {
   claim @loads == old @loads and @books == old @books
   claim every index, before in old @statuses {
     is_too_late = before.needs_carrier() and @loads[index].freight.pickup.closes < now
-    @statuses[index] == if is_too_late { :missed } else { before }
+    @statuses[index] == if is_too_late and not spared.has(LoadId(index)) { :missed } else { before }
   }
 
   claim every id: LoadId {
@@ -186,12 +186,13 @@ pub fn Board.expire(edit self, now: Int) -> List<LoadId> {
   for done, id in @live {
     invariant every index, before in old @statuses {
       is_too_late = before.needs_carrier() and @loads[index].freight.pickup.closes < now
-      @statuses[index]
-        == if is_too_late and @live[..done].has(LoadId(index)) { :missed } else { before }
+      is_checked = @live[..done].has(LoadId(index)) and not spared.has(LoadId(index))
+      @statuses[index] == if is_too_late and is_checked { :missed } else { before }
     }
 
     status = @statuses[Int(id)]
-    if status.needs_carrier() and @loads[Int(id)].freight.pickup.closes < now {
+    is_too_late = status.needs_carrier() and @loads[Int(id)].freight.pickup.closes < now
+    if is_too_late and not spared.has(id) {
       @statuses[Int(id)] = :missed
       missed.push(id)
     } else if status is not :delivered(_) {

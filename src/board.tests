@@ -46,10 +46,17 @@ test "a load is missed once, after its pickup closes, and only if it has no carr
   var board = Board.new()
   unbooked = post_load(edit board)
   booked = book_load(edit board, 800).load
-  expect board.expire(10).is_empty()
-  expect board.expire(11) == [unbooked]
-  expect board.expire(12).is_empty()
+  expect board.expire(10, spared: Set()).is_empty()
+  expect board.expire(11, spared: Set()) == [unbooked]
+  expect board.expire(12, spared: Set()).is_empty()
 
   board.reopen(booked)
-  expect board.expire(13) == [booked]
+  expect board.expire(13, spared: Set()) == [booked]
+}
+
+test "a load that's spared stays open, and is missed the next time" {
+  var board = Board.new()
+  (spared, other) = (post_load(edit board), post_load(edit board))
+  expect board.expire(11, spared: Set.of([spared])) == [other] and board.status(spared) == :open
+  expect board.expire(12, spared: Set()) == [spared]
 }

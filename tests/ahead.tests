@@ -162,9 +162,9 @@ test "a carrier that abandons its load keeps the next only if the pay covers the
   expect run_until(edit game, 5) == ["2: accepts 1"]
   expect run_until(edit game, 38)
     == if pay == 990 {
-      ["6: abandons 0 for held_at_dock", "6: misses 0", "28: loads 1", "38: delivers 1, 0 late"]
+      ["6: abandons 0 for held_at_dock", "7: misses 0", "28: loads 1", "38: delivers 1, 0 late"]
     } else {
-      ["6: abandons 0 for held_at_dock", "6: abandons 1 for earlier_load", "6: misses 0"]
+      ["6: abandons 0 for held_at_dock", "6: abandons 1 for earlier_load", "7: misses 0"]
     }
 }
 

@@ -161,7 +161,9 @@ fn Auditor.advance(edit self) {
   for index, load in @loads {
     is_settled = @bookings.has(LoadId(index)) or @finished.has(LoadId(index))
     expect is_settled == not @game.status(LoadId(index)).needs_carrier()
-    expect is_settled or @game.now() <= load.freight.pickup.closes
+    expect is_settled
+      or @game.now() <= load.freight.pickup.closes
+      or report.abandonments.any(gone => gone.load == LoadId(index))
   }
 }
 

@@ -130,7 +130,7 @@ test "a carrier that has waited for its pickup still leaves one that outlasts it
   var game = game_with_lane()
   _ = offer(edit game, Load { ..b_to_c(48), pickup_delay: 5 }, 3_270.60)
   expect run_until(edit game, 200)
-    == ["1: accepts 0", "54: abandons 0 for held_at_dock", "54: misses 0"]
+    == ["1: accepts 0", "54: abandons 0 for held_at_dock", "55: misses 0"]
 }
 
 test "a carrier that will fall due home before loading asks for that, and then hauls the load" {
