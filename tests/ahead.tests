@@ -279,3 +279,52 @@ test "a driver who was due when it booked ahead keeps the load, though it never 
   expect run_until(edit game, 60)
     == ["2: accepts 1", "6: abandons 0 for held_at_dock", "44: loads 1", "57: delivers 1, 0 late"]
 }
+
+const second = LoadId(1)
+
+test "a next load that a postponement cost can be postponed too, and go back to its carrier" {
+  var game = new_game()
+  offer(edit game, load_for(stop(akron, 2, 4), stop(cairo, 2, 30)), 1_000)
+  expect run_until(edit game, 1) == ["1: accepts 0"]
+  offer(edit game, load_for(stop(cairo, 16, 20), stop(berea, 16, 60)), 1_000)
+  expect run_until(edit game, 2) == ["2: accepts 1"]
+  game.postpone(LoadId(0), 24)
+  expect run_until(edit game, 3) == ["3: abandons 1 for earlier_load"]
+
+  game.postpone(second, 24)
+  expect game.quote(second, van) is :asks(quote) and (quote.asking, quote.starts_at) == (721.20, 41)
+  if each(true, false) {
+    game.offer(second, 1_000, none)
+    expect run_until(edit game, 41) == ["4: accepts 1", "28: loads 0", "41: delivers 0, 0 late"]
+    expect run_until(edit game, 70) == ["43: loads 1", "63: delivers 1, 0 late"]
+  } else {
+    expect run_until(edit game, 70) == ["28: loads 0", "41: delivers 0, 0 late", "45: misses 1"]
+  }
+}
+
+test "a next load that was given back for time off can go back to its carrier for after that" {
+  var game = new_game(berea, 161)
+  home_run = load_for(stop(berea, 0, 4), stop(akron, 0, 30))
+  offer(edit game, Load { ..home_run, delivery_delay: 1 }, 500)
+  _ = run_until(edit game, 1)
+  offer(edit game, load_for(stop(akron, 10, 40), stop(cairo, 10, 80)), 2_900)
+  expect run_until(edit game, 6) == ["2: accepts 1", "2: loads 0", "6: abandons 1 for earlier_load"]
+
+  game.postpone(second, 4)
+  expect game.quote(second, van) is :asks(quote) and (quote.asking, quote.starts_at) == (797.32, 43)
+  game.offer(second, each(797.32, 2_900), none)
+  expect run_until(edit game, 60)
+    == ["7: accepts 1", "7: delivers 0, 0 late", "45: loads 1", "58: delivers 1, 0 late"]
+}
+
+test "a carrier that takes back a load that it gave back is barred if it then abandons it" {
+  var game = game_with_first_load(pickup_delay: 9)
+  offer(edit game, Load { ..load_for(stop(cairo), stop(berea)), pickup_delay: 9 }, 900)
+  expect run_until(edit game, 6)
+    == ["2: accepts 1", "6: abandons 0 for held_at_dock", "6: abandons 1 for earlier_load"]
+
+  game.offer(second, 3_000, none)
+  expect run_until(edit game, 40)
+    == ["7: accepts 1", "7: misses 0", "32: abandons 1 for held_at_dock"]
+  expect game.quote(second, van) == :refuses(:abandoned_before)
+}
