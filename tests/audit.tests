@@ -27,6 +27,8 @@ type Auditor {
   deals: Map<LoadId, Deal> = Map(),
   // The last reason that each carrier gave for refusing each standing offer.
   reasons: Map<(LoadId, CarrierId), Reason> = Map(),
+  // The loads that each carrier has chosen to leave.
+  barred: Set<(LoadId, CarrierId)> = Set(),
   // The loads that have been postponed since the last report.
   just_postponed: Set<LoadId> = Set(),
   finished: Set<LoadId> = Set(),
@@ -133,6 +135,7 @@ fn Auditor.advance(edit self) {
   @follow(report)
   @follow_deals(report, earlier)
   @follow_refusals(report, earlier)
+  @follow_bars(report)
   @just_postponed = Set()
 
   for index, carrier in carriers {
@@ -290,6 +293,26 @@ fn Auditor.follow_refusals(edit self, report: Report, earlier: Simulation) {
     for number in 0..@logs.size {
       carrier = CarrierId(number)
       if is_for(offer, carrier) { @check_refusal(offer, carrier, report, earlier) }
+    }
+  }
+}
+
+// A carrier shuns just the loads that it chose to leave. It quotes any other as it would a new one.
+fn Auditor.follow_bars(edit self, report: Report) {
+  for gone in report.abandonments {
+    if gone.reason != :earlier_load { @barred.add((gone.load, gone.carrier)) }
+  }
+
+  var trial = copy @game
+  for index, load in @loads {
+    id = LoadId(index)
+    if not @game.status(id).needs_carrier() { continue }
+    twin = if load.freight.pickup.closes < @game.now() { id } else { trial.post(load) }
+    for number in 0..@logs.size {
+      carrier = CarrierId(number)
+      verdict = @game.quote(id, carrier)
+      expect (verdict == :refuses(:abandoned_before)) == @barred.has((id, carrier))
+      expect @barred.has((id, carrier)) or verdict == trial.quote(twin, carrier)
     }
   }
 }
@@ -571,6 +594,39 @@ fn play(scenario: Scenario, steps: [Step]) {
   var auditor = Auditor.new(scenario)
   for step in steps.first_items(40) { auditor.take_step(step) }
   auditor.finish()
+}
+
+test "the rules hold when the trainee postpones each load that comes back, and offers it again" (
+  limits: [Limit; 7]?,
+  country: Country?,
+  seed: u8,
+  hauls: [Haul; 6],
+  postponements: [Limit; 6],
+) {
+  var scenario = small_scenario(limits, country, seed)
+  scenario.carriers.truncate(2)
+  var auditor = Auditor.new(scenario)
+  for haul in hauls {
+    auditor.take_step(:post(Haul { ..haul, needs: :dry_van }, 9))
+  }
+
+  for hours in postponements {
+    while auditor.open_loads().is_empty() and auditor.finished.size < hauls.size {
+      expect auditor.game.now() < 2_000
+      auditor.advance()
+    }
+
+    for load in auditor.open_loads() {
+      auditor.postpone(load, hours)
+      auditor.offer(load, 4_000, none)
+    }
+  }
+
+  auditor.finish()
+}
+
+fn Auditor.open_loads(self) -> List<LoadId> {
+  List.filled_by(@loads.size, index => LoadId(index)).filter(load => @game.status(load) == :open)
 }
 
 // A load that's offered well ahead to the first carrier that can take it, at its price or a bit
