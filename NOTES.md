@@ -75,7 +75,7 @@ None.
 - Other brokers' loads pay within 20% of their lane's average, have no appointments and no delays, and
   don't run out when many trucks want them. A truck is offered at most one an hour, from the city that
   it's in or is driving to.
-- The carrier that abandoned a load never takes it again, and says `abandoned_before` even when it's busy.
+- A carrier that's barred from a load says `abandoned_before` even when it's busy.
 - A load's pickup delay holds every truck that comes for it.
 - Freight that's fully loaded is never abandoned, and the trainee can't cancel or reprice a booking.
 - The cities must all be joined by roads, within 25,000 miles. Appointments end by hour 1,000,000,

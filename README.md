@@ -91,7 +91,8 @@ gain now or its gain when accepted, whichever is more. It abandons that load for
 
 A load that's abandoned, for any reason, loses its offer and is open after that report, even if its
 pickup has closed. Nobody picks up after closing, so such a load is missed in the next report, unless
-the trainee first postpones it far enough.
+the trainee first postpones it far enough. Abandoning a load for one of those three reasons bars the
+carrier from it for good, and it then says `abandoned_before`.
 
 A driver drives whenever the rules allow it, and doesn't plan a later start or an early rest. So a
 carrier can say `needs_rest`, and then accept the same offer in a later hour and deliver on time.
@@ -114,6 +115,7 @@ hours are up, it expects one more hour there. `truck` shows `next_load`, `free_a
 - **Falling through.** In the first hour that it no longer expects to keep the next load's
   appointments, it abandons that load for `earlier_load`, so the trainee can cover it again. It also
   does so if it abandons its present load, and the next one's pay doesn't cover the miles from there.
+  The load loses its offer, but the carrier isn't barred, and weighs a new one like any other.
 
 ## Postponing a load
 `game.postpone(load, hours)` makes both appointments open and close from 1 to 10,000 hours later. It's
@@ -150,7 +152,7 @@ are those of the rules in NOTES.md.
 - A carrier only accepts freight that fits its trailer's kind and weight (1).
 - It only accepts a load if it would keep both appointments, rest included, with no dock delay (2).
 - It names a price for all freight that fits, if setting out now and driving whenever the rules allow
-  would be in time, unless it's busy, is on home time, or has abandoned that load before.
+  would be in time, unless it's busy, is on home time, or is barred from that load.
 - It never accepts less than it costs to run the route's miles, empty and loaded. For a next load,
   they're counted from where it will be free (7).
 - A carrier that names a price says `low_pay` just when the pay is less than the haul with its
@@ -177,7 +179,7 @@ are those of the rules in NOTES.md.
 
 **Booking ahead**
 - A carrier only books ahead a load that it expects to pick up and deliver in time, after its present
-  load, its rest and any time off (2). Unless it holds a next load or has abandoned this one before,
+  load, its rest and any time off (2). Unless it holds a next load or is barred from this one,
   it prices every such offer of the trainee's as the empty truck that it then expects to be.
 - It holds at most one next load, which is the trainee's. While it does, it accepts nothing else, and
   leaves neither load for a better one (14).
@@ -242,8 +244,8 @@ are those of the rules in NOTES.md.
   show it correctly is only tested.
 
 ## What else is only tested
-- That each refusal is reported, and afresh after a postponement, the other reasons for one, a carrier's
-  memory of the loads that it abandoned, and other brokers' offers.
+- That each refusal is reported, and afresh after a postponement, the other reasons for one, which
+  carriers are barred from which loads, and other brokers' offers.
 - Which scenarios `Simulation::new` turns down, and which mistake a turned-down call names.
 - That each call ends, and that none panics. Overflow and indexes are checked at run time, and so are
   the ranges of the numbers that the game passes. The panic for a truck that has fallen behind before

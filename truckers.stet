@@ -72,6 +72,7 @@ pub type Simulation {
   hour: Int = 0,
   // For each standing offer, the last reason that each carrier gave for refusing it.
   reasons: Map<LoadId, List<Reason?>> = Map(),
+  // The loads that each carrier won't come back to. One that it had to give back isn't among them.
   abandoned: Set<(LoadId, CarrierId)> = Set(),
 }
   // **One carrier.** A truck only has loads that the board has booked to it, and each just once.
@@ -739,7 +740,6 @@ fn Simulation.reconsider_next(
   if truck.must_give_back_next(@highways, @hour, has_abandoned) {
     truck.give_back_next(@highways, has_abandoned)
     @board.reopen(booking.load)
-    @abandoned.add((booking.load, carrier))
     report.abandonments.push(Abandonment { load: booking.load, carrier, reason: :earlier_load })
   } else if truck.is_free() {
     truck.start_next(@highways)

@@ -39,9 +39,10 @@ pub type Reason =
   | better_load
   // It left because the pickup's dock held it for longer than its patience.
   | held_at_dock
-  // It once abandoned this load, and won't come back to it.
+  // It once abandoned this load, for a reason other than `earlier_load`, and won't come back to it.
   | abandoned_before
-  // It gave back its next load, because the load before was delayed, postponed or abandoned.
+  // It gave back its next load, because the load before was delayed, postponed or abandoned. It
+  // weighs a new offer of that load like any other.
   | earlier_load
 
 // The least that a carrier would take for a load, and the parts that it's made of.

@@ -143,7 +143,7 @@ test "a next load is given back in the first hour that a delay puts it out of re
   expect run_until(edit game, 19) == [] and is_free(game, 20, cairo)
   expect run_until(edit game, 20) == ["20: abandons 1 for earlier_load"]
   expect game.status(LoadId(1)) == :open and game.truck(van).next_load is none
-  expect game.quote(LoadId(1), van) == :refuses(:abandoned_before)
+  expect game.quote(LoadId(1), van) == :refuses(:busy)
 
   expect run_until(edit game, 60) == ["21: misses 1", "25: delivers 0, 0 late"]
   expect game.books().carrier_pay == 1_000
