@@ -41,6 +41,7 @@ pub spec fn Truck.may_abandon(
       and trip.hours_at_dock - trip.freight.pickup.dock_hours >= @carrier.patience
       and trip.pickup_delay > @carrier.patience
     :wants_home => trip.stage == :to_pickup
+      and @next is none
       and @fell_due_during(trip)
       and @values_at_most(highways, now, trip, -@carrier.loyalty - 0.01)
     else => false

@@ -374,7 +374,13 @@ fn Auditor.has_cause(self, gone: Abandonment, report: Report, earlier: Simulatio
     :held_at_dock => load.pickup_delay > carrier.patience
       and truck.duty == :at_dock
       and truck.place.is_in(load.freight.pickup.city)
+    // It's really free to go home, and didn't only become so by giving a load back in this report.
     :wants_home => @has_fallen_due(@game, gone.load, gone.carrier)
+      and truck.stage is none
+      and truck.next_load is none
+      and not report.abandonments.any(
+        each => each.carrier == gone.carrier and each.reason == :earlier_load
+      )
     :earlier_load => @has_had_setback(gone, report, earlier)
     else => false
   }
