@@ -29,7 +29,7 @@ None.
 13. A carrier never counts on a lane that would earn it nothing: one whose average pay is no more than
     its own cost for the loaded miles.
 14. A carrier holds at most one next load, which is the trainee's. While it does, it takes no other
-    freight, and trades neither load.
+    freight, trades neither load, and never leaves its present load for `wants_home`.
 15. A delay on one load never makes another late, or strands it. A next load is given back, for
     `earlier_load`, in the first hour that the carrier doesn't expect to keep its appointments. It's
     also given back if the carrier abandons its present load, and the pay doesn't cover the miles from

@@ -87,6 +87,8 @@ gain now or its gain when accepted, whichever is more. It abandons that load for
   only happens to a load that was booked ahead or postponed. What being due adds to the charge for
   home then comes off the gain when accepted, and is already in the gain now, so it's charged once. It
   leaves, before loading begins, if the load then counts for worse than none by more than its `loyalty`.
+  A driver who holds a next load isn't going home, so it never leaves for this. If it gives that load
+  back, it may from the report after.
 - `held_at_dock`: the pickup holds it for longer than its `patience`.
 
 A load that's abandoned, for any reason, loses its offer and is open after that report, even if its
@@ -182,7 +184,7 @@ are those of the rules in NOTES.md.
   load, its rest and any time off (2). Unless it holds a next load or is barred from this one,
   it prices every such offer of the trainee's as the empty truck that it then expects to be.
 - It holds at most one next load, which is the trainee's. While it does, it accepts nothing else, and
-  leaves neither load for a better one (14).
+  leaves neither load for a better one, or to go home (14).
 - After every hour, each next load is still expected to be on time, and its carrier isn't yet free
   for it. One that's out of reach is given back, for `earlier_load`. Any other is only given back if
   the carrier has no present load, and the pay doesn't cover the miles from where it stands (15). That

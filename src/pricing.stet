@@ -33,7 +33,7 @@ pub type Reason =
   // The largest extra is for the poor freight where the load ends.
   | poor_reload
   // The largest extra is for the wish to get home. If it abandons a load for this, it has fallen
-  // due home since accepting, and hadn't priced the load for that.
+  // due home since accepting, hadn't priced the load for that, and holds no next load.
   | wants_home
   // The pay would do, but it prefers another load.
   | better_load

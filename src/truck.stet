@@ -303,6 +303,8 @@ pub fn Truck.second_thoughts(self, highways: Highways, now: Int) -> Reason? {
 
   trip = try @trip
   match trip.stage {
+    // A driver who holds a next load isn't going home.
+    :to_pickup if @next is not none => none
     :to_pickup if @has_fallen_due(trip) and @held_gain(highways, now, trip) < -@carrier.loyalty =>
       :wants_home
     :loading if trip.hours_at_dock >= trip.freight.pickup.dock_hours + @carrier.patience =>

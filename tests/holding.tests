@@ -218,20 +218,15 @@ test "a carrier that has fallen due home doesn't swap its load for the same one 
   expect run_until(edit game, 12) == ["12: refuses 2 for better_load"]
 }
 
-// The van is 100 miles short of B when it gives up, so the 1,500 miles would cost it $1,650.
-test "a carrier that leaves a load for home keeps its next if the pay covers the miles" {
+// The van is 100 miles short of B when it falls due, so the 1,500 miles would cost it $1,650.
+test "a carrier with a next load doesn't leave for home, even if that one's pay covers the miles" {
   pay: Price = each(1_649.99, 5_000)
   var game = delayed_in_a(game_with([], van_away_for(157)))
   offer_with_gain(edit game, b_to_c_soon(), 0)
   _ = run_until(edit game, 7)
   _ = offer(edit game, Load { freight: dry_freight(stop(c), stop(b)), customer_pays: 6_000 }, pay)
   expect run_until(edit game, 10) == ["8: accepts 2"]
-  expect run_until(edit game, 11)
-    == if pay == 5_000 {
-      ["11: abandons 1 for wants_home"]
-    } else {
-      ["11: abandons 1 for wants_home", "11: abandons 2 for earlier_load"]
-    }
+  expect run_until(edit game, 15) == ["15: loads 1"] and game.truck(van).next_load == LoadId(2)
 }
 
 test "a carrier that was already due home when it accepted keeps the load" {
