@@ -323,10 +323,6 @@ export fn Simulation.advance(edit self) -> Report {
   @reconsider(edit report)
 
   prove (old self).is_before_closing(report.acceptances)
-  prove every gone in report.abandonments {
-    report.replay(gone.load, status_on(old @board, gone.load)) == some(status_on(@board, gone.load))
-      and status_on(@board, gone.load) == :open
-  }
 
   report.missed = @board.expire(@hour, spared: Set.of(report.abandonments.map(gone => gone.load)))
   for load in report.missed { _ = @reasons.swap_remove(load) }

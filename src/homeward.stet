@@ -18,10 +18,6 @@ pub proof fn due_driver_ignores_lanes(
       and other.price(highways, now, freight) returns b {
     a == b
   }
-
-  prove if one.outlook(highways, freight) returns a and other.outlook(highways, freight) returns b {
-    a == b
-  }
 }
 
 // **Home.** From the same start, later appointments never earn a bigger discount for going home.

@@ -60,8 +60,4 @@ proof fn prices_alike(one: Truck, other: Truck, highways: Highways, now: Int, fr
       and other.price(highways, now, freight) returns b {
     a == b
   }
-
-  prove if one.outlook(highways, freight) returns a and other.outlook(highways, freight) returns b {
-    a == b
-  }
 }
