@@ -217,11 +217,11 @@ are those of the rules in NOTES.md.
 
 **The board and the money**
 - No two trucks ever have the same load, and a booked load is always with the truck that booked it (4).
-- Every load comes to an end, as long as the game keeps advancing. One with no carrier is missed once
-  its pickup closes, and no sooner. A booked one is delivered or abandoned by an hour that's fixed
-  when it's posted, or last postponed.
-- The one exception is that an abandoned load is always open after that report. If its pickup has
-  closed, it's missed in the next, unless it has been postponed far enough (23).
+- Every load comes to an end, as long as the game keeps advancing. A booked one is delivered or
+  abandoned by an hour that's fixed when it's posted, or last postponed. One with no carrier is missed
+  once its pickup closes, and no sooner, except in the report that has it as abandoned.
+- An abandoned load is always open after that report. If its pickup has closed, it's missed in the
+  next, unless it has been postponed far enough (23).
 - A delivered load is paid for exactly once, at the pay that was offered and accepted, and no other
   load is paid for (5). Its revenue is the posted price less any late fee, and never below zero. The
   books add up those deliveries, and the margin is their revenue less their carrier pay (6).
@@ -232,8 +232,9 @@ are those of the rules in NOTES.md.
 
 ## Where the proofs stop
 - The rules about gains and `low_pay` take the carrier's own price, and its parts, as given. That it
-  covers the miles is proved. The rest of it is only tested, as are a likely load's profit and hours,
-  the choice of the best one, and that a driver who expects to be due charges for it.
+  covers the miles is proved, and so are rules 21 and 22. The rest of it is only tested, as are the
+  size of the discount for going home, a likely load's profit and hours, the choice of the best one,
+  and that a driver who expects to be due charges for it.
 - They say when a carrier may accept a load or abandon its present one. That it does when it should,
   and takes just the best one each hour, is only tested. So is the exact charge for being due home,
   which is only proved not to be too large, and that only a load that's booked ahead or postponed is
