@@ -4,46 +4,44 @@
 None.
 
 ## Rules that must always hold
-1. A carrier never accepts a load that doesn't fit its trailer.
-2. A carrier never accepts a load that it doesn't expect to pick up and deliver in time, with its
-   rest included. For a next load, that's after its present load and any time off. So a load is only
-   ever late because its own pickup held the truck.
-3. Nobody drives past the game's limits, even after a dock delay, or faster than the game's speed.
-4. A load never has two carriers.
-5. A delivered load is paid for exactly once, at the agreed pay, and no other load is paid for. An
-   accepted load is in the end delivered or abandoned.
-6. The broker's margin is exactly what customers paid, less what carriers were paid.
-7. No carrier accepts less than it costs to run the miles, empty and loaded. A next load's are counted
-   from where the carrier will be free.
-8. A carrier abandons its present load only because it takes a better one, a pickup holds it too long,
-   or it has fallen due home since accepting, and didn't price the load for that. The reason given
-   says which. A load that's only as good isn't better, even to a carrier with no loyalty.
-9. Unless it has fallen due home in that way, a carrier never leaves the trainee's load for one that
-   gains it less than that load did when accepted, plus its loyalty. Falling due lowers that by no more
-   than the charge for being due, and never below the load's gain now plus its loyalty.
-10. A report has every acceptance, abandonment, pickup, delivery and missed load of its hour, once.
-11. A driver's hours away start again when, and only when, it has spent its `home_hours` in a row at
-    home with no present load, due or not. Holding a next load makes no difference.
-12. A carrier never says `low_pay` to pay that covers both the haul, less its discounts, and the cost
-    of the loaded miles.
-13. A carrier never counts on a lane that would earn it nothing: one whose average pay is no more than
-    its own cost for the loaded miles.
-14. A carrier holds at most one next load, which is the trainee's. While it does, it takes no other
-    freight, trades neither load, and never leaves its present load for `wants_home`.
-15. A delay on one load never makes another late, or strands it. A next load is given back, for
-    `earlier_load`, in the first hour that the carrier doesn't expect to keep its appointments. It's
-    also given back if the carrier abandons its present load, and the pay doesn't cover the miles from
-    where it stands. Nothing else loses it.
-16. No price, answer or free hour reveals a dock delay that hasn't yet happened.
-17. Postponing never changes a customer's price, a carrier's agreed pay, or another load's appointments.
-    A postponed booking keeps its carrier and its gain when accepted.
-18. No freight is loaded or unloaded before its appointment opens, as last postponed.
-19. A postponement that's turned down changes nothing.
-20. A postponement never puts the postponed load out of its carrier's reach. One that would is turned down.
-21. From the same start, later appointments never earn a bigger discount for going home.
-22. A driver who's due when it would set out prices a load just as it would on a map with no lanes,
-    apart from `switching`.
-23. No load is abandoned and missed in the same report, and every load still comes to an end.
+A rule's name also labels its claims, so `git grep -F '**Cause'` finds those of **Cause**.
+
+- **Fit.** A carrier never accepts a load that doesn't fit its trailer.
+- **Reach.** A carrier never accepts a load that it doesn't expect to pick up and deliver in time, with
+  its rest included. For a next load, that's after its present load and any time off. So a load is only
+  ever late because its own pickup held the truck.
+- **Rest.** Nobody drives past the game's limits, even after a dock delay, or faster than the game's speed.
+- **One carrier.** A load never has two carriers.
+- **One ending.** Every load comes to just one end: it's delivered or it's missed. One that's accepted is
+  delivered or abandoned, and is never missed in the report that has it as abandoned.
+- **Paid once.** A delivered load is paid for exactly once, at the agreed pay, and no other load is paid
+  for. The broker's margin is exactly what customers paid, less what carriers were paid.
+- **Cost.** No carrier accepts less than it costs to run the miles, empty and loaded. A next load's are
+  counted from where the carrier will be free.
+- **Cause.** A carrier abandons its present load only because it takes a better one, a pickup holds it too
+  long, or it has fallen due home since accepting, and didn't price the load for that. The reason given
+  says which. A better load beats both the gain now and the gain when accepted by at least the carrier's
+  loyalty, and a tie never wins. Only falling due in that way lowers the gain when accepted, and by no
+  more than the charge for being due.
+- **Reported.** A report has every acceptance, abandonment, pickup, delivery and missed load of its hour, once.
+- **Time off.** A driver's hours away start again when, and only when, it has spent its `home_hours` in a
+  row at home with no present load, due or not. Holding a next load makes no difference.
+- **Low pay.** A carrier never says `low_pay` to pay that covers both the haul, less its discounts, and the
+  cost of the loaded miles.
+- **Lanes.** A carrier never counts on a lane whose average pay is no more than its own cost for the loaded
+  miles. One that's due home when it would set out counts on no lane at all, so apart from `switching` it
+  prices a load just as it would on a map with none.
+- **Home.** From the same start, later appointments never earn a bigger discount for going home.
+- **Next load.** A carrier holds at most one next load, which is the trainee's. While it does, it takes no
+  other freight, trades neither load, and never leaves its present load for `wants_home`. A delay on one
+  load never makes the next late, or strands it: the next is given back, for `earlier_load`, in the first
+  hour that the carrier doesn't expect to keep its appointments. It's also given back if the carrier
+  abandons its present load, and the pay doesn't cover the miles from where it stands. Nothing else loses it.
+- **No foresight.** No price, answer or free hour reveals a dock delay that hasn't yet happened.
+- **Postponing.** A postponement moves one load's appointments, and changes no customer's price, carrier,
+  agreed pay or gain when accepted. No freight is loaded or unloaded before its appointment opens, as last
+  postponed. A postponement that would put the load out of its carrier's reach is turned down, and one
+  that's turned down changes nothing.
 
 ## Other rules that a player would notice
 - Time is in whole hours, and a part of an hour of driving counts as a whole one.

@@ -147,64 +147,64 @@ force a rest on the road. So a shorter or a longer postponement may be granted.
 NOTES.md has the smaller rules.
 
 ## What's proved
-These hold for every scenario and every sequence of calls, as long as the calls return. The numbers
-are those of the rules in NOTES.md.
+These hold for every scenario and every sequence of calls, as long as the calls return. The names in
+brackets are those of the rules in NOTES.md.
 
 **Accepting a load**
-- A carrier only accepts freight that fits its trailer's kind and weight (1).
-- It only accepts a load if it would keep both appointments, rest included, with no dock delay (2).
+- A carrier only accepts freight that fits its trailer's kind and weight (**Fit**).
+- It only accepts a load if it would keep both appointments, rest included, with no dock delay (**Reach**).
 - It names a price for all freight that fits, if setting out now and driving whenever the rules allow
   would be in time, unless it's busy, is on home time, or is barred from that load.
 - It never accepts less than it costs to run the route's miles, empty and loaded. For a next load,
-  they're counted from where it will be free (7).
+  they're counted from where it will be free (**Cost**).
 - A carrier that names a price says `low_pay` just when the pay is less than the haul with its
   discounts taken off, or less than the cost of the loaded miles. No other refusal is reported as
-  `low_pay` (12). To any other pay that doesn't cover all the miles, it says `empty_miles`.
+  `low_pay` (**Low pay**). To any other pay that doesn't cover all the miles, it says `empty_miles`.
 - Only lanes that suit its trailer, and pay more than their loaded miles cost it, go into its next
-  likely load (13). It expects one just when the map has such a lane, and only in a city that has one.
+  likely load (**Lanes**). It expects one just when the map has such a lane, and only in a city that has one.
 - From the same start, a load between the same cities never earns a bigger discount for going home by
-  having later appointments (21).
+  having later appointments (**Home**).
 - A driver who's due when it would set out names the same price whatever its likely loads are, apart
-  from `switching` (22). That any other driver does count on them is only tested.
+  from `switching` (**Lanes**). That any other driver does count on them is only tested.
 
 **On the road**
 - Routes are the shortest that the scenario's roads allow.
 - No truck goes faster than the game's speed, or drives past its limits on driving, the shift, breaks
-  and the work cycle, whatever delays came before (3). Every hour in which it moves counts as driving,
+  and the work cycle, whatever delays came before (**Rest**). Every hour in which it moves counts as driving,
   and every hour at a dock, delays included, counts as work.
 - A truck loads and unloads in the right city, and never before the appointment opens. It's never
-  late for a pickup, and only late for a delivery if that load's pickup had a delay (2). The hours
+  late for a pickup, and only late for a delivery if that load's pickup had a delay (**Reach**). The hours
   late are counted from when it docked.
 - Every hour counts as time away, unless the truck spends it at home with no present load. The count
   starts again when, and only when, the driver has spent its `home_hours` in a row that way, due or
-  not (11).
+  not (**Time off**).
 
 **Booking ahead**
 - A carrier only books ahead a load that it expects to pick up and deliver in time, after its present
-  load, its rest and any time off (2). Unless it holds a next load or is barred from this one,
+  load, its rest and any time off (**Reach**). Unless it holds a next load or is barred from this one,
   it prices every such offer of the trainee's as the empty truck that it then expects to be.
 - It holds at most one next load, which is the trainee's. While it does, it accepts nothing else, and
-  leaves neither load for a better one, or to go home (14).
+  leaves neither load for a better one, or to go home (**Next load**).
 - After every hour, each next load is still expected to be on time, and its carrier isn't yet free
   for it. One that's out of reach is given back, for `earlier_load`. Any other is only given back if
-  the carrier has no present load, and the pay doesn't cover the miles from where it stands (15). That
+  the carrier has no present load, and the pay doesn't cover the miles from where it stands (**Next load**). That
   this happens just when it has abandoned its present load is only tested.
 - A dock delay that's still to come never changes a truck's free hour, whether it names a price, or
-  what price it names, now or for a next load (16). That it doesn't sway which offers the carrier then
+  what price it names, now or for a next load (**No foresight**). That it doesn't sway which offers the carrier then
   accepts is only tested.
 
 **Postponing**
 - A postponement moves both appointments by just the hours given, on the board and for any carrier.
-  It changes nothing else about any load, offer, booking or truck, or the books (17). One that's turned
-  down changes nothing at all (19).
+  It changes nothing else about any load, offer, booking or truck, or the books (**Postponing**). One that's turned
+  down changes nothing at all (**Postponing**).
 - It's granted just when none of the four problems above applies. So it never puts the postponed load
-  out of its carrier's reach (20), and whether it's granted doesn't depend on delays still to come (16).
+  out of its carrier's reach (**Postponing**), and whether it's granted doesn't depend on delays still to come (**No foresight**).
 - All the other rules here hold with the new times, so no freight is loaded or unloaded before its new
-  appointment opens (18).
+  appointment opens (**Postponing**).
 
 **Abandoning the present load**
 - A carrier only abandons it to take another, because the pickup's delay has outlasted its
-  patience, or because it has fallen due home since accepting. The reason given says which (8).
+  patience, or because it has fallen due home since accepting. The reason given says which (**Cause**).
   Freight that's on board only comes off by being delivered.
 - A load counts for at least its gain now, and at least its gain when accepted, which is the pay less
   the price that the carrier named then.
@@ -212,27 +212,27 @@ are those of the rules in NOTES.md.
   most the carrier's wish for home on the trip's detour, plus a cent for rounding. A driver who
   expected to be due by the time of loading has priced that in, and doesn't count as falling due.
 - It only leaves a load for another whose gain beats what the first counts for by its loyalty, and
-  never for a tie (8, 9). So the same freight never wins a truck for less than the pay plus the loyalty.
+  never for a tie (**Cause**). So the same freight never wins a truck for less than the pay plus the loyalty.
 - It only leaves a load to go home if the load counts for a loss of more than its loyalty.
 
 **The board and the money**
-- No two trucks ever have the same load, and a booked load is always with the truck that booked it (4).
+- No two trucks ever have the same load, and a booked load is always with the truck that booked it (**One carrier**).
 - Every load comes to an end, as long as the game keeps advancing. A booked one is delivered or
   abandoned by an hour that's fixed when it's posted, or last postponed. One with no carrier is missed
   once its pickup closes, and no sooner, except in the report that has it as abandoned.
 - An abandoned load is always open after that report. If its pickup has closed, it's missed in the
-  next, unless it has been postponed far enough (23).
+  next, unless it has been postponed far enough (**One ending**).
 - A delivered load is paid for exactly once, at the pay that was offered and accepted, and no other
-  load is paid for (5). Its revenue is the posted price less any late fee, and never below zero. The
-  books add up those deliveries, and the margin is their revenue less their carrier pay (6).
+  load is paid for (**Paid once**). Its revenue is the posted price less any late fee, and never below zero. The
+  books add up those deliveries, and the margin is their revenue less their carrier pay (**Paid once**).
 - A report has each of the hour's acceptances, abandonments, pickups, deliveries and missed loads
-  once, and no others (10), so a game that follows the reports knows the board.
+  once, and no others (**Reported**), so a game that follows the reports knows the board.
 - `post`, `offer` and `withdraw` record what they're given, and only turn down a call that's
   mistaken. A call that's turned down changes nothing.
 
 ## Where the proofs stop
 - The rules about gains and `low_pay` take the carrier's own price, and its parts, as given. That it
-  covers the miles is proved, and so are rules 21 and 22. The rest of it is only tested, as are the
+  covers the miles is proved, and so are **Home** and **Lanes**. The rest of it is only tested, as are the
   size of the discount for going home, a likely load's profit and hours, the choice of the best one,
   and that a driver who expects to be due charges for it.
 - They say when a carrier may accept a load or abandon its present one. That it does when it should,
