@@ -1,37 +1,17 @@
 // A carrier's free hour, and the next load that it may book for then.
 
 import /src/board { Load }
-import /src/carrier { Carrier }
-import /src/freight { Appointment, Rig }
-import /src/pricing { Quote }
-import /src/samples { akron, berea, cairo, cities_with, dry_freight, sample_roads, stop }
-import /src/scenario { Scenario }
-import /src/truck { Verdict }
-import /src/units { CarrierId, CityId, Hours, LoadId, Price }
+import /src/samples { akron, berea, cairo, stop }
+import /src/units { CityId, Hours, Price }
 import /truckers { Simulation }
-import ./news { run_until }
-
-const van = CarrierId(0)
-
-// The only carrier lives in Akron, and has every setting at its default.
-fn new_game(starts_in: CityId = akron, hours_away: Hours = 0) -> Simulation {
-  rig = Rig { trailer: :dry_van }
-  carrier = Carrier { rig, home: akron, starts_in, starting_hours_away: hours_away }
-  Simulation.new(Scenario { cities: cities_with([]), roads: sample_roads(), carriers: [carrier] })
-}
-
-fn load_for(pickup: Appointment, delivery: Appointment) -> Load {
-  Load { freight: dry_freight(pickup, delivery), customer_pays: 3_000 }
-}
-
-fn offer(edit game: Simulation, load: Load, pay: Price) {
-  id = game.post(load)
-  game.offer(id, pay, none)
+import ./helpers {
+  first, load_for, new_game, offer, offer_asking, quote_for, run_until, second, usual_van, van,
+  verdict_on,
 }
 
 // It's hour 1, and the van has just accepted a load from Akron to Cairo.
 fn game_with_first_load(pickup_delay: Hours = 0, delivery_delay: Hours = 0) -> Simulation {
-  var game = new_game()
+  var game = new_game(usual_van())
   load = load_for(stop(akron, 0, 4), stop(cairo, 0, 30))
   offer(edit game, Load { ..load, pickup_delay, delivery_delay }, 1_000)
   expect run_until(edit game, 1) == ["1: accepts 0"]
@@ -40,7 +20,7 @@ fn game_with_first_load(pickup_delay: Hours = 0, delivery_delay: Hours = 0) -> S
 
 // It's hour 1, and the van has just accepted a load that gets it home as it falls due.
 fn game_heading_home() -> Simulation {
-  var game = new_game(berea, 162)
+  var game = new_game(usual_van(berea, 162))
   offer(edit game, load_for(stop(berea, 0, 4), stop(akron, 0, 30)), 500)
   expect run_until(edit game, 1) == ["1: accepts 0"]
   game
@@ -51,7 +31,7 @@ fn is_free(game: Simulation, at: Int?, city: CityId?) -> Bool {
 }
 
 test "a truck with a load has a free hour, and an empty one has none" {
-  expect is_free(new_game(), none, none)
+  expect is_free(new_game(usual_van()), none, none)
 
   var game = game_with_first_load()
   expect is_free(game, 15, cairo)
@@ -76,24 +56,6 @@ test "a driver who will be at home and due isn't free until its time off ends" {
   expect is_free(game, none, none)
 }
 
-// What the van would say to a load, if it were posted now.
-fn verdict_on(game: Simulation, load: Load) -> Verdict {
-  var trial = copy game
-  trial.quote(trial.post(load), van)
-}
-
-fn quote_for(game: Simulation, load: Load) -> Quote {
-  :asks(quote) = verdict_on(game, load) else panic("it can take the load")
-  quote
-}
-
-// Checks what the van asks for a load, and offers that.
-fn offer_asking(edit game: Simulation, load: Load, asking: Price, starts_at: Int) {
-  quote = quote_for(game, load)
-  expect quote.asking == asking and quote.starts_at == starts_at and quote.switching == 0
-  offer(edit game, load, asking)
-}
-
 // It's hour 4, and the van has just booked a load back from Cairo.
 fn game_with_next_load(delivery_delay: Hours = 0) -> Simulation {
   var game = game_with_first_load(delivery_delay: delivery_delay)
@@ -105,11 +67,11 @@ fn game_with_next_load(delivery_delay: Hours = 0) -> Simulation {
 
 test "a loaded truck books its next load, and takes it up when it's empty" {
   var game = game_with_next_load()
-  expect game.truck(van).load == LoadId(0) and game.truck(van).next_load == LoadId(1)
+  expect game.truck(van).load == first and game.truck(van).next_load == second
   expect is_free(game, 15, cairo)
 
   expect run_until(edit game, 15) == ["15: delivers 0, 0 late"]
-  expect game.truck(van).load == LoadId(1) and game.truck(van).next_load is none
+  expect game.truck(van).load == second and game.truck(van).next_load is none
   expect is_free(game, 38, berea)
 
   expect run_until(edit game, 38) == ["18: loads 1", "38: delivers 1, 0 late"]
@@ -142,8 +104,8 @@ test "a next load is given back in the first hour that a delay puts it out of re
   var game = game_with_next_load(delivery_delay: 10)
   expect run_until(edit game, 19) == [] and is_free(game, 20, cairo)
   expect run_until(edit game, 20) == ["20: abandons 1 for earlier_load"]
-  expect game.status(LoadId(1)) == :open and game.truck(van).next_load is none
-  expect game.quote(LoadId(1), van) == :refuses(:busy)
+  expect game.status(second) == :open and game.truck(van).next_load is none
+  expect game.quote(second, van) == :refuses(:busy)
 
   expect run_until(edit game, 60) == ["21: misses 1", "25: delivers 0, 0 late"]
   expect game.books().carrier_pay == 1_000
@@ -170,7 +132,7 @@ test "a carrier that abandons its load keeps the next only if the pay covers the
 
 // It's hour 1, and the van is on its way to a pickup in Berea.
 fn game_before_pickup() -> Simulation {
-  var game = new_game()
+  var game = new_game(usual_van())
   offer(edit game, load_for(stop(berea, 10, 14), stop(cairo, 10, 40)), 1_200)
   expect run_until(edit game, 1) == ["1: accepts 0"]
   game
@@ -229,13 +191,13 @@ test "a driver books ahead during its time off, and still has all of it" {
 
 test "a driver who will be due by the hour that loading begins prices the load that way" {
   (hours_away, asking): (Hours, Price) = each((143, 1_356.36), (144, 1_893.57), (160, 1_965))
-  var game = new_game(hours_away: hours_away)
+  var game = new_game(usual_van(hours_away: hours_away))
   offer_asking(edit game, load_for(stop(berea, 24, 28), stop(cairo, 24, 60)), asking, starts_at: 0)
   expect run_until(edit game, 60) == ["1: accepts 0", "26: loads 0", "36: delivers 0, 0 late"]
 }
 
 test "a driver who expects to fall due before its next load asks for that, and then hauls it" {
-  var game = new_game(hours_away: 162)
+  var game = new_game(usual_van(hours_away: 162))
   offer(edit game, load_for(stop(akron, 0, 4), stop(berea, 0, 30)), 500)
   _ = run_until(edit game, 1)
 
@@ -248,7 +210,7 @@ test "a driver who expects to fall due before its next load asks for that, and t
 
 test "a driver who falls due because of a delay can abandon its next load as it takes it up" {
   delivery_delay: Hours = each(0, 6)
-  var game = new_game(hours_away: 158)
+  var game = new_game(usual_van(hours_away: 158))
   offer(edit game, Load { ..load_for(stop(akron, 0, 4), stop(berea, 0, 30)), delivery_delay }, 500)
   _ = run_until(edit game, 1)
   offer_asking(edit game, load_for(stop(berea, 6, 20), stop(cairo, 6, 60)), 991.42, starts_at: 6)
@@ -262,7 +224,7 @@ test "a driver who falls due because of a delay can abandon its next load as it 
 }
 
 test "a delay that brings on time off costs a next load that was to come before it" {
-  var game = new_game(berea, 160)
+  var game = new_game(usual_van(berea, 160))
   home_run = load_for(stop(berea, 0, 4), stop(akron, 0, 30))
   offer(edit game, Load { ..home_run, delivery_delay: 4 }, 500)
   _ = run_until(edit game, 1)
@@ -272,7 +234,7 @@ test "a delay that brings on time off costs a next load that was to come before 
 }
 
 test "a driver who was due when it booked ahead keeps the load, though it never gets its time off" {
-  var game = new_game(berea, 168)
+  var game = new_game(usual_van(berea, 168))
   offer(edit game, Load { ..load_for(stop(berea), stop(akron)), pickup_delay: 9 }, 500)
   _ = run_until(edit game, 1)
   offer_asking(edit game, load_for(stop(akron, 42), stop(cairo)), 797.32, starts_at: 42)
@@ -280,15 +242,13 @@ test "a driver who was due when it booked ahead keeps the load, though it never 
     == ["2: accepts 1", "6: abandons 0 for held_at_dock", "44: loads 1", "57: delivers 1, 0 late"]
 }
 
-const second = LoadId(1)
-
 test "a next load that a postponement cost can be postponed too, and go back to its carrier" {
-  var game = new_game()
+  var game = new_game(usual_van())
   offer(edit game, load_for(stop(akron, 2, 4), stop(cairo, 2, 30)), 1_000)
   expect run_until(edit game, 1) == ["1: accepts 0"]
   offer(edit game, load_for(stop(cairo, 16, 20), stop(berea, 16, 60)), 1_000)
   expect run_until(edit game, 2) == ["2: accepts 1"]
-  game.postpone(LoadId(0), 24)
+  game.postpone(first, 24)
   expect run_until(edit game, 3) == ["3: abandons 1 for earlier_load"]
 
   game.postpone(second, 24)
@@ -303,7 +263,7 @@ test "a next load that a postponement cost can be postponed too, and go back to 
 }
 
 test "a next load that was given back for time off can go back to its carrier for after that" {
-  var game = new_game(berea, 161)
+  var game = new_game(usual_van(berea, 161))
   home_run = load_for(stop(berea, 0, 4), stop(akron, 0, 30))
   offer(edit game, Load { ..home_run, delivery_delay: 1 }, 500)
   _ = run_until(edit game, 1)

@@ -2,16 +2,13 @@
 
 import /src/board { Load }
 import /src/carrier { Carrier }
-import /src/freight { Rig }
 import /src/rest { RestRules }
-import /src/samples { akron, berea, cairo, cities_with, dry_freight, sample_roads, stop }
+import /src/samples { berea, cairo, stop }
 import /src/scenario { Scenario }
 import /src/truck { Verdict }
-import /src/units { CarrierId, CityId, LoadId, Price }
+import /src/units { CityId, Price }
 import /truckers { Abandonment, Simulation }
-
-const van = CarrierId(0)
-const second = LoadId(1)
+import ./helpers { first, lane, load_for, scenario_with, second, usual_van, van }
 
 type Town = Int where 0 <= it < 3
 type Digit = Int where 0 <= it <= 9
@@ -34,31 +31,26 @@ data Story {
 // It's hour 1, and the second load is posted but not offered.
 fn Story.begin(self, delays: Delays) -> Simulation {
   carrier = Carrier {
-    rig: Rig { trailer: :dry_van },
-    home: akron,
-    starts_in: CityId(@towns[0]),
+    ..usual_van(CityId(@towns[0])),
     tour_hours: @tour * 4,
     home_hours: @home_hours,
     loyalty: 10_000,
   }
 
   var game = Simulation.new(Scenario {
-    cities: cities_with([(berea, cairo, 1_000)]),
-    roads: sample_roads(),
-    carriers: [carrier],
+    ..scenario_with([carrier], [lane(berea, cairo, 1_000, loads_per_week: 28)]),
     rules: RestRules { rest_hours: @rest_hours, max_cycle: @cycle * 5, restart_hours: 11 },
   })
 
-  first = game.post(Load {
-    freight: dry_freight(stop(CityId(@towns[1])), stop(CityId(@towns[2]))),
-    customer_pays: 3_000,
+  _ = game.post(Load {
+    ..load_for(stop(CityId(@towns[1])), stop(CityId(@towns[2]))),
     pickup_delay: delays.pickup,
     delivery_delay: delays.delivery,
   })
 
   pickup = stop(CityId(@towns[3]), @notice * 4, @notice * 4 + @pickup_slack * 3)
   delivery = stop(CityId(@towns[4]), 0, pickup.closes + @delivery_slack * 3)
-  _ = game.post(Load { freight: dry_freight(pickup, delivery), customer_pays: 3_000 })
+  _ = game.post(load_for(pickup, delivery))
   game.offer(first, 100_000, none)
   expect game.advance().acceptances.size == 1
   game

@@ -2,36 +2,16 @@
 
 import /src/board { Load }
 import /src/carrier { Carrier }
-import /src/freight { Appointment, Rig }
 import /src/problem { Problem }
-import /src/samples { akron, berea, cairo, cities_with, dry_freight, sample_roads, stop }
-import /src/scenario { Scenario }
-import /src/units { CarrierId, Hour, Hours, LoadId, Period, Price }
+import /src/samples { akron, berea, cairo, stop }
+import /src/units { Hour, Hours, LoadId, Period, Price }
 import /truckers { Simulation }
-import ./news { run_until }
-
-const van = CarrierId(0)
-const first = LoadId(0)
-const second = LoadId(1)
-
-// The only carrier lives and starts in Akron, and has every setting at its default.
-fn new_game(hours_away: Hours = 0) -> Simulation {
-  rig = Rig { trailer: :dry_van }
-  carrier = Carrier { rig, home: akron, starts_in: akron, starting_hours_away: hours_away }
-  Simulation.new(Scenario { cities: cities_with([]), roads: sample_roads(), carriers: [carrier] })
-}
-
-fn load_for(pickup: Appointment, delivery: Appointment) -> Load {
-  Load { freight: dry_freight(pickup, delivery), customer_pays: 3_000 }
-}
-
-fn offer(edit game: Simulation, load: Load, pay: Price) {
-  id = game.post(load)
-  game.offer(id, pay, none)
+import ./helpers {
+  first, load_for, new_game, offer, other_van, run_until, scenario_with, second, usual_van, van,
 }
 
 test "a postponed load is quoted and missed as if it had been posted with the new times" {
-  var game = new_game()
+  var game = new_game(usual_van())
   load = game.post(load_for(stop(berea, 0, 1), stop(cairo, 0, 30)))
   expect game.quote(load, van) == :refuses(:misses_pickup)
 
@@ -43,7 +23,7 @@ test "a postponed load is quoted and missed as if it had been posted with the ne
 }
 
 test "it's too late to postpone a load that has been missed" {
-  var game = new_game()
+  var game = new_game(usual_van())
   load = game.post(load_for(stop(berea, 0, 1), stop(cairo, 0, 30)))
   expect run_until(edit game, 2) == ["2: misses 0"]
   expect problem_with(edit game, load, 3) == :too_late(load)
@@ -55,7 +35,7 @@ fn problem_with(edit game: Simulation, load: LoadId, hours: Period) -> Problem? 
 }
 
 test "an offer stands through postponements, which add up, and is refused afresh after each" {
-  var game = new_game()
+  var game = new_game(usual_van())
   offer(edit game, load_for(stop(berea, 0, 1), stop(cairo, 0, 30)), 1_500)
   expect run_until(edit game, 1) == ["1: refuses 0 for misses_pickup"]
   game.postpone(first, 1)
@@ -65,19 +45,19 @@ test "an offer stands through postponements, which add up, and is refused afresh
 }
 
 test "a refusal isn't repeated if the postponement is turned down, or is another load's" {
-  var game = new_game()
+  var game = new_game(usual_van())
   for _ in 0..2 {
     offer(edit game, load_for(stop(akron), stop(berea, 0, 999_999)), 1)
   }
 
   expect run_until(edit game, 1) == ["1: refuses 0 for low_pay", "1: refuses 1 for low_pay"]
   expect problem_with(edit game, first, 2) == :past_last_hour
-  game.postpone(LoadId(1), 1)
+  game.postpone(second, 1)
   expect run_until(edit game, 5) == ["2: refuses 1 for low_pay"]
 }
 
 test "a load that was abandoned at the dock can be postponed, and its carrier still shuns it" {
-  var game = new_game()
+  var game = new_game(usual_van())
   load = Load { ..load_for(stop(akron, 0, 8), stop(cairo, 0, 30)), pickup_delay: 9 }
   offer(edit game, load, 1_000)
   expect run_until(edit game, 7) == ["1: accepts 0", "6: abandons 0 for held_at_dock"]
@@ -86,13 +66,10 @@ test "a load that was abandoned at the dock can be postponed, and its carrier st
   expect run_until(edit game, 30) == ["19: misses 0"]
 }
 
-const patient_van = CarrierId(1)
-
-// It's hour 6, and the van has just left a dock whose appointment closed at hour 4.
+// It's hour 6, and the van has just left a dock whose appointment closed at hour 4. The other van
+// has the patience to sit out its delay.
 fn game_after_walkout() -> Simulation {
-  usual = Carrier { rig: Rig { trailer: :dry_van }, home: akron, starts_in: akron }
-  carriers: List<Carrier> = [usual, Carrier { ..usual, patience: 8 }]
-  var game = Simulation.new(Scenario { cities: cities_with([]), roads: sample_roads(), carriers })
+  var game = Simulation.new(scenario_with([usual_van(), Carrier { ..usual_van(), patience: 8 }]))
   load = game.post(Load { ..load_for(stop(akron, 0, 4), stop(cairo, 0, 30)), pickup_delay: 5 })
   game.offer(load, 1_000, van)
   expect run_until(edit game, 6) == ["1: accepts 0", "6: abandons 0 for held_at_dock"]
@@ -108,8 +85,8 @@ test "a load that's abandoned after closing is missed a report later, unless it'
 
 test "a load that's abandoned after closing can be quoted and offered, but nobody picks it up" {
   var game = game_after_walkout()
-  expect game.quote(first, patient_van) == :refuses(:misses_pickup)
-  game.offer(first, 9_000, patient_van)
+  expect game.quote(first, other_van) == :refuses(:misses_pickup)
+  game.offer(first, 9_000, other_van)
   expect run_until(edit game, 20) == ["7: refuses 0 for misses_pickup", "7: misses 0"]
 }
 
@@ -117,12 +94,12 @@ test "a load that's abandoned after closing can be postponed, and hauled by anot
   var game = game_after_walkout()
   game.postpone(first, 10)
   expect game.quote(first, van) == :refuses(:abandoned_before)
-  game.offer(first, 1_200, patient_van)
+  game.offer(first, 1_200, other_van)
   expect run_until(edit game, 60) == ["7: accepts 0", "17: loads 0", "39: delivers 0, 0 late"]
 }
 
 test "a load that's traded in its closing hour outlasts one that nobody took" {
-  var game = new_game()
+  var game = new_game(usual_van())
   load = load_for(stop(akron, 4, 4), stop(cairo, 4, 30))
   offer(edit game, load, 1_000)
   _ = game.post(load)
@@ -133,7 +110,7 @@ test "a load that's traded in its closing hour outlasts one that nobody took" {
 }
 
 test "neither appointment can be postponed past the last hour" {
-  var game = new_game()
+  var game = new_game(usual_van())
   load = game.post(
     each(
       load_for(stop(akron, 0, 4), stop(berea, 0, 999_990)),
@@ -147,7 +124,7 @@ test "neither appointment can be postponed past the last hour" {
 }
 
 test "a load that was never posted can't be postponed" {
-  var game = new_game()
+  var game = new_game(usual_van())
   _ = game.post(load_for(stop(akron), stop(berea)))
   load = LoadId(each(7, 1, -1))
   expect problem_with(edit game, load, 1) == :unknown_load(load)
@@ -155,7 +132,7 @@ test "a load that was never posted can't be postponed" {
 
 // It's hour 1, and the van has just accepted a load that it will start loading at hour 10.
 fn game_with_booking(pickup_delay: Hours = 0, delivery_closes: Hour = 40) -> Simulation {
-  var game = new_game()
+  var game = new_game(usual_van())
   load = load_for(stop(berea, 10, 14), stop(cairo, 10, delivery_closes))
   offer(edit game, Load { ..load, late_fee_per_hour: 100, pickup_delay }, 1_200)
   expect run_until(edit game, 1) == ["1: accepts 0"]
@@ -198,7 +175,7 @@ test "a postponed booking still counts for its gain when accepted" {
 
 test "a driver who falls due during a postponement leaves, unless the load pays for that" {
   pay: Price = each(1_356.36, 2_000)
-  var game = new_game(hours_away: 143)
+  var game = new_game(usual_van(hours_away: 143))
   offer(edit game, load_for(stop(berea, 24, 28), stop(cairo, 24, 60)), pay)
   expect game.quote(first, van) is :asks(quote) and quote.asking == 1_356.36
   expect run_until(edit game, 5) == ["1: accepts 0"]
@@ -213,7 +190,7 @@ test "a driver who falls due during a postponement leaves, unless the load pays 
 
 // It's hour 30. The van fell due at hour 25, while it waited for a thin load that was postponed.
 fn game_due_with_next_load() -> Simulation {
-  var game = new_game(hours_away: 143)
+  var game = new_game(usual_van(hours_away: 143))
   offer(edit game, load_for(stop(berea, 24, 28), stop(cairo, 24, 60)), 1_356.36)
   expect run_until(edit game, 1) == ["1: accepts 0"]
   offer(edit game, load_for(stop(cairo, 36, 70), stop(berea, 36, 110)), 1_500)
@@ -239,7 +216,7 @@ test "a driver who gives back its next load can leave for home from the report a
 test "a postponement is turned down if the wait would use up the shift and make the carrier late" {
   // The trip leaves 2 hours of the shift, and a wait of 10 hours is a rest.
   hours: Period = each(1..=11)
-  var game = new_game()
+  var game = new_game(usual_van())
   offer(edit game, load_for(stop(berea, 2, 2), stop(cairo, 2, 12)), 1_200)
   expect run_until(edit game, each(1, 2)) == ["1: accepts 0"]
 
@@ -252,7 +229,7 @@ test "a postponement is turned down if the wait would use up the shift and make 
 
 test "postponing a next load saves it from a delay on the load before" {
   is_postponed = each(false, true)
-  var game = new_game()
+  var game = new_game(usual_van())
   offer(
     edit game,
     Load { ..load_for(stop(akron, 0, 4), stop(cairo, 0, 30)), delivery_delay: 10 },
@@ -273,7 +250,7 @@ test "postponing a next load saves it from a delay on the load before" {
 // It's hour 2. The van will haul a load to Berea from hour 4 to 10, and has booked one straight
 // back.
 fn game_with_round_trip() -> Simulation {
-  var game = new_game()
+  var game = new_game(usual_van())
   offer(edit game, load_for(stop(akron, 4, 4), stop(berea, 4, 30)), 1_000)
   _ = run_until(edit game, 1)
   offer(edit game, load_for(stop(berea, 10, 10), stop(akron, 10, 14)), 1_000)
@@ -310,7 +287,7 @@ test "postponing the present load costs the next one, unless that's postponed en
 }
 
 test "a postponement with several problems gets the first" {
-  var game = new_game()
+  var game = new_game(usual_van())
   offer(edit game, load_for(stop(berea, 2, 999_998), stop(cairo, 2, 12)), 1_200)
   _ = run_until(edit game, 1)
   expect problem_with(edit game, first, 3) == :past_last_hour
