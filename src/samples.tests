@@ -32,7 +32,8 @@ pub fn dry_freight(pickup: Appointment, delivery: Appointment) -> Freight {
   Freight { needs: :dry_van, pounds: 40_000, pickup, delivery }
 }
 
-// It costs $1 a mile to run, wants $10 an hour, and doesn't miss its home in Akron.
+// It costs $1 a mile to run, wants $10 an hour, and doesn't miss its home in Akron. With no other
+// freight, it asks $650 for Akron to Cairo, if it's rested and in Akron.
 pub fn carrier_in(city: CityId, trailer: Trailer = :dry_van) -> Carrier {
   Carrier {
     rig: Rig { trailer },

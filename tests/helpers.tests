@@ -6,11 +6,13 @@ import /src/freight { Appointment, Rig }
 import /src/market { Lane, LoadsPerWeek }
 import /src/pricing { Quote }
 import /src/roads { Road }
-import /src/samples { akron, berea, cairo, cities_with, dry_freight, sample_roads, stop }
+import /src/samples {
+  akron, berea, cairo, carrier_in, cities_with, dry_freight, sample_roads, stop,
+}
 import /src/scenario { Scenario }
 import /src/truck { Verdict }
 import /src/units { CarrierId, CityId, Hour, Hours, LoadId, Price, Usd }
-import /truckers { Simulation }
+import /truckers { Report, Simulation }
 
 pub const van = CarrierId(0)
 pub const other_van = CarrierId(1)
@@ -27,11 +29,27 @@ pub fn usual_van(
   Carrier { rig: Rig { trailer: :dry_van }, home, starts_in, starting_hours_away: hours_away }
 }
 
+// It has the samples' round costs, lives in Akron, and is out for 100 hours at a time.
+pub fn homebody(city: CityId, starting_hours_away: Hours) -> Carrier {
+  Carrier {
+    ..carrier_in(city),
+    tour_hours: 100,
+    home_hours: 24,
+    home_pull: 0.50,
+    starting_hours_away,
+  }
+}
+
 pub data CityLane { city: CityId, lane: Lane }
 
 // Other brokers' freight for dry vans.
 pub fn lane(from: CityId, to: CityId, pay: Price, loads_per_week: LoadsPerWeek = 20) -> CityLane {
   CityLane { city: from, lane: Lane { to, needs: :dry_van, pay, loads_per_week } }
+}
+
+// A run each way between Akron and Cairo, which is offered every hour.
+pub fn busy_lanes(pay: Price) -> List<CityLane> {
+  [lane(akron, cairo, pay, loads_per_week: 168), lane(cairo, akron, pay, loads_per_week: 168)]
 }
 
 pub fn scenario_with(carriers: [Carrier], lanes: [CityLane] = [], seed: Int = 0) -> Scenario {
@@ -116,4 +134,21 @@ pub fn run_until(edit game: Simulation, hour: Int) -> List<Text> {
   }
 
   news
+}
+
+// Runs some hours, and joins their reports.
+pub fn run_for(edit game: Simulation, hours: Int) -> Report {
+  var all = Report {}
+  for _ in 0..hours {
+    report = game.advance()
+    all.acceptances += report.acceptances
+    all.refusals += report.refusals
+    all.abandonments += report.abandonments
+    all.pickups += report.pickups
+    all.deliveries += report.deliveries
+    all.missed += report.missed
+    all.margin = report.margin
+  }
+
+  all
 }
