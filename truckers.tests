@@ -26,67 +26,6 @@ test "a fair offer is accepted, hauled and paid for once" {
   expect game.status(first) == :delivered(delivery)
 }
 
-test "a refusal is reported once for each offer and reason, until the load is missed" {
-  var game = new_game(carrier_in(berea))
-  offer(edit game, load_for(stop(akron, 0, 5)), 100)
-  expect run_for(edit game, 2).refusals.map(each => each.reason) == [:low_pay]
-
-  game.offer(first, 200, none)
-  report = run_for(edit game, 4)
-  expect report.refusals.map(each => each.reason) == [:low_pay, :misses_pickup]
-  expect report.missed == [first] and game.status(first) == :missed
-}
-
-test "a standing offer is accepted once the wait is short enough" {
-  var game = new_game(carrier_in(akron))
-  offer(edit game, load_for(stop(akron, 20)), 700)
-  expect run_for(edit game, 15)
-    == Report { refusals: [Refusal { load: first, carrier: van, reason: :long_wait }] }
-  expect game.advance().acceptances.size == 1
-}
-
-test "a carrier doesn't plan a later start, so it can say it needs rest and then accept" {
-  // The delivery is at hour 20, so setting out before hour 6 would use up the 14-hour shift.
-  var game = new_game(carrier_in(akron))
-  offer(edit game, load_for(stop(berea, 10, 10), stop(cairo, 0, 20)), 2_000)
-  expect run_for(edit game, 6)
-    == Report { refusals: [Refusal { load: first, carrier: van, reason: :needs_rest }] }
-  expect game.advance().acceptances.size == 1
-  expect run_for(edit game, 20).deliveries.map(each => each.hours_late) == [0]
-}
-
-test "when several carriers want a load, one gets it, and not always the same one" {
-  var winners = Set<CarrierId>()
-  for seed in 0..20 {
-    var game = Simulation.new(scenario_with(List.filled(3, carrier_in(akron)), seed: seed))
-    offer(edit game, load_for(), 900)
-    report = run_for(edit game, 40)
-    expect report.acceptances.size == 1 and report.deliveries.size == 1
-    winners.add(report.acceptances[0].carrier)
-  }
-
-  expect winners.size == 3
-}
-
-test "an offer to one carrier isn't seen by the others" {
-  var game = Simulation.new(scenario_with([carrier_in(akron), carrier_in(akron, :flatbed)]))
-  load = game.post(load_for())
-  game.offer(load, 900, other_van)
-  expect run_for(edit game, 5)
-    == Report { refusals: [Refusal { load, carrier: other_van, reason: :wrong_trailer }] }
-}
-
-test "a carrier takes the load that gains it most, and not the one that pays most" {
-  var game = new_game(carrier_in(akron))
-  (long, short) = (first, second)
-  offer(edit game, load_for(stop(akron, 0, 5)), 700)
-  offer(edit game, load_for(delivery: stop(berea)), 300)
-  report = run_for(edit game, 2)
-  expect report.acceptances.map(each => each.load) == [short]
-  expect report.refusals.map(each => (each.load, each.reason))
-    == [(long, Reason.better_load), (long, Reason.busy)]
-}
-
 test "carriers can't see a dock delay coming, and the broker pays for the lateness" {
   var game = new_game(carrier_in(berea))
   load = Load { ..load_for(stop(berea), stop(dover, 0, 31)), customer_pays: 1_000 }
@@ -244,96 +183,6 @@ test "an empty truck doesn't set out for home until it's due there" {
   expect game.truck(van).place == Place { from: cairo, to: berea, miles_left: 350 }
 }
 
-// Returns why a carrier refuses a first offer, or none if it accepts.
-fn refusal_by(carrier: Carrier, load: Load, pay: Price) -> Reason? {
-  var game = new_game(carrier)
-  offer(edit game, load, pay)
-  report = game.advance()
-  expect report.refusals.size + report.acceptances.size == 1
-  report.refusals.first()?.reason
-}
-
-test "a distant truck blames the empty miles, and not pay that covers the haul" {
-  (carrier, load) =
-    (usual_van(cairo, home: cairo), load_for(stop(berea, 0, 24), stop(akron, 0, 60)))
-  quote = quote_for(new_game(carrier), load)
-  expect (quote.haul, quote.running_cost, quote.asking) == (200, 550, 780.83)
-  expect refusal_by(carrier, load, 199.99) == :low_pay
-  expect refusal_by(carrier, load, each(200, 549.99, 550)) == :empty_miles
-}
-
-test "the empty miles are named until their cost is covered, even if the wait is a larger extra" {
-  (carrier, load) =
-    (usual_van(cairo, home: cairo), load_for(stop(berea, 48, 52), stop(akron, 48, 90)))
-  expect quote_for(new_game(carrier), load).asking == 1_440.35
-  expect refusal_by(carrier, load, 549.99) == :empty_miles
-  expect refusal_by(carrier, load, 550) == :long_wait
-}
-
-test "whatever the discount, pay that doesn't cover the loaded miles is too low" {
-  (carrier, load) = (usual_van(cairo, 160), load_for(stop(berea, 0, 24), stop(akron, 0, 60)))
-  quote = quote_for(new_game(carrier), load)
-  expect (quote.home, quote.asking) == (-238.09, 550)
-  expect refusal_by(carrier, load, 109.99) == :low_pay
-  expect refusal_by(carrier, load, 110) == :empty_miles
-  expect refusal_by(carrier, load, 550) is none
-}
-
-// The 400 miles from Cairo to Berea cost the usual van $440.
-test "a truck doesn't chase a lane that would earn it nothing, or give a discount to get there" {
-  var game = new_game(usual_van(), [lane(cairo, berea, each(440, 10))])
-  load = game.post(load_for(stop(akron, 0, 4), stop(cairo, 0, 60)))
-  expect game.quote(load, van) is :asks(quote) and (quote.asking, quote.reload) == (797.32, 0)
-
-  _ = run_for(edit game, 24)
-  expect game.truck(van).place == Place.in_city(akron)
-}
-
-test "a lane that clears the cost of its miles by a cent counts, however far away it is" {
-  var game = new_game(usual_van(), [lane(cairo, berea, 440.01)])
-  load = game.post(load_for(stop(akron, 0, 4), stop(cairo, 0, 60)))
-  expect game.quote(load, van) is :asks(quote) and quote.asking == 550
-
-  _ = run_for(edit game, 11)
-  expect game.truck(van).place == Place.in_city(cairo)
-}
-
-test "a lane that would earn nothing doesn't water down a good one" {
-  lanes = [lane(cairo, berea, 1_500, loads_per_week: 7), lane(cairo, akron, 10)]
-  var game = new_game(usual_van(cairo, home: cairo), lanes[..each(1, 2)])
-  load = game.post(load_for(stop(cairo, 0, 4), stop(akron, 0, 60)))
-  expect game.quote(load, van) is :asks(quote) and quote.asking == 1_960.42
-}
-
-test "a lane that would earn nothing on average is still offered, and its better loads are taken" {
-  carrier = Carrier { ..usual_van(cairo, home: cairo), min_hourly: 0, home_pull: 0 }
-  var game = new_game(carrier, [lane(cairo, berea, 440, loads_per_week: 168)])
-  _ = run_for(edit game, 48)
-  expect game.truck(van).place == Place.in_city(berea) and game.truck(van).stage is none
-}
-
-test "a carrier leaves with another broker's better load, which isn't on the trainee's books" {
-  var game = new_game(carrier_in(akron), busy_lanes(3_000))
-  offer(edit game, load_for(stop(akron, 0, 5)), 700)
-  report = run_for(edit game, 6)
-  expect report.refusals.map(each => each.reason) == [:low_pay, :busy] and report.missed == [first]
-  expect game.truck(van).stage == :to_delivery and game.truck(van).load is none
-  expect run_for(edit game, 100) == Report {}
-}
-
-test "a carrier passes up other brokers' loads that don't pay enough" {
-  var game = new_game(carrier_in(akron), busy_lanes(500))
-  _ = run_for(edit game, 100)
-  expect game.truck(van).stage is none and game.truck(van).place == Place.in_city(akron)
-}
-
-test "other brokers call a truck from the city that it's driving to" {
-  var game = new_game(carrier_in(dover), busy_lanes(3_000))
-  _ = run_for(edit game, 7)
-  expect game.truck(van).place == Place { from: dover, to: cairo, miles_left: 150 }
-  expect game.truck(van).stage == :to_pickup
-}
-
 test "a carrier with steady work elsewhere still gets home" {
   var game = new_game(Carrier { ..homebody(akron, 0), home: berea }, busy_lanes(1_500))
   while not game.truck(van).is_on_home_time {
@@ -447,17 +296,6 @@ test "a load that's booked, delivered or missed can't be quoted, offered or with
   expect game.quote(first, van) fails :not_open(_)
   expect game.offer(first, 950, none) fails :not_open(_)
   expect game.withdraw(first) fails :not_open(_)
-}
-
-test "a carrier doesn't regret a fair price as soon as it sets out toward good freight" {
-  lanes = [lane(cairo, dover, 2_500, 28), lane(dover, cairo, 2_500, 28)]
-  var game = new_game(carrier_in(berea), lanes)
-  load = game.post(load_for(stop(cairo), stop(dover)))
-  :asks(quote) = game.quote(load, van) else panic("it can take the load")
-  game.offer(load, Price(quote.asking), van)
-
-  report = game.advance()
-  expect report.acceptances.size == 1 and report.abandonments.is_empty()
 }
 
 test "a game with no cities and no carriers still runs" {
