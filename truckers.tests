@@ -74,123 +74,6 @@ test "the game can show where a truck is and what it's doing" {
   }
 }
 
-test "the longer a driver is away, the more it asks to go further, and the less to go home" {
-  // Either trip is 500 miles, and takes 15 hours, which count toward a charge but not a discount.
-  (outward, homeward) = (load_for(stop(cairo), stop(dover)), load_for(stop(cairo), stop(akron)))
-  expect quote_for(new_game(homebody(cairo, 5)), outward).asking == 650 + 50
-  expect quote_for(new_game(homebody(cairo, 5)), homeward).asking == 637.50
-  expect quote_for(new_game(homebody(cairo, 25)), outward).asking == 650 + 100
-  expect quote_for(new_game(homebody(cairo, 25)), homeward).asking == 587.50
-
-  // Once it's due home, the 1,000 miles there and back count too.
-  expect quote_for(new_game(homebody(cairo, 105)), outward).home == 900
-  expect quote_for(new_game(homebody(cairo, 105)), homeward).home == -262.50
-}
-
-test "a driver who's due home refuses a fair load, drives home, and stays for its time off" {
-  var game = new_game(homebody(berea, 100))
-  offer(edit game, load_for(stop(berea, 0, 25)), 600)
-  expect run_for(edit game, 2).refusals.map(each => each.reason) == [:wants_home]
-  expect game.truck(van).place == Place.in_city(akron) and game.truck(van).is_on_home_time
-
-  offer(edit game, load_for(stop(akron, 0, 25)), 5_000)
-  report = run_for(edit game, 24)
-  expect report.acceptances.is_empty() and report.refusals.all(each => each.reason == :home_time)
-  expect game.truck(van).hours_away == 0
-  offer(edit game, load_for(stop(akron, 0, 26)), 5_000)
-  expect game.advance().acceptances.size == 1
-}
-
-test "a driver's second time off at home is as long as its first" {
-  var game = new_game(homebody(akron, 100))
-  _ = run_for(edit game, 24)
-  offer(edit game, load_for(stop(akron), stop(berea)), 5_000)
-
-  // It's due after 100 hours, and Berea is two hours from home.
-  _ = run_for(edit game, 101)
-  expect not game.truck(van).is_on_home_time
-  _ = game.advance()
-
-  var hours_off = 0
-  while game.truck(van).is_on_home_time {
-    _ = game.advance()
-    hours_off += 1
-  }
-
-  expect hours_off == 24
-}
-
-test "the way home from between cities includes the rest of the road" {
-  var game = new_game(homebody(cairo, 5))
-  offer(edit game, load_for(stop(berea), stop(cairo)), 5_000)
-  _ = game.advance()
-
-  // It's 450 miles from home, and has been away for 6 hours.
-  load = game.post(load_for(stop(berea, 0, 20), stop(akron)))
-  expect game.quote(load, van) is :asks(quote) and quote.home == -13.50
-}
-
-test "waiting at home isn't time away" {
-  var game = Simulation.new(scenario_with([homebody(akron, 10), homebody(berea, 10)]))
-  _ = run_for(edit game, 5)
-  expect game.truck(van).hours_away == 10 and game.truck(other_van).hours_away == 15
-}
-
-test "a driver who isn't due has its time off by waiting at home, and then hauls what it accepts" {
-  var game = new_game(usual_van(hours_away: 165))
-  for hour in 1..=40 {
-    _ = game.advance()
-    expect game.truck(van).hours_away == if hour < 36 { 165 } else { 0 }
-    expect not game.truck(van).is_on_home_time
-  }
-
-  offer(edit game, load_for(stop(akron, 60, 64), stop(cairo, 70, 100)), 1_127.08)
-  booking = Booking { load: first, carrier: van, pay: 1_127.08 }
-  expect game.quote(first, van) is :asks(quote) and quote.asking == 1_127.08
-  expect game.advance() == Report { acceptances: [booking] }
-  expect run_for(edit game, 20) == Report {}
-  expect game.advance() == Report { pickups: [booking] } and game.now() == 62
-  expect run_for(edit game, 12) == Report {}
-  expect game.advance().deliveries.map(each => each.hours_late) == [0] and game.now() == 75
-}
-
-test "a load ends a wait at home, and shorter waits don't add up" {
-  var game = new_game(usual_van(hours_away: 100))
-  _ = run_for(edit game, 30)
-  offer(edit game, load_for(stop(akron, 30, 34), stop(akron, 30, 60)), 500)
-  expect game.advance().acceptances.size == 1
-  expect run_for(edit game, 2).deliveries.is_empty()
-  expect game.advance().deliveries.size == 1 and game.truck(van).hours_away == 104
-
-  _ = run_for(edit game, 35)
-  expect game.now() == 69 and game.truck(van).hours_away == 104
-  _ = game.advance()
-  expect game.truck(van).hours_away == 0
-}
-
-test "the hour in which an empty truck drives off from home is time away" {
-  var game = new_game(homebody(akron, 0), [lane(cairo, dover, 2_500, loads_per_week: 28)])
-  _ = game.advance()
-  expect game.truck(van).duty == :driving and game.truck(van).hours_away == 1
-}
-
-test "an empty truck doesn't set out for home until it's due there" {
-  var game = new_game(homebody(cairo, 99))
-  _ = game.advance()
-  expect game.truck(van).place == Place.in_city(cairo)
-
-  _ = game.advance()
-  expect game.truck(van).place == Place { from: cairo, to: berea, miles_left: 350 }
-}
-
-test "a carrier with steady work elsewhere still gets home" {
-  var game = new_game(Carrier { ..homebody(akron, 0), home: berea }, busy_lanes(1_500))
-  while not game.truck(van).is_on_home_time {
-    expect game.now() < 300
-    _ = game.advance()
-  }
-}
-
 test "a carrier abandons a load for one that's better by its loyalty, and doesn't come back" {
   var game = new_game(carrier_in(berea))
   load = Load { ..load_for(stop(akron, 4, 20)), customer_pays: 1_000 }

@@ -189,13 +189,6 @@ test "a driver books ahead during its time off, and still has all of it" {
   expect run_until(edit game, 60) == ["44: loads 1", "48: delivers 1, 0 late"]
 }
 
-test "a driver who will be due by the hour that loading begins prices the load that way" {
-  (hours_away, asking): (Hours, Price) = each((143, 1_356.36), (144, 1_893.57), (160, 1_965))
-  var game = new_game(usual_van(hours_away: hours_away))
-  offer_asking(edit game, load_for(stop(berea, 24, 28), stop(cairo, 24, 60)), asking, starts_at: 0)
-  expect run_until(edit game, 60) == ["1: accepts 0", "26: loads 0", "36: delivers 0, 0 late"]
-}
-
 test "a driver who expects to fall due before its next load asks for that, and then hauls it" {
   var game = new_game(usual_van(hours_away: 162))
   offer(edit game, load_for(stop(akron, 0, 4), stop(berea, 0, 30)), 500)

@@ -3,14 +3,46 @@
 import /src/board { Load }
 import /src/carrier { Carrier }
 import /src/samples { akron, berea, cairo, dover, stop }
-import /src/units { Hour, Hours, Usd }
-import ./helpers { lane, load_for, new_game, offer, quote_for, run_until, usual_van, van }
+import /src/units { Hour, Hours, Price, Usd }
+import ./helpers {
+  homebody, lane, load_for, new_game, offer, offer_asking, quote_for, run_until, usual_van, van,
+}
 
 // It makes a van's hours dear wherever it is, but only a van in Dover is ever offered it.
 const rich_lane = lane(dover, cairo, 5_000, loads_per_week: 7)
 
 fn load_home(opens: Hour = 0) -> Load {
   load_for(stop(cairo, opens, opens + 4), stop(akron, opens, opens + 40))
+}
+
+test "the longer a driver is away, the more it asks to go further, and the less to go home" {
+  // Either trip is 500 miles, and takes 15 hours, which count toward a charge but not a discount.
+  (outward, homeward) = (load_for(stop(cairo), stop(dover)), load_for(stop(cairo), stop(akron)))
+  expect quote_for(new_game(homebody(cairo, 5)), outward).asking == 650 + 50
+  expect quote_for(new_game(homebody(cairo, 5)), homeward).asking == 637.50
+  expect quote_for(new_game(homebody(cairo, 25)), outward).asking == 650 + 100
+  expect quote_for(new_game(homebody(cairo, 25)), homeward).asking == 587.50
+
+  // Once it's due home, the 1,000 miles there and back count too.
+  expect quote_for(new_game(homebody(cairo, 105)), outward).home == 900
+  expect quote_for(new_game(homebody(cairo, 105)), homeward).home == -262.50
+}
+
+test "the way home from between cities includes the rest of the road" {
+  var game = new_game(homebody(cairo, 5))
+  offer(edit game, load_for(stop(berea), stop(cairo)), 5_000)
+  _ = game.advance()
+
+  // It's 450 miles from home, and has been away for 6 hours.
+  load = game.post(load_for(stop(berea, 0, 20), stop(akron)))
+  expect game.quote(load, van) is :asks(quote) and quote.home == -13.50
+}
+
+test "a driver who will be due by the hour that loading begins prices the load that way" {
+  (hours_away, asking): (Hours, Price) = each((143, 1_356.36), (144, 1_893.57), (160, 1_965))
+  var game = new_game(usual_van(hours_away: hours_away))
+  offer_asking(edit game, load_for(stop(berea, 24, 28), stop(cairo, 24, 60)), asking, starts_at: 0)
+  expect run_until(edit game, 60) == ["1: accepts 0", "26: loads 0", "36: delivers 0, 0 late"]
 }
 
 test "the discount for going home is the same, however long the load keeps the driver away" {
