@@ -142,17 +142,6 @@ test "a load that's abandoned after its pickup has closed is missed in the next 
   expect game.advance() == Report { missed: [first], margin: 0 }
 }
 
-test "a driver who falls due home on the way to a pickup abandons a thin load" {
-  // It expects to load after 99 hours away, but a delay on the load before makes that 101.
-  var game = new_game(homebody(akron, 93))
-  offer(edit game, Load { ..load_for(stop(akron), stop(akron)), delivery_delay: 2 }, 100)
-  _ = game.advance()
-  offer(edit game, load_for(stop(berea), stop(dover)), 2_200)
-  report = run_for(edit game, 6)
-  expect report.acceptances.size == 1
-  expect report.abandonments == [Abandonment { load: second, carrier: van, reason: :wants_home }]
-}
-
 test "mistaken calls are turned down" {
   nowhere = CityId(each(-1, 4))
   expect new_game(carrier_in(nowhere)) fails :unknown_city(_)

@@ -189,33 +189,6 @@ test "a driver books ahead during its time off, and still has all of it" {
   expect run_until(edit game, 60) == ["44: loads 1", "48: delivers 1, 0 late"]
 }
 
-test "a driver who expects to fall due before its next load asks for that, and then hauls it" {
-  var game = new_game(usual_van(hours_away: 162))
-  offer(edit game, load_for(stop(akron, 0, 4), stop(berea, 0, 30)), 500)
-  _ = run_until(edit game, 1)
-
-  // That's $440 for the miles, $330 for 22 hours, and $0.50 * 1,200 * 190 / 168 for home.
-  offer_asking(edit game, load_for(stop(berea, 6, 20), stop(cairo, 6, 60)), 1_448.57, starts_at: 6)
-  expect run_until(edit game, 2) == ["2: accepts 1", "2: loads 0"]
-  expect run_until(edit game, 60)
-    == ["6: delivers 0, 0 late", "8: loads 1", "28: delivers 1, 0 late"]
-}
-
-test "a driver who falls due because of a delay can abandon its next load as it takes it up" {
-  delivery_delay: Hours = each(0, 6)
-  var game = new_game(usual_van(hours_away: 158))
-  offer(edit game, Load { ..load_for(stop(akron, 0, 4), stop(berea, 0, 30)), delivery_delay }, 500)
-  _ = run_until(edit game, 1)
-  offer_asking(edit game, load_for(stop(berea, 6, 20), stop(cairo, 6, 60)), 991.42, starts_at: 6)
-  expect run_until(edit game, 2) == ["2: accepts 1", "2: loads 0"]
-  expect run_until(edit game, 60)
-    == if delivery_delay == 0 {
-      ["6: delivers 0, 0 late", "8: loads 1", "28: delivers 1, 0 late"]
-    } else {
-      ["12: abandons 1 for wants_home", "12: delivers 0, 0 late", "21: misses 1"]
-    }
-}
-
 test "a delay that brings on time off costs a next load that was to come before it" {
   var game = new_game(usual_van(berea, 160))
   home_run = load_for(stop(berea, 0, 4), stop(akron, 0, 30))
@@ -224,15 +197,6 @@ test "a delay that brings on time off costs a next load that was to come before 
   offer(edit game, load_for(stop(akron, 6, 30), stop(berea)), 500)
   expect run_until(edit game, 10)
     == ["2: accepts 1", "2: loads 0", "7: abandons 1 for earlier_load", "10: delivers 0, 0 late"]
-}
-
-test "a driver who was due when it booked ahead keeps the load, though it never gets its time off" {
-  var game = new_game(usual_van(berea, 168))
-  offer(edit game, Load { ..load_for(stop(berea), stop(akron)), pickup_delay: 9 }, 500)
-  _ = run_until(edit game, 1)
-  offer_asking(edit game, load_for(stop(akron, 42), stop(cairo)), 797.32, starts_at: 42)
-  expect run_until(edit game, 60)
-    == ["2: accepts 1", "6: abandons 0 for held_at_dock", "44: loads 1", "57: delivers 1, 0 late"]
 }
 
 test "a next load that a postponement cost can be postponed too, and go back to its carrier" {

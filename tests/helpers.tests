@@ -47,6 +47,9 @@ pub fn lane(from: CityId, to: CityId, pay: Price, loads_per_week: LoadsPerWeek =
   CityLane { city: from, lane: Lane { to, needs: :dry_van, pay, loads_per_week } }
 }
 
+// In a `long_haul_game`, it makes a van's hours dearer as the van nears Berea.
+pub const good_lane = lane(berea, cairo, 1_900)
+
 // A run each way between Akron and Cairo, which is offered every hour.
 pub fn busy_lanes(pay: Price) -> List<CityLane> {
   [lane(akron, cairo, pay, loads_per_week: 168), lane(cairo, akron, pay, loads_per_week: 168)]

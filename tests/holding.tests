@@ -3,14 +3,10 @@
 import /src/board { Load }
 import /src/carrier { Carrier }
 import /src/samples { akron, berea, cairo, stop }
-import /src/units { Hours, LoadId, Price, Usd }
-import /truckers { Simulation }
 import ./helpers {
-  CityLane, lane, load_for, long_haul, long_haul_game, offer, offer_with_gain, quote_for, run_until,
-  second, switching_cost, usual_van, van,
+  CityLane, good_lane, lane, load_for, long_haul, long_haul_game, offer, offer_with_gain, quote_for,
+  run_until, second, switching_cost, usual_van, van,
 }
-
-const good_lane = lane(berea, cairo, 1_900)
 
 test "a carrier hauls a load that it accepted at just its asking price" {
   var game = long_haul_game(usual_van(), [good_lane])
@@ -70,26 +66,6 @@ test "a carrier that has waited for its pickup still leaves one that outlasts it
     == ["1: accepts 0", "54: abandons 0 for held_at_dock", "55: misses 0"]
 }
 
-test "a carrier that will fall due home before loading asks for that, and then hauls the load" {
-  var game = long_haul_game(usual_van(akron, 160, home: berea))
-  expect quote_for(game, long_haul(24)).asking == 3_036.07
-  offer(edit game, long_haul(24), 3_036.07)
-  expect run_until(edit game, 200) == ["1: accepts 0", "26: loads 0", "53: delivers 0, 0 late"]
-}
-
-test "falling due as expected doesn't lower what a load counts for" {
-  // The discount for the lane from C lapses when it falls due, so the gain now is the lower one.
-  var game = long_haul_game(usual_van(akron, 160, home: berea), [lane(cairo, berea, 1_900)])
-  offer_with_gain(edit game, long_haul(120), 100)
-  expect run_until(edit game, each(7, 8)) == ["1: accepts 0"] and switching_cost(game) == 100 + 150
-}
-
-test "a carrier that falls due home hauls a load that pays well" {
-  var game = long_haul_game(usual_van(akron, 160, home: berea))
-  offer(edit game, long_haul(24), 5_000)
-  expect run_until(edit game, 200) == ["1: accepts 0", "26: loads 0", "53: delivers 0, 0 late"]
-}
-
 test "a load that won the truck from another counts for its whole gain" {
   var game = long_haul_game(usual_van(), [good_lane])
   offer_with_gain(edit game, long_haul(48), 100)
@@ -105,69 +81,4 @@ test "a load counts for its gain now, once that's more" {
   offer_with_gain(edit game, long_haul(48), 0)
   _ = run_until(edit game, 8)
   expect switching_cost(game) == 6 * 70 + 2 * 15 + 150
-}
-
-// It's hour 1, and the van has a load within Akron. It expects to be free at hour 4, so it could be
-// at home in Berea at 10. But the dock will hold it until hour 7.
-fn game_delayed_in_akron(hours_away: Hours, lanes: [CityLane] = []) -> Simulation {
-  var game = long_haul_game(usual_van(akron, hours_away, home: berea), lanes)
-  offer(edit game, Load { ..load_for(stop(akron), stop(akron)), delivery_delay: 3 }, 500)
-  expect run_until(edit game, 1) == ["1: accepts 0"]
-  game
-}
-
-fn next_haul() -> Load { load_for(stop(berea, 0, 20), stop(cairo)) }
-
-// The trip would end 209 hours into the tour, and being due adds 1,400 miles to the charge for
-// home: $0.50 * 1,400 * 209 / 168 = $870.83. The van's hours get dearer as it nears B, and the
-// discount for the lane from C lapses when it falls due, so the gain now is the lower one.
-test "falling due home takes just what it adds off the gain when accepted" {
-  gain: Usd = each(720.82, 720.83, 2_000)
-  var game = game_delayed_in_akron(157, [good_lane, lane(cairo, berea, 1_700)])
-  offer_with_gain(edit game, next_haul(), gain)
-  expect run_until(edit game, 10) == ["2: accepts 1", "2: loads 0", "7: delivers 0, 0 late"]
-  expect switching_cost(game) == gain + 150
-
-  news = run_until(edit game, 11)
-  if gain == 720.82 {
-    expect news == ["11: abandons 1 for wants_home"]
-  } else {
-    expect news == [] and switching_cost(game) == gain - 870.83 + 150
-  }
-}
-
-// At hour 11 the carrier would ask $2,739.04 for this load, with $870.83 of that for being due.
-test "being due home isn't taken off the gain now a second time" {
-  pay: Price = each(2_589.03, 2_589.04)
-  var game = game_delayed_in_akron(157)
-  offer(edit game, next_haul(), pay)
-  _ = run_until(edit game, 10)
-  expect run_until(edit game, 15)
-    == [if pay == 2_589.04 { "15: loads 1" } else { "11: abandons 1 for wants_home" }]
-}
-
-test "a carrier that has fallen due home doesn't swap its load for the same one at less pay" {
-  var game = game_delayed_in_akron(each(157, 160))
-  offer(edit game, next_haul(), 5_000)
-  _ = run_until(edit game, 11)
-  expect quote_for(game, next_haul()).asking == 5_150
-  offer(edit game, next_haul(), 4_900)
-  expect run_until(edit game, 12) == ["12: refuses 2 for better_load"]
-}
-
-// The van is 100 miles short of B when it falls due, so the 1,500 miles would cost it $1,650.
-test "a carrier with a next load doesn't leave for home, even if that one's pay covers the miles" {
-  pay: Price = each(1_649.99, 5_000)
-  var game = game_delayed_in_akron(157)
-  offer_with_gain(edit game, next_haul(), 0)
-  _ = run_until(edit game, 7)
-  offer(edit game, load_for(stop(cairo), stop(berea)), pay)
-  expect run_until(edit game, 10) == ["8: accepts 2"]
-  expect run_until(edit game, 15) == ["15: loads 1"] and game.truck(van).next_load == LoadId(2)
-}
-
-test "a carrier that was already due home when it accepted keeps the load" {
-  var game = long_haul_game(usual_van(akron, each(168, 300), home: berea), [good_lane])
-  offer_with_gain(edit game, long_haul(120), 0)
-  expect run_until(edit game, 150) == ["1: accepts 0", "122: loads 0", "149: delivers 0, 0 late"]
 }

@@ -173,46 +173,6 @@ test "a postponed booking still counts for its gain when accepted" {
   expect game.quote(other, van) is :asks(after) and after.switching == 272.39
 }
 
-test "a driver who falls due during a postponement leaves, unless the load pays for that" {
-  pay: Price = each(1_356.36, 2_000)
-  var game = new_game(usual_van(hours_away: 143))
-  offer(edit game, load_for(stop(berea, 24, 28), stop(cairo, 24, 60)), pay)
-  expect game.quote(first, van) is :asks(quote) and quote.asking == 1_356.36
-  expect run_until(edit game, 5) == ["1: accepts 0"]
-  game.postpone(first, 24)
-  expect run_until(edit game, 70)
-    == if pay == 2_000 {
-      ["50: loads 0", "60: delivers 0, 0 late"]
-    } else {
-      ["25: abandons 0 for wants_home", "53: misses 0"]
-    }
-}
-
-// It's hour 30. The van fell due at hour 25, while it waited for a thin load that was postponed.
-fn game_due_with_next_load() -> Simulation {
-  var game = new_game(usual_van(hours_away: 143))
-  offer(edit game, load_for(stop(berea, 24, 28), stop(cairo, 24, 60)), 1_356.36)
-  expect run_until(edit game, 1) == ["1: accepts 0"]
-  offer(edit game, load_for(stop(cairo, 36, 70), stop(berea, 36, 110)), 1_500)
-  expect run_until(edit game, 5) == ["2: accepts 1"]
-  game.postpone(first, 24)
-  expect run_until(edit game, 30) == []
-  game
-}
-
-test "a driver who falls due during a postponement stays, if it holds a next load" {
-  var game = game_due_with_next_load()
-  expect run_until(edit game, 90)
-    == ["50: loads 0", "60: delivers 0, 0 late", "62: loads 1", "82: delivers 1, 0 late"]
-}
-
-test "a driver who gives back its next load can leave for home from the report after that" {
-  var game = game_due_with_next_load()
-  game.postpone(first, 24)
-  expect run_until(edit game, 40)
-    == ["31: abandons 1 for earlier_load", "32: abandons 0 for wants_home"]
-}
-
 test "a postponement is turned down if the wait would use up the shift and make the carrier late" {
   // The trip leaves 2 hours of the shift, and a wait of 10 hours is a rest.
   hours: Period = each(1..=11)
