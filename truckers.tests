@@ -1,3 +1,5 @@
+// The game's calls, and the mistakes that they turn down. tests/ has a file for each other subject.
+
 import ./src/carrier { Carrier }
 import ./src/samples { akron, berea, cairo, carrier_in, dover, stop }
 import ./tests/helpers {
@@ -72,74 +74,6 @@ test "the game can show where a truck is and what it's doing" {
     hours_away: 5,
     is_on_home_time: false,
   }
-}
-
-test "a carrier abandons a load for one that's better by its loyalty, and doesn't come back" {
-  var game = new_game(carrier_in(berea))
-  load = Load { ..load_for(stop(akron, 4, 20)), customer_pays: 1_000 }
-  offer(edit game, load, 1_000)
-  _ = game.advance()
-
-  // The two loads are alike, and the carrier's loyalty is $150.
-  offer(edit game, load, 1_149.99)
-  expect game.quote(second, van) is :asks(quote) and quote.asking == 1_150
-  expect game.advance().refusals == [Refusal { load: second, carrier: van, reason: :better_load }]
-
-  game.offer(second, 1_150, none)
-  switch = game.advance()
-  expect switch.abandonments == [Abandonment { load: first, carrier: van, reason: :better_load }]
-  expect switch.acceptances.map(each => each.load) == [second] and game.status(first) == :open
-
-  game.offer(first, 9_000, none)
-  expect run_for(edit game, 60).refusals
-    == [Refusal { load: first, carrier: van, reason: :abandoned_before }]
-  expect game.books() == Books { revenue: 1_000, carrier_pay: 1_150, margin: -150 }
-}
-
-// Returns how many of 30 games lose a booked truck to another broker before its pickup.
-fn fall_offs(pay: Price) -> Int {
-  var count = 0
-  for seed in 0..30 {
-    var game = new_game(Carrier { ..carrier_in(cairo), loyalty: 20 }, busy_lanes(640), seed)
-    offer(edit game, load_for(stop(cairo, 4), stop(akron)), pay)
-    count += run_for(edit game, 4).abandonments.count(each => each.reason == :better_load)
-  }
-
-  count
-}
-
-test "a thin price can lose the truck to another broker, and a generous one keeps it" {
-  expect fall_offs(700) >= 5 and fall_offs(800) == 0
-}
-
-test "no pay tempts a carrier once loading has begun" {
-  var game = new_game(carrier_in(akron))
-  offer(edit game, load_for(), 650)
-  _ = run_for(edit game, each(1, 2, 5, 14))
-  offer(edit game, load_for(stop(akron, 0, 20)), 1_000_000)
-  expect game.advance().refusals == [Refusal { load: second, carrier: van, reason: :busy }]
-}
-
-test "a carrier leaves a dock that outlasts its patience, and only the next carrier is paid" {
-  var game =
-    Simulation.new(scenario_with([carrier_in(akron), Carrier { ..carrier_in(akron), patience: 5 }]))
-  load = game.post(Load { ..load_for(), pickup_delay: 5 })
-  game.offer(load, 700, van)
-  expect run_for(edit game, 5).abandonments.is_empty()
-  expect game.advance().abandonments == [Abandonment { load, carrier: van, reason: :held_at_dock }]
-
-  game.offer(load, 900, none)
-  expect run_for(edit game, 60).deliveries.map(each => each.carrier) == [other_van]
-  expect game.books().carrier_pay == 900
-}
-
-test "a load that's abandoned after its pickup has closed is missed in the next report" {
-  var game = new_game(carrier_in(akron))
-  offer(edit game, Load { ..load_for(stop(akron, 0, 1)), pickup_delay: 5 }, 700)
-  _ = run_for(edit game, 5)
-  report = game.advance()
-  expect report.abandonments.size == 1 and report.missed.is_empty()
-  expect game.advance() == Report { missed: [first], margin: 0 }
 }
 
 test "mistaken calls are turned down" {

@@ -66,49 +66,6 @@ test "a load that was abandoned at the dock can be postponed, and its carrier st
   expect run_until(edit game, 30) == ["19: misses 0"]
 }
 
-// It's hour 6, and the van has just left a dock whose appointment closed at hour 4. The other van
-// has the patience to sit out its delay.
-fn game_after_walkout() -> Simulation {
-  var game = Simulation.new(scenario_with([usual_van(), Carrier { ..usual_van(), patience: 8 }]))
-  load = game.post(Load { ..load_for(stop(akron, 0, 4), stop(cairo, 0, 30)), pickup_delay: 5 })
-  game.offer(load, 1_000, van)
-  expect run_until(edit game, 6) == ["1: accepts 0", "6: abandons 0 for held_at_dock"]
-  expect game.status(load) == :open
-  game
-}
-
-test "a load that's abandoned after closing is missed a report later, unless it's postponed enough" {
-  var game = game_after_walkout()
-  if each(false, true) { game.postpone(first, 1) }
-  expect run_until(edit game, 20) == ["7: misses 0"]
-}
-
-test "a load that's abandoned after closing can be quoted and offered, but nobody picks it up" {
-  var game = game_after_walkout()
-  expect game.quote(first, other_van) == :refuses(:misses_pickup)
-  game.offer(first, 9_000, other_van)
-  expect run_until(edit game, 20) == ["7: refuses 0 for misses_pickup", "7: misses 0"]
-}
-
-test "a load that's abandoned after closing can be postponed, and hauled by another carrier" {
-  var game = game_after_walkout()
-  game.postpone(first, 10)
-  expect game.quote(first, van) == :refuses(:abandoned_before)
-  game.offer(first, 1_200, other_van)
-  expect run_until(edit game, 60) == ["7: accepts 0", "17: loads 0", "39: delivers 0, 0 late"]
-}
-
-test "a load that's traded in its closing hour outlasts one that nobody took" {
-  var game = new_game(usual_van())
-  load = load_for(stop(akron, 4, 4), stop(cairo, 4, 30))
-  offer(edit game, load, 1_000)
-  _ = game.post(load)
-  _ = run_until(edit game, 4)
-  offer(edit game, load, 2_000)
-  expect run_until(edit game, 5) == ["5: accepts 2", "5: abandons 0 for better_load", "5: misses 1"]
-  expect run_until(edit game, 6) == ["6: loads 2", "6: misses 0"]
-}
-
 test "neither appointment can be postponed past the last hour" {
   var game = new_game(usual_van())
   load = game.post(

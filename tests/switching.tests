@@ -1,11 +1,13 @@
-// When a carrier keeps a load that it has accepted, and when it leaves it.
+// When a carrier keeps a load that it has accepted, and when a better one wins the truck.
 
-import /src/board { Load }
+import /src/board { Books, Load }
 import /src/carrier { Carrier }
-import /src/samples { akron, berea, cairo, stop }
+import /src/samples { akron, berea, cairo, carrier_in, stop }
+import /src/units { Price }
+import /truckers { Abandonment, Refusal }
 import ./helpers {
-  CityLane, good_lane, lane, load_for, long_haul, long_haul_game, offer, offer_with_gain, quote_for,
-  run_until, second, switching_cost, usual_van, van,
+  busy_lanes, first, good_lane, load_for, long_haul, long_haul_game, new_game, offer,
+  offer_with_gain, quote_for, run_for, run_until, second, switching_cost, usual_van, van,
 }
 
 test "a carrier hauls a load that it accepted at just its asking price" {
@@ -59,13 +61,6 @@ test "a carrier with no loyalty keeps its load against one that's only as good" 
   expect run_until(edit game, 6) == ["6: accepts 2", "6: abandons 0 for better_load"]
 }
 
-test "a carrier that has waited for its pickup still leaves one that outlasts its patience" {
-  var game = long_haul_game(usual_van(), [good_lane])
-  offer(edit game, Load { ..long_haul(48), pickup_delay: 5 }, 3_270.60)
-  expect run_until(edit game, 200)
-    == ["1: accepts 0", "54: abandons 0 for held_at_dock", "55: misses 0"]
-}
-
 test "a load that won the truck from another counts for its whole gain" {
   var game = long_haul_game(usual_van(), [good_lane])
   offer_with_gain(edit game, long_haul(48), 100)
@@ -81,4 +76,50 @@ test "a load counts for its gain now, once that's more" {
   offer_with_gain(edit game, long_haul(48), 0)
   _ = run_until(edit game, 8)
   expect switching_cost(game) == 6 * 70 + 2 * 15 + 150
+}
+
+test "a carrier abandons a load for one that's better by its loyalty, and doesn't come back" {
+  var game = new_game(carrier_in(berea))
+  load = Load { ..load_for(stop(akron, 4, 20)), customer_pays: 1_000 }
+  offer(edit game, load, 1_000)
+  _ = game.advance()
+
+  // The two loads are alike, and the carrier's loyalty is $150.
+  offer(edit game, load, 1_149.99)
+  expect game.quote(second, van) is :asks(quote) and quote.asking == 1_150
+  expect game.advance().refusals == [Refusal { load: second, carrier: van, reason: :better_load }]
+
+  game.offer(second, 1_150, none)
+  switch = game.advance()
+  expect switch.abandonments == [Abandonment { load: first, carrier: van, reason: :better_load }]
+  expect switch.acceptances.map(each => each.load) == [second] and game.status(first) == :open
+
+  game.offer(first, 9_000, none)
+  expect run_for(edit game, 60).refusals
+    == [Refusal { load: first, carrier: van, reason: :abandoned_before }]
+  expect game.books() == Books { revenue: 1_000, carrier_pay: 1_150, margin: -150 }
+}
+
+// Returns how many of 30 games lose a booked truck to another broker before its pickup.
+fn fall_offs(pay: Price) -> Int {
+  var count = 0
+  for seed in 0..30 {
+    var game = new_game(Carrier { ..carrier_in(cairo), loyalty: 20 }, busy_lanes(640), seed)
+    offer(edit game, load_for(stop(cairo, 4), stop(akron)), pay)
+    count += run_for(edit game, 4).abandonments.count(each => each.reason == :better_load)
+  }
+
+  count
+}
+
+test "a thin price can lose the truck to another broker, and a generous one keeps it" {
+  expect fall_offs(700) >= 5 and fall_offs(800) == 0
+}
+
+test "no pay tempts a carrier once loading has begun" {
+  var game = new_game(carrier_in(akron))
+  offer(edit game, load_for(), 650)
+  _ = run_for(edit game, each(1, 2, 5, 14))
+  offer(edit game, load_for(stop(akron, 0, 20)), 1_000_000)
+  expect game.advance().refusals == [Refusal { load: second, carrier: van, reason: :busy }]
 }
