@@ -131,13 +131,11 @@ test "a carrier that has fallen due home doesn't swap its load for the same one 
   expect run_until(edit game, 12) == ["12: refuses 2 for better_load"]
 }
 
-// The van is 100 miles short of B when it falls due, so the 1,500 miles would cost it $1,650.
-test "a carrier with a next load doesn't leave for home, even if that one's pay covers the miles" {
-  pay: Price = each(1_649.99, 5_000)
+test "a carrier with a next load doesn't leave for home, however little that one gains it" {
   var game = game_delayed_in_akron(157)
   offer_with_gain(edit game, next_haul(), 0)
   _ = run_until(edit game, 7)
-  offer(edit game, load_for(stop(cairo), stop(berea)), pay)
+  offer_with_gain(edit game, load_for(stop(cairo), stop(berea)), each(0, 5_000))
   expect run_until(edit game, 10) == ["8: accepts 2"]
   expect run_until(edit game, 15) == ["15: loads 1"] and game.truck(van).next_load == LoadId(2)
 }
