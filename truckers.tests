@@ -4,7 +4,7 @@ import ./src/carrier { Carrier }
 import ./src/samples { akron, berea, cairo, carrier_in, dover, stop }
 import ./tests/helpers {
   busy_lanes, first, homebody, lane, load_for, new_game, offer, other_van, quote_for, run_for,
-  scenario_with, second, usual_van, van,
+  run_until, scenario_with, second, usual_van, usual_van, van,
 }
 
 test "a fair offer is accepted, hauled and paid for once" {
@@ -46,6 +46,19 @@ test "an offer can be withdrawn until it's accepted" {
   _ = game.advance()
   expect game.withdraw(first) fails :not_open(_)
   expect game.offer(first, 950, none) fails :not_open(_)
+}
+
+test "an offer can be withdrawn twice, and is refused afresh if it's made again" {
+  var game = new_game(usual_van())
+  offer(edit game, load_for(stop(akron, 0, 10), stop(berea, 0, 30)), 100)
+  expect run_until(edit game, 2) == ["1: refuses 0 for low_pay"]
+  game.withdraw(first)
+  expect run_until(edit game, 3) == []
+  game.withdraw(first)
+  expect run_until(edit game, 4) == []
+
+  game.offer(first, 100, none)
+  expect run_until(edit game, 20) == ["5: refuses 0 for low_pay", "11: misses 0"]
 }
 
 test "a quote is the least that the carrier accepts" {

@@ -3,7 +3,9 @@
 
 import /src/board { Load }
 import /src/carrier { Carrier }
-import /src/samples { akron, cairo, carrier_in, stop }
+import /src/freight { Appointment }
+import /src/samples { akron, berea, cairo, carrier_in, stop }
+import /src/units { Hours }
 import /truckers { Abandonment, Report, Simulation }
 import ./helpers {
   first, good_lane, load_for, long_haul, long_haul_game, new_game, offer, other_van, run_for,
@@ -21,6 +23,19 @@ test "a carrier leaves a dock that outlasts its patience, and only the next carr
   game.offer(load, 900, none)
   expect run_for(edit game, 60).deliveries.map(each => each.carrier) == [other_van]
   expect game.books().carrier_pay == 900
+}
+
+test "a carrier with no patience can accept a load and abandon it in one report" {
+  pickup_delay: Hours = each(1, 0)
+  var game = new_game(Carrier { ..usual_van(), patience: 0 })
+  pickup = Appointment { ..stop(akron, 0, 0), dock_hours: 1 }
+  offer(edit game, Load { ..load_for(pickup, stop(berea, 0, 30)), pickup_delay }, 500)
+  expect run_until(edit game, 10)
+    == if pickup_delay == 1 {
+      ["1: accepts 0", "1: abandons 0 for held_at_dock", "2: misses 0"]
+    } else {
+      ["1: accepts 0", "1: loads 0", "5: delivers 0, 0 late"]
+    }
 }
 
 test "a carrier that has waited for its pickup still leaves one that outlasts its patience" {

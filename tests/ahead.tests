@@ -2,7 +2,7 @@
 
 import /src/board { Load }
 import /src/samples { akron, berea, cairo, stop }
-import /src/units { CityId, Hours, Price }
+import /src/units { CityId, Hour, Hours, Price }
 import /truckers { Simulation }
 import ./helpers {
   first, load_for, new_game, offer, offer_asking, quote_for, run_until, second, usual_van, van,
@@ -153,6 +153,21 @@ test "a carrier only weighs a switch for a load that can't follow its present on
   expect verdict_on(game, following_load()) == :refuses(:busy)
   expect run_until(edit game, 60)
     == ["12: loads 0", "32: delivers 0, 0 late", "34: loads 1", "54: delivers 1, 0 late"]
+}
+
+test "a wider pickup can lose the truck, since the load is then only weighed as a next one" {
+  closes: Hour = each(14, 60)
+  var game = game_before_pickup()
+  load = load_for(stop(berea, 10, closes), stop(akron, 10, 80))
+  quote = quote_for(game, load)
+  offer(edit game, load, 800)
+  if closes == 14 {
+    expect (quote.asking, quote.starts_at) == (746.23, 1)
+    expect run_until(edit game, 2) == ["2: accepts 1", "2: abandons 0 for better_load"]
+  } else {
+    expect (quote.asking, quote.starts_at) == (862.39, 32)
+    expect run_until(edit game, 2) == ["2: refuses 1 for empty_miles"]
+  }
 }
 
 test "once a next load is the present one, a better load can win the truck from it" {

@@ -72,6 +72,14 @@ test "a driver who was due when it booked ahead keeps the load, though it never 
     == ["2: accepts 1", "6: abandons 0 for held_at_dock", "44: loads 1", "57: delivers 1, 0 late"]
 }
 
+test "a driver who was due when it booked ahead can fall due anew, once it has had its time off" {
+  var game = new_game(usual_van(akron, 168))
+  offer_asking(edit game, load_for(stop(akron, 36, 40), stop(cairo)), 797.32, starts_at: 36)
+  expect run_until(edit game, each(1, 36)) == ["1: accepts 0"]
+  game.postpone(first, 200)
+  expect run_until(edit game, 210) == ["204: abandons 0 for wants_home"]
+}
+
 test "a driver who falls due home on the way to a pickup abandons a thin load" {
   // It expects to load after 99 hours away, but a delay on the load before makes that 101.
   var game = new_game(homebody(akron, 93))
@@ -153,6 +161,21 @@ test "a driver who falls due during a postponement leaves, unless the load pays 
     } else {
       ["25: abandons 0 for wants_home", "53: misses 0"]
     }
+}
+
+test "a driver can fall due while it waits at home for a pickup, and then takes its time off" {
+  var game = new_game(usual_van())
+  offer(edit game, load_for(stop(akron, 2, 8), stop(cairo, 2, 40)), 1_200)
+  expect run_until(edit game, 1) == ["1: accepts 0"]
+  game.postpone(first, 168)
+  expect run_until(edit game, 100) == []
+  expect game.truck(van).place.is_in(akron) and game.truck(van).hours_away == 100
+
+  expect run_until(edit game, 168) == ["168: abandons 0 for wants_home"]
+  expect game.truck(van).is_on_home_time
+  expect run_until(edit game, 203) == ["177: misses 0"] and game.truck(van).is_on_home_time
+  expect run_until(edit game, 204) == []
+  expect game.truck(van).hours_away == 0 and not game.truck(van).is_on_home_time
 }
 
 // It's hour 30. The van fell due at hour 25, while it waited for a thin load that was postponed.

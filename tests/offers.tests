@@ -7,8 +7,8 @@ import /src/samples { akron, berea, cairo, carrier_in, stop }
 import /src/units { CarrierId, Price }
 import /truckers { Refusal, Report, Simulation }
 import ./helpers {
-  first, load_for, new_game, offer, other_van, quote_for, run_for, scenario_with, second, usual_van,
-  van,
+  first, load_for, new_game, offer, other_van, quote_for, run_for, run_until, scenario_with, second,
+  usual_van, van,
 }
 
 test "a standing offer is accepted once the wait is short enough" {
@@ -59,6 +59,24 @@ test "a carrier takes the load that gains it most, and not the one that pays mos
   expect report.acceptances.map(each => each.load) == [short]
   expect report.refusals.map(each => (each.load, each.reason))
     == [(long, Reason.better_load), (long, Reason.busy)]
+}
+
+test "of two offers that are as far above its prices, a carrier takes the load posted first" {
+  pay: Price = each(301.78, 301.79)
+  var game = new_game(usual_van())
+  long = game.post(load_for(stop(akron, 0, 0), stop(cairo, 0, 30)))
+  short = game.post(load_for(stop(akron, 0, 0), stop(berea, 0, 30)))
+  expect game.quote(long, van) is :asks(for_long) and for_long.asking == 797.32
+  expect game.quote(short, van) is :asks(for_short) and for_short.asking == 201.78
+
+  game.offer(short, pay, none)
+  game.offer(long, 897.32, none)
+  expect run_until(edit game, 1)
+    == if pay == 301.78 {
+      ["1: accepts 0", "1: refuses 1 for better_load", "1: misses 1"]
+    } else {
+      ["1: accepts 1", "1: refuses 0 for better_load", "1: misses 0"]
+    }
 }
 
 test "a refusal is reported once for each offer and reason, until the load is missed" {

@@ -1,14 +1,11 @@
 // A customer postpones a load.
 
 import /src/board { Load }
-import /src/carrier { Carrier }
 import /src/problem { Problem }
 import /src/samples { akron, berea, cairo, stop }
-import /src/units { Hour, Hours, LoadId, Period, Price }
+import /src/units { Hour, Hours, LoadId, Period }
 import /truckers { Simulation }
-import ./helpers {
-  first, load_for, new_game, offer, other_van, run_until, scenario_with, second, usual_van, van,
-}
+import ./helpers { first, load_for, new_game, offer, run_until, second, usual_van, van }
 
 test "a postponed load is quoted and missed as if it had been posted with the new times" {
   var game = new_game(usual_van())
@@ -200,6 +197,24 @@ test "postponing the present load costs the next one, unless that's postponed en
     expect run_until(edit game, 3) == ["3: abandons 1 for earlier_load"]
     expect run_until(edit game, 60)
       == ["{11 + times * 12}: misses 1", "30: loads 0", "34: delivers 0, 0 late"]
+  }
+}
+
+test "postponing both of a truck's loads by the same hours can still cost it the second" {
+  var game = new_game(usual_van())
+  offer(edit game, load_for(stop(berea, 3, 4), stop(akron, 3, 30)), 1_000)
+  expect run_until(edit game, 1) == ["1: accepts 0"]
+  offer(edit game, load_for(stop(akron, 9, 10), stop(berea, 9, 13)), 1_000)
+  expect run_until(edit game, 2) == ["2: accepts 1"]
+
+  // The two loads leave 1 hour of the shift, and 9 more hours make the wait in Berea a rest.
+  hours: Period = each(1, 2, 9)
+  game.postpone(first, hours)
+  game.postpone(second, hours)
+  expect run_until(edit game, 30) == match hours {
+    1 => ["6: loads 0", "10: delivers 0, 0 late", "12: loads 1", "16: delivers 1, 0 late"]
+    2 => ["3: abandons 1 for earlier_load", "7: loads 0", "11: delivers 0, 0 late", "13: misses 1"]
+    else => ["14: loads 0", "18: delivers 0, 0 late", "20: loads 1", "24: delivers 1, 0 late"]
   }
 }
 
