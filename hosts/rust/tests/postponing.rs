@@ -1,27 +1,16 @@
 //! A Rust caller hears that the freight won't be ready until later.
 
+mod common;
+
 use broker_desk::region::dollars;
 use broker_desk::Result;
+use common::*;
 use stet_truckers::*;
-
-const VAN: CarrierId = CarrierId(0);
 
 /// It's hour 1, and the van has accepted a load that leaves it 2 hours of its shift.
 fn game_with_booking() -> Result<(Simulation, LoadId)> {
-    let (a, b, c) = (CityId(0), CityId(1), CityId(2));
-    let cities = vec![City { lanes: vec![] }; 3];
-    let roads = vec![Road { from: a, to: b, miles: 100 }, Road { from: b, to: c, miles: 400 }];
-    let carrier = Carrier::with_defaults(Rig::with_defaults(Trailer::DryVan), a, a);
-    let carrier = Carrier { home_pull: dollars(0), ..carrier };
-    let mut game = Simulation::new(&Scenario::with_defaults(cities, roads, vec![carrier]))?;
-
-    let freight = Freight {
-        needs: Trailer::DryVan,
-        pounds: 40_000,
-        pickup: Appointment::with_defaults(b, 2, 2),
-        delivery: Appointment::with_defaults(c, 2, 12),
-    };
-    let load = game.post(&Load::with_defaults(freight, dollars(3_000)))?;
+    let mut game = new_game(Carrier { home_pull: dollars(0), ..usual_van() })?;
+    let load = game.post(&load_for(stop(B, 2, 2), stop(C, 2, 12)))?;
     game.offer(load, dollars(1_200), None)?;
     game.advance()?;
     Ok((game, load))
