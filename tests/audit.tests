@@ -127,47 +127,33 @@ fn later_by(hours: Period, was: Appointment) -> Appointment {
   Appointment { ..was, opens: was.opens + hours, closes: was.closes + hours }
 }
 
+// Runs an hour. A `follow_` method checks part of it, and brings the auditor's own records up to
+// date. A `check_` method only checks. In both, `earlier` is the game as it was before the hour.
 fn Auditor.advance(edit self) {
-  carriers = List.filled_by(@logs.size, index => CarrierId(index))
   earlier = copy @game
-  before = carriers.map(carrier => @game.truck(carrier).place)
   report = @game.advance()
-  @follow(report)
+  @follow_acceptances(report)
+  @follow_abandonments(report)
+  @check_pickups(report)
+  @follow_deliveries(report)
+  @follow_missed(report)
   @follow_deals(report, earlier)
   @follow_refusals(report, earlier)
   @follow_bars(report)
+  @check_statuses(report)
   @just_postponed = Set()
 
-  for index, carrier in carriers {
-    truck = @game.truck(carrier)
-    @logs[index].push(truck.duty)
-    if truck.duty == :driving { inspect(@logs[index], @scenario.rules) }
+  for carrier in @carriers() {
+    @follow_duty(carrier)
     @follow_time_away(carrier, report, earlier)
-    expect (truck.free_at is none) == (truck.stage is none and not truck.is_on_home_time)
-
-    expect @is_on_the_map(truck.place)
-    moved = @miles_from(before[index], truck.place.to) - truck.place.miles_left
-    if truck.duty == :driving {
-      expect 0 < moved <= @scenario.speed
-    } else {
-      expect truck.place == before[index]
-    }
-
-    held = @bookings.values().filter(booking => booking.carrier == carrier).map(each => each.load)
-    shown = [truck.load, truck.next_load].filter_map(load => load)
-    expect held.size == shown.size and Set.of(held) == Set.of(shown)
-    if truck.next_load is some(next) {
-      expect truck.free_at is some(hour) and hour <= @loads[Int(next)].freight.pickup.closes
-    }
+    @check_movement(carrier, earlier)
+    @check_loads_held(carrier)
+    @check_free_hour(carrier)
   }
+}
 
-  for index, load in @loads {
-    is_settled = @bookings.has(LoadId(index)) or @finished.has(LoadId(index))
-    expect is_settled == not @game.status(LoadId(index)).needs_carrier()
-    expect is_settled
-      or @game.now() <= load.freight.pickup.closes
-      or report.abandonments.any(gone => gone.load == LoadId(index))
-  }
+fn Auditor.carriers(self) -> List<CarrierId> {
+  List.filled_by(@scenario.carriers.size, index => CarrierId(index))
 }
 
 // Every load that's accepted is in the end delivered or abandoned.
@@ -178,7 +164,7 @@ fn Auditor.finish(edit self) {
   }
 }
 
-fn Auditor.follow(edit self, report: Report) {
+fn Auditor.follow_acceptances(edit self, report: Report) {
   for booking in report.acceptances {
     (freight, rig) =
       (@loads[Int(booking.load)].freight, @scenario.carriers[Int(booking.carrier)].rig)
@@ -187,12 +173,16 @@ fn Auditor.follow(edit self, report: Report) {
     expect not @bookings.has(booking.load) and not @finished.has(booking.load)
     @bookings[booking.load] = booking
   }
+}
 
+fn Auditor.follow_abandonments(edit self, report: Report) {
   for gone in report.abandonments {
     expect @bookings.swap_remove(gone.load)?.carrier == gone.carrier
     expect @game.status(gone.load) == :open
   }
+}
 
+fn Auditor.check_pickups(self, report: Report) {
   for booking in report.pickups {
     load = @loads[Int(booking.load)]
     arrived = @game.now() - load.freight.pickup.dock_hours - load.pickup_delay
@@ -200,7 +190,9 @@ fn Auditor.follow(edit self, report: Report) {
     expect @game.truck(booking.carrier).place.is_in(load.freight.pickup.city)
     expect @game.truck(booking.carrier).duty == :at_dock
   }
+}
 
+fn Auditor.follow_deliveries(edit self, report: Report) {
   for delivery in report.deliveries {
     (load, pay) = (@loads[Int(delivery.load)], delivery.carrier_pay)
     expect @bookings.swap_remove(delivery.load) is some(booking)
@@ -221,13 +213,61 @@ fn Auditor.follow(edit self, report: Report) {
     @finished.add(delivery.load)
   }
 
+  expect @game.books() == @books and report.margin == @books.margin
+}
+
+fn Auditor.follow_missed(edit self, report: Report) {
   for load in report.missed {
     expect not @bookings.has(load) and not @finished.has(load)
     expect @game.now() > @loads[Int(load)].freight.pickup.closes
     @finished.add(load)
   }
+}
 
-  expect @game.books() == @books and report.margin == @books.margin
+// The board agrees with the reports, and no load is left waiting once its pickup has closed.
+fn Auditor.check_statuses(self, report: Report) {
+  for index, load in @loads {
+    is_settled = @bookings.has(LoadId(index)) or @finished.has(LoadId(index))
+    expect is_settled == not @game.status(LoadId(index)).needs_carrier()
+    expect is_settled
+      or @game.now() <= load.freight.pickup.closes
+      or report.abandonments.any(gone => gone.load == LoadId(index))
+  }
+}
+
+fn Auditor.follow_duty(edit self, carrier: CarrierId) {
+  duty = @game.truck(carrier).duty
+  @logs[Int(carrier)].push(duty)
+  if duty == :driving { inspect(@logs[Int(carrier)], @scenario.rules) }
+}
+
+// A truck keeps to the roads, and only moves in an hour of driving, at no more than the speed.
+fn Auditor.check_movement(self, carrier: CarrierId, earlier: Simulation) {
+  (before, truck) = (earlier.truck(carrier), @game.truck(carrier))
+  expect @is_on_the_map(truck.place)
+  moved = @miles_from(before.place, truck.place.to) - truck.place.miles_left
+  if truck.duty == :driving {
+    expect 0 < moved <= @scenario.speed
+  } else {
+    expect truck.place == before.place
+  }
+}
+
+// A truck shows just the loads that the reports have booked to it.
+fn Auditor.check_loads_held(self, carrier: CarrierId) {
+  truck = @game.truck(carrier)
+  held = @bookings.values().filter(booking => booking.carrier == carrier).map(each => each.load)
+  shown = [truck.load, truck.next_load].filter_map(load => load)
+  expect held.size == shown.size and Set.of(held) == Set.of(shown)
+}
+
+// A truck has a free hour unless it's free already, and that's in time for any next load.
+fn Auditor.check_free_hour(self, carrier: CarrierId) {
+  truck = @game.truck(carrier)
+  expect (truck.free_at is none) == (truck.stage is none and not truck.is_on_home_time)
+  if truck.next_load is some(next) {
+    expect truck.free_at is some(hour) and hour <= @loads[Int(next)].freight.pickup.closes
+  }
 }
 
 // An hour is time away unless it's spent at home with no load, and a full stay there clears them.
@@ -248,7 +288,7 @@ fn Auditor.follow_time_away(edit self, id: CarrierId, report: Report, earlier: S
   expect truck.is_on_home_time == (is_home and truck.hours_away >= carrier.tour_hours)
 }
 
-// `earlier` is the game as it was before the report's hour.
+// A load is accepted at no less than its price, and is then only given up with cause.
 fn Auditor.follow_deals(edit self, report: Report, earlier: Simulation) {
   for booking in report.acceptances {
     quote = quote_in(earlier, booking.load, booking.carrier)
@@ -290,8 +330,7 @@ fn Auditor.follow_refusals(edit self, report: Report, earlier: Simulation) {
   for index in 0..@loads.size {
     :offered(offer) = earlier.status(LoadId(index)) else continue
     if report.acceptances.any(each => each.load == offer.load) { continue }
-    for number in 0..@logs.size {
-      carrier = CarrierId(number)
+    for carrier in @carriers() {
       if is_for(offer, carrier) { @check_refusal(offer, carrier, report, earlier) }
     }
   }
@@ -308,8 +347,7 @@ fn Auditor.follow_bars(edit self, report: Report) {
     id = LoadId(index)
     if not @game.status(id).needs_carrier() { continue }
     twin = if load.freight.pickup.closes < @game.now() { id } else { trial.post(load) }
-    for number in 0..@logs.size {
-      carrier = CarrierId(number)
+    for carrier in @carriers() {
       verdict = @game.quote(id, carrier)
       expect (verdict == :refuses(:abandoned_before)) == @barred.has((id, carrier))
       expect @barred.has((id, carrier)) or verdict == trial.quote(twin, carrier)
@@ -668,10 +706,10 @@ fn book_early(scenario: Scenario, offers: [EarlyOffer]) {
     opens = auditor.game.now() + offer.notice * 6
     freight = dry_freight(stop(CityId(offer.from), opens, opens + 4), stop(CityId(offer.to)))
     load = auditor.post(Load { freight, customer_pays: 2_000, pickup_delay: offer.delay })
-    for index in 0..auditor.logs.size {
-      :asks(quote) = auditor.game.quote(load, CarrierId(index)) else continue
+    for carrier in auditor.carriers() {
+      :asks(quote) = auditor.game.quote(load, carrier) else continue
       pay = Price.of(quote.asking + Usd(offer.premium * 40)) else continue
-      auditor.offer(load, pay, CarrierId(index))
+      auditor.offer(load, pay, carrier)
       break
     }
 
