@@ -505,7 +505,38 @@ type Digit = Int where 0 <= it <= 9
 type Limit = Int where 1 <= it <= 12
 type Town = Int where 0 <= it < 4
 
-data Haul { from: Town, to: Town, needs: Trailer, opens: Digit, slack: Digit, delay: Digit }
+// A load that's posted and offered to every carrier.
+data Haul {
+  from: Town,
+  to: Town,
+  needs: Trailer,
+  weight: Digit,
+  // How long from now the pickup opens.
+  notice: Digit,
+  // How much time both appointments leave.
+  slack: Digit,
+  pickup_delay: Digit,
+  delivery_delay: Digit,
+}
+
+fn Haul.load(self, now: Int) -> Load {
+  opens = now + @notice
+  due = opens + 10 + @slack * 6
+  freight = Freight {
+    needs: @needs,
+    pounds: 40_000 + @weight * 600,  // The heaviest only fits the largest of the five trailers.
+    pickup: stop(CityId(@from), opens, opens + @slack * 2),
+    delivery: stop(CityId(@to), due - 10, due),
+  }
+
+  Load {
+    freight,
+    customer_pays: 2_000,
+    late_fee_per_hour: 150,
+    pickup_delay: @pickup_delay,
+    delivery_delay: @delivery_delay,
+  }
+}
 
 type Step =
   | post(Haul, Digit)
@@ -564,23 +595,7 @@ fn small_scenario(limits: [Limit; 7]?, country: Country?, seed: Int) -> Scenario
 fn Auditor.take_step(edit self, step: Step) {
   match step {
     :post(haul, pay) => {
-      opens = @game.now() + haul.opens
-      due = opens + 10 + haul.slack * 6
-      freight = Freight {
-        needs: haul.needs,
-        pounds: 40_000 + haul.delay * 600,
-        pickup: Appointment { city: CityId(haul.from), opens, closes: opens + haul.slack * 2 },
-        delivery: Appointment { city: CityId(haul.to), opens: due - 10, closes: due },
-      }
-
-      load = Load {
-        freight,
-        customer_pays: 2_000,
-        late_fee_per_hour: 150,
-        pickup_delay: haul.delay,
-      }
-
-      id = @post(Load { ..load, delivery_delay: haul.opens })
+      id = @post(haul.load(@game.now()))
       @offer(id, Price(Usd(500 + pay * 400)), none)
     }
     :offer(load, pay, to) => @offer(
