@@ -1,4 +1,4 @@
-import ./samples { akron, berea, cairo, carrier_in, cities_with, dover, sample_highways }
+import ./samples { Town, akron, berea, cairo, carrier_in, cities_with, dover, sample_highways }
 import ./units { PerMile }
 
 fn likely(cities: [City], from: CityId, trailer: Trailer = :dry_van) -> LikelyLoad? {
@@ -30,7 +30,6 @@ test "when the empty run makes every load a loss, it expects the smallest loss" 
 
 const cent: Usd = 0.01
 
-type Town = Int where 0 <= it < 4
 type Cents = Int where 0 <= it <= 300
 
 // A lane's pay is given by the mile, and is then moved by some cents, so that ties are common.

@@ -6,6 +6,7 @@ import ./carrier { Carrier }
 import ./forecast { Highways }
 import ./freight { Appointment, Freight, Rig, Trailer }
 import ./market { City, Lane }
+import ./rest { RestRules }
 import ./roads { Atlas, Road }
 import ./units { CityId, Hour, Price }
 
@@ -54,4 +55,21 @@ pub fn cities_with(lanes: [(CityId, CityId, Price)]) -> List<City> {
   }
 
   cities
+}
+
+// Generated numbers have small ranges, so that carriers and loads often meet.
+pub type Digit = Int where 0 <= it <= 9
+pub type Few = Int where 1 <= it <= 12
+pub type Town = Int where 0 <= it < 4
+
+pub fn rules_from(limits: [Few; 7]) -> RestRules {
+  RestRules {
+    max_driving: limits[0],
+    max_shift: limits[1],
+    rest_hours: limits[2],
+    max_without_break: limits[3],
+    break_hours: limits[4],
+    max_cycle: limits[5],
+    restart_hours: limits[6],
+  }
 }

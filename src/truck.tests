@@ -1,6 +1,7 @@
 import ./freight { Trailer }
 import ./samples {
-  akron, berea, cairo, carrier_in, cities_with, dover, dry_freight, sample_highways, stop,
+  Few, Town, akron, berea, cairo, carrier_in, cities_with, dover, dry_freight, rules_from,
+  sample_highways, stop,
 }
 
 fn truck_in(city: CityId, trailer: Trailer = :dry_van, rules: RestRules = RestRules {}) -> Truck {
@@ -74,7 +75,6 @@ test "an empty truck moves to where the freight is, and waits there" {
   expect truck.place == Place.in_city(akron) and truck.last_duty == :off
 }
 
-type Town = Int where 0 <= it < 4
 type Tour = Int where 1 <= it <= 40
 
 test "an empty truck pays no heed to home until it's due, and then drives straight there" (
@@ -104,21 +104,8 @@ test "an empty truck pays no heed to home until it's due, and then drives straig
   }
 }
 
-type Few = Int where 1 <= it <= 12
 type Soon = Int where 0 <= it <= 60
 data Leg { from: u8, to: u8, pickup_opens: Soon, delivery_opens: Soon, dock_hours: Few }
-
-fn rules_from(n: [Few; 7]) -> RestRules {
-  RestRules {
-    max_driving: n[0],
-    max_shift: n[1],
-    rest_hours: n[2],
-    max_without_break: n[3],
-    break_hours: n[4],
-    max_cycle: n[5],
-    restart_hours: n[6],
-  }
-}
 
 test "with no delays, a trip goes just as forecast, under any rules" (
   n: [Few; 7],

@@ -8,7 +8,7 @@ import /src/pricing { Quote, Reason }
 import /src/problem { Problem }
 import /src/rest { Duty, RestRules }
 import /src/roads { Place, Road }
-import /src/samples { cities_with, dry_freight, sample_roads, stop }
+import /src/samples { Digit, Few, Town, cities_with, dry_freight, rules_from, sample_roads, stop }
 import /src/scenario { Scenario }
 import /src/units { CarrierId, CityId, LoadId, Miles, MilesPerHour, Period, Price, Usd }
 import /truckers { Abandonment, Report, Simulation }
@@ -500,11 +500,6 @@ fn after_last_run(log: [Duty], hours: Int, counts: fn(Duty) -> Bool) -> [Duty] {
   log
 }
 
-// The ranges are small, so that carriers and loads often meet.
-type Digit = Int where 0 <= it <= 9
-type Limit = Int where 1 <= it <= 12
-type Town = Int where 0 <= it < 4
-
 // A load that's posted and offered to every carrier.
 data Haul {
   from: Town,
@@ -542,8 +537,8 @@ type Step =
   | post(Haul, Digit)
   | offer(Digit, Digit, Digit?)
   | withdraw(Digit)
-  | postpone(Digit, Limit)
-  | wait(Limit)
+  | postpone(Digit, Few)
+  | wait(Few)
 
 // A road's length, in tenths of an hour of driving, so that loads can be made at any speed.
 type Tenths = Int where 0 <= it <= 80
@@ -563,18 +558,10 @@ fn Country.road(self, from: Int, to: Int, tenths: Tenths) -> Road {
 }
 
 // With no country, it's the samples' at 90 mph.
-fn small_scenario(limits: [Limit; 7]?, country: Country?, seed: Int) -> Scenario {
+fn small_scenario(limits: [Few; 7]?, country: Country?, seed: Int) -> Scenario {
   rules = match limits {
     none => RestRules {}
-    some(n) => RestRules {
-      max_driving: n[0],
-      max_shift: n[1],
-      rest_hours: n[2],
-      max_without_break: n[3],
-      break_hours: n[4],
-      max_cycle: n[5] * 3,
-      restart_hours: n[6],
-    }
+    some(drawn) => RestRules { ..rules_from(drawn), max_cycle: drawn[5] * 3 }
   }
 
   carriers = List.filled_by(5, index => Carrier {
@@ -610,7 +597,7 @@ fn Auditor.take_step(edit self, step: Step) {
 }
 
 test "the rules hold when five carriers compete for generated loads" (
-  limits: [Limit; 7]?,
+  limits: [Few; 7]?,
   seed: u8,
   steps: List<Step>,
 ) {
@@ -618,7 +605,7 @@ test "the rules hold when five carriers compete for generated loads" (
 }
 
 test "the rules hold for generated loads on any map, at any speed" (
-  limits: [Limit; 7]?,
+  limits: [Few; 7]?,
   country: Country,
   seed: u8,
   steps: List<Step>,
@@ -626,10 +613,10 @@ test "the rules hold for generated loads on any map, at any speed" (
   play(small_scenario(limits, country, seed), steps)
 }
 
-data Homebody { tour_hours: Limit, home_hours: Limit, hours_away: Digit }
+data Homebody { tour_hours: Few, home_hours: Few, hours_away: Digit }
 
 test "the rules hold for drivers who start at home, and are never far from being due" (
-  limits: [Limit; 7]?,
+  limits: [Few; 7]?,
   country: Country,
   drivers: [Homebody; 5],
   has_lanes: Bool,
@@ -656,11 +643,11 @@ fn play(scenario: Scenario, steps: [Step]) {
 }
 
 test "the rules hold when the trainee postpones each load that comes back, and offers it again" (
-  limits: [Limit; 7]?,
+  limits: [Few; 7]?,
   country: Country?,
   seed: u8,
   hauls: [Haul; 6],
-  postponements: [Limit; 6],
+  postponements: [Few; 6],
 ) {
   var scenario = small_scenario(limits, country, seed)
   scenario.carriers.truncate(2)
@@ -693,7 +680,7 @@ fn Auditor.open_loads(self) -> List<LoadId> {
 data EarlyOffer {
   from: Town,
   to: Town,
-  notice: Limit,
+  notice: Few,
   premium: Digit,
   delay: Digit,
   then_wait: Digit,
@@ -707,7 +694,7 @@ test "the rules hold when loads are booked early, near the carriers' own prices"
 }
 
 test "the rules hold for early bookings on any map, at any speed" (
-  limits: [Limit; 7]?,
+  limits: [Few; 7]?,
   country: Country,
   seed: u8,
   offers: [EarlyOffer; 8],
@@ -741,12 +728,12 @@ data Rush {
   notice: Digit,
   premium: Digit,
   postpones_earlier: Bool,
-  hours: Limit,
+  hours: Few,
   then_wait: Digit,
 }
 
 test "the rules hold when bookings that have no time to spare are postponed" (
-  limits: [Limit; 7]?,
+  limits: [Few; 7]?,
   country: Country?,
   seed: u8,
   rushes: [Rush; 8],

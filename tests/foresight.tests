@@ -3,16 +3,15 @@
 import /src/board { Load }
 import /src/carrier { Carrier }
 import /src/rest { RestRules }
-import /src/samples { berea, cairo, stop }
+import /src/samples { Digit, Few, berea, cairo, stop }
 import /src/scenario { Scenario }
 import /src/truck { Verdict }
 import /src/units { CityId, Price }
 import /truckers { Abandonment, Simulation }
 import ./helpers { first, lane, load_for, scenario_with, second, usual_van, van }
 
-type Town = Int where 0 <= it < 3
-type Digit = Int where 0 <= it <= 9
-type Few = Int where 1 <= it <= 12
+// Any town but Dover.
+type NearTown = Int where 0 <= it < 3
 
 data Delays { pickup: Digit, delivery: Digit }
 
@@ -22,7 +21,7 @@ data Story {
   home_hours: Few,
   rest_hours: Few,
   cycle: Few,
-  towns: [Town; 5],
+  towns: [NearTown; 5],
   notice: Digit,
   pickup_slack: Few,
   delivery_slack: Few,
