@@ -1,28 +1,26 @@
-// Plays generated games, and checks the rules from outside, with only what the game can see.
+// Checks the rules from outside, with only what a game can see. A test makes its calls through an
+// auditor, which keeps its own records and does its own arithmetic.
 
 import /src/board { Booking, Books, Load, Offer }
-import /src/carrier { Carrier }
-import /src/freight { Appointment, Freight, Rig, Trailer }
-import /src/market { City, Lane, LoadsPerWeek }
+import /src/freight { Appointment, Freight }
 import /src/pricing { Quote, Reason }
 import /src/problem { Problem }
 import /src/rest { Duty, RestRules }
-import /src/roads { Place, Road }
-import /src/samples { Digit, Few, Town, cities_with, dry_freight, rules_from, sample_roads, stop }
+import /src/roads { Place }
 import /src/scenario { Scenario }
-import /src/units { CarrierId, CityId, LoadId, Miles, MilesPerHour, Period, Price, Usd }
+import /src/units { CarrierId, CityId, LoadId, Period, Price, Usd }
 import /truckers { Abandonment, Report, Simulation }
 
 // Follows a game through its reports.
-type Auditor {
+pub type Auditor {
   scenario: Scenario,
-  game: Simulation,
+  pub readonly game: Simulation,
   logs: List<List<Duty>>,
   // When each carrier was last away from home, or had a load.
   last_away: List<Int>,
   // The auditor's own table of the miles between cities.
   miles: List<List<Int>>,
-  loads: List<Load> = [],
+  pub readonly loads: List<Load> = [],
   bookings: Map<LoadId, Booking> = Map(),
   deals: Map<LoadId, Deal> = Map(),
   // The last reason that each carrier gave for refusing each standing offer.
@@ -31,7 +29,7 @@ type Auditor {
   barred: Set<(LoadId, CarrierId)> = Set(),
   // The loads that have been postponed since the last report.
   just_postponed: Set<LoadId> = Set(),
-  finished: Set<LoadId> = Set(),
+  pub readonly finished: Set<LoadId> = Set(),
   books: Books = Books { revenue: 0, carrier_pay: 0, margin: 0 },
 }
 
@@ -40,7 +38,7 @@ data Deal { pay: Usd, quote: Quote, is_ahead: Bool, hours_away: Int, is_postpone
 
 fn Deal.gain(self) -> Usd { gain_from(@pay, @quote) }
 
-fn Auditor.new(scenario: Scenario) -> Auditor {
+pub fn Auditor.new(scenario: Scenario) -> Auditor {
   game = Simulation.new(scenario)
   miles = List.filled_by(scenario.cities.size, from => shortest_from(CityId(from), scenario))
   for from, row in miles {
@@ -84,17 +82,19 @@ fn Auditor.running_cost(self, booking: Booking, place: Place) -> Usd {
   @scenario.carriers[Int(booking.carrier)].cost_per_mile * miles
 }
 
-fn Auditor.post(edit self, load: Load) -> LoadId {
+pub fn Auditor.post(edit self, load: Load) -> LoadId {
   @loads.push(load)
   @game.post(load)
 }
 
-fn Auditor.offer(edit self, load: LoadId, pay: Price, to: CarrierId?) {
+pub fn Auditor.offer(edit self, load: LoadId, pay: Price, to: CarrierId?) {
   @game.offer(load, pay, to)
   @reasons.retain((key, _) => key.0 != load)
 }
 
-fn Auditor.postpone(edit self, id: LoadId, hours: Period) {
+pub fn Auditor.withdraw(edit self, load: LoadId) { @game.withdraw(load) }
+
+pub fn Auditor.postpone(edit self, id: LoadId, hours: Period) {
   mistake = @mistake_in_postponing(id, hours)
   @game.postpone(id, hours) catch problem {
     expect problem == (mistake else :would_be_late(id))
@@ -129,7 +129,7 @@ fn later_by(hours: Period, was: Appointment) -> Appointment {
 
 // Runs an hour. A `follow_` method checks part of it, and brings the auditor's own records up to
 // date. A `check_` method only checks. In both, `earlier` is the game as it was before the hour.
-fn Auditor.advance(edit self) {
+pub fn Auditor.advance(edit self) {
   earlier = copy @game
   report = @game.advance()
   @follow_acceptances(report)
@@ -152,12 +152,12 @@ fn Auditor.advance(edit self) {
   }
 }
 
-fn Auditor.carriers(self) -> List<CarrierId> {
+pub fn Auditor.carriers(self) -> List<CarrierId> {
   List.filled_by(@scenario.carriers.size, index => CarrierId(index))
 }
 
 // Every load that's accepted is in the end delivered or abandoned.
-fn Auditor.finish(edit self) {
+pub fn Auditor.finish(edit self) {
   while @finished.size < @loads.size {
     expect @game.now() < 2_000
     @advance()
@@ -499,318 +499,3 @@ fn after_last_run(log: [Duty], hours: Int, counts: fn(Duty) -> Bool) -> [Duty] {
 
   log
 }
-
-// A load that's posted and offered to every carrier.
-data Haul {
-  from: Town,
-  to: Town,
-  needs: Trailer,
-  weight: Digit,
-  // How long from now the pickup opens.
-  notice: Digit,
-  // How much time both appointments leave.
-  slack: Digit,
-  pickup_delay: Digit,
-  delivery_delay: Digit,
-}
-
-fn Haul.load(self, now: Int) -> Load {
-  opens = now + @notice
-  due = opens + 10 + @slack * 6
-  freight = Freight {
-    needs: @needs,
-    pounds: 40_000 + @weight * 600,  // The heaviest only fits the largest of the five trailers.
-    pickup: stop(CityId(@from), opens, opens + @slack * 2),
-    delivery: stop(CityId(@to), due - 10, due),
-  }
-
-  Load {
-    freight,
-    customer_pays: 2_000,
-    late_fee_per_hour: 150,
-    pickup_delay: @pickup_delay,
-    delivery_delay: @delivery_delay,
-  }
-}
-
-type Step =
-  | post(Haul, Digit)
-  | offer(Digit, Digit, Digit?)
-  | withdraw(Digit)
-  | postpone(Digit, Few)
-  | wait(Few)
-
-// A road's length, in tenths of an hour of driving, so that loads can be made at any speed.
-type Tenths = Int where 0 <= it <= 80
-
-// Three roads join the four towns in a row, and the others go anywhere.
-data Country { speed: MilesPerHour, row: [Tenths; 3], others: [(Town, Town, Tenths); 3] }
-
-fn Country.roads(self) -> List<Road> {
-  var roads = List<Road>()
-  for town, tenths in @row { roads.push(@road(town, town + 1, tenths)) }
-  for (from, to, tenths) in @others { roads.push(@road(from, to, tenths)) }
-  roads
-}
-
-fn Country.road(self, from: Int, to: Int, tenths: Tenths) -> Road {
-  Road { from: CityId(from), to: CityId(to), miles: max(1, tenths * @speed / 10) }
-}
-
-// With no country, it's the samples' at 90 mph.
-fn small_scenario(limits: [Few; 7]?, country: Country?, seed: Int) -> Scenario {
-  rules = match limits {
-    none => RestRules {}
-    some(drawn) => RestRules { ..rules_from(drawn), max_cycle: drawn[5] * 3 }
-  }
-
-  carriers = List.filled_by(5, index => Carrier {
-    rig: Rig { trailer: Trailer.all[index % 3], max_pounds: 42_000 + index * 1_000 },
-    home: CityId(index % 4),
-    starts_in: CityId(index / 2),
-    loyalty: Price(Usd(index * 50)),
-    patience: index * 2,
-    tour_hours: 30 + index * 20,
-    home_hours: 5,
-  })
-
-  cities = cities_with([(CityId(0), CityId(2), 1_000), (CityId(2), CityId(1), 700)])
-  roads = country?.roads() else sample_roads()
-  Scenario { cities, roads, carriers, rules, speed: country?.speed else 90, seed }
-}
-
-fn Auditor.take_step(edit self, step: Step) {
-  match step {
-    :post(haul, pay) => {
-      id = @post(haul.load(@game.now()))
-      @offer(id, Price(Usd(500 + pay * 400)), none)
-    }
-    :offer(load, pay, to) => @offer(
-      LoadId(load),
-      Price(Usd(pay * 500)),
-      to.map(n => CarrierId(n)),
-    ) catch _ {}
-    :withdraw(load) => @game.withdraw(LoadId(load)) catch _ {}
-    :postpone(load, hours) => @postpone(LoadId(load), hours)
-    :wait(hours) => for _ in 0..hours { @advance() }
-  }
-}
-
-test "the rules hold when five carriers compete for generated loads" (
-  limits: [Few; 7]?,
-  seed: u8,
-  steps: List<Step>,
-) {
-  play(small_scenario(limits, none, seed), steps)
-}
-
-test "the rules hold for generated loads on any map, at any speed" (
-  limits: [Few; 7]?,
-  country: Country,
-  seed: u8,
-  steps: List<Step>,
-) {
-  play(small_scenario(limits, country, seed), steps)
-}
-
-data Homebody { tour_hours: Few, home_hours: Few, hours_away: Digit }
-
-test "the rules hold for drivers who start at home, and are never far from being due" (
-  limits: [Few; 7]?,
-  country: Country,
-  drivers: [Homebody; 5],
-  has_lanes: Bool,
-  seed: u8,
-  steps: List<Step>,
-) {
-  var scenario = small_scenario(limits, country, seed)
-  if not has_lanes { scenario.cities = cities_with([]) }
-  for index, driver in drivers {
-    edit carrier = scenario.carriers[index]
-    carrier.starts_in = carrier.home
-    carrier.tour_hours = driver.tour_hours
-    carrier.home_hours = driver.home_hours
-    carrier.starting_hours_away = driver.hours_away
-  }
-
-  play(scenario, steps)
-}
-
-fn play(scenario: Scenario, steps: [Step]) {
-  var auditor = Auditor.new(scenario)
-  for step in steps.first_items(40) { auditor.take_step(step) }
-  auditor.finish()
-}
-
-test "the rules hold when the trainee postpones each load that comes back, and offers it again" (
-  limits: [Few; 7]?,
-  country: Country?,
-  seed: u8,
-  hauls: [Haul; 6],
-  postponements: [Few; 6],
-) {
-  var scenario = small_scenario(limits, country, seed)
-  scenario.carriers.truncate(2)
-  var auditor = Auditor.new(scenario)
-  for haul in hauls {
-    auditor.take_step(:post(Haul { ..haul, needs: :dry_van }, 9))
-  }
-
-  for hours in postponements {
-    while auditor.open_loads().is_empty() and auditor.finished.size < hauls.size {
-      expect auditor.game.now() < 2_000
-      auditor.advance()
-    }
-
-    for load in auditor.open_loads() {
-      auditor.postpone(load, hours)
-      auditor.offer(load, 4_000, none)
-    }
-  }
-
-  auditor.finish()
-}
-
-fn Auditor.open_loads(self) -> List<LoadId> {
-  List.filled_by(@loads.size, index => LoadId(index)).filter(load => @game.status(load) == :open)
-}
-
-// A load that's offered well ahead to the first carrier that can take it, at its price or a bit
-// more.
-data EarlyOffer {
-  from: Town,
-  to: Town,
-  notice: Few,
-  premium: Digit,
-  delay: Digit,
-  then_wait: Digit,
-}
-
-test "the rules hold when loads are booked early, near the carriers' own prices" (
-  seed: u8,
-  offers: [EarlyOffer; 8],
-) {
-  book_early(small_scenario(none, none, seed), offers)
-}
-
-test "the rules hold for early bookings on any map, at any speed" (
-  limits: [Few; 7]?,
-  country: Country,
-  seed: u8,
-  offers: [EarlyOffer; 8],
-) {
-  book_early(small_scenario(limits, country, seed), offers)
-}
-
-fn book_early(scenario: Scenario, offers: [EarlyOffer]) {
-  var auditor = Auditor.new(scenario)
-  for offer in offers {
-    opens = auditor.game.now() + offer.notice * 6
-    freight = dry_freight(stop(CityId(offer.from), opens, opens + 4), stop(CityId(offer.to)))
-    load = auditor.post(Load { freight, customer_pays: 2_000, pickup_delay: offer.delay })
-    for carrier in auditor.carriers() {
-      :asks(quote) = auditor.game.quote(load, carrier) else continue
-      pay = Price.of(quote.asking + Usd(offer.premium * 40)) else continue
-      auditor.offer(load, pay, carrier)
-      break
-    }
-
-    for _ in 0..=offer.then_wait { auditor.advance() }
-  }
-
-  auditor.finish()
-}
-
-// A load that's offered to the first carrier. It or the one before is then postponed.
-data Rush {
-  from: Town,
-  to: Town,
-  notice: Digit,
-  premium: Digit,
-  postpones_earlier: Bool,
-  hours: Few,
-  then_wait: Digit,
-}
-
-test "the rules hold when bookings that have no time to spare are postponed" (
-  limits: [Few; 7]?,
-  country: Country?,
-  seed: u8,
-  rushes: [Rush; 8],
-) {
-  var scenario = small_scenario(limits, country, seed)
-  scenario.carriers.truncate(1)
-  var auditor = Auditor.new(scenario)
-  for rush in rushes {
-    if tightest_load(auditor.game, rush) is some((load, quote)) {
-      id = auditor.post(load)
-      auditor.offer(id, Price(quote.asking + Usd(rush.premium * 40)), none)
-    }
-
-    auditor.advance()
-    auditor.postpone(
-      LoadId(auditor.loads.size - if rush.postpones_earlier { 2 } else { 1 }),
-      rush.hours,
-    )
-    for _ in 0..rush.then_wait { auditor.advance() }
-  }
-
-  auditor.finish()
-}
-
-// Has the appointments close as soon as the first carrier can manage, if that's within three days.
-fn tightest_load(game: Simulation, rush: Rush) -> (Load, Quote)? {
-  var trial = copy game
-  opens = game.now() + rush.notice * 2
-  for closes in opens..opens + 72 {
-    freight =
-      dry_freight(stop(CityId(rush.from), opens, closes), stop(CityId(rush.to), opens, closes))
-    load = Load { freight, customer_pays: 2_000 }
-    if trial.quote(trial.post(load), CarrierId(0)) is :asks(quote) { return (load, quote) }
-  }
-
-  none
-}
-
-test "the rules hold, and nothing overflows, for any numbers that the game can pass" (
-  rules: RestRules,
-  speed: MilesPerHour,
-  miles: Miles,
-  carriers: [Carrier; 2],
-  lanes: [(Price, LoadsPerWeek); 2],
-  loads: [(Load, Price); 3],
-  postponements: [Period; 3],
-) {
-  var cities = List<City>()
-  for index, (pay, loads_per_week) in lanes {
-    cities.push(City {
-      lanes: [Lane { to: CityId(1 - index), needs: :dry_van, pay, loads_per_week }],
-    })
-  }
-
-  var auditor = Auditor.new(Scenario {
-    cities,
-    roads: [Road { from: CityId(0), to: CityId(1), miles }],
-    carriers: carriers.map(each => Carrier {
-      ..each,
-      home: either(each.home),
-      starts_in: either(each.starts_in),
-    }),
-    rules,
-    speed,
-  })
-
-  for (generated, pay) in loads {
-    var load = generated
-    load.freight.pickup.city = either(load.freight.pickup.city)
-    load.freight.delivery.city = either(load.freight.delivery.city)
-    id = auditor.post(load)
-    auditor.offer(id, pay, none)
-  }
-
-  for _ in 0..12 { auditor.advance() }
-  for index, hours in postponements { auditor.postpone(LoadId(index), hours) }
-  for _ in 0..2 { auditor.advance() }
-}
-
-fn either(city: CityId) -> CityId { CityId(Int(city).floor_mod(2)) }
