@@ -5,11 +5,13 @@ import /src/board { Booking, Books, Load, Offer }
 import /src/freight { Appointment, Freight }
 import /src/pricing { Quote, Reason }
 import /src/problem { Problem }
-import /src/rest { Duty, RestRules }
+import /src/rest { Duty }
 import /src/roads { Place }
 import /src/scenario { Scenario }
-import /src/units { CarrierId, CityId, LoadId, Period, Price, Usd }
+import /src/units { CarrierId, LoadId, Period, Price, Usd }
 import /truckers { Abandonment, Report, Simulation }
+import ./inspection { inspect }
+import ./mileage { Mileage }
 
 // Follows a game through its reports.
 pub type Auditor {
@@ -18,8 +20,7 @@ pub type Auditor {
   logs: List<List<Duty>>,
   // When each carrier was last away from home, or had a load.
   last_away: List<Int>,
-  // The auditor's own table of the miles between cities.
-  miles: List<List<Int>>,
+  mileage: Mileage,
   pub readonly loads: List<Load> = [],
   bookings: Map<LoadId, Booking> = Map(),
   deals: Map<LoadId, Deal> = Map(),
@@ -40,45 +41,17 @@ fn Deal.gain(self) -> Usd { gain_from(@pay, @quote) }
 
 pub fn Auditor.new(scenario: Scenario) -> Auditor {
   game = Simulation.new(scenario)
-  miles = List.filled_by(scenario.cities.size, from => shortest_from(CityId(from), scenario))
-  for from, row in miles {
-    for to, expected in row { expect game.miles(CityId(from), CityId(to)) == expected }
-  }
+  mileage = Mileage.new(scenario)
+  mileage.check_routes(game)
 
   logs = scenario.carriers.map(_ => List<Duty>())
-  Auditor { scenario, game, logs, last_away: List.filled(logs.size, 0), miles }
-}
-
-// This is the Bellman-Ford algorithm, which the library doesn't use.
-fn shortest_from(start: CityId, scenario: Scenario) -> List<Int> {
-  var miles = List.filled(scenario.cities.size, 1_000_000)
-  miles[Int(start)] = 0
-  for _ in scenario.cities {
-    for road in scenario.roads {
-      (a, b) = (Int(road.from), Int(road.to))
-      miles[a] = min(miles[a], miles[b] + road.miles)
-      miles[b] = min(miles[b], miles[a] + road.miles)
-    }
-  }
-
-  miles
-}
-
-fn Auditor.miles_from(self, place: Place, to: CityId) -> Int {
-  place.miles_left + @miles[Int(place.to)][Int(to)]
-}
-
-fn Auditor.is_on_the_map(self, place: Place) -> Bool {
-  place.miles_left == 0 or @scenario.roads.any(road => {
-    [(road.from, road.to), (road.to, road.from)].has((place.from, place.to))
-      and 0 < place.miles_left < road.miles
-  })
+  Auditor { scenario, game, logs, last_away: List.filled(logs.size, 0), mileage }
 }
 
 // What it costs a carrier to run empty from where it was to the pickup, and loaded from there.
 fn Auditor.running_cost(self, booking: Booking, place: Place) -> Usd {
   Freight { pickup, delivery, .. } = @loads[Int(booking.load)].freight
-  miles = @miles_from(place, pickup.city) + @miles[Int(pickup.city)][Int(delivery.city)]
+  miles = @mileage.from_place(place, pickup.city) + @mileage.between(pickup.city, delivery.city)
   @scenario.carriers[Int(booking.carrier)].cost_per_mile * miles
 }
 
@@ -244,8 +217,8 @@ fn Auditor.follow_duty(edit self, carrier: CarrierId) {
 // A truck keeps to the roads, and only moves in an hour of driving, at no more than the speed.
 fn Auditor.check_movement(self, carrier: CarrierId, earlier: Simulation) {
   (before, truck) = (earlier.truck(carrier), @game.truck(carrier))
-  expect @is_on_the_map(truck.place)
-  moved = @miles_from(before.place, truck.place.to) - truck.place.miles_left
+  expect @mileage.is_on_the_map(truck.place)
+  moved = @mileage.from_place(before.place, truck.place.to) - truck.place.miles_left
   if truck.duty == :driving {
     expect 0 < moved <= @scenario.speed
   } else {
@@ -478,24 +451,3 @@ fn quote_in(game: Simulation, load: LoadId, carrier: CarrierId) -> Quote {
 }
 
 fn gain_from(pay: Usd, quote: Quote) -> Usd { pay - (quote.asking - quote.switching) }
-
-// Checks a log that ends in an hour of driving.
-fn inspect(log: [Duty], rules: RestRules) {
-  shift = after_last_run(log, rules.rest_hours, duty => duty == :off)
-  expect shift.count(duty => duty == :driving) <= rules.max_driving
-  expect shift.size - (shift.find_where(duty => duty != :off) else 0) <= rules.max_shift
-
-  stint = after_last_run(log, rules.break_hours, duty => duty != :driving)
-  expect stint.count(duty => duty == :driving) <= rules.max_without_break
-
-  cycle = after_last_run(log, rules.restart_hours, duty => duty == :off)
-  expect cycle.count(duty => duty != :off) <= rules.max_cycle
-}
-
-fn after_last_run(log: [Duty], hours: Int, counts: fn(Duty) -> Bool) -> [Duty] {
-  for end in reverse hours..log.size {
-    if log[end - hours..end].all(duty => counts(duty)) { return log[end..] }
-  }
-
-  log
-}
