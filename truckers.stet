@@ -72,8 +72,8 @@ pub type Simulation {
   hour: Int = 0,
   // For each standing offer, the last reason that each carrier gave for refusing it.
   reasons: Map<LoadId, List<Reason?>> = Map(),
-  // The loads that each carrier won't come back to. One that it had to give back isn't among them.
-  abandoned: Set<(LoadId, CarrierId)> = Set(),
+  // The loads that each carrier chose to abandon, and won't come back to.
+  barred: Set<(LoadId, CarrierId)> = Set(),
 }
   // **One carrier.** A truck only has loads that the board has booked to it, and each just once.
   claim every index, truck in @trucks {
@@ -189,7 +189,7 @@ export fn Simulation.offer(edit self, load: LoadId, pay: Price, to: CarrierId?) 
   if not @status(load).needs_carrier() { fail :not_open(load) }
   if to is some(carrier) { @check_carrier(carrier) }
   @board.offer(Offer { load, pay, to })
-  _ = @reasons.swap_remove(load)
+  @forget_refusals(load)
 }
 
 // Takes back a load's offer, if it has one. That's too late once a carrier has accepted it.
@@ -201,7 +201,7 @@ export fn Simulation.withdraw(edit self, load: LoadId) fails Problem {
 
   if not @status(load).needs_carrier() { fail :not_open(load) }
   @board.reopen(load)
-  _ = @reasons.swap_remove(load)
+  @forget_refusals(load)
 }
 
 // Makes both of a load's appointments open and close some hours later, if loading hasn't begun. A
@@ -211,7 +211,7 @@ export fn Simulation.postpone(edit self, load: LoadId, hours: Period) fails Prob
   claim succeeds == (old self).may_postpone(load, hours)
 
   // **Postponing.** The load's times change, on the board and in its truck, and nothing else does.
-  claim @board.statuses == old @board.statuses and identical(@abandoned, old @abandoned)
+  claim @board.statuses == old @board.statuses and identical(@barred, old @barred)
   claim if succeeds {
     (was, freight) = ((old @board).load(load), @board.load(load).freight)
     freight.is_later_by(hours, was.freight)
@@ -238,7 +238,7 @@ export fn Simulation.postpone(edit self, load: LoadId, hours: Period) fails Prob
   }
 
   @board.reschedule(load, freight)
-  _ = @reasons.swap_remove(load)
+  @forget_refusals(load)
 }
 
 spec fn Simulation.may_postpone(self, load: LoadId, hours: Period) -> Bool {
@@ -325,7 +325,7 @@ export fn Simulation.advance(edit self) -> Report {
   prove (old self).is_before_closing(report.acceptances)
 
   report.missed = @board.expire(@hour, spared: Set.of(report.abandonments.map(gone => gone.load)))
-  for load in report.missed { _ = @reasons.swap_remove(load) }
+  for load in report.missed { @forget_refusals(load) }
   report.margin = @board.books.margin
   report
 }
@@ -537,11 +537,11 @@ fn Simulation.weigh(
   spec start = @trucks[Int(carrier)].setting_out(@highways, @hour, free, freight)
 
   // **Next load.** Freight that could be one gets just the answer that it would at the free hour.
-  claim (load is some(id) and @abandoned.has((id, carrier)))
+  claim (load is some(id) and @barred.has((id, carrier)))
     or result == start.truck.weigh(@highways, start.hour, freight)
   claim if result is :asks(quote) { quote.starts_at == start.hour and quote.adds_up() }
 
-  if load is some(id) and @abandoned.has((id, carrier)) { return :refuses(:abandoned_before) }
+  if load is some(id) and @barred.has((id, carrier)) { return :refuses(:abandoned_before) }
   if free is some(later) and later.truck.weigh(@highways, later.hour, freight) is :asks(quote) {
     return :asks(quote)
   }
@@ -625,6 +625,9 @@ fn Simulation.refuse(edit self, refusal: Refusal, free: ProofOnly<Free?>, edit r
   report.refusals.push(refusal)
 }
 
+// Once a load's offer has changed or ended, any refusal of that load is reported afresh.
+fn Simulation.forget_refusals(edit self, load: LoadId) { _ = @reasons.swap_remove(load) }
+
 fn Simulation.accept(edit self, carrier: CarrierId, candidate: Candidate, edit report: Report) {
   proved require @may_accept(carrier, candidate)
   claim report.keeps_up(@board, old report, old @board)
@@ -640,17 +643,20 @@ fn Simulation.accept(edit self, carrier: CarrierId, candidate: Candidate, edit r
   if candidate.later_start is some(free) {
     @trucks[Int(carrier)].book_ahead(@highways, free, trip)
   } else {
-    @abandon(carrier, :better_load, proof_only(trip), edit report)
+    if @trucks[Int(carrier)].trip is not none {
+      @abandon(carrier, :better_load, proof_only(trip), edit report)
+    }
+
     @trucks[Int(carrier)].start(@highways, @hour, trip)
   }
 
   booking = trip.booking else return
   @board.book(booking)
-  _ = @reasons.swap_remove(booking.load)
+  @forget_refusals(booking.load)
   report.acceptances.push(booking)
 }
 
-// Has a carrier give up its present load, if it has one. `instead` is any trip that it leaves for.
+// Has a carrier give up its present load. `instead` is any trip that it leaves for.
 fn Simulation.abandon(
   edit self,
   carrier: CarrierId,
@@ -674,7 +680,7 @@ fn Simulation.abandon(
   @trucks[Int(carrier)].abandon(@highways, @hour, proof_only(reason), instead)
   booking = held else return
   @board.reopen(booking.load)
-  @abandoned.add((booking.load, carrier))
+  @barred.add((booking.load, carrier))
   report.abandonments.push(Abandonment { load: booking.load, carrier, reason })
 }
 
@@ -739,6 +745,9 @@ fn Simulation.reconsider_next(
     report.abandonments.push(Abandonment { load: booking.load, carrier, reason: :earlier_load })
   } else if truck.is_free() {
     truck.start_next(@highways)
+
+    // A driver who has fallen due since booking this load may leave it in this same report. Whether
+    // it does would only matter to a next load, and it now has none.
     _ = @reconsider_present(carrier, edit report)
   }
 }

@@ -31,7 +31,7 @@ pub spec fn Truck.may_abandon(
       and (@fell_due_during(trip) or other.pay - taken.asking > trip.gain_when_accepted)
   }
 
-  trip = @trip else return true
+  trip = @trip else return false
   match reason {
     :better_load => instead is some(other)
       and @next is none
