@@ -637,7 +637,7 @@ fn Simulation.accept(edit self, carrier: CarrierId, candidate: Candidate, edit r
   // **Cause.** It really takes the load that it left any other for, and remembers how things stood.
   claim @trucks.get(Int(carrier)) is some(truck)
     and (if candidate.later_start is none { truck.trip } else { truck.next }) is some(held)
-    and held.is_accepted_as(candidate.trip, truck.hours_away)
+    and truck.has_accepted_as(held, candidate.trip)
 
   trip = candidate.trip
   if candidate.later_start is some(free) {

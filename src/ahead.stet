@@ -64,13 +64,12 @@ pub fn Truck.book_ahead(edit self, highways: Highways, free: Free, trip: Trip) {
     and free.truck.may_accept(highways, free.hour, trip.freight, trip.pay)
   proved require @next is none and trip.booking is not none
   proved require trip.stage == :to_pickup and trip.hours_at_dock == 0
-  claim @next is some(next) and next.is_accepted_as(trip, @hours_away)
+  claim @next is some(next) and @has_accepted_as(next, trip)
 
   // **Home.**
-  claim @next?.is_priced_as_due == free.truck.would_load_when_due(highways, trip.freight)
+  claim (@next?.falling_due == :priced_in) == free.truck.would_load_when_due(highways, trip.freight)
 
-  is_priced_as_due = free.truck.prices_as_due(highways, free.hour, trip.freight)
-  @next = Trip { ..trip, hours_away_when_accepted: @hours_away, is_priced_as_due }
+  @next = @as_accepted(highways, trip, setting_out: free.truck, hour: free.hour)
 }
 
 // `has_abandoned` says whether the carrier has just abandoned its present load.
@@ -96,13 +95,15 @@ pub fn Truck.start_next(edit self, highways: Highways) {
   proved require @is_free() and @next is some(next) and @expects_to_keep(highways, next.freight)
   claim old @next is some(next)
     and @trip is some(trip)
-    and trip.is_accepted_as(next, min(next.hours_away_when_accepted, @hours_away))
-    and trip.is_priced_as_due == next.is_priced_as_due
+    and if next.falling_due == :after_time_off and @hours_away < @carrier.tour_hours {
+      trip == Trip { ..next, falling_due: :possible }
+    } else {
+      trip == next
+    }
+
   claim @next is none and @is_on_course(highways)
 
   next = @next.take() else panic("it holds a next load")
   proof ends_in_time(self, highways, next)
-
-  // A driver who was due when it accepted, but has since had its time off, can fall due anew.
-  @trip = Trip { ..next, hours_away_when_accepted: min(next.hours_away_when_accepted, @hours_away) }
+  @trip = @as_taken_up(next)
 }

@@ -76,7 +76,7 @@ spec fn Truck.would_load_when_due(self, highways: Highways, freight: Freight) ->
 }
 
 spec fn Truck.fell_due_during(self, trip: Trip) -> Bool {
-  trip.hours_away_when_accepted < @carrier.tour_hours <= @hours_away and not trip.is_priced_as_due
+  @hours_away >= @carrier.tour_hours and trip.falling_due is not :priced_in | :after_time_off
 }
 
 // Whether a charge is no more than the wish for home, as it will be when the trip ends, makes of

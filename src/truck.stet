@@ -27,11 +27,9 @@ pub data Trip {
   freight: Freight,
   pickup_delay: Hours = 0,
   delivery_delay: Hours = 0,
-  // These three are filled in as the carrier weighs the offer and accepts it. They then stay,
-  // except that time off before a next load clears its `hours_away_when_accepted`.
+  // These two are filled in as the carrier weighs the offer and accepts it.
   gain_when_accepted: Usd = 0,
-  hours_away_when_accepted: Int = 0,
-  is_priced_as_due: Bool = false,
+  falling_due: FallingDue = :possible,
   stage: Stage = :to_pickup,
   hours_at_dock: Int = 0,
   hours_late: Int = 0,
@@ -43,14 +41,13 @@ pub spec fn Trip.is_for(self, load: Load) -> Bool {
     and @delivery_delay == load.delivery_delay
 }
 
-// Whether this is the trip that was weighed, as accepted by a driver who's been away this long.
-pub spec fn Trip.is_accepted_as(self, weighed: Trip, hours_away: Int) -> Bool {
-  @hours_away_when_accepted == hours_away
-    and self == Trip {
-      ..weighed,
-      hours_away_when_accepted: @hours_away_when_accepted,
-      is_priced_as_due: @is_priced_as_due,
-    }
+// Whether a trip is the one that was weighed, and records whether the driver is due already.
+pub spec fn Truck.has_accepted_as(self, held: Trip, weighed: Trip) -> Bool {
+  held == Trip { ..weighed, falling_due: held.falling_due } and match held.falling_due {
+    :possible => @hours_away < @carrier.tour_hours
+    :after_time_off => @hours_away >= @carrier.tour_hours
+    :priced_in => true
+  }
 }
 
 // What a truck finished in an hour.
@@ -112,11 +109,11 @@ pub spec fn Truck.on_board(self) -> Booking? {
   if @is_loaded() { @booking() } else { none }
 }
 
+fn Truck.is_due_home(self) -> Bool { @carrier.is_due_home(@hours_away) }
+
 fn Truck.is_parked_at_home(self) -> Bool { @trip is none and @place.is_in(@carrier.home) }
 
-pub fn Truck.is_on_home_time(self) -> Bool {
-  @is_parked_at_home() and @carrier.is_due_home(@hours_away)
-}
+pub fn Truck.is_on_home_time(self) -> Bool { @is_parked_at_home() and @is_due_home() }
 
 // Whether the freight fits, and there's a legal way to keep its appointments.
 spec fn Truck.can_take(self, highways: Highways, now: Int, freight: Freight) -> Bool {
@@ -237,7 +234,7 @@ fn Truck.outlook(self, highways: Highways, freight: Freight) -> Outlook {
 
 // A driver who's due won't stay anywhere for freight, so it counts on none.
 fn Truck.likely_from(self, city: CityId) -> LikelyLoad? {
-  if @carrier.is_due_home(@hours_away) { none } else { @likely[Int(city)] }
+  if @is_due_home() { none } else { @likely[Int(city)] }
 }
 
 fn Truck.cost_of_switching(self, highways: Highways, now: Int) -> Usd {
@@ -284,16 +281,43 @@ fn fell_behind() -> never {
   panic("nothing can delay a truck before its pickup")
 }
 
+// Whether a driver can still fall due home on a load, and so think less of it than it did.
+pub type FallingDue =
+  // The load's price didn't allow for being due.
+  | possible
+  // The driver expected to be due by the time of loading, and has already charged for that.
+  | priced_in
+  // The driver was due when it booked ahead, and priced the load for after its time off. It can
+  // only fall due anew if it gets that time off.
+  | after_time_off
+
+// Returns a trip as the carrier holds it once it has accepted. `setting_out` is the truck as it
+// expects to be at the `hour` when it starts for the pickup.
+fn Truck.as_accepted(self, highways: Highways, trip: Trip, setting_out: Truck, hour: Int) -> Trip {
+  falling_due: FallingDue = if setting_out.prices_as_due(highways, hour, trip.freight) {
+    :priced_in
+  } else if @is_due_home() {
+    :after_time_off
+  } else {
+    :possible
+  }
+
+  Trip { ..trip, falling_due }
+}
+
+// Returns a next load as the carrier takes it up, when any time off before it is over or lost.
+fn Truck.as_taken_up(self, next: Trip) -> Trip {
+  has_had_time_off = next.falling_due == :after_time_off and not @is_due_home()
+  if has_had_time_off { Trip { ..next, falling_due: :possible } } else { next }
+}
+
 fn Truck.prices_as_due(self, highways: Highways, now: Int, freight: Freight) -> Bool {
   forecast(highways, now, @place, @logbook, freight) is :on_time(schedule)
     and is_due_by_loading(@carrier, @hours_away, now, schedule)
 }
 
-// Falling due changes nothing for a load that was priced for it.
 fn Truck.has_fallen_due(self, trip: Trip) -> Bool {
-  @carrier.is_due_home(@hours_away)
-    and not @carrier.is_due_home(trip.hours_away_when_accepted)
-    and not trip.is_priced_as_due
+  trip.falling_due == :possible and @is_due_home()
 }
 
 // Returns why the carrier would now rather have no load than the one that it has, if it would.
@@ -331,14 +355,13 @@ pub fn Truck.start(edit self, highways: Highways, now: Int, trip: Trip) {
   proved require @may_accept(highways, now, trip.freight, trip.pay)
   proved require @is_at(highways, now) and @trip is none and @next is none
   proved require trip.stage == :to_pickup and trip.hours_at_dock == 0
-  claim @trip is some(held) and held.is_accepted_as(trip, @hours_away) and @is_on_course(highways)
+  claim @trip is some(held) and @has_accepted_as(held, trip) and @is_on_course(highways)
 
   // **Home.**
-  claim @trip?.is_priced_as_due == @would_load_when_due(highways, trip.freight)
+  claim (@trip?.falling_due == :priced_in) == @would_load_when_due(highways, trip.freight)
 
   proof ends_in_time(self, highways, trip)
-  is_priced_as_due = @prices_as_due(highways, now, trip.freight)
-  @trip = Trip { ..trip, hours_away_when_accepted: @hours_away, is_priced_as_due }
+  @trip = @as_accepted(highways, trip, setting_out: self, hour: now)
 }
 
 // Whether the truck has logged just one more hour, only moved if that was an hour of driving, and
@@ -378,8 +401,7 @@ pub fn Truck.pass_hour(edit self, highways: Highways, now: Int) -> Progress {
       and trip.pickup_delay == before.pickup_delay
       and trip.delivery_delay == before.delivery_delay
       and trip.gain_when_accepted == before.gain_when_accepted
-      and trip.hours_away_when_accepted == before.hours_away_when_accepted
-      and trip.is_priced_as_due == before.is_priced_as_due
+      and trip.falling_due == before.falling_due
       and (trip.stage != :loading or trip.hours_at_dock == before.hours_at_dock + 1)
   }
 
@@ -455,7 +477,7 @@ fn Trip.unload(edit self, now: Int) -> Progress {
 // An empty truck goes home and stays while it's due there, and otherwise goes to where its next
 // likely load is.
 fn Truck.goal_when_empty(self) -> CityId {
-  if @carrier.is_due_home(@hours_away) { return @carrier.home }
+  if @is_due_home() { return @carrier.home }
   @likely[Int(@place.to)]?.found_in else @place.to
 }
 
