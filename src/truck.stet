@@ -209,11 +209,18 @@ fn Truck.price(self, highways: Highways, now: Int, freight: Freight) -> Verdict 
     :misses_pickup => :refuses(:misses_pickup)
     :misses_delivery => :refuses(:misses_delivery)
     :needs_rest => :refuses(:needs_rest)
-    :on_time(schedule) => {
-      outlook = @outlook(highways, freight)
-      :asks(quote(@carrier, outlook, now, schedule, highways, @logbook.rules))
-    }
+    :on_time(schedule) => :asks(@quote_for(highways, now, freight, schedule))
   }
+}
+
+fn Truck.quote_for(
+  self,
+  highways: Highways,
+  now: Int,
+  freight: Freight,
+  schedule: Schedule,
+) -> Quote {
+  quote(@carrier, @outlook(highways, freight), now, schedule, highways, @logbook.rules)
 }
 
 fn Truck.outlook(self, highways: Highways, freight: Freight) -> Outlook {
@@ -252,21 +259,28 @@ fn Truck.held_gain(self, highways: Highways, now: Int, trip: Trip) -> Usd {
   proved require @is_at(highways, now) and @trip == trip and trip.stage == :to_pickup
   claim @values_at_most(highways, now, trip, result)
 
-  :asks(quote) = @price(highways, now, trip.freight) else fell_behind()
-  gain_now = quote.gain(trip.pay)
+  :on_time(schedule) = forecast(highways, now, @place, @logbook, trip.freight) else fell_behind()
+  gain_now = @quote_for(highways, now, trip.freight, schedule).gain(trip.pay)
   if not @has_fallen_due(trip) { return max(gain_now, trip.gain_when_accepted) }
 
   // The gain now already has this charge taken off.
-  max(gain_now, trip.gain_when_accepted - @due_charge(highways, now, trip.freight))
+  max(gain_now, trip.gain_when_accepted - @due_charge(highways, now, trip.freight, schedule))
 }
 
-fn Truck.due_charge(self, highways: Highways, now: Int, freight: Freight) -> Usd {
-  proved require @is_at(highways, now) and would_be_on_time(highways, @place, @logbook, freight)
+// What being due home adds to the price of some freight.
+fn Truck.due_charge(
+  self,
+  highways: Highways,
+  now: Int,
+  freight: Freight,
+  schedule: Schedule,
+) -> Usd {
+  proved require @is_at(highways, now)
+  proved require identical(forecast(highways, now, @place, @logbook, freight), :on_time(schedule))
   claim every charge: Usd {
     if charge <= result { @being_due_explains(highways, freight, charge) }
   }
 
-  :on_time(schedule) = forecast(highways, now, @place, @logbook, freight) else fell_behind()
   outlook = @outlook(highways, freight)
   proof highways.atlas.no_shortcut(@place.to, freight.pickup.city, @carrier.home)
   proof highways.atlas.no_shortcut(freight.pickup.city, freight.delivery.city, @carrier.home)
