@@ -79,6 +79,14 @@ spec fn Truck.fell_due_during(self, trip: Trip) -> Bool {
   @hours_away >= @carrier.tour_hours and trip.falling_due is not :priced_in | :after_time_off
 }
 
+// Whether a schedule has the true miles and end of a trip that sets out now.
+spec fn Truck.has_planned(self, highways: Highways, freight: Freight, schedule: Schedule) -> Bool {
+  highways.has_run(@place, freight)
+    and schedule.empty_miles == highways.atlas.miles_from(@place, freight.pickup.city)
+    and schedule.loaded_miles == highways.atlas.miles(freight.pickup.city, freight.delivery.city)
+    and schedule.ends == @logbook.hours.size + planned_hours(highways, @place, @logbook, freight)
+}
+
 // Whether a charge is no more than the wish for home, as it will be when the trip ends, makes of
 // the miles that the trip adds to the way home. It allows a cent for rounding.
 spec fn Truck.being_due_explains(self, highways: Highways, freight: Freight, charge: Usd) -> Bool {

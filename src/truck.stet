@@ -275,8 +275,7 @@ fn Truck.due_charge(
   freight: Freight,
   schedule: Schedule,
 ) -> Usd {
-  proved require @is_at(highways, now)
-  proved require identical(forecast(highways, now, @place, @logbook, freight), :on_time(schedule))
+  proved require @is_at(highways, now) and @has_planned(highways, freight, schedule)
   claim every charge: Usd {
     if charge <= result { @being_due_explains(highways, freight, charge) }
   }
