@@ -12,7 +12,7 @@ import ./src/problem { Problem }
 import ./src/rest { Duty }
 import ./src/roads { Atlas, Place }
 import ./src/scenario { Scenario }
-import ./src/truck { Free, Stage, Trip, Truck, Verdict, latest_delivery }
+import ./src/truck { Free, Stage, Trip, Truck, Verdict, asking_price_is_enough, latest_delivery }
 import ./src/units { CarrierId, CityId, LoadId, Period, Price, Usd }
 
 pub data Refusal { load: LoadId, carrier: CarrierId, reason: Reason }
@@ -372,7 +372,7 @@ export fn Simulation.quote(self, load: LoadId, carrier: CarrierId) -> Verdict fa
   if not @status(load).needs_carrier() { fail :not_open(load) }
   @check_carrier(carrier)
   free = @trucks[Int(carrier)].when_free(@highways, @hour)
-  @weigh(carrier, free, load, @board.load(load).freight)
+  @weigh(carrier, free, load).verdict
 }
 
 // The length of the shortest route between two cities.
@@ -433,8 +433,16 @@ fn Simulation.answer_offers(edit self, edit report: Report) {
   for carrier in order { @answer(carrier, offers, edit report) }
 }
 
-// A trip that pays what its carrier asks. It's a next load if it has a `later_start`.
-type Candidate { trip: Trip, above_asking: Usd, later_start: Free? }
+// When a carrier would set out for a load. One that waits until it's free is a next load.
+type Start = now | when_free
+
+// What a carrier says of a load, whatever the pay, and the start that it has in mind.
+type Weighing { verdict: Verdict, start: Start }
+
+// A trip that pays what its carrier asks.
+type Candidate { trip: Trip, above_asking: Usd, start: Start }
+
+type Opinion = wants(Candidate) | refuses(Reason)
 
 // Has a carrier take the best load that pays enough, and refuse the trainee's other offers.
 fn Simulation.answer(edit self, carrier: CarrierId, offers: [Offer], edit report: Report) {
@@ -442,8 +450,35 @@ fn Simulation.answer(edit self, carrier: CarrierId, offers: [Offer], edit report
   claim @stands_as(old self)
   claim if @is_before_closing(old report.acceptances) { @is_before_closing(report.acceptances) }
 
-  // This takes as long as weighing an offer, so it's only worked out once.
-  free = if offers.is_empty() { none } else { @trucks[Int(carrier)].when_free(@highways, @hour) }
+  var candidates = @sift_offers(carrier, offers, edit report)
+  if @draw_rival_trip(carrier) is some(trip) and @consider_rival(carrier, trip) is :wants(wanted) {
+    candidates.push(wanted)
+  }
+
+  best = candidates.max_by(candidate => candidate.above_asking) else return
+  for other in candidates {
+    if other.trip.booking is some(booking) and other.trip != best.trip {
+      @refuse(Refusal { load: booking.load, carrier, reason: :better_load }, edit report)
+    }
+  }
+
+  @accept(carrier, best, edit report)
+}
+
+// Has a carrier refuse the trainee's offers that won't do, and returns the others.
+fn Simulation.sift_offers(
+  edit self,
+  carrier: CarrierId,
+  offers: [Offer],
+  edit report: Report,
+) -> List<Candidate> {
+  claim report.keeps_up(@board, old report, old @board)
+  claim every candidate in result { @may_accept(carrier, candidate) }
+
+  // The free hour takes as long as weighing an offer, so it's worked out once, and only if needed.
+  if offers.is_empty() { return [] }
+  free = @trucks[Int(carrier)].when_free(@highways, @hour)
+
   var candidates = List<Candidate>()
   for offer in offers {
     invariant every candidate in candidates { @may_accept(carrier, candidate) }
@@ -451,42 +486,22 @@ fn Simulation.answer(edit self, carrier: CarrierId, offers: [Offer], edit report
     is_for_carrier = offer.to is none or offer.to == carrier
     if not is_for_carrier or @board.status(offer.load) != :offered(offer) { continue }
 
-    match @consider(carrier, free, @trip_for(offer, carrier)) {
+    match @consider_offer(carrier, free, offer) {
       :wants(candidate) => candidates.push(candidate)
-      :refuses(reason) =>
-        @refuse(Refusal { load: offer.load, carrier, reason }, proof_only(free), edit report)
+      :refuses(reason) => @refuse(Refusal { load: offer.load, carrier, reason }, edit report)
     }
   }
 
-  if @draw_rival_trip(carrier) is some(trip)
-      and @consider(carrier, none, trip) is :wants(candidate) {
-    candidates.push(candidate)
-  }
-
-  best = candidates.max_by(candidate => candidate.above_asking) else return
-  for other in candidates {
-    if other.trip.booking is some(booking) and other.trip != best.trip {
-      @refuse(
-        Refusal { load: booking.load, carrier, reason: :better_load },
-        proof_only(free),
-        edit report,
-      )
-    }
-  }
-
-  @accept(carrier, best, edit report)
+  candidates
 }
 
 // Whether a truck may take a trip now, or else book it as its next load.
 spec fn Candidate.suits(self, truck: Truck, highways: Highways, now: Int) -> Bool {
   opaque
 
-  truck.next is none and match @later_start {
-    some(free) => @trip.booking is not none
-      and truck.foresees(highways, free)
-      and free.truck.may_accept(highways, free.hour, @trip.freight, @trip.pay)
-      and free.truck.gains_as_recorded(highways, free.hour, @trip)
-    none => truck.may_accept(highways, now, @trip.freight, @trip.pay)
+  truck.next is none and match @start {
+    :when_free => @trip.booking is not none and truck.may_book_ahead(highways, @trip)
+    :now => truck.may_accept(highways, now, @trip.freight, @trip.pay)
       and not truck.is_loaded()
       and truck.gains_as_recorded(highways, now, @trip)
       and truck.may_switch_for(highways, now, @trip.gain_when_accepted)
@@ -525,52 +540,51 @@ fn Simulation.draw_rival_trip(edit self, carrier: CarrierId) -> Trip? {
   Trip { booking: none, pay: offer.pay, freight: offer.freight }
 }
 
-// `load` and `free` are none if the freight is another broker's, which is never booked ahead.
-fn Simulation.weigh(
-  self,
-  carrier: CarrierId,
-  free: Free?,
-  load: LoadId?,
-  freight: Freight,
-) -> Verdict {
-  proved require @starts_from(carrier, free, load)
-  spec start = @trucks[Int(carrier)].setting_out(@highways, @hour, free, freight)
+// A carrier that isn't free weighs the trainee's load as its next one, if it can take it that way.
+fn Simulation.weigh(self, carrier: CarrierId, free: Free?, load: LoadId) -> Weighing {
+  proved require @may_weigh(carrier, free, load)
+  spec offered = @board.load(load).freight
+  spec start = @trucks[Int(carrier)].setting_out(@highways, @hour, free, offered)
 
   // **Next load.** Freight that could be one gets just the answer that it would at the free hour.
-  claim (load is some(id) and @barred.has((id, carrier)))
-    or result == start.truck.weigh(@highways, start.hour, freight)
-  claim if result is :asks(quote) { quote.starts_at == start.hour and quote.adds_up() }
+  claim @barred.has((load, carrier))
+    or result.verdict == start.truck.weigh(@highways, start.hour, offered)
+  claim if result.verdict is :asks(quote) {
+    quote.starts_at == start.hour
+      and quote.adds_up()
+      and (result.start == :now) == (start.hour == @hour)
+  }
 
-  if load is some(id) and @barred.has((id, carrier)) { return :refuses(:abandoned_before) }
+  if @barred.has((load, carrier)) {
+    return Weighing { verdict: :refuses(:abandoned_before), start: :now }
+  }
+
+  truck = @trucks[Int(carrier)]
+  freight = @board.load(load).freight
   if free is some(later) and later.truck.weigh(@highways, later.hour, freight) is :asks(quote) {
-    return :asks(quote)
+    return Weighing { verdict: :asks(quote), start: :when_free }
   }
 
-  @trucks[Int(carrier)].weigh(@highways, @hour, freight)
+  Weighing { verdict: truck.weigh(@highways, @hour, freight), start: :now }
 }
 
-// Whether `free` is the carrier's free hour, if it has one and the load is the trainee's.
-spec fn Simulation.starts_from(self, carrier: CarrierId, free: Free?, load: LoadId?) -> Bool {
+// Whether the carrier and the load exist, and `free` is that carrier's free hour, if it has one.
+spec fn Simulation.may_weigh(self, carrier: CarrierId, free: Free?, load: LoadId) -> Bool {
   truck = @trucks.get(Int(carrier)) else return false
-  match free {
-    some(later) => load is not none and truck.foresees(@highways, later)
-    none => load is none or truck.is_free()
-  }
+  @board.has(load) and truck.has_free_hour(@highways, free)
 }
 
-type Opinion = wants(Candidate) | refuses(Reason)
-
-fn Simulation.consider(self, carrier: CarrierId, free: Free?, trip: Trip) -> Opinion {
-  proved require @starts_from(carrier, free, trip.booking?.load)
+fn Simulation.consider_offer(self, carrier: CarrierId, free: Free?, offer: Offer) -> Opinion {
+  proved require @may_weigh(carrier, free, offer.load)
+  spec trip = @trip_for(offer, carrier)
   spec start = @trucks[Int(carrier)].setting_out(@highways, @hour, free, trip.freight)
   claim if result is :wants(wanted) {
-    wanted.trip == Trip { ..trip, gain_when_accepted: wanted.trip.gain_when_accepted }
-      and wanted.suits(@trucks[Int(carrier)], @highways, @hour)
+    wanted.is_for(trip) and wanted.suits(@trucks[Int(carrier)], @highways, @hour)
   }
 
   // **Reasons.** A carrier that names a price says `low_pay` just when the pay is too low. Any
   // other pay that doesn't cover the miles is refused for the empty ones.
-  claim if @weigh(carrier, free, trip.booking?.load, trip.freight) is :asks(_) {
+  claim if @weigh(carrier, free, offer.load).verdict is :asks(_) {
     (result == :refuses(:low_pay))
         == start.truck.finds_too_low(@highways, start.hour, trip.freight, trip.pay)
       and (start.truck.covers_costs(@highways, trip.freight, trip.pay)
@@ -579,41 +593,56 @@ fn Simulation.consider(self, carrier: CarrierId, free: Free?, trip: Trip) -> Opi
     result != :refuses(:low_pay)
   }
 
-  quote = match @weigh(carrier, free, trip.booking?.load, trip.freight) {
+  weighing = @weigh(carrier, free, offer.load)
+  prove if weighing.verdict is :asks(_) {
+    start.truck.weigh(@highways, start.hour, trip.freight) == weighing.verdict
+  }
+
+  proof asking_price_is_enough(start.truck, @highways, start.hour, trip, weighing.verdict)
+  weighing.opinion_of(@trip_for(offer, carrier))
+}
+
+// Another broker's load is never booked ahead.
+fn Simulation.consider_rival(self, carrier: CarrierId, trip: Trip) -> Opinion {
+  claim if result is :wants(wanted) {
+    wanted.is_for(trip) and wanted.suits(@trucks[Int(carrier)], @highways, @hour)
+  }
+
+  verdict = @trucks[Int(carrier)].weigh(@highways, @hour, trip.freight)
+  Weighing { verdict, start: :now }.opinion_of(trip)
+}
+
+fn Weighing.opinion_of(self, trip: Trip) -> Opinion {
+  quote = match @verdict {
     :refuses(reason) => return :refuses(reason)
     :asks(quote) => quote
   }
 
-  prove start.truck.weigh(@highways, start.hour, trip.freight) == :asks(quote)
   if quote.objection(trip.pay) is some(reason) { return :refuses(reason) }
-
   wanted = Trip { ..trip, gain_when_accepted: quote.gain(trip.pay) }
-  prove start.truck.may_accept(@highways, start.hour, trip.freight, trip.pay)
-  prove start.truck.gains_as_recorded(@highways, start.hour, wanted)
-  prove start.truck.may_switch_for(@highways, start.hour, wanted.gain_when_accepted)
-  later_start = if quote.starts_at > @hour { free } else { none }
-  :wants(Candidate { trip: wanted, above_asking: trip.pay - quote.asking, later_start })
+  :wants(Candidate { trip: wanted, above_asking: trip.pay - quote.asking, start: @start })
 }
 
-spec fn Simulation.finds_too_low(
-  self,
-  carrier: CarrierId,
-  free: Free?,
-  freight: Freight,
-  pay: Usd,
-) -> Bool {
+spec fn Candidate.is_for(self, offered: Trip) -> Bool {
+  @trip == Trip { ..offered, gain_when_accepted: @trip.gain_when_accepted }
+}
+
+// Whether some pay is too low for a carrier, as it would be when it set out for the freight.
+spec fn Simulation.finds_too_low(self, carrier: CarrierId, freight: Freight, pay: Usd) -> Bool {
   truck = @trucks.get(Int(carrier)) else return false
-  start = truck.setting_out(@highways, @hour, free, freight)
-  start.truck.finds_too_low(@highways, start.hour, freight, pay)
+  any free: Free? {
+    start = truck.setting_out(@highways, @hour, free, freight)
+    truck.has_free_hour(@highways, free)
+      and start.truck.finds_too_low(@highways, start.hour, freight, pay)
+  }
 }
 
-fn Simulation.refuse(edit self, refusal: Refusal, free: ProofOnly<Free?>, edit report: Report) {
+fn Simulation.refuse(edit self, refusal: Refusal, edit report: Report) {
   // **Reasons.** This is the only way for a refusal to be reported.
   proved require if refusal.reason == :low_pay {
     @board.statuses.get(Int(refusal.load)) is some(:offered(offer))
       and @board.loads.get(Int(refusal.load)) is some(load)
-      and @starts_from(refusal.carrier, free, refusal.load)
-      and @finds_too_low(refusal.carrier, free, load.freight, offer.pay)
+      and @finds_too_low(refusal.carrier, load.freight, offer.pay)
   }
 
   claim report.keeps_up(@board, old report, old @board)
@@ -636,12 +665,12 @@ fn Simulation.accept(edit self, carrier: CarrierId, candidate: Candidate, edit r
 
   // **Cause.** It really takes the load that it left any other for, and remembers how things stood.
   claim @trucks.get(Int(carrier)) is some(truck)
-    and (if candidate.later_start is none { truck.trip } else { truck.next }) is some(held)
+    and (if candidate.start == :now { truck.trip } else { truck.next }) is some(held)
     and truck.has_accepted_as(held, candidate.trip)
 
   trip = candidate.trip
-  if candidate.later_start is some(free) {
-    @trucks[Int(carrier)].book_ahead(@highways, free, trip)
+  if candidate.start == :when_free {
+    @trucks[Int(carrier)].book_ahead(@highways, @hour, trip)
   } else {
     if @trucks[Int(carrier)].trip is not none {
       @abandon(carrier, :better_load, proof_only(trip), edit report)

@@ -10,7 +10,7 @@ pub fn Truck.is_free(self) -> Bool { @trip is none and not @is_on_home_time() }
 // It's none if the truck is free already. It will still hold any next load.
 pub fn Truck.when_free(self, highways: Highways, now: Int) -> Free? {
   proved require @is_at(highways, now)
-  claim if result is some(free) { @foresees(highways, free) } else { @is_free() }
+  claim @has_free_hour(highways, result)
 
   if @is_free() { return none }
 
@@ -31,6 +31,13 @@ pub fn Truck.when_free(self, highways: Highways, now: Int) -> Free? {
 
   truck.logbook = run.logbook
   Free { hour: run.now, truck }
+}
+
+// When and how the truck would set out for a next load, which is at once if it has just come free.
+fn Truck.next_start(self, highways: Highways, now: Int) -> Free {
+  proved require @is_at(highways, now)
+
+  @when_free(highways, now) else Free { hour: now, truck: self }
 }
 
 // Runs the rest of a trip as the carrier expects it to go. This must never read the trip's delays.
@@ -58,17 +65,21 @@ pub spec fn Truck.holds(self, load: LoadId) -> Bool {
   @booking()?.load == load or @next_booking()?.load == load
 }
 
-pub fn Truck.book_ahead(edit self, highways: Highways, free: Free, trip: Trip) {
+pub fn Truck.book_ahead(edit self, highways: Highways, now: Int, trip: Trip) {
   // **Fit, Reach** and **Cost,** as the truck expects to be when it's free.
-  proved require @foresees(highways, free)
-    and free.truck.may_accept(highways, free.hour, trip.freight, trip.pay)
-  proved require @next is none and trip.booking is not none
+  proved require @may_book_ahead(highways, trip)
+  proved require @is_at(highways, now) and @next is none and trip.booking is not none
   proved require trip.stage == :to_pickup and trip.hours_at_dock == 0
   claim @next is some(next) and @has_accepted_as(next, trip)
 
   // **Home.**
-  claim (@next?.falling_due == :priced_in) == free.truck.would_load_when_due(highways, trip.freight)
+  claim any expected: Free {
+    (old self).foresees(highways, expected)
+      and (@next?.falling_due == :priced_in)
+        == expected.truck.would_load_when_due(highways, trip.freight)
+  }
 
+  free = @next_start(highways, now)
   @next = @as_accepted(highways, trip, setting_out: free.truck, hour: free.hour)
 }
 
@@ -78,7 +89,7 @@ pub fn Truck.must_give_back_next(self, highways: Highways, now: Int, has_abandon
   claim result == @has_lost_next(highways, has_abandoned)
 
   next = @next else return false
-  free = @when_free(highways, now) else Free { hour: now, truck: self }
+  free = @next_start(highways, now)
   :asks(quote) = free.truck.price(highways, free.hour, next.freight) else return true
   has_abandoned and next.pay < quote.running_cost
 }

@@ -89,6 +89,20 @@ pub spec fn Truck.foresees(self, highways: Highways, free: Free) -> Bool {
     and identical(later.likely, @likely)
 }
 
+// The same, where none means that the truck is free already.
+pub spec fn Truck.has_free_hour(self, highways: Highways, free: Free?) -> Bool {
+  if free is some(later) { @foresees(highways, later) } else { @is_free() }
+}
+
+// Whether the truck may accept a trip, for the gain that's recorded, as it expects to be when free.
+pub spec fn Truck.may_book_ahead(self, highways: Highways, trip: Trip) -> Bool {
+  any free: Free {
+    @foresees(highways, free)
+      and free.truck.may_accept(highways, free.hour, trip.freight, trip.pay)
+      and free.truck.gains_as_recorded(highways, free.hour, trip)
+  }
+}
+
 // The truck that weighs some freight, and when: at its free hour, if that would be in time.
 pub spec fn Truck.setting_out(
   self,

@@ -20,7 +20,7 @@ pub fn Truck.would_be_made_late(
 
   if @next is some(next) and next.booking?.load == load {
     // If the present load has just been postponed, this one may be out of reach already.
-    free = @when_free(highways, now) else Free { hour: now, truck: self }
+    free = @next_start(highways, now)
     return free.truck.can_keep(highways, free.hour, next.freight)
       and not free.truck.can_keep(highways, free.hour, freight)
   }

@@ -61,3 +61,21 @@ proof fn prices_alike(one: Truck, other: Truck, highways: Highways, now: Int, fr
     a == b
   }
 }
+
+// A truck may take any trip that pays what it asks.
+pub proof fn asking_price_is_enough(
+  truck: Truck,
+  highways: Highways,
+  now: Int,
+  trip: Trip,
+  verdict: Verdict,
+) {
+  require truck.is_at(highways, now)
+  require if verdict is :asks(_) { truck.weigh(highways, now, trip.freight) == verdict }
+  claim if verdict is :asks(quote) and trip.pay >= quote.asking {
+    gain = quote.gain(trip.pay)
+    truck.may_accept(highways, now, trip.freight, trip.pay)
+      and truck.gains_as_recorded(highways, now, Trip { ..trip, gain_when_accepted: gain })
+      and truck.may_switch_for(highways, now, gain)
+  }
+}
