@@ -1,6 +1,6 @@
 // Simulates independent carriers that weigh a freight broker's offers, an hour at a time.
 
-part src/replay
+part src/claims/answering, src/claims/game, src/claims/reports
 
 import random
 import ./src/board { Board, Booking, Books, Delivery, Load, Offer, Status }
@@ -119,16 +119,6 @@ pub type Simulation {
   // A call that's turned down changes nothing.
   claim every pub method except [advance] { succeeds or identical(self, old self) }
 
-// Whether a trip is just what the board has booked to a carrier, if it's the trainee's.
-spec fn is_booked_to(board: Board, trip: Trip, carrier: CarrierId) -> Bool {
-  booking = trip.booking else return true
-  booking.carrier == carrier
-    and booking.pay == trip.pay
-    and board.has(booking.load)
-    and board.status(booking.load) == :booked(booking)
-    and trip.is_for(board.load(booking.load))
-}
-
 // Starts a game at hour 0, with every truck empty and every driver rested.
 export fn Simulation.new(scenario: Scenario) -> Simulation fails Problem {
   claim if succeeds {
@@ -241,17 +231,6 @@ export fn Simulation.postpone(edit self, load: LoadId, hours: Period) fails Prob
   @forget_refusals(load)
 }
 
-spec fn Simulation.may_postpone(self, load: LoadId, hours: Period) -> Bool {
-  if status_on(@board, load) is :delivered(_) | :missed { return false }
-  freight = @board.load(load).freight.postponed(hours) else return false
-  every truck in @trucks {
-    if truck.holds(load) {
-      (truck.next_booking()?.load == load or truck.trip?.stage == :to_pickup)
-        and not truck.loses_reach_of(@highways, load, freight)
-    }
-  }
-}
-
 fn Simulation.awaits_loading(self, load: LoadId) -> Bool fails Problem {
   match @status(load) {
     :open | :offered(_) => true
@@ -330,14 +309,6 @@ export fn Simulation.advance(edit self) -> Report {
   report
 }
 
-spec fn has_paid_just(board: Board, before: Board, deliveries: [Delivery]) -> Bool {
-  deliveries.all(each => board.statuses.get(Int(each.load)) == some(:delivered(each)))
-    and every load: LoadId {
-      board.times_paid(load)
-        == before.times_paid(load) + deliveries.count(each => each.load == load)
-    }
-}
-
 // The number of hours that have been run.
 export fn Simulation.now(self) -> Int { @hour }
 
@@ -388,35 +359,6 @@ fn Simulation.check_city(self, city: CityId) fails Problem {
 
 fn Simulation.check_carrier(self, carrier: CarrierId) fails Problem {
   if not 0 <= Int(carrier) < @trucks.size { fail :unknown_carrier(carrier) }
-}
-
-spec fn Simulation.keeps_scenario_of(self, before: Simulation) -> Bool {
-  identical(@highways, before.highways)
-    and @trucks.size == before.trucks.size
-    and every index, truck in @trucks {
-      truck.carrier == before.trucks[index].carrier
-        and truck.logbook.rules == before.trucks[index].logbook.rules
-    }
-}
-
-// Whether no truck has moved, logged an hour, loaded or unloaded, and no load has been paid for.
-spec fn Simulation.stands_as(self, before: Simulation) -> Bool {
-  @hour == before.hour
-    and @trucks.size == before.trucks.size
-    and (every index, truck in @trucks {
-      truck.place == before.trucks[index].place
-        and identical(truck.logbook, before.trucks[index].logbook)
-        and truck.on_board() == before.trucks[index].on_board()
-    })
-    and @board.keeps_payments_of(before.board)
-    and every load: LoadId { @board.times_paid(load) == before.board.times_paid(load) }
-}
-
-// Whether a truck could still dock for each of these loads.
-spec fn Simulation.is_before_closing(self, bookings: [Booking]) -> Bool {
-  every booking in bookings {
-    @board.loads.get(Int(booking.load)) is some(load) and @hour <= load.freight.pickup.closes
-  }
 }
 
 fn Simulation.answer_offers(edit self, edit report: Report) {
@@ -495,37 +437,6 @@ fn Simulation.sift_offers(
   candidates
 }
 
-// Whether a truck may take a trip now, or else book it as its next load.
-spec fn Candidate.suits(self, truck: Truck, highways: Highways, now: Int) -> Bool {
-  opaque
-
-  truck.next is none and match @start {
-    :when_free => @trip.booking is not none and truck.may_book_ahead(highways, @trip)
-    :now => truck.may_accept(highways, now, @trip.freight, @trip.pay)
-      and not truck.is_loaded()
-      and truck.gains_as_recorded(highways, now, @trip)
-      and truck.may_switch_for(highways, now, @trip.gain_when_accepted)
-  }
-}
-
-// Whether a carrier may take a trip, and the trip is just what any offer behind it says.
-spec fn Simulation.may_accept(self, carrier: CarrierId, candidate: Candidate) -> Bool {
-  trip = candidate.trip
-  truck = @trucks.get(Int(carrier)) else return false
-  candidate.suits(truck, @highways, @hour)
-    and trip.stage == :to_pickup
-    and trip.hours_at_dock == 0
-    and if trip.booking is some(booking) {
-      booking.carrier == carrier
-        and booking.pay == trip.pay
-        and @board.has(booking.load)
-        and @board.status(booking.load) is :offered(offer)
-        and offer.pay == booking.pay
-        and (offer.to is none or offer.to == carrier)
-        and trip.is_for(@board.load(booking.load))
-    }
-}
-
 fn Simulation.trip_for(self, offer: Offer, carrier: CarrierId) -> Trip {
   booking = Booking { load: offer.load, carrier, pay: offer.pay }
   Load { freight, pickup_delay, delivery_delay, .. } = @board.load(offer.load)
@@ -566,12 +477,6 @@ fn Simulation.weigh(self, carrier: CarrierId, free: Free?, load: LoadId) -> Weig
   }
 
   Weighing { verdict: truck.weigh(@highways, @hour, freight), start: :now }
-}
-
-// Whether the carrier and the load exist, and `free` is that carrier's free hour, if it has one.
-spec fn Simulation.may_weigh(self, carrier: CarrierId, free: Free?, load: LoadId) -> Bool {
-  truck = @trucks.get(Int(carrier)) else return false
-  @board.has(load) and truck.has_free_hour(@highways, free)
 }
 
 fn Simulation.consider_offer(self, carrier: CarrierId, free: Free?, offer: Offer) -> Opinion {
@@ -621,20 +526,6 @@ fn Weighing.opinion_of(self, trip: Trip) -> Opinion {
   if quote.objection(trip.pay) is some(reason) { return :refuses(reason) }
   wanted = Trip { ..trip, gain_when_accepted: quote.gain(trip.pay) }
   :wants(Candidate { trip: wanted, above_asking: trip.pay - quote.asking, start: @start })
-}
-
-spec fn Candidate.is_for(self, offered: Trip) -> Bool {
-  @trip == Trip { ..offered, gain_when_accepted: @trip.gain_when_accepted }
-}
-
-// Whether some pay is too low for a carrier, as it would be when it set out for the freight.
-spec fn Simulation.finds_too_low(self, carrier: CarrierId, freight: Freight, pay: Usd) -> Bool {
-  truck = @trucks.get(Int(carrier)) else return false
-  any free: Free? {
-    start = truck.setting_out(@highways, @hour, free, freight)
-    truck.has_free_hour(@highways, free)
-      and start.truck.finds_too_low(@highways, start.hour, freight, pay)
-  }
 }
 
 fn Simulation.refuse(edit self, refusal: Refusal, edit report: Report) {
@@ -723,12 +614,6 @@ fn Simulation.reconsider(edit self, edit report: Report) {
   for index in 0..@trucks.size {
     has_abandoned = @reconsider_present(CarrierId(index), edit report)
     @reconsider_next(CarrierId(index), has_abandoned, edit report)
-  }
-}
-
-spec fn Simulation.keeps_other_trucks_of(self, before: Simulation, carrier: CarrierId) -> Bool {
-  @trucks.size == before.trucks.size and every index, truck in @trucks {
-    index == Int(carrier) or identical(truck, before.trucks[index])
   }
 }
 

@@ -78,3 +78,11 @@ spec fn Report.has_all_freight(self, loads: [Load], trucks: [Truck], before: [Tr
       }
     }
 }
+
+spec fn has_paid_just(board: Board, before: Board, deliveries: [Delivery]) -> Bool {
+  deliveries.all(each => board.statuses.get(Int(each.load)) == some(:delivered(each)))
+    and every load: LoadId {
+      board.times_paid(load)
+        == before.times_paid(load) + deliveries.count(each => each.load == load)
+    }
+}
