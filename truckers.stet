@@ -1,5 +1,6 @@
 // Simulates independent carriers that weigh a freight broker's offers, an hour at a time.
 
+part src/hour/answering, src/hour/moving, src/hour/reconsidering
 part src/claims/answering, src/claims/game, src/claims/reports
 
 import random
@@ -359,336 +360,4 @@ fn Simulation.check_city(self, city: CityId) fails Problem {
 
 fn Simulation.check_carrier(self, carrier: CarrierId) fails Problem {
   if not 0 <= Int(carrier) < @trucks.size { fail :unknown_carrier(carrier) }
-}
-
-fn Simulation.answer_offers(edit self, edit report: Report) {
-  claim report.keeps_up(@board, old report, old @board)
-  claim @stands_as(old self)
-    and report.pickups == old report.pickups
-    and report.deliveries == old report.deliveries
-  claim if @is_before_closing(old report.acceptances) { @is_before_closing(report.acceptances) }
-
-  // The first carrier to accept a load gets it, so their order is drawn anew each hour.
-  var order = List.filled_by(@trucks.size, index => CarrierId(index))
-  @rng.shuffle(edit order)
-  offers = @board.offers()
-  for carrier in order { @answer(carrier, offers, edit report) }
-}
-
-// When a carrier would set out for a load. One that waits until it's free is a next load.
-type Start = now | when_free
-
-// What a carrier says of a load, whatever the pay, and the start that it has in mind.
-type Weighing { verdict: Verdict, start: Start }
-
-// A trip that pays what its carrier asks.
-type Candidate { trip: Trip, above_asking: Usd, start: Start }
-
-type Opinion = wants(Candidate) | refuses(Reason)
-
-// Has a carrier take the best load that pays enough, and refuse the trainee's other offers.
-fn Simulation.answer(edit self, carrier: CarrierId, offers: [Offer], edit report: Report) {
-  claim report.keeps_up(@board, old report, old @board)
-  claim @stands_as(old self)
-  claim if @is_before_closing(old report.acceptances) { @is_before_closing(report.acceptances) }
-
-  var candidates = @sift_offers(carrier, offers, edit report)
-  if @draw_rival_trip(carrier) is some(trip) and @consider_rival(carrier, trip) is :wants(wanted) {
-    candidates.push(wanted)
-  }
-
-  best = candidates.max_by(candidate => candidate.above_asking) else return
-  for other in candidates {
-    if other.trip.booking is some(booking) and other.trip != best.trip {
-      @refuse(Refusal { load: booking.load, carrier, reason: :better_load }, edit report)
-    }
-  }
-
-  @accept(carrier, best, edit report)
-}
-
-// Has a carrier refuse the trainee's offers that won't do, and returns the others.
-fn Simulation.sift_offers(
-  edit self,
-  carrier: CarrierId,
-  offers: [Offer],
-  edit report: Report,
-) -> List<Candidate> {
-  claim report.keeps_up(@board, old report, old @board)
-  claim every candidate in result { @may_accept(carrier, candidate) }
-
-  // The free hour takes as long as weighing an offer, so it's worked out once, and only if needed.
-  if offers.is_empty() { return [] }
-  free = @trucks[Int(carrier)].when_free(@highways, @hour)
-
-  var candidates = List<Candidate>()
-  for offer in offers {
-    invariant every candidate in candidates { @may_accept(carrier, candidate) }
-
-    is_for_carrier = offer.to is none or offer.to == carrier
-    if not is_for_carrier or @board.status(offer.load) != :offered(offer) { continue }
-
-    match @consider_offer(carrier, free, offer) {
-      :wants(candidate) => candidates.push(candidate)
-      :refuses(reason) => @refuse(Refusal { load: offer.load, carrier, reason }, edit report)
-    }
-  }
-
-  candidates
-}
-
-fn Simulation.trip_for(self, offer: Offer, carrier: CarrierId) -> Trip {
-  booking = Booking { load: offer.load, carrier, pay: offer.pay }
-  Load { freight, pickup_delay, delivery_delay, .. } = @board.load(offer.load)
-  Trip { booking, pay: offer.pay, freight, pickup_delay, delivery_delay }
-}
-
-// Other brokers call a carrier about loads from the city that it's in or is about to reach.
-fn Simulation.draw_rival_trip(edit self, carrier: CarrierId) -> Trip? {
-  truck = @trucks[Int(carrier)]
-  city = truck.place.to
-  offer = try @cities[Int(city)].draw_offer(city, truck.carrier.rig, edit @rng)
-  Trip { booking: none, pay: offer.pay, freight: offer.freight }
-}
-
-// A carrier that isn't free weighs the trainee's load as its next one, if it can take it that way.
-fn Simulation.weigh(self, carrier: CarrierId, free: Free?, load: LoadId) -> Weighing {
-  proved require @may_weigh(carrier, free, load)
-  spec offered = @board.load(load).freight
-  spec start = @trucks[Int(carrier)].setting_out(@highways, @hour, free, offered)
-
-  // **Next load.** Freight that could be one gets just the answer that it would at the free hour.
-  claim @barred.has((load, carrier))
-    or result.verdict == start.truck.weigh(@highways, start.hour, offered)
-  claim if result.verdict is :asks(quote) {
-    quote.starts_at == start.hour
-      and quote.adds_up()
-      and (result.start == :now) == (start.hour == @hour)
-  }
-
-  if @barred.has((load, carrier)) {
-    return Weighing { verdict: :refuses(:abandoned_before), start: :now }
-  }
-
-  truck = @trucks[Int(carrier)]
-  freight = @board.load(load).freight
-  if free is some(later) and later.truck.weigh(@highways, later.hour, freight) is :asks(quote) {
-    return Weighing { verdict: :asks(quote), start: :when_free }
-  }
-
-  Weighing { verdict: truck.weigh(@highways, @hour, freight), start: :now }
-}
-
-fn Simulation.consider_offer(self, carrier: CarrierId, free: Free?, offer: Offer) -> Opinion {
-  proved require @may_weigh(carrier, free, offer.load)
-  spec trip = @trip_for(offer, carrier)
-  spec start = @trucks[Int(carrier)].setting_out(@highways, @hour, free, trip.freight)
-  claim if result is :wants(wanted) {
-    wanted.is_for(trip) and wanted.suits(@trucks[Int(carrier)], @highways, @hour)
-  }
-
-  // **Reasons.** A carrier that names a price says `low_pay` just when the pay is too low. Any
-  // other pay that doesn't cover the miles is refused for the empty ones.
-  claim if @weigh(carrier, free, offer.load).verdict is :asks(_) {
-    (result == :refuses(:low_pay))
-        == start.truck.finds_too_low(@highways, start.hour, trip.freight, trip.pay)
-      and (start.truck.covers_costs(@highways, trip.freight, trip.pay)
-        or result is :refuses(:low_pay | :empty_miles))
-  } else {
-    result != :refuses(:low_pay)
-  }
-
-  weighing = @weigh(carrier, free, offer.load)
-  prove if weighing.verdict is :asks(_) {
-    start.truck.weigh(@highways, start.hour, trip.freight) == weighing.verdict
-  }
-
-  proof asking_price_is_enough(start.truck, @highways, start.hour, trip, weighing.verdict)
-  weighing.opinion_of(@trip_for(offer, carrier))
-}
-
-// Another broker's load is never booked ahead.
-fn Simulation.consider_rival(self, carrier: CarrierId, trip: Trip) -> Opinion {
-  claim if result is :wants(wanted) {
-    wanted.is_for(trip) and wanted.suits(@trucks[Int(carrier)], @highways, @hour)
-  }
-
-  verdict = @trucks[Int(carrier)].weigh(@highways, @hour, trip.freight)
-  Weighing { verdict, start: :now }.opinion_of(trip)
-}
-
-fn Weighing.opinion_of(self, trip: Trip) -> Opinion {
-  quote = match @verdict {
-    :refuses(reason) => return :refuses(reason)
-    :asks(quote) => quote
-  }
-
-  if quote.objection(trip.pay) is some(reason) { return :refuses(reason) }
-  wanted = Trip { ..trip, gain_when_accepted: quote.gain(trip.pay) }
-  :wants(Candidate { trip: wanted, above_asking: trip.pay - quote.asking, start: @start })
-}
-
-fn Simulation.refuse(edit self, refusal: Refusal, edit report: Report) {
-  // **Reasons.** This is the only way for a refusal to be reported.
-  proved require if refusal.reason == :low_pay {
-    @board.statuses.get(Int(refusal.load)) is some(:offered(offer))
-      and @board.loads.get(Int(refusal.load)) is some(load)
-      and @finds_too_low(refusal.carrier, load.freight, offer.pay)
-  }
-
-  claim report.keeps_up(@board, old report, old @board)
-
-  edit reasons = @reasons.get_or_insert(refusal.load, [])
-  reasons.grow_to(@trucks.size, none)
-  if reasons[Int(refusal.carrier)] == refusal.reason { return }
-  reasons[Int(refusal.carrier)] = refusal.reason
-  report.refusals.push(refusal)
-}
-
-// Once a load's offer has changed or ended, any refusal of that load is reported afresh.
-fn Simulation.forget_refusals(edit self, load: LoadId) { _ = @reasons.swap_remove(load) }
-
-fn Simulation.accept(edit self, carrier: CarrierId, candidate: Candidate, edit report: Report) {
-  proved require @may_accept(carrier, candidate)
-  claim report.keeps_up(@board, old report, old @board)
-  claim @stands_as(old self)
-  claim if @is_before_closing(old report.acceptances) { @is_before_closing(report.acceptances) }
-
-  // **Cause.** It really takes the load that it left any other for, and remembers how things stood.
-  claim @trucks.get(Int(carrier)) is some(truck)
-    and (if candidate.start == :now { truck.trip } else { truck.next }) is some(held)
-    and truck.has_accepted_as(held, candidate.trip)
-
-  trip = candidate.trip
-  if candidate.start == :when_free {
-    @trucks[Int(carrier)].book_ahead(@highways, @hour, trip)
-  } else {
-    if @trucks[Int(carrier)].trip is not none {
-      @abandon(carrier, :better_load, proof_only(trip), edit report)
-    }
-
-    @trucks[Int(carrier)].start(@highways, @hour, trip)
-  }
-
-  booking = trip.booking else return
-  @board.book(booking)
-  @forget_refusals(booking.load)
-  report.acceptances.push(booking)
-}
-
-// Has a carrier give up its present load. `instead` is any trip that it leaves for.
-fn Simulation.abandon(
-  edit self,
-  carrier: CarrierId,
-  reason: Reason,
-  instead: ProofOnly<Trip?>,
-  edit report: Report,
-) {
-  // **Cause.** The reason that's reported is the true one.
-  proved require @trucks.get(Int(carrier)) is some(truck)
-    and not truck.is_loaded()
-    and truck.may_abandon(@highways, @hour, reason, instead)
-  claim report.abandonments
-    == old report.abandonments + match (old @trucks[Int(carrier)]).booking() {
-      some(booking) => [Abandonment { load: booking.load, carrier, reason }]
-      none => []
-    }
-
-  claim report.keeps_up(@board, old report, old @board)
-
-  held = @trucks[Int(carrier)].booking()
-  @trucks[Int(carrier)].abandon(@highways, @hour, proof_only(reason), instead)
-  booking = held else return
-  @board.reopen(booking.load)
-  @barred.add((booking.load, carrier))
-  report.abandonments.push(Abandonment { load: booking.load, carrier, reason })
-}
-
-fn Simulation.reconsider(edit self, edit report: Report) {
-  claim report.keeps_up(@board, old report, old @board)
-  claim @stands_as(old self)
-    and report.pickups == old report.pickups
-    and report.deliveries == old report.deliveries
-  claim every truck in @trucks { truck.has_next_in_hand(@highways) }
-
-  for index in 0..@trucks.size {
-    has_abandoned = @reconsider_present(CarrierId(index), edit report)
-    @reconsider_next(CarrierId(index), has_abandoned, edit report)
-  }
-}
-
-// Returns whether the carrier abandoned its present load.
-fn Simulation.reconsider_present(edit self, carrier: CarrierId, edit report: Report) -> Bool {
-  claim report.keeps_up(@board, old report, old @board)
-  claim @stands_as(old self) and @keeps_other_trucks_of(old self, carrier)
-  claim result
-    == (old @trucks[Int(carrier)].trip is not none and @trucks[Int(carrier)].trip is none)
-
-  reason = @trucks[Int(carrier)].second_thoughts(@highways, @hour) else return false
-  @abandon(carrier, reason, proof_only(none), edit report)
-  true
-}
-
-// Has a carrier give back a next load that has fallen through, or take it up if it's now free.
-fn Simulation.reconsider_next(
-  edit self,
-  carrier: CarrierId,
-  has_abandoned: Bool,
-  edit report: Report,
-) {
-  proved require @trucks.get(Int(carrier)) is some(truck)
-    and (not has_abandoned or truck.trip is none)
-  claim report.keeps_up(@board, old report, old @board)
-  claim @stands_as(old self) and @keeps_other_trucks_of(old self, carrier)
-  claim @trucks[Int(carrier)].has_next_in_hand(@highways)
-
-  // **Cause.** A next load that has fallen through is reported, with that reason.
-  spec before = old @trucks[Int(carrier)]
-  claim if before.has_lost_next(@highways, has_abandoned) {
-    before.next_booking() is some(booking)
-      and report.abandonments
-        == old report.abandonments
-          + [Abandonment { load: booking.load, carrier, reason: :earlier_load }]
-  }
-
-  edit truck = @trucks[Int(carrier)]
-  booking = truck.next_booking() else return
-  if truck.must_give_back_next(@highways, @hour, has_abandoned) {
-    truck.give_back_next(@highways, has_abandoned)
-    @board.reopen(booking.load)
-    report.abandonments.push(Abandonment { load: booking.load, carrier, reason: :earlier_load })
-  } else if truck.is_free() {
-    truck.start_next(@highways)
-
-    // A driver who has fallen due since booking this load may leave it in this same report. Whether
-    // it does would only matter to a next load, and it now has none.
-    _ = @reconsider_present(carrier, edit report)
-  }
-}
-
-fn Simulation.move_trucks(edit self, edit report: Report) {
-  proved require report.pickups.is_empty() and report.deliveries.is_empty()
-  claim report.has_all_freight(@board.loads, @trucks, old @trucks)
-  claim report.keeps_up(@board, old report, old @board)
-  claim has_paid_just(@board, old @board, report.deliveries)
-  claim @hour == old @hour + 1 and @trucks.size == old @trucks.size
-  claim every index, truck in @trucks { truck.is_an_hour_after(old @trucks[index], @highways) }
-
-  for index in 0..@trucks.size {
-    invariant @trucks.size == old @trucks.size and @board.loads == old @board.loads
-    invariant every later in index..@trucks.size { identical(@trucks[later], old @trucks[later]) }
-    invariant report.keeps_up(@board, old report, old @board)
-    invariant report.has_all_freight(@board.loads, @trucks[..index], old @trucks)
-
-    held = @trucks[index].booking()
-    progress = @trucks[index].pass_hour(@highways, @hour)
-    booking = held else continue
-    match progress {
-      :nothing => {}
-      :loaded => report.pickups.push(booking)
-      :unloaded(hours_late) => report.deliveries.push(@board.settle(booking, hours_late))
-    }
-  }
-
-  @hour += 1
 }
