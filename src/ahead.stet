@@ -61,10 +61,6 @@ fn Truck.finish_on_paper(self, edit run: DryRun, highways: Highways, trip: Trip)
 
 pub fn Truck.next_booking(self) -> Booking? { (try @next).booking }
 
-pub spec fn Truck.holds(self, load: LoadId) -> Bool {
-  @booking()?.load == load or @next_booking()?.load == load
-}
-
 pub fn Truck.book_ahead(edit self, highways: Highways, now: Int, trip: Trip) {
   // **Fit, Reach** and **Cost,** as the truck expects to be when it's free.
   proved require @may_book_ahead(highways, trip)

@@ -28,15 +28,6 @@ pub fn Truck.would_be_made_late(
   not @can_keep(highways, now, freight)
 }
 
-// The same by the timetable, as the claims use it.
-pub spec fn Truck.loses_reach_of(self, highways: Highways, load: LoadId, freight: Freight) -> Bool {
-  if @next is some(next) and next.booking?.load == load {
-    @expects_to_keep(highways, next.freight) and not @expects_to_keep(highways, freight)
-  } else {
-    not would_be_on_time(highways, @place, @logbook, freight)
-  }
-}
-
 fn Truck.can_keep(self, highways: Highways, now: Int, freight: Freight) -> Bool {
   proved require @is_at(highways, now)
   claim result == would_be_on_time(highways, @place, @logbook, freight)
@@ -59,30 +50,4 @@ pub fn Truck.reschedule(edit self, highways: Highways, load: LoadId, freight: Fr
   trip.freight = freight
   proof ends_in_time(self, highways, trip)
   @trip = trip
-}
-
-// The truck as it is, but with other freight for one load, if it holds that.
-pub spec fn Truck.with_freight(self, load: LoadId, freight: Freight) -> Truck {
-  Truck {
-    ..self,
-    trip: @trip?.with_freight(load, freight),
-    next: @next?.with_freight(load, freight),
-  }
-}
-
-spec fn Trip.with_freight(self, load: LoadId, freight: Freight) -> Trip {
-  if @booking?.load == load { Trip { ..self, freight } } else { self }
-}
-
-// **No foresight.** Whether a postponement is granted doesn't depend on the delays still to come.
-pub proof fn postponing_hides_delays(
-  one: Truck,
-  other: Truck,
-  highways: Highways,
-  load: LoadId,
-  freight: Freight,
-) {
-  require one.is_twin_of(other)
-  claim one.has_begun_loading(load) == other.has_begun_loading(load)
-  claim one.loses_reach_of(highways, load, freight) == other.loses_reach_of(highways, load, freight)
 }

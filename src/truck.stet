@@ -1,6 +1,8 @@
 // One carrier's truck: what it would ask for a load, and how it spends each hour.
 
-part ahead, course, expectation, homeward, loyalty, postponing, proofs/truck
+part ahead, postponing
+part claims/ahead, claims/driving, claims/foresight, claims/holding, claims/home
+part claims/postponing, claims/weighing, proofs/truck
 
 import ./board { Booking, Load }
 import ./carrier { Carrier }
@@ -33,21 +35,6 @@ pub data Trip {
   stage: Stage = :to_pickup,
   hours_at_dock: Int = 0,
   hours_late: Int = 0,
-}
-
-pub spec fn Trip.is_for(self, load: Load) -> Bool {
-  @freight == load.freight
-    and @pickup_delay == load.pickup_delay
-    and @delivery_delay == load.delivery_delay
-}
-
-// Whether a trip is the one that was weighed, and records whether the driver is due already.
-pub spec fn Truck.has_accepted_as(self, held: Trip, weighed: Trip) -> Bool {
-  held == Trip { ..weighed, falling_due: held.falling_due } and match held.falling_due {
-    :possible => @hours_away < @carrier.tour_hours
-    :after_time_off => @hours_away >= @carrier.tour_hours
-    :priced_in => true
-  }
 }
 
 // What a truck finished in an hour.
@@ -104,63 +91,11 @@ pub fn Truck.booking(self) -> Booking? { (try @trip).booking }
 
 pub fn Truck.is_loaded(self) -> Bool { @trip?.stage is some(:to_delivery | :unloading) }
 
-// The trainee's load that's on the trailer, if any.
-pub spec fn Truck.on_board(self) -> Booking? {
-  if @is_loaded() { @booking() } else { none }
-}
-
 fn Truck.is_due_home(self) -> Bool { @carrier.is_due_home(@hours_away) }
 
 fn Truck.is_parked_at_home(self) -> Bool { @trip is none and @place.is_in(@carrier.home) }
 
 pub fn Truck.is_on_home_time(self) -> Bool { @is_parked_at_home() and @is_due_home() }
-
-// Whether the freight fits, and there's a legal way to keep its appointments.
-spec fn Truck.can_take(self, highways: Highways, now: Int, freight: Freight) -> Bool {
-  fits(freight, @carrier.rig)
-    and would_be_on_time(highways, @place, @logbook, freight)
-    and any schedule: Schedule {
-      is_workable(schedule, highways, now, @place, @logbook, freight)
-    }
-}
-
-pub spec fn Truck.covers_costs(self, highways: Highways, freight: Freight, pay: Usd) -> Bool {
-  empty_miles = highways.atlas.miles_from(@place, freight.pickup.city)
-  loaded_miles = highways.atlas.miles(freight.pickup.city, freight.delivery.city)
-  pay >= @carrier.cost_per_mile * (empty_miles + loaded_miles)
-}
-
-// Whether some pay is less than the haul with its discounts, or than the cost of the loaded miles.
-pub spec fn Truck.finds_too_low(
-  self,
-  highways: Highways,
-  now: Int,
-  freight: Freight,
-  pay: Usd,
-) -> Bool {
-  :asks(quote) = @price(highways, now, freight) else return false
-  loaded_miles = highways.atlas.miles(freight.pickup.city, freight.delivery.city)
-  pay < quote.haul + min(quote.reload, 0) + min(quote.home, 0)
-    or pay < @carrier.cost_per_mile * loaded_miles
-}
-
-// Whether a quote has the true cost of the miles, both loaded and in all.
-spec fn Truck.has_costed(self, highways: Highways, freight: Freight, quote: Quote) -> Bool {
-  empty_miles = highways.atlas.miles_from(@place, freight.pickup.city)
-  loaded_miles = highways.atlas.miles(freight.pickup.city, freight.delivery.city)
-  quote.loaded_cost == @carrier.cost_per_mile * loaded_miles
-    and quote.running_cost == @carrier.cost_per_mile * (empty_miles + loaded_miles)
-}
-
-pub spec fn Truck.may_accept(
-  self,
-  highways: Highways,
-  now: Int,
-  freight: Freight,
-  pay: Usd,
-) -> Bool {
-  @can_take(highways, now, freight) and @covers_costs(highways, freight, pay)
-}
 
 // Returns what the carrier would ask to set out for some freight now, or why it can't at any price.
 pub fn Truck.weigh(self, highways: Highways, now: Int, freight: Freight) -> Verdict {
@@ -375,28 +310,6 @@ pub fn Truck.start(edit self, highways: Highways, now: Int, trip: Trip) {
 
   proof ends_in_time(self, highways, trip)
   @trip = @as_accepted(highways, trip, setting_out: self, hour: now)
-}
-
-// Whether the truck has logged just one more hour, only moved if that was an hour of driving, and
-// went no further than the speed allows.
-pub spec fn Truck.is_an_hour_after(self, before: Truck, highways: Highways) -> Bool {
-  @logbook.hours == before.logbook.hours + [@last_duty]
-    and @logbook.rules == before.logbook.rules
-    and (@last_duty == :driving or @place == before.place)
-    and highways.atlas.has_place(before.place)
-    and highways.atlas.has_place(@place)
-    and highways.atlas.is_within(highways.speed, before.place, @place)
-}
-
-// Whether the last hour was counted as time away, unless the truck spent it at home with no load.
-// The count starts again just when there have been `home_hours` of those in a row.
-spec fn Truck.has_counted_time_away(self, before: Truck) -> Bool {
-  if before.trip is none and before.place.is_in(@carrier.home) and @place == before.place {
-    @hours_away == (if @hours_at_home >= @carrier.home_hours { 0 } else { before.hours_away })
-      and @hours_at_home == before.hours_at_home + 1
-  } else {
-    @hours_away == before.hours_away + 1 and @hours_at_home == 0
-  }
 }
 
 // Spends the hour that begins at `now`.

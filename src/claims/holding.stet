@@ -67,37 +67,3 @@ spec fn Truck.values_at_most(self, highways: Highways, now: Int, trip: Trip, val
       or (@fell_due_during(trip)
         and @being_due_explains(highways, trip.freight, trip.gain_when_accepted - value)))
 }
-
-// Whether a driver who sets out now will be due home by the hour that loading begins.
-spec fn Truck.would_load_when_due(self, highways: Highways, freight: Freight) -> Bool {
-  if not highways.has_run(@place, freight) { return false }
-  until_loading = planned_loading(highways, @place, @logbook, freight) - @logbook.hours.size
-  @hours_away + until_loading >= @carrier.tour_hours
-}
-
-spec fn Truck.fell_due_during(self, trip: Trip) -> Bool {
-  @hours_away >= @carrier.tour_hours and trip.falling_due is not :priced_in | :after_time_off
-}
-
-// Whether a schedule has the true miles and end of a trip that sets out now.
-spec fn Truck.has_planned(self, highways: Highways, freight: Freight, schedule: Schedule) -> Bool {
-  highways.has_run(@place, freight)
-    and schedule.empty_miles == highways.atlas.miles_from(@place, freight.pickup.city)
-    and schedule.loaded_miles == highways.atlas.miles(freight.pickup.city, freight.delivery.city)
-    and schedule.ends == @logbook.hours.size + planned_hours(highways, @place, @logbook, freight)
-}
-
-// Whether a charge is no more than the wish for home, as it will be when the trip ends, makes of
-// the miles that the trip adds to the way home. It allows a cent for rounding.
-spec fn Truck.being_due_explains(self, highways: Highways, freight: Freight, charge: Usd) -> Bool {
-  opaque
-
-  if not highways.has_run(@place, freight) or not highways.atlas.has(@carrier.home) { return false }
-  Freight { pickup, delivery, .. } = freight
-  detour = highways.atlas.miles_from(@place, pickup.city)
-    + highways.atlas.miles(pickup.city, delivery.city)
-    + highways.atlas.miles(delivery.city, @carrier.home)
-    - highways.atlas.miles_from(@place, @carrier.home)
-  away_by_then = @hours_away + planned_hours(highways, @place, @logbook, freight)
-  (charge - 0.01) * @carrier.tour_hours <= @carrier.home_pull * detour * away_by_then
-}

@@ -129,46 +129,6 @@ pub spec fn Truck.has_next_in_hand(self, highways: Highways) -> Bool {
   @expects_to_keep(highways, next.freight) and not @is_free()
 }
 
-// **No foresight.** Two trucks that differ only in the delays still to come give the same answer.
-pub proof fn answer_hides_delays(
-  one: Truck,
-  other: Truck,
-  highways: Highways,
-  now: Int,
-  freight: Freight,
-) {
-  require one.is_at(highways, now) and other.is_at(highways, now) and one.is_twin_of(other)
-  claim if one.weigh(highways, now, freight) returns a
-      and other.weigh(highways, now, freight) returns b {
-    a == b
-  }
-
-  prices_alike(one, other, highways, now, freight)
-  if one.trip is some(trip) { prices_alike(one, other, highways, now, trip.freight) }
+pub spec fn Truck.holds(self, load: LoadId) -> Bool {
+  @booking()?.load == load or @next_booking()?.load == load
 }
-
-// **No foresight.** They also have the same free hour, and expect to be just as alike then. So they
-// give the same answer for a next load too.
-pub proof fn free_hour_hides_delays(
-  one: Truck,
-  other: Truck,
-  highways: Highways,
-  a: Free,
-  b: Free,
-) {
-  require one.is_twin_of(other)
-  claim one.is_free() == other.is_free()
-  claim if one.foresees(highways, a) and other.foresees(highways, b) {
-    a.hour == b.hour and a.truck.is_twin_of(b.truck)
-  }
-}
-
-spec fn Truck.is_twin_of(self, other: Truck) -> Bool {
-  identical(@without_delays(), other.without_delays())
-}
-
-spec fn Truck.without_delays(self) -> Truck {
-  Truck { ..self, trip: @trip?.without_delays(), next: @next?.without_delays() }
-}
-
-spec fn Trip.without_delays(self) -> Trip { Trip { ..self, pickup_delay: 0, delivery_delay: 0 } }

@@ -89,3 +89,19 @@ pub spec fn Truck.has_just_unloaded(self, freight: Freight, delay: Int, hours_la
     and freight.delivery.opens <= docked
     and hours_late == max(0, docked - freight.delivery.closes)
 }
+
+// The trainee's load that's on the trailer, if any.
+pub spec fn Truck.on_board(self) -> Booking? {
+  if @is_loaded() { @booking() } else { none }
+}
+
+// Whether the truck has logged just one more hour, only moved if that was an hour of driving, and
+// went no further than the speed allows.
+pub spec fn Truck.is_an_hour_after(self, before: Truck, highways: Highways) -> Bool {
+  @logbook.hours == before.logbook.hours + [@last_duty]
+    and @logbook.rules == before.logbook.rules
+    and (@last_duty == :driving or @place == before.place)
+    and highways.atlas.has_place(before.place)
+    and highways.atlas.has_place(@place)
+    and highways.atlas.is_within(highways.speed, before.place, @place)
+}
