@@ -85,7 +85,7 @@ pub type Simulation {
       is_booked_to(@board, next, CarrierId(index)) and next.booking != truck.booking()
     }
   }
-  // A booked load is never forgotten by its truck.
+  // **One ending.** A booked load is never forgotten by its truck.
   claim every index, status in @board.statuses {
     if status is :booked(booking) {
       booking.load == LoadId(index)
@@ -93,16 +93,16 @@ pub type Simulation {
         and (truck.booking() == booking or truck.next_booking() == booking)
     }
   }
-  // **On time.** A truck is on course for both appointments, unless its pickup has a delay.
+  // **Reach.** A truck is on course for both appointments, unless its pickup has a delay.
   claim every truck in @trucks { truck.is_at(@highways, @hour) }
-  // **Paid once.** No truck has a load past an hour that was fixed when the load was posted, or
+  // **One ending.** No truck has a load past an hour that was fixed when the load was posted, or
   // last postponed.
   claim every truck in @trucks {
     if truck.trip is some(trip) {
       @hour < latest_delivery(trip, @highways, truck.logbook.rules)
     }
   }
-  // **On time.** A load is only ever late because its pickup held the truck.
+  // **Reach.** A load is only ever late because its pickup held the truck.
   claim every index, status in @board.statuses {
     if status is :delivered(delivery) {
       delivery.hours_late == 0 or @board.loads[index].pickup_delay > 0
@@ -117,7 +117,7 @@ pub type Simulation {
     @board.books == old @board.books and @hour == old @hour
   }
   claim every pub method except [advance, postpone] { identical(@trucks, old @trucks) }
-  // A call that's turned down changes nothing.
+  // **Postponing.** One that's turned down changes nothing, and the same goes for every other call.
   claim every pub method except [advance] { succeeds or identical(self, old self) }
 
 // Starts a game at hour 0, with every truck empty and every driver rested.
@@ -257,14 +257,15 @@ export fn Simulation.advance(edit self) -> Report {
     result.replay(id, status_on(old @board, id)) == some(status_on(@board, id))
   }
 
-  // **Reported.** It has each pickup and delivery once, and the truck was there at the right time.
+  // **Reported** and **Postponing.** It has each pickup and delivery once, and the truck was there
+  // at the right time, as last postponed.
   claim result.has_all_freight(@board.loads, @trucks, old @trucks)
 
   // **Paid once.** The report has each payment once, and nothing else.
   claim has_paid_just(@board, old @board, result.deliveries)
   claim result.margin == @board.books.margin
 
-  // **Paid once.** A load can't wait for a carrier once its pickup has closed, unless it has just
+  // **One ending.** A load can't wait for a carrier once its pickup has closed, unless it has just
   // been abandoned.
   claim every index, status in @board.statuses {
     if status is :open | :offered(_) {
@@ -273,19 +274,19 @@ export fn Simulation.advance(edit self) -> Report {
     }
   }
 
-  // That only lasts for one report, since nobody takes a load after closing.
+  // **One ending.** That only lasts for one report, since nobody takes a load after closing.
   claim every index, status in old @board.statuses {
     if status is :open | :offered(_) and @board.loads[index].freight.pickup.closes < old @hour {
       @board.statuses[index] == :missed
     }
   }
 
-  // Nor is it given up while a truck could still dock for it.
+  // **One ending.** Nor is it given up while a truck could still dock for it.
   claim every id in result.missed {
     @board.loads.get(Int(id)) is some(load) and load.freight.pickup.closes < @hour
   }
 
-  // **Open again.** The trainee has a turn to save a load that's abandoned, for any reason.
+  // **One ending.** The trainee has a turn to save a load that's abandoned, for any reason.
   claim every gone in result.abandonments { status_on(@board, gone.load) == :open }
 
   // **Next load.** No report leaves one with a carrier that expects to be late for it, or with one

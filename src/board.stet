@@ -65,7 +65,7 @@ pub type Board {
   claim @books.carrier_pay
     == @statuses.sum(status => if status is :delivered(d) { d.carrier_pay } else { 0 })
   claim @books.margin == @books.revenue - @books.carrier_pay
-  // **Margin.** A customer pays its price, less any late fee, and never less than nothing.
+  // **Paid once.** A customer pays its price, less any late fee, and never less than nothing.
   claim every index, status in @statuses {
     if status is :delivered(d) {
       load = @loads[index]

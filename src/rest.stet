@@ -64,6 +64,7 @@ pub type Logbook {
   pub readonly clocks: Clocks = Clocks {},
   pub readonly hours: ProofOnly<List<Duty>> = proof_only([]),
 }
+  // **Rest.** No hour of driving ever passes a limit.
   claim is_legal(@hours, @rules)
   claim agrees(@clocks, @hours, @rules)
 

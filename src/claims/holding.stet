@@ -18,12 +18,13 @@ pub spec fn Truck.may_abandon(
   reason: Reason,
   instead: Trip?,
 ) -> Bool {
-  // Due home or not, nobody wins a truck with the same freight for less than its pay and loyalty.
+  // **Cause.** Due home or not, nobody wins a truck with the same freight for less than its pay and
+  // loyalty.
   claim if result and reason == :better_load and @trip is some(trip) and instead is some(other) {
     other.freight != trip.freight or other.pay >= trip.pay + @carrier.loyalty
   }
 
-  // Whatever its loyalty, a carrier that leaves for a better load is really better off.
+  // **Cause.** Whatever its loyalty, a carrier that leaves for a better load is really better off.
   claim if result and reason == :better_load and @trip is some(trip) and instead is some(other) {
     @price(highways, now, trip.freight) is :asks(held)
       and @price(highways, now, other.freight) is :asks(taken)

@@ -1,9 +1,8 @@
-// What the claims say of a driver's wish to get home: its prices, its time away and its falling
-// due.
+// What the claims say of the wish to get home: a driver's prices, its time away and falling due.
 
 part of truck
 
-// **Home.** A driver who's due names the same price whatever its likely loads are, so it's the one
+// **Lanes.** A driver who's due names the same price whatever its likely loads are, so it's the one
 // that it would name on a map with no lanes.
 pub proof fn due_driver_ignores_lanes(
   one: Truck,

@@ -2,7 +2,7 @@
 
 part of truckers
 
-// When a carrier would set out for a load. One that waits until it's free is a next load.
+// When a carrier would set out for a load: at once, or at its free hour if it's a next load.
 type Start = now | when_free
 
 // What a carrier says of a load, whatever the pay, and the start that it has in mind.
@@ -86,7 +86,7 @@ fn Simulation.consider_offer(self, carrier: CarrierId, free: Free?, offer: Offer
     wanted.is_for(trip) and wanted.suits(@trucks[Int(carrier)], @highways, @hour)
   }
 
-  // **Reasons.** A carrier that names a price says `low_pay` just when the pay is too low. Any
+  // **Low pay.** A carrier that names a price says `low_pay` just when the pay is too low. Any
   // other pay that doesn't cover the miles is refused for the empty ones.
   claim if @weigh(carrier, free, offer.load).verdict is :asks(_) {
     (result == :refuses(:low_pay))
@@ -170,7 +170,7 @@ fn Weighing.opinion_of(self, trip: Trip) -> Opinion {
 }
 
 fn Simulation.refuse(edit self, refusal: Refusal, edit report: Report) {
-  // **Reasons.** This is the only way for a refusal to be reported.
+  // **Low pay.** This is the only way for a refusal to be reported.
   proved require if refusal.reason == :low_pay {
     @board.statuses.get(Int(refusal.load)) is some(:offered(offer))
       and @board.loads.get(Int(refusal.load)) is some(load)
@@ -190,6 +190,7 @@ fn Simulation.refuse(edit self, refusal: Refusal, edit report: Report) {
 fn Simulation.forget_refusals(edit self, load: LoadId) { _ = @reasons.swap_remove(load) }
 
 fn Simulation.accept(edit self, carrier: CarrierId, candidate: Candidate, edit report: Report) {
+  // **Next load.** A carrier that holds one accepts nothing else.
   proved require @may_accept(carrier, candidate)
   claim report.keeps_up(@board, old report, old @board)
   claim @stands_as(old self)

@@ -40,7 +40,7 @@ fn Simulation.reconsider_next(
   claim @stands_as(old self) and @keeps_other_trucks_of(old self, carrier)
   claim @trucks[Int(carrier)].has_next_in_hand(@highways)
 
-  // **Cause.** A next load that has fallen through is reported, with that reason.
+  // **Next load.** One that has fallen through is reported, with that reason.
   spec before = old @trucks[Int(carrier)]
   claim if before.has_lost_next(@highways, has_abandoned) {
     before.next_booking() is some(booking)

@@ -62,13 +62,13 @@ fn Truck.finish_on_paper(self, edit run: DryRun, highways: Highways, trip: Trip)
 pub fn Truck.next_booking(self) -> Booking? { (try @next).booking }
 
 pub fn Truck.book_ahead(edit self, highways: Highways, now: Int, trip: Trip) {
-  // **Fit, Reach** and **Cost,** as the truck expects to be when it's free.
+  // **Fit,** **Reach** and **Cost,** as the truck expects to be when it's free.
   proved require @may_book_ahead(highways, trip)
   proved require @is_at(highways, now) and @next is none and trip.booking is not none
   proved require trip.stage == :to_pickup and trip.hours_at_dock == 0
   claim @next is some(next) and @has_accepted_as(next, trip)
 
-  // **Home.**
+  // **Cause.** A driver who expects to be due by the time of loading has priced that in.
   claim any expected: Free {
     (old self).foresees(highways, expected)
       and (@next?.falling_due == :priced_in)
@@ -91,7 +91,7 @@ pub fn Truck.must_give_back_next(self, highways: Highways, now: Int, has_abandon
 }
 
 pub fn Truck.give_back_next(edit self, highways: Highways, has_abandoned: Bool) {
-  // **Cause.** This is the only way for a truck to lose a next load.
+  // **Next load.** This is the only way for a truck to lose one.
   proved require @has_lost_next(highways, has_abandoned)
 
   @next = none

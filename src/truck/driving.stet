@@ -24,7 +24,7 @@ pub fn Truck.pass_hour(edit self, highways: Highways, now: Int) -> Progress {
       and (trip.stage != :loading or trip.hours_at_dock == before.hours_at_dock + 1)
   }
 
-  // **On time.** Nothing that happens in the hour changes when the truck will deliver.
+  // **Reach.** Nothing that happens in the hour changes when the truck will deliver.
   claim if old @trip is some(before) {
     docks = (old self).docks_for_delivery(highways, before)
     match result {

@@ -3,13 +3,13 @@
 part of truck
 
 pub fn Truck.start(edit self, highways: Highways, now: Int, trip: Trip) {
-  // **Fit, Reach** and **Cost.** This and `book_ahead` are the only ways for a truck to get a load.
+  // **Fit,** **Reach** and **Cost.** Only this and `book_ahead` give a truck a load.
   proved require @may_accept(highways, now, trip.freight, trip.pay)
   proved require @is_at(highways, now) and @trip is none and @next is none
   proved require trip.stage == :to_pickup and trip.hours_at_dock == 0
   claim @trip is some(held) and @has_accepted_as(held, trip) and @is_on_course(highways)
 
-  // **Home.**
+  // **Cause.** A driver who expects to be due by the time of loading has priced that in.
   claim (@trip?.falling_due == :priced_in) == @would_load_when_due(highways, trip.freight)
 
   proof ends_in_time(self, highways, trip)
@@ -29,6 +29,8 @@ fn Truck.cost_of_switching(self, highways: Highways, now: Int) -> Usd {
 // moves, even when all goes as agreed, so that alone never makes it count for less than it did.
 fn Truck.held_gain(self, highways: Highways, now: Int, trip: Trip) -> Usd {
   proved require @is_at(highways, now) and @trip == trip and trip.stage == :to_pickup
+
+  // **Cause.**
   claim @values_at_most(highways, now, trip, result)
 
   :on_time(schedule) = forecast(highways, now, @place, @logbook, trip.freight) else fell_behind()
@@ -40,7 +42,7 @@ fn Truck.held_gain(self, highways: Highways, now: Int, trip: Trip) -> Usd {
 }
 
 fn fell_behind() -> never {
-  // **On time.** No call ever gets here.
+  // **Reach.** No call ever gets here.
   proved require false
 
   panic("nothing can delay a truck before its pickup")

@@ -36,7 +36,7 @@ fn Truck.can_keep(self, highways: Highways, now: Int, freight: Freight) -> Bool 
 }
 
 pub fn Truck.reschedule(edit self, highways: Highways, load: LoadId, freight: Freight) {
-  // **Reach.** This is the only way for a truck's appointments to change.
+  // **Postponing.** This is the only way for a truck's appointments to change.
   proved require @is_on_course(highways) and @holds(load) and not @has_begun_loading(load)
   proved require not @loses_reach_of(highways, load, freight)
   claim @is_on_course(highways)
