@@ -44,37 +44,52 @@ A rule's name also labels its claims, so `git grep -F '**Cause'` finds those of 
   that's turned down changes nothing.
 
 ## Other rules that a player would notice
-- Time is in whole hours, and a part of an hour of driving counts as a whole one.
-- The rest rules limit driving, the shift, driving without a break and the work cycle, all in whole
-  hours. There are no split rests, and no rolling eight days.
+### Driving and docks
+- A part of an hour of driving counts as a whole one, and a truck can't turn around between cities.
+- The rest rules limit driving, the shift, driving without a break and the work cycle. There are no
+  split rests, and no rolling eight days.
+- Time at a dock is work. Waiting for an appointment or for a load is off duty, and can count as rest.
 - Arriving at an appointment's closing hour is on time. A delay at the delivery dock isn't lateness.
-- Late fees come out of the broker's revenue, and the carrier gets the agreed pay.
-- A load is paid for on delivery alone. One that nobody picks up earns and costs nothing, and a
-  carrier that abandons one gets nothing.
-- A reefer can haul dry freight. No other trailer stands in for another.
-- A truck's free hour is for its present load or time off, and leaves out any next load.
+- A load's pickup delay holds every truck that comes for it. Freight that's fully loaded is never abandoned.
+- An empty truck drives to where its next likely load is, or home if it's due there, and still weighs
+  offers on the way.
+
+### Offers and money
+- Of two offers that are as far above its asking prices, a carrier takes the load that was posted
+  first, and the trainee's before another broker's. When several carriers want a load, chance decides.
+- Pay that isn't `low_pay`, but is less than `running_cost`, is refused for `empty_miles`. From there up
+  to the price without `switching`, a refusal names the largest extra.
+- A refusal is only repeated if its reason changes, or the load is offered again or postponed.
+- Withdrawing succeeds on an open load that has no offer. A booking can't be canceled or repriced.
+- A load can be accepted and abandoned in the same report.
+- A carrier that's barred from a load says `abandoned_before` even when it's busy.
+- Late fees come out of the broker's revenue, and never take a load's below zero.
+- Other brokers' loads pay within 20% of their lane's average, have no appointments and no delays, and
+  don't run out when many trucks want them. A truck is offered at most one an hour, from the city that
+  it's in or is driving to.
+- A lane that would earn a carrier nothing is still offered to it. One that clears the cost of its miles
+  counts toward its next likely load, however far away it is, and even if it would refuse most of its loads.
+
+### Home
+- A charge for home goes by the hours away when the trip would end, and a discount by those when the
+  driver would set out.
+- A driver who only expects to fall due after setting out still counts on its likely loads.
+- The charge for falling due comes off a load's gain when accepted, and is already in its gain now, so
+  it's charged once.
+- A driver who's due takes nothing but a next load during its time off at home. One who isn't due has
+  no free hour there: it weighs offers as starting now, and leaves for its next likely load.
+- Waiting at home with no present load isn't time away. Starting a load or driving off ends a wait.
+  Those shorter than `home_hours` count for nothing, and don't add up.
 - A driver who was due when it booked its next load, and loses its time off by abandoning its load
   home, can't then leave the next one for `wants_home`.
+
+### Next loads and postponements
+- A truck's free hour leaves out any next load. Once a dock's planned hours are up, it allows one more there.
+- A next load becomes the present one as soon as the carrier is empty and not on home time, and can be
+  abandoned like any other from that hour's report.
+- A driver who gives its next load back can leave its present one for `wants_home` from the report after.
+- Postponements add up, and a load keeps its dock delays. One that was abandoned at the dock can be postponed.
 - A postponement with several problems gets the first of `unknown_load`, `too_late`, `past_last_hour`
   and `would_be_late`.
 - A next load that's already out of reach, because the load before it has just been postponed, is never
   turned down as `would_be_late`. It's given back if it's still out of reach after the next hour.
-- Of two offers that are as far above its asking prices, a carrier takes the load that was posted
-  first, and the trainee's before another broker's.
-- When several carriers want a load, chance decides which gets it.
-- Time at a dock is work. Waiting for an appointment or for a load is time off, and can count as rest.
-- A truck can't turn around between cities.
-- An empty truck drives to where its next likely load is, or home if it's due there, and still weighs
-  offers on the way.
-- A driver who's due takes nothing but a next load during its time off at home. One who isn't due has
-  no free hour there: it weighs offers as starting now, and leaves for its next likely load.
-- Waiting at home with no present load isn't time away, but waiting there for its pickup is. Starting
-  a load or driving off ends a wait. Those shorter than `home_hours` count for nothing, and don't add up.
-- Other brokers' loads pay within 20% of their lane's average, have no appointments and no delays, and
-  don't run out when many trucks want them. A truck is offered at most one an hour, from the city that
-  it's in or is driving to.
-- A carrier that's barred from a load says `abandoned_before` even when it's busy.
-- A load's pickup delay holds every truck that comes for it.
-- Freight that's fully loaded is never abandoned, and the trainee can't cancel or reprice a booking.
-- The cities must all be joined by roads, within 25,000 miles. Appointments end by hour 1,000,000,
-  and so do other brokers' loads.
