@@ -3,8 +3,8 @@
 import ./src/carrier { Carrier }
 import ./src/samples { akron, berea, cairo, carrier_in, dover, stop }
 import ./tests/helpers {
-  busy_lanes, first, homebody, lane, load_for, new_game, offer, other_van, quote_for, run_for,
-  run_until, scenario_with, second, usual_van, usual_van, van,
+  first, lane, load_for, new_game, offer, other_van, run_for, run_until, scenario_with, usual_van,
+  van,
 }
 
 test "a fair offer is accepted, hauled and paid for once" {

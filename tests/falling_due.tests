@@ -24,7 +24,8 @@ test "a carrier that will fall due home before loading asks for that, and then h
 }
 
 test "falling due as expected doesn't lower what a load counts for" {
-  // The discount for the lane from C lapses when it falls due, so the gain now is the lower one.
+  // The discount for the lane from Cairo lapses when it falls due, so the gain now is the lower
+  // one.
   var game = long_haul_game(usual_van(akron, 160, home: berea), [lane(cairo, berea, 1_900)])
   offer_with_gain(edit game, long_haul(120), 100)
   expect run_until(edit game, each(7, 8)) == ["1: accepts 0"] and switching_cost(game) == 100 + 150
@@ -103,8 +104,8 @@ fn game_delayed_in_akron(hours_away: Hours, lanes: [CityLane] = []) -> Simulatio
 fn next_haul() -> Load { load_for(stop(berea, 0, 20), stop(cairo)) }
 
 // The trip would end 209 hours into the tour, and being due adds 1,400 miles to the charge for
-// home: $0.50 * 1,400 * 209 / 168 = $870.83. The van's hours get dearer as it nears B, and the
-// discount for the lane from C lapses when it falls due, so the gain now is the lower one.
+// home: $0.50 * 1,400 * 209 / 168 = $870.83. The van's hours get dearer as it nears Berea, and the
+// discount for the lane from Cairo lapses when it falls due, so the gain now is the lower one.
 test "falling due home takes just what it adds off the gain when accepted" {
   gain: Usd = each(720.82, 720.83, 2_000)
   var game = game_delayed_in_akron(157, [good_lane, lane(cairo, berea, 1_700)])

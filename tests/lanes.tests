@@ -41,7 +41,10 @@ test "a lane that would earn nothing on average is still offered, and its better
 }
 
 test "a carrier doesn't regret a fair price as soon as it sets out toward good freight" {
-  lanes = [lane(cairo, dover, 2_500, 28), lane(dover, cairo, 2_500, 28)]
+  lanes = [
+    lane(cairo, dover, 2_500, loads_per_week: 28),
+    lane(dover, cairo, 2_500, loads_per_week: 28),
+  ]
   var game = new_game(carrier_in(berea), lanes)
   load = game.post(load_for(stop(cairo), stop(dover)))
   :asks(quote) = game.quote(load, van) else panic("it can take the load")
