@@ -17,7 +17,6 @@ pub proof fn answer_hides_delays(
   }
 
   prices_alike(one, other, highways, now, freight)
-  if one.trip is some(trip) { prices_alike(one, other, highways, now, trip.freight) }
 }
 
 // **No foresight.** They also have the same free hour, and expect to be just as alike then. So they
